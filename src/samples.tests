@@ -1,0 +1,28 @@
+// Footprints and phrases for the other tests to use.
+import ./floor { Turn }
+import ./phrase { Coordinate, Foot, Footprint, Move, Phrase, Square }
+
+pub fn put(foot: Foot, move: Move, x: Coordinate, y: Coordinate, turn: Turn = 0) -> Footprint? {
+  Footprint { foot, move, at: Square { x, y }, turn }
+}
+
+// Starts on the left foot, and ends on the right.
+pub fn threes() -> Phrase {
+  Phrase {
+    name: "Threes",
+    counts: [
+      put(:left, :hop, -1, 0),
+      put(:right, :step, 0, 2),
+      put(:left, :step, 0, 1),
+      put(:right, :step, 0, 3),
+    ],
+  }
+}
+
+// Starts and ends on the left foot, and turns to face the right wall.
+pub fn corner() -> Phrase {
+  Phrase {
+    name: "Corner",
+    counts: [put(:right, :point, 1, 2), none, put(:left, :hop, -1, 1, turn: 1)],
+  }
+}
