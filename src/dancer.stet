@@ -69,6 +69,7 @@ pub fn follow(phrase: Phrase, start: Dancer) -> Passage {
   // Every count is danced, in order, and each begins where the one before it ended.
   claim result.start == start and result.beats.size == phrase.counts.size
   claim result.end == result.dancer_after(phrase.counts.size)
+  claim result.end.weight == weight_after(phrase.starts_on, phrase.counts)
   claim every i, beat in result.beats {
     beat.footprint == phrase.counts[i] and beat.before == result.dancer_after(i)
   }
@@ -79,7 +80,9 @@ pub fn follow(phrase: Phrase, start: Dancer) -> Passage {
   claim every beat in result.beats { beat.is_flagged() or standing_foot_stays_or_hops(beat) }
 
   var beats = List<Beat>(), dancer = start
-  for footprint in phrase.counts {
+  for i, footprint in phrase.counts {
+    invariant dancer.weight == weight_after(phrase.starts_on, phrase.counts[..i])
+
     next = dancer.after(footprint, start)
     beats.push(Beat { footprint, before: dancer, after: next })
     dancer = next
@@ -90,6 +93,13 @@ pub fn follow(phrase: Phrase, start: Dancer) -> Passage {
 
 // Dances the phrase by itself, on its own grid.
 pub fn rehearse(phrase: Phrase) -> Passage { follow(phrase, Dancer.at_home(phrase.starts_on)) }
+
+// The weight is on the foot that last stepped or hopped.
+pub spec fn weight_after(starts_on: Foot, counts: [Footprint?]) -> Foot {
+  last = counts.last() else return starts_on
+  if last is some(footprint) and footprint.move is :step | :hop { return footprint.foot }
+  weight_after(starts_on, counts[..counts.size - 1])
+}
 
 spec fn follows_weight_and_facing(beat: Beat) -> Bool {
   footprint = beat.footprint else return beat.after == beat.before

@@ -1,0 +1,42 @@
+// Chains phrases across the floor, each beginning where the one before it left the dancer.
+import ./dancer { Dancer, Passage, follow, rehearse, weight_after }
+import ./phrase { Foot, Phrase }
+
+pub fn ending_foot(phrase: Phrase) -> Foot {
+  claim result == weight_after(phrase.starts_on, phrase.counts)
+
+  rehearse(phrase).end.weight
+}
+
+pub fn joins(first: Phrase, second: Phrase) -> Bool {
+  claim result == (weight_after(first.starts_on, first.counts) == second.starts_on)
+
+  ending_foot(first) == second.starts_on
+}
+
+// Returns a passage for each phrase, up to the first that doesn't join the one before it.
+pub fn chain(phrases: [Phrase]) -> List<Passage> {
+  claim result.size <= phrases.size
+  claim every i in 1..result.size { joins(phrases[i - 1], phrases[i]) }
+  claim if result.size < phrases.size {
+    result.size > 0 and not joins(phrases[result.size - 1], phrases[result.size])
+  }
+
+  // Nothing slides, turns or changes weight at a join.
+  claim every i in 1..result.size { result[i].start == result[i - 1].end }
+  claim every i, passage in result {
+    passage.start.weight == phrases[i].starts_on and passage == follow(phrases[i], passage.start)
+  }
+
+  var passages = List<Passage>()
+  first = phrases.first() else return passages
+  var dancer = Dancer.at_home(first.starts_on)
+  for phrase in phrases {
+    if dancer.weight != phrase.starts_on { break }
+    passage = follow(phrase, dancer)
+    dancer = passage.end
+    passages.push(passage)
+  }
+
+  passages
+}
