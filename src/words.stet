@@ -1,0 +1,70 @@
+// Writes movements out as a teacher would call them.
+import ./dancer { Beat, Dancer }
+import ./floor { Stride, Turn }
+import ./phrase { Footprint }
+
+pub fn stance(dancer: Dancer) -> Text {
+  "on the {dancer.weight.name} foot, facing {dancer.facing.words}"
+}
+
+// Distances are in squares from where that foot last was, as the dancer faces before any turn.
+pub fn movement(beat: Beat) -> Text {
+  footprint = beat.footprint else return "Hold on the {beat.before.weight.name} foot."
+  (from, to) = (beat.before.spot_of(footprint.foot), beat.after.spot_of(footprint.foot))
+  var clauses: List<Text> = [
+    "{verb(beat, footprint)} the {footprint.foot.name} foot",
+    distance(from.stride_to(to, beat.before.facing)),
+  ]
+  if crossing(beat, footprint) is some(clause) { clauses.push(clause) }
+  if footprint.turn != 0 {
+    clauses.push("with a {turn_name(footprint.turn)} to face {beat.after.facing.words}")
+  }
+
+  clauses.join(", ") + "."
+}
+
+// Says why the count is flagged, if it is.
+pub fn warning(beat: Beat) -> Text? {
+  claim (result is not none) == beat.is_flagged()
+
+  if not beat.is_flagged() { return none }
+  "The {beat.before.weight.name} foot bears the weight, so it needs a hop or a transfer to move."
+}
+
+fn verb(beat: Beat, footprint: Footprint) -> Str {
+  match footprint.move {
+    :step => "Step onto"
+    :hop => if footprint.foot == beat.before.weight { "Hop on" } else { "Spring onto" }
+    :point => "Point"
+    :touch => "Touch"
+  }
+}
+
+fn distance(stride: Stride) -> Text {
+  var parts = List<Text>()
+  if stride.forward > 0 { parts.push("{stride.forward} forward") }
+  if stride.forward < 0 { parts.push("{-stride.forward} back") }
+  if stride.right > 0 { parts.push("{stride.right} right") }
+  if stride.right < 0 { parts.push("{-stride.right} left") }
+  if parts.is_empty() { "in place" } else { parts.join(" and ") }
+}
+
+// Says so if the free foot lands in line with the standing one.
+fn crossing(beat: Beat, footprint: Footprint) -> Text? {
+  standing = beat.before.weight
+  if footprint.foot == standing { return none }
+
+  landing = beat.after.spot_of(footprint.foot)
+  gap = beat.before.standing_spot().stride_to(landing, beat.after.facing)
+  if gap.right != 0 { return none }
+  if gap.forward > 0 { return "in front of the {standing.name}" }
+  if gap.forward < 0 { return "behind the {standing.name}" }
+  "up against the {standing.name}"
+}
+
+fn turn_name(turn: Turn) -> Text {
+  require turn != 0
+
+  size = ["quarter", "half", "three-quarter", "full"][turn.abs() - 1]
+  "{size} turn {if turn > 0 { "right" } else { "left" }}"
+}
