@@ -1,0 +1,104 @@
+// Draws the floor and its footprints on the screen.
+import extra/tui { Color, Frame, Style }
+import ./floor { Spot }
+import ./marks { Area, Mark }
+import ./phrase { Foot }
+
+// How many of the screen's cells a square takes.
+pub table Zoom | columns: Size | rows: Size {
+  near         | 5             | 2
+  far          | 2             | 1
+}
+
+// The floor at one moment. Counts from `first_lit` to `now` are bright, and the rest are faint.
+pub data Scene { marks: List<Mark>, first_lit: Size = 0, now: Size, weight: Foot }
+
+// How much a mark stands out. Where several share a square, the one with the most is on top.
+type Emphasis = faint | lit | free_foot | standing_foot
+
+pub fn foot_color(foot: Foot) -> Color {
+  if foot is :left { :cyan } else { :yellow }
+}
+
+// Returns the squares that fit on the frame, around this one.
+pub fn visible_area(frame: Frame, zoom: Zoom, center: Spot) -> Area {
+  Area.centered(center, frame.columns / zoom.columns, frame.rows / zoom.rows)
+}
+
+pub fn draw_floor(edit frame: Frame, zoom: Zoom, area: Area, scene: Scene) {
+  var squares = Map<Spot, List<(Mark, Emphasis)>>()
+  latest = Foot.all.map(foot => scene.latest_number(foot))
+  for mark in scene.marks {
+    if not area.has(mark.spot) { continue }
+    is_latest = mark.number == latest[Int(mark.foot)]
+    squares.get_or_insert(mark.spot, []).push((mark, scene.emphasis(mark, is_latest)))
+  }
+
+  for y in area.low.y..=area.high.y {
+    for x in area.low.x..=area.high.x {
+      spot = Spot { x, y }
+      (column, row) = corner(zoom, area, spot)
+      if squares.get(spot) is some(pile) {
+        draw_pile(edit frame, zoom, column, row, pile)
+      } else {
+        frame.put(column + (zoom.columns - 1) / 2, row, "·", Style { dim: true })
+      }
+    }
+  }
+}
+
+pub fn draw_cursor(edit frame: Frame, area: Area, cursor: Spot) {
+  (column, row) = corner(:near, area, cursor)
+  style = Style { color: :green, bold: true }
+  frame.put(column, row, "[", style)
+  frame.put(column + Zoom.near.columns - 1, row, "]", style)
+}
+
+fn corner(zoom: Zoom, area: Area, spot: Spot) -> (Int, Int) {
+  ((spot.x - area.low.x) * zoom.columns, (area.high.y - spot.y) * zoom.rows)
+}
+
+// Returns the number of the mark where this foot is now.
+fn Scene.latest_number(self, foot: Foot) -> Size? {
+  @marks.last_where(mark => mark.foot == foot and mark.number <= @now)?.number
+}
+
+fn Scene.emphasis(self, mark: Mark, is_latest: Bool) -> Emphasis {
+  if is_latest {
+    return if mark.foot == @weight { :standing_foot } else { :free_foot }
+  }
+
+  if @first_lit <= mark.number <= @now { :lit } else { :faint }
+}
+
+// Draws the marks that share a square: the top one, and then the numbers of all of them.
+fn draw_pile(edit frame: Frame, zoom: Zoom, column: Int, row: Int, pile: [(Mark, Emphasis)]) {
+  (top, emphasis) =
+    pile.max_by(((mark, weight)) => (Int(weight), mark.number)) else panic("a pile has a mark")
+  color: Color = if top.is_flagged { :red } else { foot_color(top.foot) }
+  style = Style {
+    color,
+    dim: emphasis is :faint,
+    bold: emphasis is :free_foot | :standing_foot,
+    reverse: emphasis is :standing_foot,
+  }
+
+  glyph = "{top.foot.letter}{top.facing.arrow}"
+  if zoom is :far { return frame.put(column, row, glyph, style) }
+
+  initial = if top.move is some(move) { move.name[..1] } else { " " }
+  frame.put(column + 1, row, "{glyph}{initial}", style)
+  numbers = number_list(pile.map(((mark, _)) => mark), top)
+  frame.put(column + 1, row + 1, numbers, Style { color, dim: emphasis is :faint })
+}
+
+// If the numbers don't all fit, this gives the top one's and a plus sign.
+fn number_list(pile: [Mark], top: Mark) -> Text {
+  labels = pile.filter(mark => mark.move is not none).map(mark => number_label(mark))
+  all = labels.join(",")
+  if labels.size == 1 or all.size < Zoom.near.columns { all } else { "{number_label(top)}+" }
+}
+
+fn number_label(mark: Mark) -> Text {
+  if mark.move is none { "" } else if mark.is_flagged { "{mark.number}!" } else { "{mark.number}" }
+}

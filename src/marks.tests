@@ -1,0 +1,17 @@
+import ./dancer { rehearse }
+import ./samples { corner }
+
+test "marks show both feet, and then each footprint by its count" {
+  passage = rehearse(corner())
+  expect chart_marks(passage.start, passage.beats, 9) == [
+    Mark { spot: Spot { x: -1, y: 0 }, foot: :left, facing: :front },
+    Mark { spot: Spot { x: 1, y: 0 }, foot: :right, facing: :front },
+    Mark { spot: Spot { x: 1, y: 2 }, foot: :right, facing: :front, move: :point, number: 9 },
+    Mark { spot: Spot { x: -1, y: 1 }, foot: :left, facing: :right, move: :hop, number: 11 },
+  ]
+}
+
+test "an area is the same when it's rebuilt from its center" (x: i8, y: i8, columns: u8, rows: u8) {
+  area = Area.centered(Spot { x, y }, columns, rows)
+  expect area.center() == Spot { x, y } and area.columns() == columns and area.rows() == rows
+}
