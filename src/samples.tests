@@ -1,4 +1,5 @@
 // Footprints and phrases for the other tests to use.
+import ./book { Book }
 import ./floor { Turn }
 import ./phrase { Coordinate, Foot, Footprint, Move, Phrase, Square }
 
@@ -25,4 +26,13 @@ pub fn corner() -> Phrase {
     name: "Corner",
     counts: [put(:right, :point, 1, 2), none, put(:left, :hop, -1, 1, turn: 1)],
   }
+}
+
+// Has the threes and then the corner, and an empty dance.
+pub fn two_phrases() -> Book {
+  var book = Book.new()
+  book.add_phrase()
+  book.set_phrase(0, threes())
+  book.set_phrase(1, corner())
+  book
 }

@@ -1,0 +1,133 @@
+// All of the teacher's work: her phrases, and the dances that she chains them into.
+import ./chain { ending_foot, joins }
+import ./phrase { Foot, Phrase, Side }
+
+// A part refers to its phrase by position, so that a correction reaches every dance that uses it.
+pub data Part { phrase: Size, side: Side }
+
+// A later edit can spoil a join, so it's `chain` that decides how much of this can be danced.
+pub data Dance { name: Text, parts: List<Part> = [] }
+
+// Copies of a book share their phrases, so that it's cheap to keep one for each undo.
+pub type Book { pub readonly phrases: List<Frozen<Phrase>>, pub readonly dances: List<Dance> }
+  // There's always a phrase and a dance to work on, though they may be empty.
+  claim @phrases.size > 0 and @dances.size > 0
+  claim every dance in @dances {
+    every part in dance.parts { part.phrase < @phrases.size }
+  }
+
+pub data PhraseInUse { dance: Text }
+pub data WrongFoot { ends_on: Foot, requires: Foot }
+
+pub fn Book.new() -> Book {
+  Book { phrases: [empty_phrase("Phrase 1")], dances: [Dance { name: "Dance 1" }] }
+}
+
+pub fn Book.add_phrase(edit self) {
+  @phrases.push(empty_phrase(unused_name("Phrase", @phrases.map(phrase => phrase.name))))
+}
+
+pub fn Book.set_phrase(edit self, index: Size, take phrase: Phrase) {
+  require index < @phrases.size
+
+  @phrases[index] = Frozen.of(phrase)
+}
+
+// Removing the only phrase leaves an empty one in its place.
+pub fn Book.remove_phrase(edit self, index: Size) {
+  require index < @phrases.size
+
+  claim fails == (old @dances).any(dance => dance.parts.any(part => part.phrase == index))
+  claim if fails { self == old self }
+
+  // Every dance still has the phrases that it had.
+  claim @dances.size == old @dances.size
+  claim every d, dance in old @dances {
+    @dances[d].parts.size == dance.parts.size and every p, part in dance.parts {
+      @dances[d].parts[p].side == part.side
+        and @phrases[@dances[d].parts[p].phrase] == (old @phrases)[part.phrase]
+    }
+  }
+
+  if @dances.first_where(dance => dance.parts.any(part => part.phrase == index)) is some(user) {
+    fail PhraseInUse { dance: user.name }
+  }
+
+  @dances = @dances.map(dance => Dance { ..dance, parts: renumbered(dance.parts, index) })
+  @phrases.remove(index)
+  if @phrases.is_empty() { @phrases.push(empty_phrase("Phrase 1")) }
+}
+
+fn renumbered(parts: [Part], removed: Size) -> List<Part> {
+  parts.map(part => if part.phrase > removed {
+    Part { ..part, phrase: part.phrase - 1 }
+  } else {
+    part
+  })
+}
+
+pub fn Book.add_dance(edit self) {
+  @dances.push(Dance { name: unused_name("Dance", @dances.map(dance => dance.name)) })
+}
+
+pub fn Book.rename_dance(edit self, index: Size, name: Str) {
+  require index < @dances.size
+
+  @dances[index].name = name
+}
+
+// Removing the only dance leaves an empty one in its place.
+pub fn Book.remove_dance(edit self, index: Size) {
+  require index < @dances.size
+
+  @dances.remove(index)
+  if @dances.is_empty() { @dances.push(Dance { name: "Dance 1" }) }
+}
+
+pub fn Book.phrase_for(self, part: Part) -> Phrase { @phrases[part.phrase].value.on(part.side) }
+
+pub fn Book.phrases_in(self, dance: Dance) -> List<Phrase> {
+  dance.parts.map(part => @phrase_for(part))
+}
+
+// Says why the part can't go at this position, if it doesn't join the one before.
+pub fn Book.misfit(self, dance: Size, at: Size, part: Part) -> WrongFoot? {
+  require dance < @dances.size and at <= @dances[dance].parts.size and part.phrase < @phrases.size
+
+  if at == 0 { return none }
+  (first, second) = (@phrase_for(@dances[dance].parts[at - 1]), @phrase_for(part))
+  if joins(first, second) { return none }
+  WrongFoot { ends_on: ending_foot(first), requires: second.starts_on }
+}
+
+pub fn Book.insert_part(edit self, dance: Size, at: Size, part: Part) {
+  require dance < @dances.size and at <= @dances[dance].parts.size and part.phrase < @phrases.size
+
+  claim succeeds
+    == (at == 0 or joins(@phrase_for((old @dances)[dance].parts[at - 1]), @phrase_for(part)))
+  claim if fails { self == old self }
+
+  if @misfit(dance, at, part) is some(reason) { fail reason }
+  @dances[dance].parts.insert(at, part)
+}
+
+pub fn Book.remove_part(edit self, dance: Size, at: Size) {
+  require dance < @dances.size and at < @dances[dance].parts.size
+
+  @dances[dance].parts.remove(at)
+}
+
+pub fn Book.mirror_part(edit self, dance: Size, at: Size) {
+  require dance < @dances.size and at < @dances[dance].parts.size
+
+  edit part = @dances[dance].parts[at]
+  part.side = part.side.other()
+}
+
+fn empty_phrase(name: Str) -> Frozen<Phrase> { Frozen.of(Phrase { name }) }
+
+fn unused_name(kind: Str, names: [Text]) -> Text {
+  var number = names.size + 1
+  while names.has("{kind} {number}") { number += 1 }
+  "{kind} {number}"
+}
