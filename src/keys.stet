@@ -4,7 +4,27 @@ import ./app { Action }
 
 pub const phrase_hints = [
   "arrows cursor  l r place a foot  s h p t step hop point touch  [ ] turn",
-  ", . count  x erase  m mirror  q quit",
+  ", . count  x erase  m mirror  u undo  ? all keys  q quit",
+]
+
+pub const phrase_help = [
+  ("arrows", "move the cursor on the floor"),
+  ("l  r", "place a left or right footprint, after the selected count"),
+  ("o", "hold for a count, after the selected one"),
+  ("s  h  p  t", "mark the footprint as a step, hop, point or touch"),
+  ("[  ]", "turn a quarter left or right on this count"),
+  (",  .  Home  End", "select a count"),
+  ("Enter", "move this count's footprint to the cursor"),
+  ("f", "swap this count's foot, or at Start the standing foot"),
+  ("x", "erase this count"),
+  ("m", "mirror: go over to the other side, or back"),
+]
+
+pub const common_help = [
+  ("PgUp  PgDn", "go to the previous or next one"),
+  ("n  N  D", "make a new one, name this one, or delete it"),
+  ("u  U", "undo, redo"),
+  ("q", "quit"),
 ]
 
 pub table phrase_action(key: Key) -> Action? {
@@ -30,4 +50,16 @@ pub table phrase_action(key: Key) -> Action? {
   :char('x') or :backspace => :draw(:erase)
   :char('m')               => :mirror
   else                     => none
+}
+
+pub table common_action(key: Key) -> Action? {
+  :page_up   => :previous_page
+  :page_down => :next_page
+  :char('n') => :new_page
+  :char('N') => :ask_name
+  :char('D') => :delete_page
+  :char('u') => :undo
+  :char('U') => :redo
+  :char('?') => :help
+  else       => none
 }

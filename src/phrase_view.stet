@@ -13,17 +13,18 @@ import ./words
 const resting_center = Spot { x: 0, y: 2 }
 
 pub fn show(app: App) {
-  passage = rehearse(app.shown_phrase())
+  shown = app.shown_phrase()
+  passage = rehearse(shown)
   ui.row(height: :fill, () => {
-    side = if app.side is :mirrored { "other side" } else { "as written" }
-    ui.panel("{app.phrase.name}, {side}", width: :fill, () => {
-      ui.canvas((edit frame) => draw_phrase(edit frame, passage, app.pen))
+    side = if app.place.side is :mirrored { "other side" } else { "as written" }
+    ui.panel("{shown.name}, {side}", width: :fill, () => {
+      ui.canvas((edit frame) => draw_phrase(edit frame, passage, app.place.pen))
     })
 
-    ui.panel("Counts", width: :fixed(30), () => count_list(passage, app.pen.selected))
+    ui.panel("Counts", width: :fixed(30), () => count_list(passage, app.place.pen.selected))
   })
 
-  ui.column(height: :fixed(3), padding: (1, 0), () => caption(passage, app.pen.selected))
+  ui.column(height: :fixed(3), padding: (1, 0), () => caption(passage, app.place.pen.selected))
 }
 
 fn draw_phrase(edit frame: Frame, passage: Passage, pen: Pen) {

@@ -7,23 +7,54 @@ import ./phrase_view
 
 // This runs again after every key, so change the state only inside a handler.
 pub fn show(edit app: App) {
-  handle_keys(edit app)
+  if app.dialog is none { handle_keys(edit app) }
+  header(app)
   phrase_view.show(app)
   ui.column(height: :fixed(2), padding: (1, 0), () => footer(app))
+
+  match app.dialog {
+    none => {}
+    some(:help) => help_dialog(edit app)
+    some(:naming(name)) => name_dialog(edit app, name)
+  }
 }
 
 // These keys are taken before the lists see them, since the arrows belong to the floor.
 fn handle_keys(edit app: App) {
   ui.intercept_keys(event => {
     :key(key, :plain) = event else return false
-    app.apply(keys.phrase_action(key) else return false)
+    app.apply(keys.phrase_action(key) else keys.common_action(key) else return false)
     true
   })
 
   if ui.is_pressed(:char('q')) { ui.quit() }
 }
 
+fn header(app: App) {
+  ui.label(" Phrase {app.place.phrase + 1} of {app.book.phrases.size}", style: Style { bold: true })
+}
+
 fn footer(app: App) {
   if not app.notice.is_empty() { return ui.text(app.notice, style: Style { bold: true }) }
   for line in keys.phrase_hints { ui.label(line, style: Style { dim: true }) }
+}
+
+fn help_dialog(edit app: App) {
+  ui.dialog("help", "Keys", width: :fixed(78), () => {
+    for (names, meaning) in keys.phrase_help { ui.label("{names.pad_end(17)}{meaning}") }
+    ui.separator()
+    for (names, meaning) in keys.common_help { ui.label("{names.pad_end(17)}{meaning}") }
+    if ui.is_pressed(:escape, help: "close") or ui.is_pressed(:char('?')) { app.dialog = none }
+    ui.key_help()
+  })
+}
+
+fn name_dialog(edit app: App, take name: Text) {
+  ui.dialog("naming", "Name", () => {
+    is_entered = ui.text_input("name", edit name, placeholder: app.shown_phrase().name)
+    app.dialog = :naming(name)
+    if is_entered { app.apply(:rename(name)) }
+    if ui.is_pressed(:escape, help: "keep the old name") { app.dialog = none }
+    ui.key_help()
+  })
 }

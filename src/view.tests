@@ -1,9 +1,12 @@
 // A Session runs the view with no terminal.
+import ./book { Book }
 import ./samples { threes }
 
 const up = "\x1b[A"
 const down = "\x1b[B"
 const left = "\x1b[D"
+const escape = "\x1b"
+const page_down = "\x1b[6~"
 const threes_keys = "{left}lh{up}{up}\x1b[Cr{down}l{up}{up}r"
 
 // Types the keys, and returns the text on the screen.
@@ -14,12 +17,12 @@ fn press(edit app: App, typed: Str, size: (Int, Int) = (80, 24)) -> Text {
 }
 
 fn screen_after(typed: Str) -> Text {
-  var app = App {}
+  var app = App.new(Book.new())
   press(edit app, typed)
 }
 
 test "the threes are typed in, drawn and written out" {
-  var app = App {}
+  var app = App.new(Book.new())
   screen = press(edit app, threes_keys)
   expect app.shown_phrase().counts == threes().counts
   expect screen.contains("[R↑s]") and screen.contains("Ends on the right")
@@ -50,7 +53,34 @@ test "a refusal is explained until the next key" {
   expect screen_after("h").contains("Select a count") and not screen_after("hr").contains("Select")
 }
 
+test "a new phrase asks for its name, in which letters aren't commands" {
+  expect screen_after("nq leap \r").contains("q leap, as written")
+  expect screen_after("n  \r").contains("Phrase 2, as written")
+  expect screen_after("Nxyz{escape}r").contains("Phrase 1, as written")
+}
+
+test "renaming the other side doesn't mirror the phrase" {
+  expect screen_after("rmN!\rm") == screen_after("rN!\r")
+}
+
+test "pages wrap around, and open at the last count" {
+  screen = screen_after("{threes_keys},,n\r{page_down}")
+  expect screen.contains("Phrase 1 of 2") and screen.contains("4. Step onto")
+}
+
+test "undo brings back an erased count or a deleted phrase, and redo reverses it" {
+  expect screen_after("{threes_keys}{each("x", "D")}u") == screen_after(threes_keys)
+  expect screen_after("{threes_keys}uuUU") == screen_after(threes_keys)
+  expect screen_after("rulU").contains("nothing to redo")
+  expect screen_after("m{up}u").contains("nothing to undo")
+}
+
+test "the help fits the screen, and closes" {
+  expect screen_after("?").contains("undo, redo") and not screen_after("?").contains("…")
+  expect screen_after("?r?") == screen_after("")
+}
+
 test "a screen of any size can be drawn" (columns: u8, rows: u8) {
-  var app = App {}
+  var app = App.new(Book.new())
   _ = press(edit app, threes_keys, (Int(columns), Int(rows)))
 }
