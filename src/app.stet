@@ -18,6 +18,7 @@ pub type App {
   pub dialog: Dialog? = none,
   // What to tell the teacher about her last action.
   pub notice: Text = "",
+  pub save_problem: Text? = none,
   earlier: List<Frozen<Version>> = [],
   undone: List<Frozen<Version>> = [],
 }

@@ -1,4 +1,5 @@
 // All of the teacher's work: her phrases, and the dances that she chains them into.
+import json { Json }
 import ./chain { ending_foot, joins }
 import ./phrase { Foot, Phrase, Side }
 
@@ -15,6 +16,8 @@ pub type Book { pub readonly phrases: List<Frozen<Phrase>>, pub readonly dances:
   claim every dance in @dances {
     every part in dance.parts { part.phrase < @phrases.size }
   }
+
+pub Book is Json { is_saved = true }
 
 pub data PhraseInUse { dance: Text }
 pub data WrongFoot { ends_on: Foot, requires: Foot }

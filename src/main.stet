@@ -1,28 +1,45 @@
-// footprints
+// footprints FOLDER
 //
-// Makes up dance steps on a floor grid, on the terminal.
+// Makes up dance steps on a floor grid, on the terminal, and keeps them in FOLDER.
 import cli
 import io
+import json
 import screen_io { ScreenIo }
 import terminal
 import extra/term_ui as ui
 import ./app { App }
-import ./book { Book }
+import ./storage { Storage }
 import ./view
 
-// Makes footprint charts for dance steps.
-data Options is cli.Cli {}
+// Makes footprint charts for dance steps, and keeps them in FOLDER. Press ? for the keys.
+data Options { folder: cli.File }
+
+Options is cli.Cli { folder as "FOLDER" }
 
 // How long the program has to finish after a signal such as SIGTERM.
 const time_to_stop = 5s
 
+const save_delay = 250ms
 const screen_options = ui.Options { uses_mouse: false, uses_alt: false }
 
+type Failure { message: LogLine }
+
+type State { app: App, storage: Storage }
+
+// The timer only runs while there's something to save, so a save that fails is tried again.
+fn autosave(edit state: State) {
+  if state.storage.is_behind(state.app.book) and ui.every("save", save_delay) {
+    state.app.save_problem = none
+    state.storage.save(state.app.book) catch e { state.app.save_problem = "{e}" }
+  }
+}
+
 // Takes over the terminal, runs the view until it ends, and then puts the terminal back.
-fn run_on_screen(edit app: App) -> ui.Ending {
+fn run_on_screen(edit state: State) -> ui.Ending {
   (ending, received) = terminal.full_screen(time_to_stop, screen => with ScreenIo = screen.io() {
-    ui.run(edit app, screen_options, (edit draft, edit provider) => with ui.View = edit provider {
-      view.show(edit draft)
+    ui.run(edit state, screen_options, (edit draft, edit provider) => with ui.View = edit provider {
+      view.show(edit draft.app)
+      autosave(edit draft)
     })
   })
 
@@ -31,11 +48,39 @@ fn run_on_screen(edit app: App) -> ui.Ending {
   ending
 }
 
+fn lock_folder(folder: Path) -> io.Lock {
+  io.make_folders(folder)
+  io.lock("{folder}/", 0s) catch io.Error { reason: :busy, .. } {
+    fail Failure { message: "that folder is already open in another window" }
+  }
+}
+
+fn run(folder: Path) -> ui.Ending {
+  _lock = lock_folder(folder)
+  opened = Storage.open(folder) catch json.Error(problem) {
+    fail Failure { message: "steps.json isn't a valid book of steps: {problem}" }
+  }
+
+  var state = State { app: App.new(opened.saved), storage: opened }
+  ending = run_on_screen(edit state) catch e {
+    fail Failure { message: "can't use the terminal: {e}" }
+  }
+
+  state.storage.save(state.app.book) catch e {
+    Console.print(storage.encode(state.app.book))
+    fail Failure { message: "can't save the steps, so they're printed above: {e}" }
+  }
+
+  ending
+}
+
 fn main() -> u8 {
-  _ = cli.read<Options>("footprints") catch e { return cli.report(e) }
-  var app = App.new(Book.new())
-  ending = run_on_screen(edit app) catch e {
-    return io.report(1, "footprints: can't use the terminal: {e}")
+  options = cli.read<Options>("footprints") catch e { return cli.report(e) }
+  ending = run(options.folder.path()) catch e {
+    return match e {
+      Failure(failure) => io.report(1, "footprints: {failure.message}")
+      io.Error(problem) => io.report(1, "footprints: {problem}")
+    }
   }
 
   match ending {

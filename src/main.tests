@@ -1,10 +1,11 @@
 // These tests run the real main on a fake terminal. Time is simulated, so waiting takes no time.
 import sockets { FakeSignals }
-import system { FakeEnv, FakeLog, FakeStdin, FakeStdout }
+import system { FakeDisk, FakeEnv, FakeLog, FakeStdin, FakeStdout }
 import unix { FakeTerminal }
 import extra/tui
 
-with Env = FakeEnv.new(),
+with Env = FakeEnv { vars: Map(), arguments: ["class"] },
+  Fs, Disk, FileInfo, FileControl = FakeDisk.new(),
   Log = FakeLog.new(),
   Signals = FakeSignals.new(),
   Stdin = FakeStdin { input: [], stays_open: true },
@@ -44,4 +45,14 @@ test "the terminal is put back after SIGTERM" {
 test "it says so if there's no terminal" {
   Terminal.attached = false
   expect main() == 1 and Log.lines.any(line => line.contains("can't use the terminal"))
+}
+
+test "steps that can't be saved are warned about, and printed at the end" {
+  run_as_written()
+  io.make_folders("class")
+  Fs.free_bytes = 0
+  Stdin.after(1s, "rp")
+  Stdin.after(2s, "q")
+  expect main() == 1
+  expect last_screen().contains("Not saved") and Stdout.out.contains(`"move": "point"`)
 }

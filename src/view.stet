@@ -31,6 +31,10 @@ fn handle_keys(edit app: App) {
 }
 
 fn header(app: App) {
+  if app.save_problem is some(problem) {
+    return ui.label(" Not saved: {problem}", style: Style { color: :red, bold: true })
+  }
+
   ui.label(" Phrase {app.place.phrase + 1} of {app.book.phrases.size}", style: Style { bold: true })
 }
 

@@ -1,0 +1,84 @@
+// These tests run the real main on a simulated machine, whose disk and power can fail.
+import json
+import extra/tui
+import server/scenarios {
+  HostProcess, becomes_true, power_loss, read_file, run_command, start_command, wait, write_file,
+}
+import ./book { Book }
+import ./main
+
+fn shows(program: HostProcess, text: Str) -> Bool {
+  becomes_true(2s, () => {
+    var pane = tui.Pane.new(80, 24, 0)
+    _ = pane.push(program.terminal_output().bytes)
+    pane.frame(0).text().contains(text)
+  })
+}
+
+fn open_class() -> HostProcess {
+  program = start_command("class", has_terminal: true)
+  expect shows(program, "Counts")
+  program
+}
+
+fn saved_counts() -> Size {
+  saved = read_file("class/steps.json") else return 0
+  json.decode_saved<Book>(saved).phrases[0].counts.size
+}
+
+test "work survives a power cut, without being asked to save" with scenarios {
+  scenarios.run(main.main, autostart: false, () => {
+    open_class().type_text("rlr")
+    wait(1s)
+    power_loss()
+    expect shows(open_class(), "3. Step onto the right foot")
+  })
+}
+
+test "the last keys are saved however the program is stopped" with scenarios {
+  scenarios.run(main.main, autostart: false, () => {
+    program = open_class()
+    program.type_text("rl")
+    wait(50ms)
+    match each(0..4) {
+      0 => program.type_text("q")
+      1 => program.type_text("\x03")
+      2 => program.signal(:term)
+      else => program.signal(:hup)
+    }
+
+    _ = program.wait_for_exit(10s)
+    expect saved_counts() == 2
+  })
+}
+
+test "whatever fails, the file holds the old steps or the new" with scenarios {
+  scenarios.run(main.main, autostart: false, () => {
+    first = open_class()
+    first.type_text("rq")
+    expect first.wait_for_exit(1s) == 0
+
+    result = simulate(() => run_command("class", input: "lrq", has_terminal: true))
+    expect saved_counts() == 3 or result.exit_code != 0 and saved_counts() == 1
+  })
+}
+
+test "a second copy is turned away while the first is open" with scenarios {
+  scenarios.run(main.main, autostart: false, () => {
+    first = open_class()
+    second = start_command("class", has_terminal: true)
+    first.type_text("r")
+    second.type_text("rlrq")
+    expect second.wait_for_exit(1s) == 1 and shows(second, "already open")
+    first.type_text("q")
+    expect first.wait_for_exit(1s) == 0 and saved_counts() == 1
+  })
+}
+
+test "a file that isn't a book is left alone" with scenarios {
+  scenarios.run(main.main, autostart: false, () => {
+    write_file("class/steps.json", "shopping list")
+    result = run_command("class", input: "rq", has_terminal: true)
+    expect result.exit_code == 1 and read_file("class/steps.json") == "shopping list"
+  })
+}

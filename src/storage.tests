@@ -1,0 +1,45 @@
+import system { FakeDisk }
+import ./book { Part }
+import ./phrase { Phrase }
+import ./samples { two_phrases }
+
+with Fs, Disk, FileInfo, FileControl = FakeDisk.new()
+
+fn opened() -> Storage {
+  io.make_folders("class")
+  Storage.open("class")
+}
+
+test "a book is the same after it's saved and opened again" (written: Phrase) {
+  run_as_written()
+  var book = two_phrases(), storage = opened()
+  book.set_phrase(1, written)
+  book.insert_part(0, 0, Part { phrase: 1, side: :mirrored })
+  storage.save(book)
+  expect opened().saved == book
+}
+
+test "a file that someone else has changed isn't overwritten" {
+  var storage = opened()
+  storage.save(two_phrases())
+  io.save("class/steps.json", "theirs")
+  expect storage.save(Book.new()) fails io.Error { reason: :changed, .. }
+  expect io.read_text("class/steps.json") == "theirs"
+}
+
+test "a file that's damaged, off the floor or inconsistent is refused" {
+  var book = two_phrases()
+  book.insert_part(0, 0, Part { phrase: 1, side: :mirrored })
+  (good, bad) = each(
+    (`"hop"`, `"skip"`),
+    (`"y": 3`, `"y": 10000`),
+    (`"turn": 1`, `"turn": 5`),
+    (`"phrase": 1`, `"phrase": 2`),
+    (`"starts_on"`, `"start_on"`),
+    ("]", ""),
+  )
+
+  io.make_folders("class")
+  io.save("class/steps.json", encode(book).replace(good, bad))
+  expect Storage.open("class") fails json.Error { .. }
+}
