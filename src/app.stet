@@ -1,14 +1,25 @@
 // The state of the interface, and what the teacher can do to it. This module knows nothing about
 // keys or the screen.
 import unicode
+import ./arranger { Arranger, Change }
 import ./book { Book, Part }
 import ./pen { Pen, Stroke }
 import ./phrase { Phrase, Side }
+import ./words
+
+// A page is one phrase or one dance, depending on the screen.
+pub type Screen = phrases | dances
 
 // Where the teacher is in the book.
-pub data Place { phrase: Size = 0, side: Side = :as_written, pen: Pen = Pen {} }
+pub data Place {
+  screen: Screen = :phrases,
+  phrase: Size = 0,
+  side: Side = :as_written,
+  pen: Pen = Pen {},
+  arranger: Arranger = Arranger {},
+}
 
-pub type Dialog = help | naming(Text)
+pub type Dialog = help | naming(Text) | choosing_part(Size)
 
 data Version { book: Book, place: Place }
 
@@ -26,6 +37,10 @@ pub type App {
 pub type Action =
   | draw(Stroke)
   | mirror
+  | arrange(Change)
+  | ask_part
+  | add_chosen_part
+  | switch_screen
   | previous_page
   | next_page
   | new_page
@@ -39,6 +54,7 @@ pub type Action =
 pub fn App.new(take book: Book) -> App {
   var app = App { book }
   app.open_phrase(0)
+  app.open_dance(0)
   app
 }
 
@@ -46,20 +62,35 @@ pub fn App.shown_phrase(self) -> Phrase {
   @book.phrase_for(Part { phrase: @place.phrase, side: @place.side })
 }
 
+pub fn App.page_name(self) -> Text {
+  match @place.screen {
+    :phrases => @book.phrases[@place.phrase].name
+    :dances => @book.dances[@place.arranger.dance].name
+  }
+}
+
+pub fn App.can_add(self, part: Part) -> Bool {
+  @book.misfit(@place.arranger.dance, @place.arranger.selected, part) is none
+}
+
 pub fn App.apply(edit self, action: Action) {
   @notice.clear()
-  @dialog = none
+  closed = @dialog.take()
   before = Version { book: @book, place: @place }
   match action {
     :undo => return @undo()
     :redo => return @redo()
     :draw(stroke) => @draw(stroke)
     :mirror => @mirror()
+    :arrange(change) => @arrange(change)
+    :ask_part => @ask_part()
+    :add_chosen_part => if closed is some(:choosing_part(row)) { @add_part(@book.all_parts()[row]) }
+    :switch_screen => @place.screen = if @place.screen is :phrases { :dances } else { :phrases }
     :previous_page => @turn_page(-1)
     :next_page => @turn_page(1)
     :new_page => @new_page()
     :delete_page => @delete_page()
-    :ask_name => @dialog = :naming(@shown_phrase().name)
+    :ask_name => @dialog = :naming(@page_name())
     :rename(name) => @rename(unicode.trim(name))
     :help => @dialog = :help
   }
@@ -94,35 +125,80 @@ fn App.mirror(edit self) {
   @place.pen.cursor = @place.pen.cursor.mirrored()
 }
 
+fn App.arrange(edit self, change: Change) {
+  @place.arranger.apply(edit @book, change) catch arranger.NoPartSelected(_) {
+    @notice = "Select a part first, or add one with a."
+  }
+}
+
+// Offers the phrase that's open, on the side that joins.
+fn App.ask_part(edit self) {
+  row = @book.all_parts().find_where(part => part.phrase == @place.phrase and @can_add(part))
+  @dialog = :choosing_part(row else panic("one side of a phrase always joins"))
+}
+
+fn App.add_part(edit self, part: Part) {
+  @place.arranger.add(edit @book, part) catch wrong {
+    @notice = "{words.bad_join(wrong.first, wrong.second)} Its other side would join."
+  }
+}
+
 // Opens it at its last count, ready for the next.
 fn App.open_phrase(edit self, index: Size) {
-  @place = Place { phrase: index }
+  @place = Place { ..@place, phrase: index, side: :as_written, pen: Pen {} }
   opened = @shown_phrase()
   @place.pen.select(opened, opened.counts.size)
 }
 
+fn App.open_dance(edit self, index: Size) { @place.arranger = Arranger.open(@book, index) }
+
 fn App.turn_page(edit self, pages: Int) {
-  @open_phrase((@place.phrase + pages).floor_mod(@book.phrases.size))
+  match @place.screen {
+    :phrases => @open_phrase((@place.phrase + pages).floor_mod(@book.phrases.size))
+    :dances => @open_dance((@place.arranger.dance + pages).floor_mod(@book.dances.size))
+  }
 }
 
 fn App.new_page(edit self) {
-  @book.add_phrase()
-  @open_phrase(@book.phrases.size - 1)
+  match @place.screen {
+    :phrases => {
+      @book.add_phrase()
+      @open_phrase(@book.phrases.size - 1)
+    }
+    :dances => {
+      @book.add_dance()
+      @open_dance(@book.dances.size - 1)
+    }
+  }
+
   @dialog = :naming("")
 }
 
 fn App.delete_page(edit self) {
-  name = @shown_phrase().name
-  @book.remove_phrase(@place.phrase) catch in_use {
-    return @notice.add("{name} is part of {in_use.dance}, so take it out of that first.")
+  name = @page_name()
+  match @place.screen {
+    :phrases => {
+      @book.remove_phrase(@place.phrase) catch in_use {
+        return @notice.add("{name} is part of {in_use.dance}, so take it out of that first.")
+      }
+
+      @open_phrase(min(@place.phrase, @book.phrases.size - 1))
+    }
+    :dances => {
+      @book.remove_dance(@place.arranger.dance)
+      @open_dance(min(@place.arranger.dance, @book.dances.size - 1))
+    }
   }
 
-  @open_phrase(min(@place.phrase, @book.phrases.size - 1))
   @notice = "Deleted {name}. Press u to bring it back."
 }
 
 // A blank name leaves the old one.
 fn App.rename(edit self, name: Str) {
   if name.is_empty() { return }
-  @book.set_phrase(@place.phrase, Phrase { ..@book.phrases[@place.phrase].value, name })
+  match @place.screen {
+    :phrases =>
+      @book.set_phrase(@place.phrase, Phrase { ..@book.phrases[@place.phrase].value, name })
+    :dances => @book.rename_dance(@place.arranger.dance, name)
+  }
 }

@@ -1,7 +1,7 @@
 // All of the teacher's work: her phrases, and the dances that she chains them into.
 import json { Json }
-import ./chain { ending_foot, joins }
-import ./phrase { Foot, Phrase, Side }
+import ./chain { joins }
+import ./phrase { Phrase, Side }
 
 // A part refers to its phrase by position, so that a correction reaches every dance that uses it.
 pub data Part { phrase: Size, side: Side }
@@ -20,7 +20,7 @@ pub type Book { pub readonly phrases: List<Frozen<Phrase>>, pub readonly dances:
 pub Book is Json { is_saved = true }
 
 pub data PhraseInUse { dance: Text }
-pub data WrongFoot { ends_on: Foot, requires: Foot }
+pub data WrongFoot { first: Phrase, second: Phrase }
 
 pub fn Book.new() -> Book {
   Book { phrases: [empty_phrase("Phrase 1")], dances: [Dance { name: "Dance 1" }] }
@@ -93,14 +93,23 @@ pub fn Book.phrases_in(self, dance: Dance) -> List<Phrase> {
   dance.parts.map(part => @phrase_for(part))
 }
 
+// Returns both sides of every phrase.
+pub fn Book.all_parts(self) -> List<Part> {
+  var parts = List<Part>()
+  for phrase in 0..@phrases.size {
+    for side in Side.all { parts.push(Part { phrase, side }) }
+  }
+
+  parts
+}
+
 // Says why the part can't go at this position, if it doesn't join the one before.
 pub fn Book.misfit(self, dance: Size, at: Size, part: Part) -> WrongFoot? {
   require dance < @dances.size and at <= @dances[dance].parts.size and part.phrase < @phrases.size
 
   if at == 0 { return none }
   (first, second) = (@phrase_for(@dances[dance].parts[at - 1]), @phrase_for(part))
-  if joins(first, second) { return none }
-  WrongFoot { ends_on: ending_foot(first), requires: second.starts_on }
+  if joins(first, second) { none } else { WrongFoot { first, second } }
 }
 
 pub fn Book.insert_part(edit self, dance: Size, at: Size, part: Part) {

@@ -3,10 +3,7 @@ import ./samples { corner, threes, two_phrases }
 test "a part is only added where it joins the one before" {
   var book = two_phrases()
   book.insert_part(0, 0, Part { phrase: 0, side: :as_written })
-  expect book.insert_part(0, 1, Part { phrase: 1, side: :as_written }) fails WrongFoot {
-    ends_on: :right,
-    requires: :left,
-  }
+  expect book.insert_part(0, 1, Part { phrase: 1, side: :as_written }) fails WrongFoot { .. }
 
   book.insert_part(0, 1, Part { phrase: 1, side: :mirrored })
   expect book.phrases_in(book.dances[0]) == [threes(), corner().mirrored()]

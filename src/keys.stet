@@ -1,13 +1,13 @@
 // What each key does.
 import extra/tui { Key }
-import ./app { Action }
+import ./app { Action, Screen }
 
-pub const phrase_hints = [
+const phrase_hints = [
   "arrows cursor  l r place a foot  s h p t step hop point touch  [ ] turn",
-  ", . count  x erase  m mirror  u undo  ? all keys  q quit",
+  ", . count  x erase  m mirror  u undo  Tab dances  ? all keys  q quit",
 ]
 
-pub const phrase_help = [
+const phrase_help = [
   ("arrows", "move the cursor on the floor"),
   ("l  r", "place a left or right footprint, after the selected count"),
   ("o", "hold for a count, after the selected one"),
@@ -20,14 +20,41 @@ pub const phrase_help = [
   ("m", "mirror: go over to the other side, or back"),
 ]
 
+const dance_hints = [
+  "a add a phrase  , . part  m mirror it  x remove it  arrows scroll",
+  "u undo  Tab phrases  ? all keys  q quit",
+]
+
+const dance_help = [
+  ("a", "add a phrase, after the selected part"),
+  (",  .  Home  End", "select a part"),
+  ("m", "dance this part on its other side"),
+  ("x", "remove this part from the dance"),
+  ("arrows", "scroll the floor"),
+]
+
 pub const common_help = [
-  ("PgUp  PgDn", "go to the previous or next one"),
+  ("Tab", "switch between phrases and dances"),
+  ("PgUp  PgDn", "go to the previous or next phrase or dance"),
   ("n  N  D", "make a new one, name this one, or delete it"),
   ("u  U", "undo, redo"),
   ("q", "quit"),
 ]
 
-pub table phrase_action(key: Key) -> Action? {
+pub fn hints(screen: Screen) -> [Str] {
+  if screen is :phrases { phrase_hints } else { dance_hints }
+}
+
+pub fn help(screen: Screen) -> [(Str, Str)] {
+  if screen is :phrases { phrase_help } else { dance_help }
+}
+
+pub fn action(screen: Screen, key: Key) -> Action? {
+  own = if screen is :phrases { phrase_action(key) } else { dance_action(key) }
+  own else common_action(key)
+}
+
+table phrase_action(key: Key) -> Action? {
   :up                      => :draw(:move_cursor(:front))
   :down                    => :draw(:move_cursor(:back))
   :left                    => :draw(:move_cursor(:left))
@@ -52,7 +79,23 @@ pub table phrase_action(key: Key) -> Action? {
   else                     => none
 }
 
-pub table common_action(key: Key) -> Action? {
+table dance_action(key: Key) -> Action? {
+  :up                      => :arrange(:scroll(:front))
+  :down                    => :arrange(:scroll(:back))
+  :left                    => :arrange(:scroll(:left))
+  :right                   => :arrange(:scroll(:right))
+  :char(',')               => :arrange(:previous)
+  :char('.')               => :arrange(:next)
+  :home                    => :arrange(:first)
+  :end                     => :arrange(:last)
+  :char('m')               => :arrange(:mirror)
+  :char('x') or :backspace => :arrange(:remove)
+  :char('a')               => :ask_part
+  else                     => none
+}
+
+table common_action(key: Key) -> Action? {
+  :tab       => :switch_screen
   :page_up   => :previous_page
   :page_down => :next_page
   :char('n') => :new_page

@@ -57,7 +57,10 @@ pub proof fn mirroring_twice_restores(phrase: Phrase) {
   claim phrase.mirrored().mirrored() == phrase
 }
 
-pub type Side = as_written | mirrored
+pub table Side | words: Str {
+  as_written   | "as written"
+  mirrored     | "other side"
+}
 
 pub fn Side.other(self) -> Side {
   if self is :as_written { :mirrored } else { :as_written }

@@ -16,8 +16,7 @@ pub fn show(app: App) {
   shown = app.shown_phrase()
   passage = rehearse(shown)
   ui.row(height: :fill, () => {
-    side = if app.place.side is :mirrored { "other side" } else { "as written" }
-    ui.panel("{shown.name}, {side}", width: :fill, () => {
+    ui.panel("{shown.name}, {app.place.side.words}", width: :fill, () => {
       ui.canvas((edit frame) => draw_phrase(edit frame, passage, app.place.pen))
     })
 

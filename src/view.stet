@@ -2,6 +2,7 @@
 import extra/term_ui as ui
 import extra/tui { Style }
 import ./app { App }
+import ./dance_view
 import ./keys
 import ./phrase_view
 
@@ -9,13 +10,18 @@ import ./phrase_view
 pub fn show(edit app: App) {
   if app.dialog is none { handle_keys(edit app) }
   header(app)
-  phrase_view.show(app)
+  match app.place.screen {
+    :phrases => phrase_view.show(app)
+    :dances => dance_view.show(app)
+  }
+
   ui.column(height: :fixed(2), padding: (1, 0), () => footer(app))
 
   match app.dialog {
     none => {}
     some(:help) => help_dialog(edit app)
     some(:naming(name)) => name_dialog(edit app, name)
+    some(:choosing_part(row)) => dance_view.part_dialog(edit app, row)
   }
 }
 
@@ -23,7 +29,7 @@ pub fn show(edit app: App) {
 fn handle_keys(edit app: App) {
   ui.intercept_keys(event => {
     :key(key, :plain) = event else return false
-    app.apply(keys.phrase_action(key) else keys.common_action(key) else return false)
+    app.apply(keys.action(app.place.screen, key) else return false)
     true
   })
 
@@ -35,17 +41,25 @@ fn header(app: App) {
     return ui.label(" Not saved: {problem}", style: Style { color: :red, bold: true })
   }
 
-  ui.label(" Phrase {app.place.phrase + 1} of {app.book.phrases.size}", style: Style { bold: true })
+  (phrase, dance) = (app.place.phrase + 1, app.place.arranger.dance + 1)
+  ui.row(gap: 1, () => {
+    tab(" Phrase {phrase} of {app.book.phrases.size} ", app.place.screen is :phrases)
+    tab(" Dance {dance} of {app.book.dances.size} ", app.place.screen is :dances)
+  })
+}
+
+fn tab(title: Str, is_open: Bool) {
+  ui.label(title, style: Style { reverse: is_open, dim: not is_open })
 }
 
 fn footer(app: App) {
   if not app.notice.is_empty() { return ui.text(app.notice, style: Style { bold: true }) }
-  for line in keys.phrase_hints { ui.label(line, style: Style { dim: true }) }
+  for line in keys.hints(app.place.screen) { ui.label(line, style: Style { dim: true }) }
 }
 
 fn help_dialog(edit app: App) {
   ui.dialog("help", "Keys", width: :fixed(78), () => {
-    for (names, meaning) in keys.phrase_help { ui.label("{names.pad_end(17)}{meaning}") }
+    for (names, meaning) in keys.help(app.place.screen) { ui.label("{names.pad_end(17)}{meaning}") }
     ui.separator()
     for (names, meaning) in keys.common_help { ui.label("{names.pad_end(17)}{meaning}") }
     if ui.is_pressed(:escape, help: "close") or ui.is_pressed(:char('?')) { app.dialog = none }
@@ -55,7 +69,7 @@ fn help_dialog(edit app: App) {
 
 fn name_dialog(edit app: App, take name: Text) {
   ui.dialog("naming", "Name", () => {
-    is_entered = ui.text_input("name", edit name, placeholder: app.shown_phrase().name)
+    is_entered = ui.text_input("name", edit name, placeholder: app.page_name())
     app.dialog = :naming(name)
     if is_entered { app.apply(:rename(name)) }
     if ui.is_pressed(:escape, help: "keep the old name") { app.dialog = none }

@@ -75,6 +75,36 @@ test "undo brings back an erased count or a deleted phrase, and redo reverses it
   expect screen_after("m{up}u").contains("nothing to undo")
 }
 
+test "a dance offers the side that joins, and crosses the floor" {
+  screen = screen_after("{threes_keys}\ta\ra\r")
+  expect screen.contains("1 L→R Phrase 1") and screen.contains("2 R→L Phrase 1")
+  expect screen.contains("8 counts") and screen.contains("Ends on the left foot")
+}
+
+test "the side that doesn't join is marked, and refused with the reason" {
+  expect screen_after("{threes_keys}\ta\ra").contains("as written (wrong foot)")
+  screen = screen_after("{threes_keys}\ta\ra{up}\r")
+  expect screen.contains("ends on the right foot, but the next phrase starts on the left.")
+  expect screen.contains("4 counts")
+}
+
+test "an edit that spoils a join is shown, and mirroring the part mends it" {
+  spoiled = "{threes_keys}\ta\ra\r\tl\t"
+  expect screen_after(spoiled).contains("Part 2 doesn't join")
+  expect screen_after(spoiled).contains("Mirror part 2 with m")
+  expect screen_after("{spoiled}m").contains("10 counts")
+}
+
+test "a phrase that's in a dance isn't deleted" {
+  expect screen_after("r\ta\r\tD").contains("Phrase 1 is part of Dance 1")
+  expect screen_after("r\ta\rx\tD").contains("Deleted Phrase 1")
+}
+
+test "dances are made, named and deleted as phrases are" {
+  expect screen_after("\tnReel\r").contains("╭ Reel")
+  expect screen_after("\tnReel\rD").contains("Dance 1 of 1")
+}
+
 test "the help fits the screen, and closes" {
   expect screen_after("?").contains("undo, redo") and not screen_after("?").contains("…")
   expect screen_after("?r?") == screen_after("")
@@ -82,5 +112,15 @@ test "the help fits the screen, and closes" {
 
 test "a screen of any size can be drawn" (columns: u8, rows: u8) {
   var app = App.new(Book.new())
-  _ = press(edit app, threes_keys, (Int(columns), Int(rows)))
+  size = (Int(columns), Int(rows))
+  _ = press(edit app, threes_keys, size)
+  _ = press(edit app, "\ta\ra\ra", size)
+}
+
+test "no keys on any screen lead to a panic" (choices: List<u8>) {
+  pool: List<Str> = [up, down, left, escape, page_down, "\t", "\r", "a\r", "n\r"]
+  letters = "lrohpt[]f,.xmaDNuU?".char_list().map(char => "{char}")
+  all = pool.map(key => "{key}") + letters
+  var app = App.new(Book.new())
+  _ = press(edit app, choices.map(choice => all[choice % all.size]).join(""))
 }

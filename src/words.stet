@@ -1,7 +1,8 @@
 // Writes movements out as a teacher would call them.
+import ./chain { ending_foot }
 import ./dancer { Beat, Dancer }
 import ./floor { Stride, Turn }
-import ./phrase { Footprint }
+import ./phrase { Footprint, Phrase }
 
 pub fn stance(dancer: Dancer) -> Text {
   "on the {dancer.weight.name} foot, facing {dancer.facing.words}"
@@ -29,6 +30,11 @@ pub fn warning(beat: Beat) -> Text? {
 
   if not beat.is_flagged() { return none }
   "The {beat.before.weight.name} foot bears the weight, so it needs a hop or a transfer to move."
+}
+
+pub fn bad_join(first: Phrase, second: Phrase) -> Text {
+  "{first.name} ends on the {ending_foot(first).name} foot, "
+    + "but the next phrase starts on the {second.starts_on.name}."
 }
 
 fn verb(beat: Beat, footprint: Footprint) -> Str {
