@@ -46,7 +46,7 @@ fn draw_dance(edit frame: Frame, passages: [Passage], arranger: Arranger) {
     weight: dancer.weight,
   }
 
-  whole = Area.around(scene.marks)
+  whole = Area.around(scene.marks.map(mark => mark.spot))
   zoom: Zoom = if fits(frame, :near, whole) { :near } else { :far }
   center = if fits(frame, zoom, whole) { whole.center() } else { dancer.standing_spot() }
   scrolled = Spot { x: center.x + arranger.scroll.x, y: center.y + arranger.scroll.y }

@@ -35,16 +35,16 @@ pub fn chart_marks(start: Dancer, beats: [Beat], first_number: Size) -> List<Mar
 // A rectangle of squares, which includes both corners.
 pub data Area { low: Spot, high: Spot }
 
-// Returns the smallest area that has all of the marks in it.
-pub fn Area.around(marks: [Mark]) -> Area {
-  require marks.size > 0
+// Returns the smallest area that has all of the spots in it.
+pub fn Area.around(spots: [Spot]) -> Area {
+  require spots.size > 0
 
-  claim every mark in marks { result.has(mark.spot) }
+  claim every spot in spots { result.has(spot) }
 
-  var low = marks[0].spot, high = low
-  for mark in marks {
-    low = Spot { x: min(low.x, mark.spot.x), y: min(low.y, mark.spot.y) }
-    high = Spot { x: max(high.x, mark.spot.x), y: max(high.y, mark.spot.y) }
+  var low = spots[0], high = low
+  for spot in spots {
+    low = Spot { x: min(low.x, spot.x), y: min(low.y, spot.y) }
+    high = Spot { x: max(high.x, spot.x), y: max(high.y, spot.y) }
   }
 
   Area { low, high }

@@ -1,0 +1,54 @@
+import ./dancer { rehearse }
+import ./marks { chart_marks }
+import ./phrase { Footprint, Phrase }
+import ./samples { put }
+
+fn mark_at(x: Int, y: Int) -> Mark { Mark { spot: Spot { x, y }, foot: :left, facing: :front } }
+
+fn overlap(a: Slot, b: Slot) -> Bool {
+  a.x < b.x + b.size and b.x < a.x + a.size and a.y < b.y + b.size and b.y < a.y + a.size
+}
+
+type Near = Int where -1 <= it <= 1
+
+test "each footprint is inside its own square, and none hides another" (
+  places: List<(Near, Near)>,
+) {
+  marks = [mark_at(0, 0)] + places.map(((x, y)) => mark_at(x, y))
+  area = diagram_area(marks.map(mark => mark.spot))
+  found = slots(area, marks)
+  expect found.size == marks.size
+  for i, slot in found {
+    (x, y) = corner(area, marks[i].spot)
+    expect area.has(marks[i].spot) and slot.size > 0
+    expect x <= slot.x <= x + square - slot.size and y <= slot.y <= y + square - slot.size
+    expect not found[..i].any(other => overlap(slot, other))
+  }
+}
+
+test "the front of the room is at the top, and the right wall on the right" {
+  marks = [mark_at(-2, 4), mark_at(2, 0)]
+  expect slots(diagram_area(marks.map(mark => mark.spot)), marks)
+    == [Slot { x: 0, y: 0, size: 120 }, Slot { x: 480, y: 480, size: 120 }]
+}
+
+test "every foot, movement, facing and flag has a symbol of its own" {
+  var seen = Set<Text>()
+  for foot in Foot.all {
+    for move in Move.all {
+      base = Mark { ..mark_at(0, 0), foot, move, number: 1 }
+      for mark in [base, Mark { ..base, facing: :right }, Mark { ..base, is_flagged: true }] {
+        seen.add(symbol(mark).text())
+      }
+    }
+  }
+
+  expect seen.size == 24
+}
+
+test "a drawing of the whole floor is still small" {
+  counts: List<Footprint?> = [put(:right, :step, 9999, 9999), put(:left, :step, -9999, -9999)]
+  passage = rehearse(Phrase { name: "Far", counts })
+  marks = chart_marks(passage.start, passage.beats, 1)
+  expect diagram(diagram_area(marks.map(mark => mark.spot)), marks, []).text().size < 4000
+}
