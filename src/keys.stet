@@ -1,10 +1,10 @@
-// What each key does.
+// What each key does, apart from P and q, which need more than the app's state.
 import extra/tui { Key }
 import ./app { Action, Screen }
 
 const phrase_hints = [
   "arrows cursor  l r place a foot  s h p t step hop point touch  [ ] turn",
-  ", . count  x erase  m mirror  u undo  Tab dances  ? all keys  q quit",
+  ", . count  x erase  m mirror  u undo  Tab dances  P print  ? keys  q quit",
 ]
 
 const phrase_help = [
@@ -22,7 +22,7 @@ const phrase_help = [
 
 const dance_hints = [
   "a add a phrase  , . part  m mirror it  x remove it  arrows scroll",
-  "u undo  Tab phrases  ? all keys  q quit",
+  "u undo  Tab phrases  P print  ? keys  q quit",
 ]
 
 const dance_help = [
@@ -38,7 +38,8 @@ pub const common_help = [
   ("PgUp  PgDn", "go to the previous or next phrase or dance"),
   ("n  N  D", "make a new one, name this one, or delete it"),
   ("u  U", "undo, redo"),
-  ("q", "quit"),
+  ("P", "print the charts of every phrase and dance"),
+  ("q", "quit (your work is saved as you go)"),
 ]
 
 pub fn hints(screen: Screen) -> [Str] {

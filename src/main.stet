@@ -8,6 +8,7 @@ import screen_io { ScreenIo }
 import terminal
 import extra/term_ui as ui
 import ./app { App }
+import ./handout { Handout }
 import ./storage { Storage }
 import ./view
 
@@ -34,11 +35,29 @@ fn autosave(edit state: State) {
   }
 }
 
+// Returns what to tell the teacher.
+fn print_charts(state: State) -> Text {
+  handout = Handout.new(state.app.book)
+  if handout.chart_count == 0 { return "There's nothing to print yet." }
+
+  path = state.storage.save_charts(handout.page().text()) catch e {
+    return "Can't print the charts: {e}"
+  }
+
+  var summary = handout.chart_count.with_noun("chart", "charts")
+  if handout.warning_count > 0 {
+    summary.add(" with {handout.warning_count.with_noun("warning", "warnings")}")
+  }
+
+  "Printed {summary}. To put them on paper, open {path.display()} in a browser."
+}
+
 // Takes over the terminal, runs the view until it ends, and then puts the terminal back.
 fn run_on_screen(edit state: State) -> ui.Ending {
   (ending, received) = terminal.full_screen(time_to_stop, screen => with ScreenIo = screen.io() {
     ui.run(edit state, screen_options, (edit draft, edit provider) => with ui.View = edit provider {
       view.show(edit draft.app)
+      if ui.is_pressed(:char('P')) { draft.app.notice = print_charts(draft) }
       autosave(edit draft)
     })
   })

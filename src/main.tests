@@ -56,3 +56,28 @@ test "steps that can't be saved are warned about, and printed at the end" {
   expect main() == 1
   expect last_screen().contains("Not saved") and Stdout.out.contains(`"move": "point"`)
 }
+
+test "P prints the charts, and says where they are and whether any count is flagged" {
+  run_as_written()
+  Stdin.after(1s, "rrP")
+  Stdin.after(2s, "q")
+  expect main() == 0
+  expect last_screen().contains("Printed 2 charts with 2 warnings")
+  expect last_screen().contains("class/charts.html")
+  expect io.read_text("class/charts.html").contains("Chart 2. Phrase 1, other side")
+}
+
+test "P prints nothing for an empty book, or when it's typed in a name" {
+  run_as_written()
+  Stdin.after(1s, each("P", "rNP\r"))
+  Stdin.after(2s, "q")
+  expect main() == 0 and not io.exists("class/charts.html")
+}
+
+test "it says so if the charts can't be written" {
+  run_as_written()
+  io.make_folders("class/charts.html")
+  Stdin.after(1s, "rP")
+  Stdin.after(2s, "q")
+  expect main() == 0 and last_screen().contains("Can't print the charts")
+}

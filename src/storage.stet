@@ -1,10 +1,10 @@
-// Keeps the book in steps.json, in the teacher's folder.
+// Keeps the book in steps.json, and its charts in charts.html, in the teacher's folder.
 import io
 import json
 import ./book { Book }
 
 pub type Storage {
-  pub readonly folder: Path,
+  folder: Path,
   pub readonly saved: Book,
   // What the file may hold without someone else having changed it, where none is no file. There
   // can be several, since a save that reports a failure may still have been written.
@@ -34,6 +34,13 @@ pub fn Storage.save(edit self, book: Book) {
   })
 
   (@saved, @own_contents) = (book, [contents])
+}
+
+// Returns where they were saved.
+pub fn Storage.save_charts(self, page: Str) -> Path {
+  path: Path = "{@folder}/charts.html"
+  io.save(path, page)
+  path
 }
 
 pub fn encode(book: Book) -> Text { json.pretty(json.encode(book)) + "\n" }

@@ -1,0 +1,83 @@
+import ./book { Part }
+import ./samples { put, threes, two_phrases }
+
+fn book_of(written: Phrase) -> Book {
+  var book = Book.new()
+  book.set_phrase(0, written)
+  book
+}
+
+fn printed(book: Book) -> Text { Handout.new(book).page().into_text() }
+
+// Returns what's between each `open` and the `close` after it.
+fn between(text: Str, open: Str, close: Str) -> List<Text> {
+  text.split_text(open).list()[1..].map(piece => "{piece.cut_text(close).0}")
+}
+
+// Returns the numbers that are drawn on footprints.
+fn drawn_numbers(html: Str) -> List<Int> {
+  between(html, "<text transform", "</text>").filter_map(tag => tag.cut_last('>').1?.to_int())
+}
+
+fn written_numbers(html: Str) -> List<Int> {
+  between(html, "<li value=", ">").filter_map(value => value.trim_chars(ascii_set(`'"`)).to_int())
+}
+
+test "a phrase is printed for both sides, with the words under each drawing" {
+  page = printed(book_of(threes()))
+  expect between(page, "<h2>", "</h2>")
+    == ["Chart 1. Threes, as written", "Chart 2. Threes, other side"]
+  captions = between(page, "</svg>\n<figcaption>", "</figcaption>")
+  expect captions[0].contains("Step onto the right foot, 2 forward and 1 left.")
+  expect captions[1].contains("Step onto the left foot, 2 forward and 1 right.")
+  expect captions[1].starts_with("<p>Start on the right foot, facing the front.")
+  expect captions[1].ends_with("End on the left foot, facing the front.</p>")
+}
+
+test "every footprint is drawn, every count is written, and every flag is on both" (
+  written: Phrase,
+) {
+  page = printed(book_of(written))
+  all = List.filled_by(written.counts.size, i => i + 1)
+  placed = all.filter(number => written.counts[number - 1] is not none)
+  expect written_numbers(page) == all + all and drawn_numbers(page) == placed + placed
+
+  flags = 2 * rehearse(written).flag_count()
+  expect page.count("<b class='warning'>! The") == flags and page.count(">!</text>") == flags
+}
+
+test "a long phrase carries on in another chart, from where the last ended" {
+  counts = threes().counts + List.filled(4, none) + [put(:left, :step, 0, 4)]
+  charts = between(printed(book_of(Phrase { name: "Long", counts })), "<figure", "</figure>")
+  expect charts.size == 4 and drawn_numbers(charts[0]) == [1, 2, 3, 4]
+  expect drawn_numbers(charts[1]) == [9] and written_numbers(charts[1]) == [9]
+  expect charts[1].contains("Start on the right foot")
+}
+
+test "a dance has a floor plan, and its counts run on from part to part" {
+  var book = two_phrases()
+  book.insert_part(0, 0, Part { phrase: 1, side: :as_written })
+  book.insert_part(0, 1, Part { phrase: 0, side: :as_written })
+  dance = between(printed(book), "<h1>Dance 1", "</section>")[0]
+  expect between(dance, "<h2>", "</h2>")
+    == ["Floor plan", "Chart 5. Part 1, Corner, as written", "Chart 6. Part 2, Threes, as written"]
+  expect drawn_numbers(dance) == [1, 2, 1, 3, 4, 5, 6, 7]
+  expect written_numbers(dance) == [1, 2, 3, 4, 5, 6, 7]
+  expect dance.contains("End on the right foot, facing the right wall.")
+
+  book.mirror_part(0, 1)
+  broken = between(printed(book), "<h1>Dance 1", "</section>")[0]
+  expect written_numbers(broken) == [1, 2, 3] and broken.contains("part 2 of 2")
+  expect Handout.new(book).warning_count == 1
+}
+
+test "a dance of empty phrases has only a floor plan" {
+  var book = Book.new()
+  book.insert_part(0, 0, Part { phrase: 0, side: :as_written })
+  expect between(printed(book), "<h2>", "</h2>") == ["Floor plan"]
+}
+
+test "a name can't add markup" {
+  page = printed(book_of(Phrase { ..threes(), name: "Síle & <script>" }))
+  expect page.contains("<h1>Síle &amp; &lt;script&gt;</h1>") and not page.contains("<script>")
+}
