@@ -106,7 +106,16 @@ fn chart(heading: Str, beats: [Beat], first_number: Size) -> Html {
     {items}</ol>
     <p>End {words.stance(end)}.</p>
     """
-  figure(heading, area, diagram(area, marks, trails), caption)
+  shown = marks.filter(mark => not is_retraced(mark, marks))
+  figure(heading, area, diagram(area, shown, trails), caption)
+}
+
+// A foot whose first movement is in place needs no outline of its start, which would only make the
+// footprint smaller.
+fn is_retraced(mark: Mark, marks: [Mark]) -> Bool {
+  if mark.move is not none { return false }
+  first = marks.first_where(other => other.foot == mark.foot and other.move is not none)
+  first?.spot == mark.spot
 }
 
 fn written_count(number: Size, beat: Beat) -> Html {

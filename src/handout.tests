@@ -46,6 +46,11 @@ test "every footprint is drawn, every count is written, and every flag is on bot
   expect page.count("<b class='warning'>! The") == flags and page.count(">!</text>") == flags
 }
 
+test "a foot's start is outlined, unless its first movement is in place" {
+  first_chart = between(printed(book_of(threes())), "<figure", "</figure>")[0]
+  expect first_chart.contains(">R</text>") and not first_chart.contains(">L</text>")
+}
+
 test "a long phrase carries on in another chart, from where the last ended" {
   counts = threes().counts + List.filled(4, none) + [put(:left, :step, 0, 4)]
   charts = between(printed(book_of(Phrase { name: "Long", counts })), "<figure", "</figure>")

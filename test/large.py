@@ -1,0 +1,57 @@
+#!/usr/bin/env python3
+# Opens a book that's far larger than a teacher's, edits it, looks at its dance, prints it and quits.
+import fcntl
+import json
+import os
+import pty
+import signal
+import struct
+import subprocess
+import termios
+import time
+
+PHRASES, COUNTS, PARTS, NEW_PAIRS = 200, 64, 500, 50
+
+signal.alarm(120)
+
+
+def walk(number):
+    counts = [
+        {"foot": "left" if i % 2 else "right", "at": {"x": -1 if i % 2 else 1, "y": i + 1}}
+        for i in range(COUNTS)
+    ]
+    counts[-1]["turn"] = number % 3 - 1
+    return {"name": f"Walk {number}", "starts_on": "left", "counts": counts}
+
+
+parts = [{"phrase": 1 + i % (PHRASES - 1), "side": "as_written"} for i in range(PARTS)]
+os.mkdir("class")
+with open("class/steps.json", "w") as file:
+    phrases = [walk(number) for number in range(PHRASES)]
+    json.dump({"phrases": phrases, "dances": [{"name": "Long", "parts": parts}]}, file)
+
+terminal, device = pty.openpty()
+fcntl.ioctl(device, termios.TIOCSWINSZ, struct.pack("HHHH", 24, 80, 0, 0))
+started = time.time()
+program = subprocess.Popen(
+    [os.environ["PROGRAM"], "class"], stdin=device, stdout=device, stderr=device
+)
+os.close(device)
+
+output = b""
+while b"Counts" not in output:
+    output += os.read(terminal, 65536)
+os.write(terminal, b"rl" * NEW_PAIRS + b"\t" + b"," * 10 + b"Pq")
+try:
+    while chunk := os.read(terminal, 65536):
+        output += chunk
+except OSError:  # This is how Linux reports that the program has closed the terminal.
+    pass
+
+assert program.wait() == 0 and b"panic" not in output, output[-2000:]
+with open("class/steps.json") as file:
+    assert len(json.load(file)["phrases"][0]["counts"]) == COUNTS + 2 * NEW_PAIRS
+with open("class/charts.html") as file:
+    written = file.read().count("<li value=")
+assert written == 2 * (PHRASES * COUNTS + 2 * NEW_PAIRS) + PARTS * COUNTS, written
+print(f"{written} counts printed, in {time.time() - started:.1f} s altogether")
