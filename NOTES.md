@@ -13,5 +13,21 @@
 2. Mirroring twice restores the original exactly.
 3. The other side is the same step in a mirror: the other foot, the opposite turns and the same flagged counts.
 4. Two phrases join only if the first ends on the foot that the second requires, and the dancer doesn't slide or turn at the join.
-5. A printed chart shows every footprint with its count, and writes out every count underneath, flags included.
-6. The teacher's work is never silently lost or overwritten.
+5. A printed chart shows each of its footprints with its count, and writes out every count underneath, flags included.
+6. The teacher's work is never silently lost or overwritten. A crash costs at most the last quarter of a second.
+
+## Other rules
+- Every phrase begins with the feet one square to each side of the center line, facing the front. The mirror is that line.
+- A flagged count is still followed as it's written: the foot goes to its square, and the weight stays on it. It doesn't stop a phrase from being chained or printed.
+- The two feet may share a square.
+- One count can turn up to a full turn. The floor ends 9,999 squares from the center.
+- At a join, the next phrase's grid is laid under the standing foot and turned the way that the dancer faces. The free foot stays where it was, so its first distance may differ from the one on the phrase's own chart.
+- A dance's counts run on from part to part.
+- A phrase can't be deleted while a dance uses it. Deleting the only phrase or dance leaves an empty one.
+- A blank name keeps the old one, and two phrases or dances may have the same name.
+- Undo goes back to when the program was started.
+- Empty phrases and dances aren't printed, and each print replaces charts.html.
+- On a printed chart, footprints that share a square shrink to fit side by side, in the order of their counts. A foot whose first movement is in place gets no outline of its start.
+- On the screen, a shared square shows one footprint, with a + if the counts don't all fit under it.
+- A folder can be open in only one copy of the program. A steps.json that's damaged, or that something else changes while it's open, is never overwritten.
+- A save that fails is shown in the top row and tried again. If it still fails at the end, the book is printed on the terminal, in steps.json's format, and the exit code is 1.

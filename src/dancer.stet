@@ -74,6 +74,7 @@ pub fn follow(phrase: Phrase, start: Dancer) -> Passage {
     beat.footprint == phrase.counts[i] and beat.before == result.dancer_after(i)
   }
 
+  // The proofs about mirroring and chaining rest on this one.
   claim every beat in result.beats { beat.after == beat.before.after(beat.footprint, start) }
 
   claim every beat in result.beats { follows_weight_and_facing(beat) }

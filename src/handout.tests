@@ -1,3 +1,4 @@
+import json
 import ./book { Part }
 import ./samples { put, threes, two_phrases }
 
@@ -85,4 +86,11 @@ test "a dance of empty phrases has only a floor plan" {
 test "a name can't add markup" {
   page = printed(book_of(Phrase { ..threes(), name: "Síle & <script>" }))
   expect page.contains("<h1>Síle &amp; &lt;script&gt;</h1>") and not page.contains("<script>")
+}
+
+const reel: [u8] = embed "../examples/reel/steps.json"
+
+test "the example prints with no warnings" {
+  handout = Handout.new(json.decode_saved<Book>(reel))
+  expect handout.chart_count == 12 and handout.warning_count == 0
 }
