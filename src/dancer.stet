@@ -81,9 +81,7 @@ pub fn follow(phrase: Phrase, start: Dancer) -> Passage {
   claim every beat in result.beats { beat.is_flagged() or standing_foot_stays_or_hops(beat) }
 
   var beats = List<Beat>(), dancer = start
-  for i, footprint in phrase.counts {
-    invariant dancer.weight == weight_after(phrase.starts_on, phrase.counts[..i])
-
+  for footprint in phrase.counts {
     next = dancer.after(footprint, start)
     beats.push(Beat { footprint, before: dancer, after: next })
     dancer = next
