@@ -27,11 +27,18 @@ pub fn Book.new() -> Book {
 }
 
 pub fn Book.add_phrase(edit self) {
+  claim @dances == old @dances
+  claim @phrases.size == old @phrases.size + 1 and (old @phrases).is_prefix_of(@phrases)
+
   @phrases.push(empty_phrase(unused_name("Phrase", @phrases.map(phrase => phrase.name))))
 }
 
 pub fn Book.set_phrase(edit self, index: Size, take phrase: Phrase) {
   require index < @phrases.size
+
+  claim @dances == old @dances
+  claim @phrases[index].value == old phrase
+    and @phrases.without(index) == (old @phrases).without(index)
 
   @phrases[index] = Frozen.of(phrase)
 }
@@ -43,8 +50,12 @@ pub fn Book.remove_phrase(edit self, index: Size) {
   claim fails == (old @dances).any(dance => dance.parts.any(part => part.phrase == index))
   claim if fails { self == old self }
 
-  // Every dance still has the phrases that it had.
+  // No other phrase goes with it.
+  claim if succeeds and old @phrases.size > 1 { @phrases == (old @phrases).without(index) }
+
+  // Every dance still has its name, and the phrases that it had.
   claim @dances.size == old @dances.size
+  claim every d, dance in old @dances { @dances[d].name == dance.name }
   claim every d, dance in old @dances {
     @dances[d].parts.size == dance.parts.size and every p, part in dance.parts {
       @dances[d].parts[p].side == part.side
@@ -70,11 +81,17 @@ fn renumbered(parts: [Part], removed: Size) -> List<Part> {
 }
 
 pub fn Book.add_dance(edit self) {
+  claim @phrases == old @phrases
+  claim @dances.size == old @dances.size + 1 and (old @dances).is_prefix_of(@dances)
+
   @dances.push(Dance { name: unused_name("Dance", @dances.map(dance => dance.name)) })
 }
 
 pub fn Book.rename_dance(edit self, index: Size, name: Str) {
   require index < @dances.size
+
+  claim differs_only_in_dance(self, old self, index)
+  claim @dances[index].name == name and @dances[index].parts == (old @dances)[index].parts
 
   @dances[index].name = name
 }
@@ -83,13 +100,24 @@ pub fn Book.rename_dance(edit self, index: Size, name: Str) {
 pub fn Book.remove_dance(edit self, index: Size) {
   require index < @dances.size
 
+  claim @phrases == old @phrases
+  claim if old @dances.size > 1 { @dances == (old @dances).without(index) }
+
   @dances.remove(index)
   if @dances.is_empty() { @dances.push(Dance { name: "Dance 1" }) }
 }
 
-pub fn Book.phrase_for(self, part: Part) -> Phrase { @phrases[part.phrase].value.on(part.side) }
+pub fn Book.phrase_for(self, part: Part) -> Phrase {
+  claim if part.side is :as_written { result == @phrases[part.phrase].value }
+  claim if part.side is :mirrored { result == @phrases[part.phrase].value.mirrored() }
+
+  @phrases[part.phrase].value.on(part.side)
+}
 
 pub fn Book.phrases_in(self, dance: Dance) -> List<Phrase> {
+  claim result.size == dance.parts.size
+  claim every i, part in dance.parts { result[i] == @phrase_for(part) }
+
   dance.parts.map(part => @phrase_for(part))
 }
 
@@ -119,6 +147,11 @@ pub fn Book.insert_part(edit self, dance: Size, at: Size, part: Part) {
     == (at == 0 or joins(@phrase_for((old @dances)[dance].parts[at - 1]), @phrase_for(part)))
   claim if fails { self == old self }
 
+  // It goes in right after the part whose join was checked, and the rest keep their order.
+  spec had = (old @dances)[dance].parts
+  claim if succeeds { @dances[dance].parts == had[..at] + [part] + had[at..] }
+  claim differs_only_in_parts(self, old self, dance)
+
   if @misfit(dance, at, part) is some(reason) { fail reason }
   @dances[dance].parts.insert(at, part)
 }
@@ -126,14 +159,33 @@ pub fn Book.insert_part(edit self, dance: Size, at: Size, part: Part) {
 pub fn Book.remove_part(edit self, dance: Size, at: Size) {
   require dance < @dances.size and at < @dances[dance].parts.size
 
+  claim @dances[dance].parts == (old @dances)[dance].parts.without(at)
+  claim differs_only_in_parts(self, old self, dance)
+
   @dances[dance].parts.remove(at)
 }
 
 pub fn Book.mirror_part(edit self, dance: Size, at: Size) {
   require dance < @dances.size and at < @dances[dance].parts.size
 
+  spec had = (old @dances)[dance].parts
+  claim @phrase_for(@dances[dance].parts[at]) == @phrase_for(had[at]).mirrored()
+  claim @dances[dance].parts == had.with_item_at(at, Part { ..had[at], side: had[at].side.other() })
+  claim differs_only_in_parts(self, old self, dance)
+
   edit part = @dances[dance].parts[at]
   part.side = part.side.other()
+}
+
+spec fn differs_only_in_dance(a: Book, b: Book, dance: Int) -> Bool {
+  a.phrases == b.phrases
+    and a.dances.size == b.dances.size
+    and every d in 0..a.dances.size { d == dance or a.dances[d] == b.dances[d] }
+}
+
+spec fn differs_only_in_parts(a: Book, b: Book, dance: Int) -> Bool {
+  differs_only_in_dance(a, b, dance)
+    and every d in 0..a.dances.size { a.dances[d].name == b.dances[d].name }
 }
 
 fn empty_phrase(name: Str) -> Frozen<Phrase> { Frozen.of(Phrase { name }) }
