@@ -1,5 +1,7 @@
 // Chains phrases across the floor, each beginning where the one before it left the dancer.
-import ./dancer { Dancer, Passage, follow, rehearse, weight_after }
+import ./dancer {
+  Dancer, Passage, follow, is_at_center, lands_on_its_square, rehearse, weight_after,
+}
 import ./phrase { Foot, Phrase }
 
 pub fn ending_foot(phrase: Phrase) -> Foot {
@@ -26,6 +28,12 @@ pub fn chain(phrases: [Phrase]) -> List<Passage> {
   claim every i in 1..result.size { result[i].start == result[i - 1].end }
   claim every i, passage in result {
     passage.start.weight == phrases[i].starts_on and passage == follow(phrases[i], passage.start)
+  }
+
+  // The dance begins at the center, and each phrase's grid is laid down where its passage begins.
+  claim if result.size > 0 { is_at_center(result[0].start) }
+  claim every passage in result {
+    every beat in passage.beats { lands_on_its_square(beat, passage.start) }
   }
 
   var passages = List<Passage>()

@@ -1,5 +1,7 @@
 // Follows the dancer's feet, weight and facing through a phrase, and flags what can't be danced.
-import ./floor { Facing, Spot, Stride }
+import ./floor {
+  Facing, Spot, Stride, turned_clockwise, turning_keeps_differences, turning_keeps_strides,
+}
 import ./phrase { Foot, Footprint, Phrase, Square }
 
 pub data Dancer { left: Spot, right: Spot, weight: Foot, facing: Facing }
@@ -79,6 +81,8 @@ pub fn follow(phrase: Phrase, start: Dancer) -> Passage {
 
   claim every beat in result.beats { follows_weight_and_facing(beat) }
   claim every beat in result.beats { beat.is_flagged() or standing_foot_stays_or_hops(beat) }
+  claim every beat in result.beats { only_the_marked_foot_moves(beat) }
+  claim every beat in result.beats { lands_on_its_square(beat, start) }
 
   var beats = List<Beat>(), dancer = start
   for footprint in phrase.counts {
@@ -91,7 +95,26 @@ pub fn follow(phrase: Phrase, start: Dancer) -> Passage {
 }
 
 // Dances the phrase by itself, on its own grid.
-pub fn rehearse(phrase: Phrase) -> Passage { follow(phrase, Dancer.at_home(phrase.starts_on)) }
+pub fn rehearse(phrase: Phrase) -> Passage {
+  claim is_at_center(result.start)
+  claim result == follow(phrase, result.start) and result.start.weight == phrase.starts_on
+
+  // Each foot lands where the teacher placed it.
+  claim every i, count in phrase.counts {
+    if count is some(made) {
+      result.beats[i].after.spot_of(made.foot) == Spot { x: made.at.x, y: made.at.y }
+    }
+  }
+
+  follow(phrase, Dancer.at_home(phrase.starts_on))
+}
+
+// The feet are one square to each side of the center, facing the front.
+pub spec fn is_at_center(dancer: Dancer) -> Bool {
+  dancer.left == Spot { x: -1, y: 0 }
+    and dancer.right == Spot { x: 1, y: 0 }
+    and dancer.facing is :front
+}
 
 // The weight is on the foot that last stepped or hopped.
 pub spec fn weight_after(starts_on: Foot, counts: [Footprint?]) -> Foot {
@@ -113,7 +136,23 @@ spec fn standing_foot_stays_or_hops(beat: Beat) -> Bool {
     :right => beat.after.right == beat.before.right
   }
 
-  stays or beat.footprint is some(footprint) and footprint.move is :hop
+  stays or beat.footprint is some(made) and made.move is :hop and made.foot == beat.before.weight
+}
+
+spec fn only_the_marked_foot_moves(beat: Beat) -> Bool {
+  (beat.after.left == beat.before.left or beat.footprint?.foot == :left)
+    and (beat.after.right == beat.before.right or beat.footprint?.foot == :right)
+}
+
+// Whether the count's foot lands on its square of the phrase's grid, once that's laid under the
+// foot that the dancer starts on, and turned the way that she faces. This works it out afresh, so
+// that a slip in `locate`, `home` or `moved` can't change it too.
+pub spec fn lands_on_its_square(beat: Beat, start: Dancer) -> Bool {
+  made = beat.footprint else return true
+  (anchor, anchor_x) = if start.weight is :left { (start.left, -1) } else { (start.right, 1) }
+  landing = if made.foot is :left { beat.after.left } else { beat.after.right }
+  (landing.x - anchor.x, landing.y - anchor.y)
+    == turned_clockwise(made.at.x - anchor_x, made.at.y, Int(start.facing))
 }
 
 // Whether one dancer is the other's reflection in the center line.
@@ -141,4 +180,54 @@ pub proof fn other_side_is_a_reflection(phrase: Phrase, counts: Size) {
   }
 
   if counts > 0 { other_side_is_a_reflection(phrase, counts - 1) }
+}
+
+// Wherever a phrase is danced, it's the step that was taught. After any count, the weight is on the
+// same foot as on its own chart, she has turned as far, and that count has the same flag.
+pub proof fn is_the_same_step_anywhere(phrase: Phrase, start: Dancer, counts: Size) {
+  require start.weight == phrase.starts_on and counts <= phrase.counts.size
+
+  spec here = follow(phrase, start)
+  spec alone = rehearse(phrase)
+  claim here.dancer_after(counts).weight == alone.dancer_after(counts).weight
+  claim Int(here.dancer_after(counts).facing)
+    == (Int(start.facing) + Int(alone.dancer_after(counts).facing)) % 4
+  claim if counts > 0 {
+    here.beats[counts - 1].is_flagged() == alone.beats[counts - 1].is_flagged()
+  }
+
+  if counts > 0 { is_the_same_step_anywhere(phrase, start, counts - 1) }
+}
+
+// Nor is it ever stretched or flipped. Seen from either of any two footprints, the other is as far
+// forward and as far to the right as on the phrase's own chart.
+pub proof fn keeps_its_shape_anywhere(phrase: Phrase, start: Dancer, i: Size, j: Size) {
+  require start.weight == phrase.starts_on and i < phrase.counts.size and j < phrase.counts.size
+
+  spec here = follow(phrase, start)
+  spec alone = rehearse(phrase)
+  claim if phrase.counts[i] is some(from) and phrase.counts[j] is some(to) {
+    here.beats[i].after.spot_of(from.foot)
+        .stride_to(here.beats[j].after.spot_of(to.foot), here.beats[i].after.facing)
+      == from.at.spot().stride_to(to.at.spot(), alone.beats[i].after.facing)
+  }
+
+  is_the_same_step_anywhere(phrase, start, i + 1)
+  if phrase.counts[i] is some(from) and phrase.counts[j] is some(to) {
+    prove lands_on_its_square(here.beats[i], start) and lands_on_its_square(here.beats[j], start)
+    turning_keeps_differences(
+      (from.at.x - start.weight.home().x, from.at.y),
+      (to.at.x - start.weight.home().x, to.at.y),
+      Int(start.facing),
+    )
+    turning_keeps_strides(
+      from.at.spot(),
+      to.at.spot(),
+      alone.beats[i].after.facing,
+      here.beats[i].after.spot_of(from.foot),
+      here.beats[j].after.spot_of(to.foot),
+      here.beats[i].after.facing,
+      start.facing,
+    )
+  }
 }
