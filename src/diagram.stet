@@ -30,6 +30,10 @@ data Slot { x: Int, y: Int, size: Int }
 
 // Returns the squares that a diagram of these spots covers.
 pub fn diagram_area(spots: [Spot]) -> Area {
+  claim every spot in spots {
+    result.low.x <= spot.x <= result.high.x and result.low.y <= spot.y <= result.high.y
+  }
+
   used = Area.around(spots)
   Area.centered(used.center(), max(used.columns(), min_squares), max(used.rows(), min_squares))
 }

@@ -5,7 +5,7 @@ import ./chain { chain }
 import ./dancer { Beat, Passage, rehearse }
 import ./diagram { diagram, diagram_area, symbol }
 import ./floor { Spot }
-import ./marks { Area, Mark, chart_marks }
+import ./marks { Area, Mark, chart_marks, plan_marks, without_retraced }
 import ./phrase { Foot, Move, Phrase, Side }
 import ./words
 
@@ -106,16 +106,7 @@ fn chart(heading: Str, beats: [Beat], first_number: Size) -> Html {
     {items}</ol>
     <p>End {words.stance(end)}.</p>
     """
-  shown = marks.filter(mark => not is_retraced(mark, marks))
-  figure(heading, area, diagram(area, shown, trails), caption)
-}
-
-// A foot whose first movement is in place needs no outline of its start, which would only make the
-// footprint smaller.
-fn is_retraced(mark: Mark, marks: [Mark]) -> Bool {
-  if mark.move is not none { return false }
-  first = marks.first_where(other => other.foot == mark.foot and other.move is not none)
-  first?.spot == mark.spot
+  figure(heading, area, diagram(area, without_retraced(marks), trails), caption)
 }
 
 fn written_count(number: Size, beat: Beat) -> Html {
@@ -126,19 +117,15 @@ fn written_count(number: Size, beat: Beat) -> Html {
 
 // Shows the way that the whole dance goes across the floor, and where each part begins.
 fn floor_plan(passages: [Passage]) -> Html {
-  var marks = List<Mark>(), path = List<Spot>()
-  for i, passage in passages {
-    (spot, start) = (passage.start.standing_spot(), passage.start)
-    marks.push(Mark { spot, foot: start.weight, facing: start.facing, move: :step, number: i + 1 })
-    path.push(spot)
+  var path = List<Spot>()
+  for passage in passages {
+    path.push(passage.start.standing_spot())
     path.extend(passage.beats.map(beat => beat.after.standing_spot()))
   }
 
-  end = passages[passages.size - 1].end
-  marks.push(Mark { spot: end.standing_spot(), foot: end.weight, facing: end.facing })
   area = diagram_area(path)
   caption: Html = "<p>Each number is where that part begins, and the dotted foot is the finish.</p>"
-  figure("Floor plan", area, diagram(area, marks, [path]), caption)
+  figure("Floor plan", area, diagram(area, plan_marks(passages), [path]), caption)
 }
 
 fn figure(heading: Str, area: Area, drawing: Html, caption: Html) -> Html {

@@ -1,5 +1,5 @@
 // The numbered footprints that a chart shows, whether on the screen or on paper.
-import ./dancer { Beat, Dancer }
+import ./dancer { Beat, Dancer, Passage }
 import ./floor { Facing, Spot }
 import ./phrase { Foot, Move }
 
@@ -16,6 +16,15 @@ pub data Mark {
 // Returns where both feet begin, and then a mark for each footprint, in order. The beats are
 // numbered from `first_number`, and a held count uses up its number.
 pub fn chart_marks(start: Dancer, beats: [Beat], first_number: Size) -> List<Mark> {
+  claim result.size == 2 + beats.count(beat => beat.footprint is not none)
+  claim result[0] == Mark { spot: start.left, foot: :left, facing: start.facing }
+  claim result[1] == Mark { spot: start.right, foot: :right, facing: start.facing }
+  claim every i, beat in beats {
+    if beat.footprint is not none {
+      any mark in result { shows(mark, beat, first_number + i) }
+    }
+  }
+
   var marks = Foot.all.map(foot => Mark { spot: start.spot_of(foot), foot, facing: start.facing })
   for i, beat in beats {
     footprint = beat.footprint else continue
@@ -30,6 +39,65 @@ pub fn chart_marks(start: Dancer, beats: [Beat], first_number: Size) -> List<Mar
   }
 
   marks
+}
+
+// Whether the mark is this count's footprint, with this number and any flag.
+pub spec fn shows(mark: Mark, beat: Beat, number: Int) -> Bool {
+  made = beat.footprint else return false
+  mark.number == number
+    and mark.foot == made.foot
+    and mark.move == made.move
+    and mark.spot == (if made.foot is :left { beat.after.left } else { beat.after.right })
+    and mark.facing == beat.after.facing
+    and mark.is_flagged == beat.is_flagged()
+}
+
+// Returns the marks that go on paper. A foot whose first movement is in place needs no outline of
+// its start, which would only make the footprint smaller.
+pub fn without_retraced(marks: [Mark]) -> List<Mark> {
+  claim every mark in marks {
+    if mark.move is not none { result.has(mark) }
+  }
+
+  claim every mark in result { marks.has(mark) }
+
+  marks.filter(mark => not is_retraced(mark, marks))
+}
+
+fn is_retraced(mark: Mark, marks: [Mark]) -> Bool {
+  if mark.move is not none { return false }
+  first = marks.first_where(other => other.foot == mark.foot and other.move is not none)
+  first?.spot == mark.spot
+}
+
+// Returns a floor plan's marks: a numbered one where each part begins, and then the finish.
+pub fn plan_marks(passages: [Passage]) -> List<Mark> {
+  require passages.size > 0
+
+  claim result.size == passages.size + 1
+  claim every i, passage in passages {
+    stands_as(result[i], passage.start) and result[i].number == i + 1
+  }
+
+  claim stands_as(result[passages.size], passages[passages.size - 1].end)
+
+  var marks = List<Mark>()
+  for i, passage in passages {
+    marks.push(Mark { ..standing_mark(passage.start), move: :step, number: i + 1 })
+  }
+
+  marks.push(standing_mark(passages[passages.size - 1].end))
+  marks
+}
+
+fn standing_mark(dancer: Dancer) -> Mark {
+  Mark { spot: dancer.standing_spot(), foot: dancer.weight, facing: dancer.facing }
+}
+
+spec fn stands_as(mark: Mark, dancer: Dancer) -> Bool {
+  mark.foot == dancer.weight
+    and mark.spot == (if dancer.weight is :left { dancer.left } else { dancer.right })
+    and mark.facing == dancer.facing
 }
 
 // A rectangle of squares, which includes both corners.

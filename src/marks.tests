@@ -1,5 +1,6 @@
+import ./chain { chain }
 import ./dancer { rehearse }
-import ./samples { corner }
+import ./samples { corner, threes }
 
 test "marks show both feet, and then each footprint by its count" {
   passage = rehearse(corner())
@@ -8,6 +9,14 @@ test "marks show both feet, and then each footprint by its count" {
     Mark { spot: Spot { x: 1, y: 0 }, foot: :right, facing: :front },
     Mark { spot: Spot { x: 1, y: 2 }, foot: :right, facing: :front, move: :point, number: 9 },
     Mark { spot: Spot { x: -1, y: 1 }, foot: :left, facing: :right, move: :hop, number: 11 },
+  ]
+}
+
+test "a floor plan marks where each part begins, and where the last one ends" {
+  expect plan_marks(chain([corner(), threes()])) == [
+    Mark { spot: Spot { x: -1, y: 0 }, foot: :left, facing: :front, move: :step, number: 1 },
+    Mark { spot: Spot { x: -1, y: 1 }, foot: :left, facing: :right, move: :step, number: 2 },
+    Mark { spot: Spot { x: 2, y: 0 }, foot: :right, facing: :right },
   ]
 }
 
