@@ -1,5 +1,7 @@
 import json
 import ./book { Part }
+import ./floor { Facing }
+import ./paper { between, read_page }
 import ./samples { put, threes, two_phrases }
 
 fn book_of(written: Phrase) -> Book {
@@ -9,11 +11,6 @@ fn book_of(written: Phrase) -> Book {
 }
 
 fn printed(book: Book) -> Text { Handout.new(book).page().into_text() }
-
-// Returns what's between each `open` and the `close` after it.
-fn between(text: Str, open: Str, close: Str) -> List<Text> {
-  text.split_text(open).list()[1..].map(piece => "{piece.cut_text(close).0}")
-}
 
 // Returns the numbers that are drawn on footprints.
 fn drawn_numbers(html: Str) -> List<Int> {
@@ -45,6 +42,15 @@ test "every footprint is drawn, every count is written, and every flag is on bot
 
   flags = 2 * rehearse(written).flag_count()
   expect page.count("<b class='warning'>! The") == flags and page.count(">!</text>") == flags
+}
+
+test "a footprint has its foot's shape, and points the way that the dancer faces" {
+  (turn, facing) = each((0, Facing.front), (1, Facing.right), (2, Facing.back), (-1, Facing.left))
+  foot = each(Foot.all)
+  counts = [put(foot, each(Move.all), 0, 2, turn: turn)]
+  prints = read_page(printed(book_of(Phrase { name: "Turn", counts })))[0].figures[0].prints
+  expect prints.map(print => (print.label[..], print.foot, print.facing))
+    == [("L", :left, :front), ("R", :right, :front), ("1", foot, facing)]
 }
 
 test "a foot's start is outlined, unless its first movement is in place" {
