@@ -20,7 +20,10 @@ Options is cli.Cli { folder as "FOLDER" }
 // How long the program has to finish after a signal such as SIGTERM.
 const time_to_stop = 5s
 
-const save_delay = 250ms
+// A crash may cost a quarter of a second. That has to cover this wait and two saves, since a key
+// can arrive just as one begins.
+const save_delay = 100ms
+
 const screen_options = ui.Options { uses_mouse: false, uses_alt: false }
 
 type Failure { message: LogLine }

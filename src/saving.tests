@@ -2,7 +2,8 @@
 import json
 import extra/tui
 import server/scenarios {
-  HostProcess, becomes_true, power_loss, read_file, run_command, start_command, wait, write_file,
+  DiskFault, HostProcess, becomes_true, power_loss, read_file, run_command, set_disk_fault,
+  start_command, wait, write_file,
 }
 import ./book { Book }
 import ./main
@@ -32,6 +33,37 @@ test "work survives a power cut, without being asked to save" with scenarios {
     wait(1s)
     power_loss()
     expect shows(open_class(), "3. Step onto the right foot")
+  })
+}
+
+// The limit comes from rule 6 in NOTES.md, and it includes the time that the disk takes.
+const most_lost = 250ms
+
+test "a crash a quarter of a second after a key doesn't lose it" with scenarios {
+  scenarios.run(main.main, autostart: false, () => {
+    program = open_class()
+    set_disk_fault(each(DiskFault.ok, DiskFault.slow(20ms)), optional: true)
+
+    // The teacher may have gone on to the other screen, or to a dialog.
+    program.type_text("r" + each("", "\t", "?", "N", "\ta"))
+    wait(most_lost)
+    if each(false, true) { power_loss() } else { program.signal(:kill) }
+    expect saved_counts() == 1
+  })
+}
+
+test "steady typing doesn't put the saving off" with scenarios {
+  scenarios.run(main.main, autostart: false, () => {
+    program = open_class()
+    set_disk_fault(:slow(20ms))
+    keys = each(5..=20)
+    for _ in 0..keys {
+      program.type_text("o")
+      wait(most_lost / 5)
+    }
+
+    power_loss()
+    expect saved_counts() >= keys - 4
   })
 }
 
