@@ -30,12 +30,22 @@ type Failure { message: LogLine }
 
 type State { app: App, storage: Storage }
 
-// The timer only runs while there's something to save, so a save that fails is tried again.
+fn save_now(edit state: State) {
+  state.app.save_problem = none
+  state.storage.save(state.app.book) catch e { state.app.save_problem = "{e}" }
+}
+
 fn autosave(edit state: State) {
+  // The timer only runs while there's something to save, so a save that fails is tried again.
   if state.storage.is_behind(state.app.book) and ui.every("save", save_delay) {
-    state.app.save_problem = none
-    state.storage.save(state.app.book) catch e { state.app.save_problem = "{e}" }
+    save_now(edit state)
   }
+
+  // Ctrl-Z stops the timer along with the program. The key is passed on, so that it still suspends.
+  ui.intercept_keys(event => {
+    if event is :key(:char('z'), :ctrl) { save_now(edit state) }
+    false
+  })
 }
 
 // Returns what to tell the teacher.
@@ -60,7 +70,11 @@ fn run_on_screen(edit state: State) -> ui.Ending {
   (ending, received) = terminal.full_screen(time_to_stop, screen => with ScreenIo = screen.io() {
     ui.run(edit state, screen_options, (edit draft, edit provider) => with ui.View = edit provider {
       view.show(edit draft.app)
-      if ui.is_pressed(:char('P')) { draft.app.notice = print_charts(draft) }
+      if ui.is_pressed(:char('P')) {
+        save_now(edit draft)  // The timer can't run while a large book is being laid out.
+        draft.app.notice = print_charts(draft)
+      }
+
       autosave(edit draft)
     })
   })

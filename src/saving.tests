@@ -67,6 +67,15 @@ test "steady typing doesn't put the saving off" with scenarios {
   })
 }
 
+test "the last keys are saved before Ctrl-Z or printing can hold the timer up" with scenarios {
+  scenarios.run(main.main, autostart: false, () => {
+    open_class().type_text(each("r\x1a", "r?\x1a", "rN\x1a", "rP"))
+    wait(50ms)  // That is long enough for one save, and too soon for the timer.
+    power_loss()
+    expect saved_counts() == 1
+  })
+}
+
 test "the last keys are saved however the program is stopped" with scenarios {
   scenarios.run(main.main, autostart: false, () => {
     program = open_class()
