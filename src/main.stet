@@ -91,7 +91,22 @@ fn lock_folder(folder: Path) -> io.Lock {
   }
 }
 
+fn save_or_print(edit state: State) {
+  claim Storage.save(book: old state.app.book) called
+  claim succeeds == (Storage.save returned _)
+  claim if fails { Console.print called }
+
+  state.storage.save(state.app.book) catch e {
+    Console.print(storage.encode(state.app.book))
+    fail Failure { message: "can't save the steps, so they're printed above: {e}" }
+  }
+}
+
 fn run(folder: Path) -> ui.Ending {
+  // However the screen closes, the work is saved afterward.
+  claim after run_on_screen returned _ { save_or_print called }
+  claim after run_on_screen failed _ { save_or_print called }
+
   _lock = lock_folder(folder)
   opened = Storage.open(folder) catch json.Error(problem) {
     fail Failure { message: "steps.json isn't a valid book of steps: {problem}" }
@@ -99,14 +114,11 @@ fn run(folder: Path) -> ui.Ending {
 
   var state = State { app: App.new(opened.saved), storage: opened }
   ending = run_on_screen(edit state) catch e {
+    save_or_print(edit state)
     fail Failure { message: "can't use the terminal: {e}" }
   }
 
-  state.storage.save(state.app.book) catch e {
-    Console.print(storage.encode(state.app.book))
-    fail Failure { message: "can't save the steps, so they're printed above: {e}" }
-  }
-
+  save_or_print(edit state)
   ending
 }
 

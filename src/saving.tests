@@ -104,6 +104,56 @@ test "whatever fails, the file holds the old steps or the new" with scenarios {
   })
 }
 
+test "a save that fails is shown, and tried again with no more keys" with scenarios {
+  scenarios.run(main.main, autostart: false, () => {
+    program = open_class()
+    set_disk_fault(each(DiskFault.full, DiskFault.error))
+    program.type_text("rl")
+    expect shows(program, "Not saved")
+
+    set_disk_fault(:ok)
+    wait(most_lost)
+    expect shows(program, "Phrase 1 of 1")
+    power_loss()
+    expect saved_counts() == 2
+  })
+}
+
+// A save can fail after its file has taken the old one's place.
+test "an undo is saved even if the step that it undid was only partly saved" with scenarios {
+  scenarios.run(main.main, autostart: false, () => {
+    program = open_class()
+    program.type_text("r")
+    wait(1s)
+    set_disk_fault(:error_after(each(0..2)))
+    program.type_text("l")
+    expect shows(program, "Not saved")
+
+    program.type_text("u")
+    set_disk_fault(:ok)
+    program.type_text("q")
+    expect program.wait_for_exit(1s) == 0
+    power_loss()
+    expect saved_counts() == 1
+  })
+}
+
+test "if something else changes the file, neither its work nor the teacher's is lost"
+    with scenarios {
+  scenarios.run(main.main, autostart: false, () => {
+    program = open_class()
+    program.type_text(each("", "r"))
+    wait(1s)
+    write_file("class/steps.json", "theirs")
+    program.type_text("lp")
+    expect shows(program, "Not saved")
+
+    program.type_text("q")
+    expect program.wait_for_exit(1s) == 1 and read_file("class/steps.json") == "theirs"
+    expect program.terminal_output().contains(`"move": "point"`)
+  })
+}
+
 test "a second copy is turned away while the first is open" with scenarios {
   scenarios.run(main.main, autostart: false, () => {
     first = open_class()

@@ -23,6 +23,11 @@ pub fn Storage.open(take folder: Path) -> Storage {
 pub fn Storage.is_behind(self, book: Book) -> Bool { book != @saved or @own_contents.size > 1 }
 
 pub fn Storage.save(edit self, book: Book) {
+  // A book only counts as saved once the file has been written, so a failure is always tried again.
+  claim if succeeds { @saved == book and not @is_behind(book) }
+  claim if succeeds and book != old @saved { io.update returned _ }
+  claim if fails { @saved == old @saved and @is_behind(book) }
+
   if not @is_behind(book) { return }
 
   path = book_path(@folder)

@@ -27,6 +27,11 @@ test "a file that someone else has changed isn't overwritten" {
   expect io.read_text("class/steps.json") == "theirs"
 }
 
+test "a file that can't be read isn't taken for a new book" {
+  io.make_folders("class/steps.json")
+  expect Storage.open("class") fails io.Error { .. }
+}
+
 test "a file that's damaged, off the floor or inconsistent is refused" {
   var book = two_phrases()
   book.insert_part(0, 0, Part { phrase: 1, side: :mirrored })
