@@ -37,6 +37,23 @@ pub fn Pen.apply(edit self, edit phrase: Phrase, stroke: Stroke) {
   claim @selected <= phrase.counts.size
   claim if fails { phrase == old phrase }
 
+  // A stroke changes the selected count, or adds one after it, and leaves the rest as they were.
+  spec had = (old phrase).counts
+  spec at = old @selected
+  claim phrase.name == (old phrase).name
+  claim phrase.starts_on == (old phrase).starts_on or stroke is :swap_foot and at == 0
+  claim if succeeds {
+    match stroke {
+      :move_cursor(_) | :previous | :next | :first | :last => phrase.counts == had
+      :place(foot) =>
+        phrase.counts == had[..at] + [some(Footprint { foot, at: old @cursor })] + had[at..]
+      :hold => phrase.counts == had[..at] + [none] + had[at..]
+      :erase => at > 0 and phrase.counts == had.without(at - 1)
+      :mark(_) | :turn(_) | :swap_foot | :move_here => phrase.counts.size == had.size
+        and every i, count in had { i == at - 1 or phrase.counts[i] == count }
+    }
+  }
+
   match stroke {
     :move_cursor(toward) => @move_cursor(toward)
     :previous => if @selected > 0 { @select(phrase, @selected - 1) }
