@@ -1,5 +1,6 @@
-import ./dancer { rehearse }
-import ./phrase { Phrase }
+import ./dancer { follow, rehearse }
+import ./floor { Facing, Spot }
+import ./phrase { Foot, Phrase }
 import ./samples { corner, put, threes }
 
 fn called(written: Phrase) -> List<Text> { rehearse(written).beats.map(beat => movement(beat)) }
@@ -38,4 +39,41 @@ test "a warning names the foot that's stuck" {
   passage = rehearse(Phrase { name: "Stuck", counts: [put(:left, :point, 0, 1)] })
   expect warning(passage.beats[0])
     == "The left foot bears the weight, so it needs a hop or a transfer to move."
+}
+
+// Does what the sentence says, as a pupil would who has no drawing.
+fn Dancer.obey(edit self, sentence: Str) {
+  clauses = sentence.trim_suffix(".").split_text(", ").list()
+  action = clauses[0].words().list()
+  foot = Foot.from_name(action[action.size - 2]) else panic("no foot is named in {sentence}")
+  if action[0] is "Hold" | "Hop" { expect foot == @weight }
+  if action[0] == "Spring" { expect foot != @weight }
+  if action[0] == "Hold" { return }
+  if action[0] is "Step" | "Spring" { @weight = foot }
+
+  edit spot = if foot is :left { @left } else { @right }
+  for leg in clauses[1].split_text(" and ") {
+    if leg == "in place" { continue }
+    (number, some(way)) = leg.cut(' ') else panic("can't follow {leg}")
+    squares = number.to_int() else panic("can't follow {leg}")
+    quarters = ["forward", "right", "back", "left"].find(way) else panic("can't follow {leg}")
+    (x, y) = [(0, 1), (1, 0), (0, -1), (-1, 0)][(Int(@facing) + quarters) % 4]
+    expect squares > 0
+    spot = Spot { x: spot.x + squares * x, y: spot.y + squares * y }
+  }
+
+  ["with", "a", size, "turn", way, ..] = clauses[clauses.size - 1].words().list() else return
+  turns = 1 + (["quarter", "half", "three-quarter", "full"].find(size) else panic("no such turn"))
+  @facing = Facing.all[(Int(@facing) + if way == "right" { turns } else { 4 - turns }) % 4]
+  expect sentence.contains("to face the {@facing.name}")
+}
+
+test "a pupil who follows only the words dances the step" (written: Phrase, facing: Facing) {
+  var pupil = Dancer { ..Dancer.at_home(written.starts_on), facing }
+  for beat in follow(written, pupil).beats {
+    pupil.obey(movement(beat))
+    expect pupil == beat.after
+    expect stance(pupil)
+      .starts_with("on the {pupil.weight.name} foot, facing the {pupil.facing.name}")
+  }
 }
