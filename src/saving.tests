@@ -132,7 +132,7 @@ test "an undo is saved even if the step that it undid was only partly saved" wit
     program.type_text("u")
     set_disk_fault(:ok)
     program.type_text("q")
-    expect program.wait_for_exit(1s) == 0
+    expect program.wait_for_exit(1s) == 0 and saved_counts() == 1
     power_loss()
     expect saved_counts() == 1
   })
