@@ -1,5 +1,6 @@
 import ./dancer { rehearse }
 import ./marks { chart_marks }
+import ./paper { between }
 import ./phrase { Footprint, Phrase }
 import ./samples { put }
 
@@ -30,6 +31,42 @@ test "the front of the room is at the top, and the right wall on the right" {
   marks = [mark_at(-2, 4), mark_at(2, 0)]
   expect slots(diagram_area(marks.map(mark => mark.spot)), marks)
     == [Slot { x: 0, y: 0, size: 120 }, Slot { x: 480, y: 480, size: 120 }]
+}
+
+test "footprints that share a square are in the order of their counts, row by row" {
+  marks = List.filled(3, mark_at(0, 0))
+  expect slots(Area { low: marks[0].spot, high: marks[0].spot }, marks) == [
+    Slot { x: 0, y: 0, size: 60 },
+    Slot { x: 60, y: 0, size: 60 },
+    Slot { x: 0, y: 60, size: 60 },
+  ]
+}
+
+test "the grid's lines are one square apart" {
+  dashes = between(grid(600, 600).text(), `stroke-dasharray="`, `"`)[0]
+  expect dashes.words().filter_map(length => length.to_int()).sum() == square
+}
+
+test "a point is only the toe, a touch has no heel, and only a start or a finish is dotted" {
+  (move, shape): (Move?, Text) = each(
+    (some(Move.point), toe),
+    (some(Move.touch), sole),
+    (some(Move.step), sole + heel),
+    (some(Move.hop), sole + heel),
+    (none, sole + heel),
+  )
+
+  drawn = symbol(Mark { ..mark_at(0, 0), foot: each(Foot.all), move }).into_text()
+  expect drawn.contains(`d="` + shape + `"`)
+  expect drawn.contains(`stroke-dasharray="none"`) == (move is not none)
+}
+
+test "a count's number stands out from its footprint" {
+  shade = each(Shade.all)
+  (ink, fill) = (shade.ink[3..5].parse_digits(16), shade.fill[3..5].parse_digits(16))
+  expect ink is some(ink_green)
+    and fill is some(fill_green)
+    and (Int(ink_green) - Int(fill_green)).abs() >= 128
 }
 
 test "every foot, movement, facing and flag has a symbol of its own" {

@@ -35,6 +35,14 @@ test "after a turn, distances are as the dancer sees them" {
   ]
 }
 
+test "in front and behind are as the dancer faces once she has turned" {
+  counts: List<Footprint?> = [put(:right, :step, 1, 0, turn: 1), put(:left, :touch, 0, 0)]
+  expect called(Phrase { name: "Across", counts }) == [
+    "Step onto the right foot, in place, in front of the left, with a quarter turn right to face the right wall.",
+    "Touch the left foot, 1 forward, behind the right.",
+  ]
+}
+
 test "a warning names the foot that's stuck" {
   passage = rehearse(Phrase { name: "Stuck", counts: [put(:left, :point, 0, 1)] })
   expect warning(passage.beats[0])
