@@ -1,24 +1,55 @@
 // A Session runs the view with no terminal.
 import ./book { Book }
-import ./samples { threes }
+import ./phrase { Footprint }
+import ./samples { put, threes }
 
 const up = "\x1b[A"
 const down = "\x1b[B"
 const left = "\x1b[D"
+const right = "\x1b[C"
+const home = "\x1b[H"
+const end = "\x1b[F"
 const escape = "\x1b"
+const page_up = "\x1b[5~"
 const page_down = "\x1b[6~"
 const threes_keys = "{left}lh{up}{up}\x1b[Cr{down}l{up}{up}r"
 
+// From the right foot: a step, a touch, a hold and a flagged point, turning right as they land.
+const turning_keys = "f{up}{left}l]{up}{right}{right}rt]o{left}{left}lp]"
+
 // Types the keys, and returns the text on the screen.
 fn press(edit app: App, typed: Str, size: (Int, Int) = (80, 24)) -> Text {
+  render(edit app, typed, size).text()
+}
+
+fn render(edit app: App, typed: Str, size: (Int, Int) = (80, 24)) -> tui.Frame {
   var session = ui.Session.new(size)
   session.send_keys(typed, uses_alt: false)
-  session.render((edit provider) => with ui.View = edit provider { show(edit app) }).text()
+  session.render((edit provider) => with ui.View = edit provider { show(edit app) })
 }
 
 fn screen_after(typed: Str) -> Text {
   var app = App.new(Book.new())
   press(edit app, typed)
+}
+
+// Returns the rows inside the floor's panel, or the list's, that have more than the grid's dots.
+fn panel_rows(screen: Str, panel: Size) -> List<Text> {
+  rows = screen.lines().filter_map(line => line.split_text("│").get(1 + 2 * panel))
+  rows.map(row => "{row.replace("·", " ").replace("─", "").trim_end()}").filter(row => row.size > 0)
+}
+
+// Returns the words on the screen that are drawn in a style that passes the test.
+fn styled_after(typed: Str, is_wanted: fn(Style) -> Bool) -> List<Text> {
+  var app = App.new(Book.new())
+  runs = render(edit app, typed).runs().flat_map(row => row.filter(run => is_wanted(run.style)))
+  runs.flat_map(run => run.text.words().map(word => "{word}"))
+}
+
+fn counts_after(typed: Str) -> List<Footprint?> {
+  var app = App.new(Book.new())
+  _ = press(edit app, typed)
+  app.shown_phrase().counts
 }
 
 test "the threes are typed in, drawn and written out" {
@@ -27,6 +58,48 @@ test "the threes are typed in, drawn and written out" {
   expect app.shown_phrase().counts == threes().counts
   expect screen.contains("[R↑s]") and screen.contains("Ends on the right")
   expect screen.contains("4. Step onto the right foot, 1 forward, in front of the left.")
+}
+
+test "each key makes the edit that the help says" {
+  expect counts_after(turning_keys) == [
+    put(:left, :step, -1, 1, turn: 1),
+    put(:right, :touch, 1, 2, turn: 1),
+    none,
+    put(:left, :point, -1, 2, turn: 1),
+  ]
+  expect counts_after("rhs[[") == [put(:right, :step, 0, 0, turn: -2)]
+  expect counts_after("rf{up}\r") == [put(:left, :step, 0, 1)]
+  expect counts_after("r{home}l{end}o") == [put(:left, :step, 0, 0), put(:right, :step, 0, 0), none]
+  expect counts_after("rlo,,.{each("x", "\x7f")}") == [put(:right, :step, 0, 0), none]
+}
+
+test "a phrase's screen shows the weight, the facing and any flag on every count" {
+  screen = screen_after(turning_keys)
+  expect panel_rows(screen, 0) == [
+    "               [L←p]      R↓t",
+    "                4!        2",
+    "                L→s",
+    "                1",
+    "                L↑        R↑",
+  ]
+  expect panel_rows(screen, 1) == [
+    "    Start on the right",
+    "  1 L step  on L →",
+    "  2 R touch on L ↓",
+    "  3 hold",
+    "  4 L point on L ← ! stuck",
+    "Ends on the left ←",
+    "! 1 count flagged",
+  ]
+
+  red = styled_after(turning_keys, style => style.color == :red)
+  expect red.has("L←p") and red.has("stuck") and not red.has("L→s") and not red.has("touch")
+}
+
+test "selecting a count shows its words, and the foot that bears the weight then" {
+  expect screen_after("{turning_keys},").contains("3. Hold on the left foot.")
+  expect styled_after("{turning_keys},", style => style.reverse).has("L→s")
+  expect styled_after("{turning_keys}{home}", style => style.reverse).has("R↑")
 }
 
 test "a stuck foot is flagged until it's marked as a hop" {
@@ -66,6 +139,7 @@ test "renaming the other side doesn't mirror the phrase" {
 test "pages wrap around, and open at the last count" {
   screen = screen_after("{threes_keys},,n\r{page_down}")
   expect screen.contains("Phrase 1 of 2") and screen.contains("4. Step onto")
+  expect screen_after("n\rn\r{page_up}").contains("Phrase 2 of 3")
 }
 
 test "undo brings back an erased count or a deleted phrase, and redo reverses it" {
@@ -79,6 +153,36 @@ test "a dance offers the side that joins, and crosses the floor" {
   screen = screen_after("{threes_keys}\ta\ra\r")
   expect screen.contains("1 L→R Phrase 1") and screen.contains("2 R→L Phrase 1")
   expect screen.contains("8 counts") and screen.contains("Ends on the left foot")
+}
+
+test "a dance's screen shows every part's footprints and flags" {
+  typed = "{turning_keys}\ta\ra\r"
+  screen = screen_after(typed)
+  expect panel_rows(screen, 0) == [
+    "           R↑p  R↓s",
+    "           8!   5",
+    "           L→t       L←p       R↓t",
+    "           6         4!        2",
+    "                     L→s",
+    "                     1",
+    "                     L↑        R↑",
+  ]
+  expect panel_rows(screen, 1)
+    == ["    Start", "  1 R→L ! Phrase 1", "  2 L→R ! Phrase 1", "8 counts"]
+  expect screen.contains("Starts on the left foot, facing the left wall.")
+  expect screen.contains("Ends on the right foot, facing the front.")
+  expect screen.contains("It has 1 flagged count.")
+
+  expect styled_after(typed, style => style.reverse).has("R↑p")
+  expect styled_after("{typed}{home}.", style => style.reverse).has("L←p")
+  expect screen_after("{typed}{home}{end}") == screen
+  expect panel_rows(screen_after("{typed}{right}"), 0)[0] == "      R↑p  R↓s"
+}
+
+test "a dance is offered the phrase that's open, and gets the one that's chosen" {
+  two = "rnJig\rr\ta"
+  expect panel_rows(screen_after("{two}\r"), 1)[1] == "  1 L→R Jig"
+  expect panel_rows(screen_after("{two}{up}\r"), 1)[1] == "  1 R→L Phrase 1"
 }
 
 test "the side that doesn't join is marked, and refused with the reason" {
@@ -118,8 +222,22 @@ test "a screen of any size can be drawn" (columns: u8, rows: u8) {
 }
 
 test "no keys on any screen lead to a panic" (choices: List<u8>) {
-  pool: List<Str> = [up, down, left, escape, page_down, "\t", "\r", "a\r", "n\r"]
-  letters = "lrohpt[]f,.xmaDNuU?".char_list().map(char => "{char}")
+  pool: List<Str> = [
+    up,
+    down,
+    left,
+    right,
+    home,
+    end,
+    escape,
+    page_up,
+    page_down,
+    "\t",
+    "\r",
+    "a\r",
+    "n\r",
+  ]
+  letters = "lroshpt[]f,.xmaDNuU?".char_list().map(char => "{char}")
   all = pool.map(key => "{key}") + letters
   var app = App.new(Book.new())
   _ = press(edit app, choices.map(choice => all[choice % all.size]).join(""))
