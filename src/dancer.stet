@@ -214,7 +214,6 @@ pub proof fn keeps_its_shape_anywhere(phrase: Phrase, start: Dancer, i: Size, j:
 
   is_the_same_step_anywhere(phrase, start, i + 1)
   if phrase.counts[i] is some(from) and phrase.counts[j] is some(to) {
-    prove lands_on_its_square(here.beats[i], start) and lands_on_its_square(here.beats[j], start)
     turning_keeps_differences(
       (from.at.x - start.weight.home().x, from.at.y),
       (to.at.x - start.weight.home().x, to.at.y),
