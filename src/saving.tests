@@ -130,6 +130,7 @@ test "an undo is saved even if the step that it undid was only partly saved" wit
     expect shows(program, "Not saved")
 
     program.type_text("u")
+    wait(1s)  // Otherwise a retry could save the step in full before it's undone.
     set_disk_fault(:ok)
     program.type_text("q")
     expect program.wait_for_exit(1s) == 0 and saved_counts() == 1
