@@ -106,6 +106,7 @@ fn run(folder: Path) -> ui.Ending {
   // However the screen closes, the work is saved afterward.
   claim after run_on_screen returned _ { save_or_print called }
   claim after run_on_screen failed _ { save_or_print called }
+  claim if succeeds { save_or_print returned _ }
 
   _lock = lock_folder(folder)
   opened = Storage.open(folder) catch json.Error(problem) {

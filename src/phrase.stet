@@ -46,6 +46,19 @@ pub data Phrase {
 }
 
 pub fn Phrase.mirrored(self) -> Phrase {
+  // Each count keeps its movement, on the other foot and with the opposite turn.
+  claim result.starts_on != @starts_on and result.counts.size == @counts.size
+  claim every i, count in @counts {
+    if count is some(made) {
+      result.counts[i] is some(other)
+        and other.foot != made.foot
+        and other.move == made.move
+        and other.turn + made.turn == 0
+    } else {
+      result.counts[i] is none
+    }
+  }
+
   Phrase {
     name: @name,
     starts_on: @starts_on.other(),
