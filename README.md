@@ -35,16 +35,38 @@ Press Tab, and then `a` to add a phrase on either side. `L→R` means that it st
 `P` writes charts.html in your folder. Open it in a browser to put it on paper. Each phrase starts a page, with both of its sides, and so does each dance, with a floor plan. A numbered chart has up to eight counts, with the movements written out underneath.
 
 ## What's proved
-These hold for every phrase:
-- A count is flagged exactly when the foot that bears the weight steps, points or touches. On any count that isn't flagged, that foot stays on its square or hops.
+These hold for every phrase, dance and book. A proof says nothing about a call that panics: indexes and arithmetic that aren't proved safe are checked at run time.
+
+**Dancing**
+- A count is flagged exactly when the foot that bears the weight steps, points or touches. On any count that isn't flagged, that foot stays on its square or hops. Only the foot that's marked on a count moves.
 - The weight is on the foot that last stepped or hopped, and the facing changes by just the turn that's marked.
-- Mirroring twice restores the original exactly.
+- On the other side, each count has the same movement, the other foot and the opposite turn. Mirroring twice restores the original exactly.
 - After every count on the other side, the feet, weight and facing are the reflection of the original's, and the same counts are flagged.
-- A chain goes on for exactly as long as each phrase ends on the foot that the next requires, and each begins with the dancer as the last one left her. A part is added to a dance only if it joins the one before.
-- Deleting a phrase never changes which phrases a dance has.
+- A chain goes on for exactly as long as each phrase ends on the foot that the next requires, and each begins with the dancer as the last one left her.
+- In a phrase by itself, each foot lands where it was placed. In a dance, it lands on its square of the phrase's grid, laid under the standing foot and turned the way that the dancer faces. So wherever a phrase is danced, it has the same weight, turns and flags, and its footprints are never stretched apart or flipped.
+
+**Editing**
+- A part is added exactly when it joins the one before, or is to be the first, and it goes in at that place. It may spoil the join after it, and the chain then stops there.
+- Removing or mirroring a part changes that part alone. Adding, renaming or deleting a phrase or a dance leaves the others as they were, and deleting a phrase never changes which phrases a dance has.
+- An edit to a phrase changes or erases only the selected count, adds one after it, or at Start swaps the standing foot.
+
+These proofs begin once the page, the position and the edit are chosen. That a key chooses the right ones, and that an edited phrase is put back in the book on the right side, is only tested.
+
+**Charts**
+- The list of footprints that's made for a chart's counts has each of them, with its square, foot, movement, facing, number and flag. Leaving out a start's outline drops none of them.
+- The list that's made for a floor plan has where each part begins, and where the last one ends.
+
+These proofs stop at the lists. Dividing the counts among the charts, numbering them from chart to chart and drawing the lists are only tested.
+
+**Saving**
+- However the screen closes, a last save is tried. If it fails, something is printed and the run counts as a failure. That it's the book that's printed, and the exit code, are only tested.
+- A changed book only counts as saved once the write has succeeded. What the file then holds is only tested.
 
 ## What's only tested
-Where the footprints of a chained phrase land, the wording of the movements, the screens and keys, undo, what the printed pages contain, and saving, which is tried with failing disks, a power cut and two copies at once. How a browser lays the pages out isn't tested. Indexes and arithmetic that aren't proved safe are checked at run time.
+- **The printed pages** are read back from their markup and compared with the dancing: each foot's square, shape, direction, symbol, count and flag, the trails, and the lines underneath. How a browser lays them out isn't tested.
+- **The words** are followed by a pupil who has no drawing, and who has to end up where the dancer does on every count. "In front of", "behind" and "up against" are tested by examples.
+- **The screens and keys,** by examples, and **undo** against a plain list of versions.
+- **Saving,** with a kill or a power cut a quarter of a second after a key, steady typing, Ctrl-Z, full and failing disks, a file that's damaged or changed from outside, and two copies at once. The quarter of a second is tested on a disk that takes up to 20 ms to sync. A much slower disk, or a terminal that has stopped taking output, can make it longer.
 
 ## The code
 | In src/ | What it has |
