@@ -155,6 +155,22 @@ test "if something else changes the file, neither its work nor the teacher's is 
   })
 }
 
+test "steps that were saved aren't dropped in silence if an older file is put back" with scenarios {
+  scenarios.run(main.main, autostart: false, () => {
+    program = open_class()
+    program.type_text("r")
+    wait(1s)
+    older = read_file("class/steps.json") else panic("it wasn't saved")
+    program.type_text("lp")
+    wait(1s)
+    write_file("class/steps.json", older)
+
+    program.type_text("q")
+    expect program.wait_for_exit(1s) == 1 and read_file("class/steps.json") == older
+    expect program.terminal_output().contains(`"move": "point"`)
+  })
+}
+
 test "a second copy is turned away while the first is open" with scenarios {
   scenarios.run(main.main, autostart: false, () => {
     first = open_class()
