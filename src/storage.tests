@@ -48,3 +48,37 @@ test "a file that's damaged, off the floor or inconsistent is refused" {
   io.save("class/steps.json", encode(book).replace(good, bad))
   expect Storage.open("class") fails json.Error { .. }
 }
+
+// What the teacher, the disk or another program may do while the folder is open.
+type Happening = save | change | put_back(u8) | scribble | remove | syncs_left(u8?)
+
+fn on_disk() -> List<u8>? { Fs.files.get("class/steps.json") }
+
+test "a save succeeds only if the folder then opens as that book" (happenings: List<Happening>) {
+  run_as_written()
+  var book = two_phrases(), storage = opened(), copies = List<List<u8>>(), ours = on_disk()
+  for happening in [Happening.save] + happenings + [:save] {
+    match happening {
+      :save => {
+        had = on_disk()
+        storage.save(book) catch _ {
+          // It needs a reason to fail, and it has to be tried again.
+          expect had != ours or Fs.syncs_before_failure is not none
+          expect storage.is_behind(book)
+          if had == ours { ours = on_disk() }
+          if had == "theirs".bytes { expect on_disk() == had }
+          continue
+        }
+
+        expect had != "theirs".bytes and Storage.open("class").saved == book
+        ours = on_disk()
+        copies.push(ours else panic("there's no file"))
+      }
+      :change => book.rename_dance(0, "{book.dances[0].name}!")
+      :put_back(which) => Fs.files["class/steps.json"] = copies[which % copies.size]
+      :scribble => Fs.files["class/steps.json"] = copy "theirs".bytes
+      :remove => _ = Fs.files.swap_remove("class/steps.json")
+      :syncs_left(count) => Fs.syncs_before_failure = count.map(left => Int(left % 3))
+    }
+  }
+}
