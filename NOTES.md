@@ -29,6 +29,6 @@
 - Empty phrases and dances aren't printed, and each print replaces charts.html.
 - On a printed chart, footprints that share a square shrink to fit side by side, in the order of their counts. A foot whose first movement is in place gets no outline of its start.
 - On the screen, a shared square shows one footprint, with a + if the counts don't all fit under it.
-- A folder can be open in only one copy of the program. A steps.json that's damaged, or that something else changes while it's open, is never overwritten.
+- A folder can be open in only one copy of the program. A steps.json that's damaged, or that something else changes while it's open, is never overwritten. Such a change, or a removal, makes the next save fail, even the last one when there's been no edit since.
 - Ctrl-Z and printing both save first.
 - A save that fails is shown in the top row and tried again. If it still fails at the end, the book is printed on the terminal, in steps.json's format, and the exit code is 1.
