@@ -149,6 +149,12 @@ test "undo brings back an erased count or a deleted phrase, and redo reverses it
   expect screen_after("m{up}u").contains("nothing to undo")
 }
 
+test "undo and redo show the phrase that they change, wherever the teacher has been since" {
+  typed = "n\r{page_up}rl"
+  expect screen_after("{typed}r{page_down}uU") == screen_after("{typed}r")
+  expect screen_after("{typed}ru{page_down}Uu") == screen_after(typed)
+}
+
 test "a dance offers the side that joins, and crosses the floor" {
   screen = screen_after("{threes_keys}\ta\ra\r")
   expect screen.contains("1 L→R Phrase 1") and screen.contains("2 R→L Phrase 1")
