@@ -78,6 +78,43 @@ test "an action changes no page but the one that's open" (actions: List<Action>)
   }
 }
 
+// The keys only offer an action on the screen that it's for.
+fn App.apply_on_its_screen(edit self, action: Action) {
+  screen: Screen = match action {
+    :draw(_) | :mirror => :phrases
+    :arrange(_) | :ask_part | :add_chosen_part => :dances
+    else => @place.screen
+  }
+
+  if screen != @place.screen { @apply(:switch_screen) }
+  @apply(action)
+}
+
+// Returns whether the lists differ only in the open page, or by one that's gone.
+fn is_in_sight<T: Equal + Copy>(now: [T], had: [T], open: Size) -> Bool {
+  if now.size < had.size { return true }
+  later = now[open + 1..]
+  now[..open] == had[..open] and later == had.last_items(later.size)
+}
+
+test "undo and redo never change a page that's out of sight" (actions: List<Action>) {
+  var app = App.new(busy_book())
+  back_and_forth: List<Action> = [:next_page, :undo, :undo, :switch_screen, :redo, :redo, :undo]
+  for action in actions + back_and_forth {
+    had = app.book
+    app.apply_on_its_screen(action)
+    if action is not :undo | :redo or app.book == had { continue }
+
+    if app.book.phrases == had.phrases {
+      expect app.place.screen is :dances
+      expect is_in_sight(app.book.dances, had.dances, app.place.arranger.dance)
+    } else {
+      expect app.place.screen is :phrases
+      expect is_in_sight(app.book.phrases, had.phrases, app.place.phrase)
+    }
+  }
+}
+
 test "the page that's open is the one that's renamed or deleted" {
   var app = App.new(busy_book())
   for action in [Action.next_page, :rename("Jig"), :switch_screen, :previous_page, :rename("Set")] {
