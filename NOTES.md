@@ -25,7 +25,7 @@
 - A dance's counts run on from part to part.
 - A phrase can't be deleted while a dance uses it. Deleting the only phrase or dance leaves an empty one.
 - A blank name keeps the old one, and two phrases or dances may have the same name.
-- Undo goes back to when the program was started.
+- Undo goes back to when the program was started. Undo and redo open the page where the edit was made.
 - Empty phrases and dances aren't printed, and each print replaces charts.html.
 - On a printed chart, footprints that share a square shrink to fit side by side, in the order of their counts. A foot whose first movement is in place gets no outline of its start.
 - On the screen, a shared square shows one footprint, with a + if the counts don't all fit under it.

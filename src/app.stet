@@ -23,6 +23,9 @@ pub type Dialog = help | naming(Text) | choosing_part(Size)
 
 data Version { book: Book, place: Place }
 
+// Undo and redo go back to where the edit was made, so that the teacher sees what they change.
+data Edit { before: Version, after: Version }
+
 pub type App {
   pub readonly book: Book,
   pub readonly place: Place = Place {},
@@ -30,8 +33,8 @@ pub type App {
   // What to tell the teacher about her last action.
   pub notice: Text = "",
   pub save_problem: Text? = none,
-  earlier: List<Frozen<Version>> = [],
-  undone: List<Frozen<Version>> = [],
+  earlier: List<Frozen<Edit>> = [],
+  undone: List<Frozen<Edit>> = [],
 }
 
 pub type Action =
@@ -96,21 +99,21 @@ pub fn App.apply(edit self, action: Action) {
   }
 
   if @book != before.book {
-    @earlier.push(Frozen.of(before))
+    @earlier.push(Frozen.of(Edit { before, after: Version { book: @book, place: @place } }))
     @undone.clear()
   }
 }
 
 fn App.undo(edit self) {
-  version = @earlier.pop() else return @notice.add("There's nothing to undo.")
-  @undone.push(Frozen.of(Version { book: @book, place: @place }))
-  (@book, @place) = (version.book, version.place)
+  last = @earlier.pop() else return @notice.add("There's nothing to undo.")
+  (@book, @place) = (last.before.book, last.before.place)
+  @undone.push(last)
 }
 
 fn App.redo(edit self) {
-  version = @undone.pop() else return @notice.add("There's nothing to redo.")
-  @earlier.push(Frozen.of(Version { book: @book, place: @place }))
-  (@book, @place) = (version.book, version.place)
+  next = @undone.pop() else return @notice.add("There's nothing to redo.")
+  (@book, @place) = (next.after.book, next.after.place)
+  @earlier.push(next)
 }
 
 // Either side can be edited, since mirroring the result again gives the side that's kept.
