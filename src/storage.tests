@@ -27,6 +27,24 @@ test "a file that someone else has changed isn't overwritten" {
   expect io.read_text("class/steps.json") == "theirs"
 }
 
+test "saves that keep failing don't pile up copies of the book" {
+  run_as_written()
+  var book = two_phrases(), storage = opened()
+  storage.save(book)
+  match each(0..3) {
+    0 => io.save("class/steps.json", "theirs")
+    1 => Fs.free_bytes = 0
+    else => Fs.syncs_before_failure = 0
+  }
+
+  for number in 0..50 {
+    book.rename_dance(0, "Reel {number}")
+    expect storage.save(book) fails io.Error { .. }
+  }
+
+  expect storage.own_contents.size <= 2
+}
+
 test "a file that can't be read isn't taken for a new book" {
   io.make_folders("class/steps.json")
   expect Storage.open("class") fails io.Error { .. }
