@@ -11,6 +11,8 @@ pub type Storage {
   own_contents: List<List<u8>?>,
   has_failed: Bool = false,
 }
+  // However many saves fail, it keeps no more than an old version of the file and a new one.
+  claim @own_contents.size <= 2
 
 // A file that can't be read is a failure, since starting afresh would overwrite it.
 pub fn Storage.open(take folder: Path) -> Storage {
