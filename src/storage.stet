@@ -7,7 +7,7 @@ pub type Storage {
   folder: Path,
   pub readonly saved: Book,
   // What the file may hold without someone else having changed it, where none is no file. There
-  // can be several, since a save that reports a failure may still have been written.
+  // can be two, since a save that reports a failure may still have been written.
   own_contents: List<List<u8>?>,
   has_failed: Bool = false,
 }
@@ -39,9 +39,9 @@ pub fn Storage.save(edit self, book: Book) {
 
 fn Storage.write(edit self, book: Book) {
   contents = encode(book).into_bytes()
-  @own_contents.push_unique(contents)
   io.update(book_path(@folder), found => {
     @check_own(found)
+    @own_contents = [found.map(bytes => copy bytes), contents]
     contents
   })
 
