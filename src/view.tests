@@ -215,6 +215,11 @@ test "dances are made, named and deleted as phrases are" {
   expect screen_after("\tnReel\rD").contains("Dance 1 of 1")
 }
 
+test "deleting a page that's only put back as it was doesn't offer an undo" {
+  screen = screen_after(each("rl\tD", "rDD"))
+  expect screen.contains("is already empty") and not screen.contains("bring it back")
+}
+
 test "the help fits the screen, and closes" {
   expect screen_after("?").contains("undo, redo") and not screen_after("?").contains("…")
   expect screen_after("?r?") == screen_after("")
