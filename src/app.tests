@@ -115,6 +115,19 @@ test "undo and redo never change a page that's out of sight" (actions: List<Acti
   }
 }
 
+test "whenever a notice offers an undo, that undoes just the last action" (actions: List<Action>) {
+  var app = App.new(Book.new())
+  for action in actions + [:delete_page] {
+    had = app.book
+    app.apply(action)
+    if not app.notice.contains("Press u") { continue }
+
+    var following = copy app
+    following.apply(:undo)
+    expect app.book != had and following.book == had
+  }
+}
+
 test "the page that's open is the one that's renamed or deleted" {
   var app = App.new(busy_book())
   for action in [Action.next_page, :rename("Jig"), :switch_screen, :previous_page, :rename("Set")] {
