@@ -178,7 +178,7 @@ fn App.new_page(edit self) {
 }
 
 fn App.delete_page(edit self) {
-  name = @page_name()
+  (name, had) = (@page_name(), @book)
   match @place.screen {
     :phrases => {
       @book.remove_phrase(@place.phrase) catch in_use {
@@ -193,6 +193,8 @@ fn App.delete_page(edit self) {
     }
   }
 
+  // The only page is replaced by an empty one, which may leave nothing to undo.
+  if @book == had { return @notice.add("{name} is already empty.") }
   @notice = "Deleted {name}. Press u to bring it back."
 }
 

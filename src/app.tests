@@ -120,7 +120,7 @@ test "whenever a notice offers an undo, that undoes just the last action" (actio
   for action in actions + [:delete_page] {
     had = app.book
     app.apply(action)
-    if not app.notice.contains("Press u") { continue }
+    if not app.notice.ends_with("Press u to bring it back.") { continue }
 
     var following = copy app
     following.apply(:undo)
