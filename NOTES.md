@@ -1,6 +1,9 @@
 # Notes
 
 ## Open questions about the spec
+- **Where should the work go when steps.json can't be saved?** It's printed on the terminal at the end. That's about 4,800 lines for 30 phrases of 16 counts, which may be more than the terminal keeps, and closing the window loses it, with no warning if there's been no edit since the file changed. Once something else has changed or removed steps.json, nothing more is saved in that session. The alternative is to save to a second file in the folder.
+- **Must the quarter of a second in rule 6 hold on a slow disk or a frozen terminal?** It doesn't. With syncs of half a second, a key is saved after 0.6 s. On a terminal that takes no output, it's saved after 0.5 s, and later keys wait unread. If the program is told to stop within that time, the key isn't saved until the terminal recovers or is closed. The alternative is to save every edit before it's shown, which makes each key wait for the disk.
+- **Should a long dance's floor plan be split, or its numbers enlarged?** It shrinks to fit 140 mm. For 16 skip threes in a line, that makes the parts' numbers about 1 mm high. The charts of the parts aren't affected.
 - **Is a step, point or touch with the standing foot flagged if it lands on the same square?** Yes, since the foot has to leave the floor to make it.
 - **What is a hop with the free foot?** A spring onto that foot. It transfers the weight, and isn't flagged.
 - **Does turning on the standing foot count as moving it?** No. A turn during the other foot's point or touch is a swivel, and isn't flagged.
@@ -20,15 +23,16 @@
 - Every phrase begins with the feet one square to each side of the center line, facing the front. The mirror is that line.
 - A flagged count is still followed as it's written: the foot goes to its square, and the weight stays on it. It doesn't stop a phrase from being chained or printed.
 - The two feet may share a square.
+- Enter on a held count makes it a step of the free foot, at the cursor.
 - One count can turn up to a full turn. The floor ends 9,999 squares from the center.
 - At a join, the next phrase's grid is laid under the standing foot and turned the way that the dancer faces. The free foot stays where it was, so its first distance may differ from the one on the phrase's own chart.
 - A dance's counts run on from part to part.
 - A phrase can't be deleted while a dance uses it. Deleting the only phrase or dance leaves an empty one.
 - A blank name keeps the old one, and two phrases or dances may have the same name.
 - Undo goes back to when the program was started. Undo and redo open the page where the edit was made.
-- Empty phrases and dances aren't printed, and each print replaces charts.html.
+- A phrase with no counts and a dance with no parts aren't printed, and each print replaces charts.html.
 - On a printed chart, footprints that share a square shrink to fit side by side, in the order of their counts. A foot whose first movement is in place gets no outline of its start.
 - On the screen, a shared square shows one footprint, with a + if the counts don't all fit under it.
 - A folder can be open in only one copy of the program. A steps.json that's damaged, or that something else changes while it's open, is never overwritten. Such a change, or a removal, makes the next save fail, even the last one when there's been no edit since.
 - Ctrl-Z and printing both save first.
-- A save that fails is shown in the top row and tried again. If it still fails at the end, the book is printed on the terminal, in steps.json's format, and the exit code is 1.
+- A save that fails is shown in the top row and tried again. If it still fails at the end, the book is printed on the terminal, in steps.json's format, and the exit code is 1, unless a signal stopped the program.

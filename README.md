@@ -50,7 +50,7 @@ These hold for every phrase, dance and book. A proof says nothing about a call t
 - Removing or mirroring a part changes that part alone. Adding, renaming or deleting a phrase or a dance leaves the others as they were, and deleting a phrase never changes which phrases a dance has.
 - An edit to a phrase changes or erases only the selected count, adds one after it, or at Start swaps the standing foot.
 
-These proofs begin once the page, the position and the edit are chosen. That a key chooses the right ones, and that an edited phrase is put back in the book on the right side, is only tested.
+These proofs begin once the page, the position and the edit are chosen. That a key chooses the right ones, and that an edited phrase is put back in the book on the right side, is only tested. So is what a mark, turn, swap or move makes of the selected count, and when an edit to a phrase is refused.
 
 **Charts**
 - The list of footprints that's made for a chart's counts has each of them, with its square, foot, movement, facing, number and flag. Leaving out a start's outline drops none of them.
@@ -59,14 +59,14 @@ These proofs begin once the page, the position and the edit are chosen. That a k
 These proofs stop at the lists. Dividing the counts among the charts, numbering them from chart to chart and drawing the lists are only tested.
 
 **Saving**
-- However the screen closes, a last save is tried. If it fails, something is printed and the run counts as a failure. That it's the book that's printed, and the exit code, are only tested.
-- A changed book only counts as saved once the write has succeeded. What the file then holds is only tested.
+- Once the screen has closed, for whatever reason, a last save is tried. If it fails, something is printed and the run counts as a failure. That it's the book that's printed, and the exit code, are only tested.
+- A changed book only counts as saved once the write has succeeded. What the file then holds, and noticing that something else has changed it, are only tested.
 
 ## What's only tested
 - **The printed pages** are read back from their markup and compared with the dancing: each foot's square, shape, direction, symbol, count and flag, the trails, and the lines underneath. How a browser lays them out isn't tested.
 - **The words** are followed by a pupil who has no drawing, and who has to end up where the dancer does on every count. "In front of", "behind" and "up against" are tested by examples.
-- **The screens and keys,** by examples, and **undo** against a plain list of versions.
-- **Saving,** with a kill or a power cut a quarter of a second after a key, steady typing, Ctrl-Z, full and failing disks, a file that's damaged or changed from outside, and two copies at once. The quarter of a second is tested on a disk that takes up to 20 ms to sync. A much slower disk, or a terminal that has stopped taking output, can make it longer.
+- **The screens and keys,** by examples, and **undo** against a plain list of versions, and that it shows the page that it changes.
+- **Saving,** with a kill or a power cut a quarter of a second after a key, steady typing, Ctrl-Z, full and failing disks, a file that's damaged, or changed or removed from outside, and two copies at once. The quarter of a second is tested on a disk that takes up to 20 ms to sync. A much slower disk, or a terminal that has stopped taking output, can make it longer, and such a terminal also keeps the screen from closing.
 
 ## The code
 | In src/ | What it has |
