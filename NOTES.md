@@ -2,14 +2,7 @@
 
 ## Open questions about the spec
 - **Where should the work go when steps.json can't be saved?** It's printed on the terminal at the end. That's about 4,800 lines for 30 phrases of 16 counts, which may be more than the terminal keeps, and closing the window loses it, with no warning if there's been no edit since the file changed. Once something else has changed or removed steps.json, nothing more is saved in that session. The alternative is to save to a second file in the folder.
-- **Must the quarter of a second in rule 6 hold on a slow disk or a frozen terminal?** It doesn't. With syncs of half a second, a key is saved after 0.6 s. On a terminal that takes no output, it's saved after 0.5 s, and later keys wait unread. If the program is told to stop within that time, the key isn't saved until the terminal recovers or is closed. The alternative is to save every edit before it's shown, which makes each key wait for the disk.
 - **Should a long dance's floor plan be split, or its numbers enlarged?** It shrinks to fit 140 mm. For 16 skip threes in a line, that makes the parts' numbers about 1 mm high. The charts of the parts aren't affected.
-- **Is a step, point or touch with the standing foot flagged if it lands on the same square?** Yes, since the foot has to leave the floor to make it.
-- **What is a hop with the free foot?** A spring onto that foot. It transfers the weight, and isn't flagged.
-- **Does turning on the standing foot count as moving it?** No. A turn during the other foot's point or touch is a swivel, and isn't flagged.
-- **Which foot does a phrase require?** The one that bears the weight before count 1, which the teacher chooses. So a phrase that leads with the right foot requires the left.
-- **Can both feet bear the weight, or land on one count?** No. A count has one footprint, or is held. There are no half counts, so an "and" takes a count of its own.
-- **Can the dancer face a corner?** No. Turns are in quarters, so that a phrase which follows a turn still lands exactly on the grid.
 
 ## Rules that must always hold
 1. A count is flagged exactly when the foot that bears the weight is asked to step, point or touch. On any other count, that foot stays put or hops.
@@ -17,13 +10,20 @@
 3. The other side is the same step in a mirror: the other foot, the opposite turns and the same flagged counts.
 4. Two phrases join only if the first ends on the foot that the second requires, and the dancer doesn't slide or turn at the join.
 5. A printed chart shows each of its footprints with its count, and writes out every count underneath, flags included.
-6. The teacher's work is never silently lost or overwritten. A crash costs at most the last quarter of a second.
+6. The teacher's work is never silently lost or overwritten. A crash costs at most the last quarter of a second, except on a slow disk or a frozen terminal, where the save waits for them.
+7. An edit to a count changes only what its key names.
 
 ## Other rules
+- A step, point or touch with the standing foot is flagged even if it lands on the same square, since the foot has to leave the floor to make it.
+- A hop with the free foot is a spring onto that foot. It transfers the weight, and isn't flagged.
+- Turning on the standing foot doesn't count as moving it. A turn during the other foot's point or touch is a swivel, and isn't flagged.
+- A phrase requires the foot that bears the weight before count 1, which the teacher chooses. So a phrase that leads with the right foot requires the left.
+- Only one foot bears the weight, and a count has one footprint, or is held. There are no half counts, so an "and" takes a count of its own.
+- Turns are in quarters, so the dancer never faces a corner, and a phrase that follows a turn still lands exactly on the grid.
 - Every phrase begins with the feet one square to each side of the center line, facing the front. The mirror is that line.
 - A flagged count is still followed as it's written: the foot goes to its square, and the weight stays on it. It doesn't stop a phrase from being chained or printed.
 - The two feet may share a square.
-- Enter on a held count makes it a step of the free foot, at the cursor.
+- Enter on a held count makes it a step of the foot that's free at that count, at the cursor.
 - One count can turn up to a full turn. The floor ends 9,999 squares from the center.
 - At a join, the next phrase's grid is laid under the standing foot and turned the way that the dancer faces. The free foot stays where it was, so its first distance may differ from the one on the phrase's own chart.
 - A dance's counts run on from part to part.
