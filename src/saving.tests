@@ -22,8 +22,8 @@ fn open_class() -> HostProcess {
   program
 }
 
-fn saved_counts() -> Size {
-  saved = read_file("class/steps.json") else return 0
+fn saved_counts(name: Str = "steps.json") -> Size {
+  saved = read_file("class/{name}") else return 0
   json.decode_saved<Book>(saved).phrases[0].counts.size
 }
 
@@ -168,6 +168,23 @@ test "steps that were saved aren't dropped in silence if an older file is put ba
     program.type_text("q")
     expect program.wait_for_exit(1s) == 1 and read_file("class/steps.json") == older
     expect program.terminal_output().contains(`"move": "point"`)
+  })
+}
+
+const reel: [u8] = embed "../examples/reel/steps.json"
+
+test "closing the window rescues the work if an older file was put back" with scenarios {
+  scenarios.run(main.main, autostart: false, () => {
+    write_file("class/steps.json", reel)
+    program = open_class()
+    program.type_text("l")
+    wait(1s)
+    write_file("class/steps.json", reel)
+
+    program.signal(:hup)
+    _ = program.wait_for_exit(10s)
+    expect read_file("class/steps.json") == reel.utf8()
+    expect saved_counts("steps-rescued-1.json") == 5
   })
 }
 
