@@ -8,7 +8,7 @@ import server/scenarios {
 import ./book { Book }
 import ./main
 
-fn shows(program: HostProcess, text: Str) -> Bool {
+pub fn shows(program: HostProcess, text: Str) -> Bool {
   becomes_true(2s, () => {
     var pane = tui.Pane.new(80, 24, 0)
     _ = pane.push(program.terminal_output().bytes)
@@ -16,13 +16,13 @@ fn shows(program: HostProcess, text: Str) -> Bool {
   })
 }
 
-fn open_class() -> HostProcess {
+pub fn open_class() -> HostProcess {
   program = start_command("class", has_terminal: true)
   expect shows(program, "Counts")
   program
 }
 
-fn saved_counts(name: Str = "steps.json") -> Size {
+pub fn saved_counts(name: Str = "steps.json") -> Size {
   saved = read_file("class/{name}") else return 0
   json.decode_saved<Book>(saved).phrases[0].counts.size
 }
@@ -37,7 +37,7 @@ test "work survives a power cut, without being asked to save" with scenarios {
 }
 
 // The limit comes from rule 6 in NOTES.md, and it includes the time that the disk takes.
-const most_lost = 250ms
+pub const most_lost = 250ms
 
 test "a crash a quarter of a second after a key doesn't lose it" with scenarios {
   scenarios.run(main.main, autostart: false, () => {
@@ -171,7 +171,7 @@ test "steps that were saved aren't dropped in silence if an older file is put ba
   })
 }
 
-const reel: [u8] = embed "../examples/reel/steps.json"
+pub const reel: [u8] = embed "../examples/reel/steps.json"
 
 test "closing the window rescues the work if an older file was put back" with scenarios {
   scenarios.run(main.main, autostart: false, () => {
