@@ -1,7 +1,6 @@
 # Notes
 
 ## Open questions about the spec
-- **Where should the work go when steps.json can't be saved?** It's printed on the terminal at the end. That's about 4,800 lines for 30 phrases of 16 counts, which may be more than the terminal keeps, and closing the window loses it, with no warning if there's been no edit since the file changed. Once something else has changed or removed steps.json, nothing more is saved in that session. The alternative is to save to a second file in the folder.
 - **Should a long dance's floor plan be split, or its numbers enlarged?** It shrinks to fit 140 mm. For 16 skip threes in a line, that makes the parts' numbers about 1 mm high. The charts of the parts aren't affected.
 
 ## Rules that must always hold
@@ -11,7 +10,9 @@
 4. Two phrases join only if the first ends on the foot that the second requires, and the dancer doesn't slide or turn at the join.
 5. A printed chart shows each of its footprints with its count, and writes out every count underneath, flags included.
 6. The teacher's work is never silently lost or overwritten. A crash costs at most the last quarter of a second, except on a slow disk or a frozen terminal, where the save waits for them.
-7. An edit to a count changes only what its key names.
+7. While the folder can be written, quitting or closing the window leaves the teacher's latest work in a file there.
+8. A rescue never overwrites or removes a file that this run didn't write, or that something else has changed since.
+9. An edit to a count changes only what its key names.
 
 ## Other rules
 - A step, point or touch with the standing foot is flagged even if it lands on the same square, since the foot has to leave the floor to make it.
@@ -33,6 +34,8 @@
 - A phrase with no counts and a dance with no parts aren't printed, and each print replaces charts.html.
 - On a printed chart, footprints that share a square shrink to fit side by side, in the order of their counts. A foot whose first movement is in place gets no outline of its start.
 - On the screen, a shared square shows one footprint, with a + if the counts don't all fit under it.
-- A folder can be open in only one copy of the program. A steps.json that's damaged, or that something else changes while it's open, is never overwritten. Such a change, or a removal, makes the next save fail, even the last one when there's been no edit since.
+- A folder can be open in only one copy of the program. A steps.json that's damaged, or that something else changes while it's open, is never overwritten. Such a change, or a removal, is found at the next save, even the last one when there's been no edit since.
+- A rescue file that's changed or removed while it's in use is treated like steps.json, and so is one whose last save fails: the book goes to the lowest number that's then free. The program never removes a rescue file, or makes the folder again if that's gone.
 - Ctrl-Z and printing both save first.
-- A save that fails is shown in the top row and tried again. If it still fails at the end, the book is printed on the terminal, in steps.json's format, and the exit code is 1, unless a signal stopped the program.
+- A save that fails is shown in the top row and tried again. If it still fails at the end, and so does the rescue, the book is printed on the terminal, in steps.json's format.
+- After a rescue or a printed book, the exit code is 1, unless a signal stopped the program.

@@ -33,6 +33,8 @@ pub type App {
   // What to tell the teacher about her last action.
   pub notice: Text = "",
   pub save_problem: Text? = none,
+  // The file that her work goes to, if that's no longer steps.json.
+  pub rescue_name: Text? = none,
   earlier: List<Frozen<Edit>> = [],
   undone: List<Frozen<Edit>> = [],
 }

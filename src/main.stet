@@ -33,6 +33,7 @@ type State { app: App, storage: Storage }
 fn save_now(edit state: State) {
   state.app.save_problem = none
   state.storage.save(state.app.book) catch e { state.app.save_problem = "{e}" }
+  state.app.rescue_name = state.storage.rescue_name
 }
 
 fn autosave(edit state: State) {
@@ -91,22 +92,34 @@ fn lock_folder(folder: Path) -> io.Lock {
   }
 }
 
-fn save_or_print(edit state: State) {
-  claim Storage.save(book: old state.app.book) called
-  claim succeeds == (Storage.save returned _)
-  claim if fails { Console.print called }
+// Fails unless the book ends up in steps.json, and says where it is instead.
+fn last_save(edit state: State) {
+  spec book = old state.app.book
+  claim Storage.save(book: book) called
+  claim after Storage.save failed _ { Storage.rescue(book: book) called }
+  claim (Console.print called) == not (Storage.save returned _ or Storage.rescue returned _)
+  claim succeeds == (Storage.save returned _ and state.storage.rescue_name is none)
 
   state.storage.save(state.app.book) catch e {
-    Console.print(storage.encode(state.app.book))
-    fail Failure { message: "can't save the steps, so they're printed above: {e}" }
+    state.storage.rescue(state.app.book) catch _ {
+      Console.print(storage.encode(state.app.book))
+      fail Failure { message: "can't save the steps, so they're printed above: {e}" }
+    }
+  }
+
+  if state.storage.rescue_name is not none {
+    path = state.storage.path().display()
+    fail Failure {
+      message: "steps.json was changed or couldn't be saved, so your work is in {path}",
+    }
   }
 }
 
 fn run(folder: Path) -> ui.Ending {
   // However the screen closes, the work is saved afterward.
-  claim after run_on_screen returned _ { save_or_print called }
-  claim after run_on_screen failed _ { save_or_print called }
-  claim if succeeds { save_or_print returned _ }
+  claim after run_on_screen returned _ { last_save called }
+  claim after run_on_screen failed _ { last_save called }
+  claim if succeeds { last_save returned _ }
 
   _lock = lock_folder(folder)
   opened = Storage.open(folder) catch json.Error(problem) {
@@ -115,11 +128,11 @@ fn run(folder: Path) -> ui.Ending {
 
   var state = State { app: App.new(opened.saved), storage: opened }
   ending = run_on_screen(edit state) catch e {
-    save_or_print(edit state)
+    last_save(edit state)
     fail Failure { message: "can't use the terminal: {e}" }
   }
 
-  save_or_print(edit state)
+  last_save(edit state)
   ending
 }
 

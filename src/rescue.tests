@@ -1,11 +1,140 @@
 // These tests run the real main while something else meddles with the teacher's folder.
 import json
+import extra/tui
 import server/scenarios {
-  HostProcess, main_host, read_file, remove_file, set_disk_fault, wait, write_file,
+  DiskFault, HostProcess, main_host, power_loss, read_file, remove_file, set_disk_fault, wait,
+  write_file,
 }
-import ./book { Book }
 import ./main
-import ./saving { most_lost, open_class, reel }
+import ./saving { most_lost, open_class, reel, saved_counts, shows }
+
+fn top_row(program: HostProcess) -> Text {
+  var pane = tui.Pane.new(80, 24, 0)
+  _ = pane.push(program.terminal_output().bytes)
+  pane.frame(0).text().lines()[0]
+}
+
+fn names_in_folder() -> List<Text> {
+  paths = main_host().edit_disk((edit disk) => disk.files.keys())
+  paths.filter_map(path => path.strip_prefix("class/").map(name => "{name}")).sorted()
+}
+
+fn open_reel() -> HostProcess {
+  write_file("class/steps.json", reel)
+  open_class()
+}
+
+fn was_printed(program: HostProcess) -> Bool { program.terminal_output().contains(`"phrases"`) }
+
+test "edits go on in the lowest rescue file that's free, and the top row names it" with scenarios {
+  scenarios.run(main.main, autostart: false, () => {
+    write_file("class/steps-rescued-1.json", "one")
+    write_file("class/steps-rescued-3.json", "three")
+    program = open_reel()
+    remove_file("class/steps.json")
+    program.type_text("l")
+    wait(1s)
+    program.type_text("r")
+    wait(most_lost)
+    expect top_row(program).contains("steps-rescued-2.json")
+
+    if each(false, true) {
+      program.signal(:kill)
+    } else {
+      expect stop(program, each(Stop.quit, Stop.interrupt)) == 1 and not was_printed(program)
+      expect program.terminal_output().contains("your work is in class/steps-rescued-2.json")
+    }
+
+    expect saved_counts("steps-rescued-2.json") == 6
+    expect read_file("class/steps-rescued-1.json") == "one"
+    expect read_file("class/steps-rescued-3.json") == "three"
+    expect names_in_folder()
+      == ["steps-rescued-1.json", "steps-rescued-2.json", "steps-rescued-3.json"]
+  })
+}
+
+test "a power cut a quarter of a second after a key doesn't lose it from a rescue" with scenarios {
+  scenarios.run(main.main, autostart: false, () => {
+    program = open_reel()
+    write_file("class/steps.json", "theirs")
+    set_disk_fault(:slow(20ms))
+    keys = each(1..=3)
+    for _ in 0..keys {
+      program.type_text("o")
+      wait(most_lost)
+    }
+
+    power_loss()
+    expect saved_counts("steps-rescued-1.json") == 4 + keys
+  })
+}
+
+test "closing the window in the middle of a rescue makes just the one file" with scenarios {
+  scenarios.run(main.main, autostart: false, () => {
+    program = open_reel()
+    remove_file("class/steps.json")
+    set_disk_fault(:slow(20ms))
+    program.type_text("o")
+    wait(90ms + 10ms * each(0..8))
+    _ = stop(program, :close_window)
+    expect names_in_folder() == ["steps-rescued-1.json"]
+    expect saved_counts("steps-rescued-1.json") == 5
+  })
+}
+
+test "a rescue that fails is shown, and tried again in the same file" with scenarios {
+  scenarios.run(main.main, autostart: false, () => {
+    program = open_reel()
+    remove_file("class/steps.json")
+    set_disk_fault(each(DiskFault.full, DiskFault.error_after(0), DiskFault.error_after(1)))
+    program.type_text("l")
+    wait(1s)
+    expect top_row(program).starts_with(" Not saved in steps-rescued-1.json")
+
+    set_disk_fault(:ok)
+    expect shows(program, "Now saving to steps-rescued-1.json")
+    expect names_in_folder() == ["steps-rescued-1.json"]
+    power_loss()
+    expect saved_counts("steps-rescued-1.json") == 5
+  })
+}
+
+test "a rescue file that something else changes is left for a new one" with scenarios {
+  scenarios.run(main.main, autostart: false, () => {
+    program = open_reel()
+    remove_file("class/steps.json")
+    program.type_text("l")
+    expect shows(program, "steps-rescued-1.json")
+
+    write_file("class/steps-rescued-1.json", "theirs")
+    program.type_text("r")
+    expect shows(program, "steps-rescued-2.json") and saved_counts("steps-rescued-2.json") == 6
+    expect read_file("class/steps-rescued-1.json") == "theirs"
+  })
+}
+
+test "the work is rescued if the last save fails, though nothing changed the file" with scenarios {
+  scenarios.run(main.main, autostart: false, () => {
+    program = open_reel()
+    main_host().edit_disk((edit disk) => disk.denied = ["class/steps.json"])
+    program.type_text("l")
+    expect shows(program, "Not saved") and names_in_folder() == ["steps.json"]
+
+    expect stop(program, :quit) == 1 and not was_printed(program)
+    expect program.terminal_output().contains("class/steps-rescued-1.json")
+    expect saved_counts("steps-rescued-1.json") == 5
+  })
+}
+
+test "the book is printed if the rescue fails too" with scenarios {
+  scenarios.run(main.main, autostart: false, () => {
+    program = open_class()
+    set_disk_fault(each(DiskFault.full, DiskFault.error))
+    program.type_text("r")
+    expect stop(program, :quit) == 1 and program.terminal_output().contains(`"foot": "right"`)
+    expect not program.terminal_output().contains("your work is in")
+  })
+}
 
 table File      | path: Str {
   steps         | "class/steps.json"
@@ -41,12 +170,8 @@ fn stop(program: HostProcess, how: Stop) -> Int? {
 
 // Returns how many counts the first phrase has, in each file of the folder that's a book.
 fn counts_in_folder() -> List<Size> {
-  files = main_host().edit_disk((edit disk) => copy disk.files)
-  files.filter_map((path, contents) => if path.starts_with("class/steps") {
-    json.decode_saved<Book>(contents).phrases[0].counts.size catch _ { none }
-  } else {
-    none
-  })
+  names = names_in_folder().filter(name => name.starts_with("steps"))
+  names.filter_map(name => saved_counts(name) catch json.Error(_) { none })
 }
 
 test "however it's stopped, the latest work is in a file, and nobody else's is touched" (
@@ -54,8 +179,7 @@ test "however it's stopped, the latest work is in a file, and nobody else's is t
   how: Stop,
 ) with scenarios {
   scenarios.run(main.main, autostart: false, () => {
-    write_file("class/steps.json", reel)
-    program = open_class()
+    program = open_reel()
     program.type_text("o")
     wait(most_lost)
 

@@ -147,11 +147,11 @@ test "if something else changes the file, neither its work nor the teacher's is 
     wait(1s)
     write_file("class/steps.json", "theirs")
     program.type_text("lp")
-    expect shows(program, "Not saved")
+    expect shows(program, "steps-rescued-1.json")
 
     program.type_text("q")
     expect program.wait_for_exit(1s) == 1 and read_file("class/steps.json") == "theirs"
-    expect program.terminal_output().contains(`"move": "point"`)
+    expect read_file("class/steps-rescued-1.json")?.contains(`"move": "point"`) == true
   })
 }
 
@@ -167,7 +167,7 @@ test "steps that were saved aren't dropped in silence if an older file is put ba
 
     program.type_text("q")
     expect program.wait_for_exit(1s) == 1 and read_file("class/steps.json") == older
-    expect program.terminal_output().contains(`"move": "point"`)
+    expect read_file("class/steps-rescued-1.json")?.contains(`"move": "point"`) == true
   })
 }
 

@@ -1,4 +1,5 @@
-// Keeps the book in steps.json, and its charts in charts.html, in the teacher's folder.
+// Keeps the book in steps.json, and its charts in charts.html, in the teacher's folder. If
+// steps.json can't have the book, a rescue file takes its place for the rest of the run.
 import io
 import json
 import ./book { Book }
@@ -6,6 +7,8 @@ import ./book { Book }
 pub type Storage {
   folder: Path,
   pub readonly saved: Book,
+  // The rescue file that has taken the place of steps.json, if one has.
+  pub readonly rescue_name: Text? = none,
   // What the file may hold without someone else having changed it, where none is no file. There
   // can be two, since a save that reports a failure may still have been written.
   own_contents: List<List<u8>?>,
@@ -16,30 +19,62 @@ pub type Storage {
 
 // A file that can't be read is a failure, since starting afresh would overwrite it.
 pub fn Storage.open(take folder: Path) -> Storage {
-  contents = read_if_there(book_path(folder))
+  contents = read_if_there("{folder}/steps.json")
   saved = if contents is some(bytes) { json.decode_saved<Book>(bytes) } else { Book.new() }
   Storage { folder, saved, own_contents: [contents] }
 }
 
 pub fn Storage.is_behind(self, book: Book) -> Bool { book != @saved or @has_failed }
 
-// With nothing new to write, this still fails if something else has changed the file, since the
-// book may then be the only copy of the teacher's work.
+// The file that the book is being kept in.
+pub fn Storage.path(self) -> Path {
+  if @rescue_name is some(name) { "{@folder}/{name}" } else { "{@folder}/steps.json" }
+}
+
+// If something else has changed the file, this rescues the book. It does so even with nothing new
+// to write, since the book may then be the only copy of the teacher's work.
 pub fn Storage.save(edit self, book: Book) {
-  // A book only counts as saved once the file has been written, so a failure is always tried again.
+  // A book only counts as saved once a file has been written, so a failure is always tried again.
   claim if succeeds { @saved == book and not @is_behind(book) }
-  claim if succeeds and book != old @saved { io.update returned _ }
+  claim if succeeds and book != old @saved { io.update returned _ or io.save_new returned _ }
   claim if fails { @saved == old @saved and @is_behind(book) }
 
   needs_writing = @is_behind(book)
   @has_failed = true  // This stays if anything below fails.
-  if needs_writing { @write(book) } else { @check_own(read_if_there(book_path(@folder))) }
+  {
+    if needs_writing { @write(book) } else { @check_own(read_if_there(@path())) }
+  } catch io.Error { reason: :changed | :is_folder, .. } {
+    return @rescue(book)
+  }
+
   (@saved, @has_failed) = (book, false)
 }
 
+// Saves the book under the first rescue name that's free. Later saves go there too.
+pub fn Storage.rescue(edit self, book: Book) {
+  claim if succeeds { io.save_new returned _ and @rescue_name is not none }
+  claim if succeeds { @saved == book and not @is_behind(book) }
+  claim if fails { @saved == old @saved and @is_behind(book) }
+
+  // It replaces and removes nothing.
+  claim never uses files except [files.read, io.save_new]
+
+  @has_failed = true
+  var number = 1
+  while io.exists("{@folder}/{rescue_name(number)}") { number += 1 }
+
+  // This comes first, so that a retry takes up a file that was made but not synced.
+  contents = encode(book).into_bytes()
+  (@rescue_name, @own_contents) = (rescue_name(number), [contents])
+  io.save_new(@path(), contents)
+  (@saved, @has_failed) = (book, false)
+}
+
+fn rescue_name(number: Int) -> Text { "steps-rescued-{number}.json" }
+
 fn Storage.write(edit self, book: Book) {
   contents = encode(book).into_bytes()
-  io.update(book_path(@folder), found => {
+  io.update(@path(), found => {
     @check_own(found)
     @own_contents = [found.map(bytes => copy bytes), contents]
     contents
@@ -49,7 +84,7 @@ fn Storage.write(edit self, book: Book) {
 }
 
 fn Storage.check_own(self, found: [u8]?) {
-  if not @own_contents.any(own => own == found) { fail io.error(book_path(@folder), :changed) }
+  if not @own_contents.any(own => own == found) { fail io.error(@path(), :changed) }
 }
 
 // Returns where they were saved.
@@ -60,8 +95,6 @@ pub fn Storage.save_charts(self, page: Str) -> Path {
 }
 
 pub fn encode(book: Book) -> Text { json.pretty(json.encode(book)) + "\n" }
-
-fn book_path(folder: Path) -> Path { "{folder}/steps.json" }
 
 fn read_if_there(path: Path) -> List<u8>? {
   io.read(path) catch io.Error { reason: :missing, .. } { none }

@@ -1,3 +1,4 @@
+import file_details
 import system { FakeDisk }
 import ./book { Part }
 import ./phrase { Phrase }
@@ -23,19 +24,35 @@ test "a file that someone else has changed isn't overwritten" {
   var storage = opened()
   storage.save(two_phrases())
   io.save("class/steps.json", "theirs")
-  expect storage.save(Book.new()) fails io.Error { reason: :changed, .. }
+  storage.save(Book.new())
   expect io.read_text("class/steps.json") == "theirs"
+  expect io.read_text("class/steps-rescued-1.json") == encode(Book.new())
+}
+
+test "a rescue takes no name that's in use, even for the same book, a folder or a dead link" {
+  run_as_written()
+  var storage = opened()
+  io.save("class/steps-rescued-1.json", encode(two_phrases()))
+  io.make_folders("class/steps-rescued-2.json")
+  file_details.make_symlink("nowhere", "class/steps-rescued-3.json")
+  storage.rescue(two_phrases())
+  expect storage.rescue_name == "steps-rescued-4.json"
+}
+
+test "a folder in the place of steps.json counts as a change" {
+  run_as_written()
+  var storage = opened()
+  io.make_folders("class/steps.json")
+  storage.save(each(Book.new(), two_phrases()))
+  expect storage.rescue_name == "steps-rescued-1.json"
 }
 
 test "saves that keep failing don't pile up copies of the book" {
   run_as_written()
   var book = two_phrases(), storage = opened()
   storage.save(book)
-  match each(0..3) {
-    0 => io.save("class/steps.json", "theirs")
-    1 => Fs.free_bytes = 0
-    else => Fs.syncs_before_failure = 0
-  }
+  if each(false, true) { io.save("class/steps.json", "theirs") }
+  if each(false, true) { Fs.free_bytes = 0 } else { Fs.syncs_before_failure = 0 }
 
   for number in 0..50 {
     book.rename_dance(0, "Reel {number}")
@@ -70,32 +87,44 @@ test "a file that's damaged, off the floor or inconsistent is refused" {
 // What the teacher, the disk or another program may do while the folder is open.
 type Happening = save | change | put_back(u8) | scribble | remove | syncs_left(u8?)
 
-fn on_disk() -> List<u8>? { Fs.files.get("class/steps.json") }
+fn on_disk(path: Str) -> List<u8>? { Fs.files.get(path) }
 
-test "a save succeeds only if the folder then opens as that book" (happenings: List<Happening>) {
+test "a save succeeds only if its file then holds that book" (happenings: List<Happening>) {
   run_as_written()
-  var book = two_phrases(), storage = opened(), copies = List<List<u8>>(), ours = on_disk()
+  var book = two_phrases(), storage = opened(), copies = List<List<u8>>()
+  var ours = on_disk("class/steps.json")
   for happening in [Happening.save] + happenings + [:save] {
+    path = storage.path().display()
     match happening {
       :save => {
-        had = on_disk()
-        storage.save(book) catch _ {
-          // It needs a reason to fail, and it has to be tried again.
-          expect had != ours or Fs.syncs_before_failure is not none
-          expect storage.is_behind(book)
-          if had == ours { ours = on_disk() }
-          if had == "theirs".bytes { expect on_disk() == had }
-          continue
+        had = copy Fs.files
+        is_saved = {
+          storage.save(book)
+          true
+        } catch _ {
+          false
         }
 
-        expect had != "theirs".bytes and Storage.open("class").saved == book
-        ours = on_disk()
-        copies.push(ours else panic("there's no file"))
+        // It only goes to another file if something else has been at this one, and then the new
+        // file is the only change.
+        now = storage.path().display()
+        if now != path { expect had.get(path) != ours or ours is none }
+        if now != path or had.get(path) == "theirs".bytes { expect not had.has(now) }
+        expect had.all((name, contents) => name == now or on_disk(name) == contents)
+        if now != path or had.get(path) == ours or is_saved { ours = on_disk(now) }
+
+        if is_saved {
+          copies.push(ours else panic("there's no file"))
+          expect json.decode_saved<Book>(copies[copies.size - 1]) == book
+        } else {
+          // It needs a reason to fail, and it has to be tried again.
+          expect Fs.syncs_before_failure is not none and storage.is_behind(book)
+        }
       }
       :change => book.rename_dance(0, "{book.dances[0].name}!")
-      :put_back(which) => Fs.files["class/steps.json"] = copies[which % copies.size]
-      :scribble => Fs.files["class/steps.json"] = copy "theirs".bytes
-      :remove => _ = Fs.files.swap_remove("class/steps.json")
+      :put_back(which) => Fs.files[path] = copies[which % copies.size]
+      :scribble => Fs.files[path] = copy "theirs".bytes
+      :remove => _ = Fs.files.swap_remove(path)
       :syncs_left(count) => Fs.syncs_before_failure = count.map(left => Int(left % 3))
     }
   }

@@ -37,14 +37,17 @@ fn handle_keys(edit app: App) {
 }
 
 fn header(app: App) {
+  alarm = Style { color: :red, bold: true }
   if app.save_problem is some(problem) {
-    return ui.label(" Not saved: {problem}", style: Style { color: :red, bold: true })
+    file: Text = if app.rescue_name is some(name) { " in {name}" } else { "" }
+    return ui.label(" Not saved{file}: {problem}", style: alarm)
   }
 
   (phrase, dance) = (app.place.phrase + 1, app.place.arranger.dance + 1)
   ui.row(gap: 1, () => {
     tab(" Phrase {phrase} of {app.book.phrases.size} ", app.place.screen is :phrases)
     tab(" Dance {dance} of {app.book.dances.size} ", app.place.screen is :dances)
+    if app.rescue_name is some(name) { ui.label("Now saving to {name}", style: alarm) }
   })
 }
 
