@@ -1,6 +1,7 @@
 # Notes
 
 ## Open questions about the spec
+- **Should the opening notice name the newest rescue file?** It names the highest-numbered one. A rescue takes the lowest free number, so that isn't always the newest: with 1 and 3 in the folder, the latest work goes to 2, and the notice still says to use 3. The alternative is to number a rescue after the highest.
 - **Should a long dance's floor plan be split, or its numbers enlarged?** It shrinks to fit 140 mm. For 16 skip threes in a line, that makes the parts' numbers about 1 mm high. The charts of the parts aren't affected.
 
 ## Rules that must always hold
@@ -36,6 +37,7 @@
 - On the screen, a shared square shows one footprint, with a + if the counts don't all fit under it.
 - A folder can be open in only one copy of the program. A steps.json that's damaged, or that something else changes while it's open, is never overwritten. Such a change, or a removal, is found at the next save, even the last one when there's been no edit since.
 - A rescue file that's changed or removed while it's in use is treated like steps.json, and so is one whose last save fails: the book goes to the lowest number that's then free. The program never removes a rescue file, or makes the folder again if that's gone.
+- The notice of rescued work lasts until the next action. If steps.json is damaged, the refusal names the rescue file instead.
 - Ctrl-Z and printing both save first.
 - A save that fails is shown in the top row and tried again. If it still fails at the end, and so does the rescue, the book is printed on the terminal, in steps.json's format.
 - After a rescue or a printed book, the exit code is 1, unless a signal stopped the program.

@@ -122,11 +122,22 @@ fn run(folder: Path) -> ui.Ending {
   claim if succeeds { last_save returned _ }
 
   _lock = lock_folder(folder)
+  rescued = storage.highest_rescue(folder)
   opened = Storage.open(folder) catch json.Error(problem) {
+    // If she closed the window on a rescue, this is the first that she hears of it.
+    if rescued is some(name) {
+      Log.line("footprints: there's rescued work in {name}. To use it, rename it to steps.json")
+    }
+
     fail Failure { message: "steps.json isn't a valid book of steps: {problem}" }
   }
 
   var state = State { app: App.new(opened.saved), storage: opened }
+  if rescued is some(name) {
+    state.app.notice =
+      "There's rescued work in {name}.\nTo use it, quit and rename it to steps.json."
+  }
+
   ending = run_on_screen(edit state) catch e {
     last_save(edit state)
     fail Failure { message: "can't use the terminal: {e}" }

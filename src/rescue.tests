@@ -1,18 +1,13 @@
 // These tests run the real main while something else meddles with the teacher's folder.
 import json
-import extra/tui
 import server/scenarios {
-  DiskFault, HostProcess, main_host, power_loss, read_file, remove_file, set_disk_fault, wait,
-  write_file,
+  DiskFault, HostProcess, main_host, power_loss, read_file, remove_file, start_command,
+  set_disk_fault, wait, write_file,
 }
 import ./main
-import ./saving { most_lost, open_class, reel, saved_counts, shows }
+import ./saving { most_lost, open_class, reel, saved_counts, screen, shows }
 
-fn top_row(program: HostProcess) -> Text {
-  var pane = tui.Pane.new(80, 24, 0)
-  _ = pane.push(program.terminal_output().bytes)
-  pane.frame(0).text().lines()[0]
-}
+fn top_row(program: HostProcess) -> Text { screen(program).lines()[0] }
 
 fn names_in_folder() -> List<Text> {
   paths = main_host().edit_disk((edit disk) => disk.files.keys())
@@ -31,6 +26,8 @@ test "edits go on in the lowest rescue file that's free, and the top row names i
     write_file("class/steps-rescued-1.json", "one")
     write_file("class/steps-rescued-3.json", "three")
     program = open_reel()
+    expect shows(program, "rescued work in steps-rescued-3.json")
+
     remove_file("class/steps.json")
     program.type_text("l")
     wait(1s)
@@ -50,6 +47,34 @@ test "edits go on in the lowest rescue file that's free, and the top row names i
     expect read_file("class/steps-rescued-3.json") == "three"
     expect names_in_folder()
       == ["steps-rescued-1.json", "steps-rescued-2.json", "steps-rescued-3.json"]
+  })
+}
+
+test "a start names the rescued work, until it's renamed to steps.json" with scenarios {
+  scenarios.run(main.main, autostart: false, () => {
+    first = open_reel()
+    first.type_text("l")
+    wait(1s)
+    write_file("class/steps.json", reel)
+    _ = stop(first, :close_window)
+
+    second = open_class()
+    expect shows(second, "4. Step onto") and shows(second, "steps-rescued-1.json")
+    expect shows(second, "quit and rename it to steps.json") and stop(second, :quit) == 0
+
+    write_file("class/steps.json", read_file("class/steps-rescued-1.json") else panic("no rescue"))
+    remove_file("class/steps-rescued-1.json")
+    third = open_class()
+    expect shows(third, "5. Step onto") and not screen(third).contains("rescued")
+  })
+}
+
+test "rescued work is named even if steps.json can't be opened" with scenarios {
+  scenarios.run(main.main, autostart: false, () => {
+    write_file("class/steps.json", "theirs")
+    write_file("class/steps-rescued-1.json", reel)
+    program = start_command("class", has_terminal: true)
+    expect program.wait_for_exit(1s) == 1 and shows(program, "steps-rescued-1.json")
   })
 }
 

@@ -8,12 +8,14 @@ import server/scenarios {
 import ./book { Book }
 import ./main
 
+pub fn screen(program: HostProcess) -> Text {
+  var pane = tui.Pane.new(80, 24, 0)
+  _ = pane.push(program.terminal_output().bytes)
+  pane.frame(0).text()
+}
+
 pub fn shows(program: HostProcess, text: Str) -> Bool {
-  becomes_true(2s, () => {
-    var pane = tui.Pane.new(80, 24, 0)
-    _ = pane.push(program.terminal_output().bytes)
-    pane.frame(0).text().contains(text)
-  })
+  becomes_true(2s, () => screen(program).contains(text))
 }
 
 pub fn open_class() -> HostProcess {

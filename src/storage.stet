@@ -72,6 +72,17 @@ pub fn Storage.rescue(edit self, book: Book) {
 
 fn rescue_name(number: Int) -> Text { "steps-rescued-{number}.json" }
 
+// Returns the name of the folder's rescue file with the highest number, if it has any.
+pub fn highest_rescue(folder: Path) -> Text? {
+  numbers = io.list_names(folder).filter_map(name => rescue_number(name))
+  numbers.max().map(number => rescue_name(number))
+}
+
+fn rescue_number(name: Str) -> Int? {
+  number = try name.trim_prefix("steps-rescued-").trim_suffix(".json").to_int()
+  if number >= 1 and name == rescue_name(number) { number } else { none }
+}
+
 fn Storage.write(edit self, book: Book) {
   contents = encode(book).into_bytes()
   io.update(@path(), found => {

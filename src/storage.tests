@@ -39,6 +39,19 @@ test "a rescue takes no name that's in use, even for the same book, a folder or 
   expect storage.rescue_name == "steps-rescued-4.json"
 }
 
+test "the highest rescue goes by its number, and other names don't count" {
+  run_as_written()
+  io.make_folders("class")
+  for number in ["0", "-20", "+20", "020", "x", "", "20.json"] {
+    io.save("class/steps-rescued-{number}.json", "")
+  }
+
+  for name in ["20", "20.json", "steps-rescued-20"] { io.save("class/{name}", "") }
+  expect highest_rescue("class") is none
+  for number in [1, 9, 10] { io.save("class/steps-rescued-{number}.json", "") }
+  expect highest_rescue("class") == "steps-rescued-10.json"
+}
+
 test "a folder in the place of steps.json counts as a change" {
   run_as_written()
   var storage = opened()
