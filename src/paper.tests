@@ -9,9 +9,22 @@ pub data Print { spot: Spot, foot: Foot, facing: Facing, label: Text, is_flagged
 // What a pupil looks up in the key.
 pub data Look { outline: Text, has_ring: Bool, fill: Text }
 
+// A number in a drawing, and the square that it stands for. Its type size and its center are in
+// millimeters on the paper.
+pub data Numeral { value: Int, spot: Spot, size: F64, x: F64, y: F64 }
+
+// No digit is wider than six tenths of the type size.
+fn Numeral.width(self) -> F64 { 0.6 * @size * F64("{@value}".size) }
+
+pub fn Numeral.is_clear_of(self, other: Numeral) -> Bool {
+  (@x - other.x).abs() >= (@width() + other.width()) / 2.0
+    or (@y - other.y).abs() >= (@size + other.size) / 2.0
+}
+
 pub data Figure {
   heading: Text,
   prints: List<Print>,
+  numerals: List<Numeral>,
   trails: List<List<Spot>>,
   sentences: List<Text>,
   counts: List<(Int, Text)>,
@@ -22,13 +35,14 @@ pub data Section { title: Text, key: Map<Text, Look>, figures: List<Figure>, war
 const square = 120
 
 pub fn read_page(page: Str) -> List<Section> {
+  style = between(page, "<style>", "</style>")[0]
   between(page, "<section>", "</section>").map(section => Section {
     title: plain(between(section, "<h1>", "</h1>")[0]),
     key: Map.of(
       between(section, "<span>", "</span>"),
       entry => ("{entry.cut_last('>').1 else ""}".trim_prefix(" "), read_prints(entry)[0].look),
     ),
-    figures: between(section, "<figure", "</figure>").map(figure => read_figure(figure)),
+    figures: between(section, "<figure", "</figure>").map(figure => read_figure(figure, style)),
     warnings: between(section, `<p class="warning">`, "</p>").map(warning => plain(warning)),
   })
 }
@@ -38,7 +52,7 @@ pub fn between(text: Str, open: Str, close: Str) -> List<Text> {
   text.split_text(open).list()[1..].map(piece => "{piece.cut_text(close).0}")
 }
 
-fn read_figure(figure: Str) -> Figure {
+fn read_figure(figure: Str, style: Str) -> Figure {
   (drawing, some(caption)) = figure.cut_text("<figcaption>") else panic("there's no caption")
   [_, _, width, height] = numbers(attribute(drawing, "svg", "viewBox")) else panic("no viewBox")
   prints = read_prints(drawing)
@@ -49,6 +63,7 @@ fn read_figure(figure: Str) -> Figure {
   Figure {
     heading: plain(between(drawing, "<h2>", "</h2>")[0]),
     prints,
+    numerals: read_numerals(drawing, printed_width(drawing, style) / F64(width)),
     trails: between(drawing, `<polyline points="`, `"`).map(points => {
       numbers(points).chunks(2).map(point => spot_at(point[0], point[1]))
     }),
@@ -58,6 +73,41 @@ fn read_figure(figure: Str) -> Figure {
       (numbers(value)[0], plain(words))
     }),
   }
+}
+
+// Returns how many millimeters wide the drawing is, once the style has shrunk it to fit the page.
+fn printed_width(figure: Str, style: Str) -> F64 {
+  expect style.contains("figure.wide \{ width: 100%; }") and style.contains("max-width: 100%;")
+  page = length(between(style, "body \{ max-width: ", ";")[0])
+  half = page / 2.0 - length(between(style, "figure \{ width: calc(50% - ", ")")[0])
+  tallest = length(between(style, "max-height: ", ";")[0])
+
+  width = length(attribute(figure, "svg", "width"))
+  height = length(attribute(figure, "svg", "height"))
+  room = if figure.starts_with(` class="wide"`) { page } else { half }
+  min(min(width, room), width * tallest / height)
+}
+
+// The scale is the millimeters in one of the drawing's units.
+fn read_numerals(drawing: Str, scale: F64) -> List<Numeral> {
+  between(drawing, "<svg x=", "</svg>").filter_map(rest => {
+    drawn = "<svg x={rest}"
+    print = read_print(drawn)
+    label = "<text transform" + between(drawn, "<text transform", "</text>")[0]
+    (across, down) = transformed(attribute(label, "text", "transform"), (0, 0))
+    shrink = length(attribute(drawn, "svg", "width")) / F64(square)
+    Numeral {
+      value: try print.label.to_int(),
+      spot: print.spot,
+      size: length(attribute(label, "text", "font-size")) * shrink * scale,
+      x: (length(attribute(drawn, "svg", "x")) + F64(square / 2 + across) * shrink) * scale,
+      y: (length(attribute(drawn, "svg", "y")) + F64(square / 2 + down) * shrink) * scale,
+    }
+  })
+}
+
+fn length(text: Str) -> F64 {
+  text.trim_suffix("mm").to_float() else panic("{text} isn't a length")
 }
 
 fn read_prints(drawing: Str) -> List<Print> {

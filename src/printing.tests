@@ -184,6 +184,21 @@ const reel: [u8] = embed "../examples/reel/steps.json"
 
 test "the pages show the example" { check_pages(json.decode_saved<Book>(reel)) }
 
+fn in_place() -> Phrase {
+  Phrase { name: "In place", counts: [put(:left, :hop, -1, 0)] }
+}
+
+test "the parts' numbers can be read in a long line, and when they all begin on one square" {
+  (phrase, parts) = each((threes(), 16), (in_place(), 12))
+  page = Handout.new(book_with_dance([phrase], List.filled(parts, 0))).page()
+  numerals = read_page(page.text())[1].figures[0].numerals
+  expect numerals.map(numeral => numeral.value) == List.filled_by(parts, i => i + 1)
+  for i, numeral in numerals {
+    expect numeral.size >= 3.0
+    expect numerals[..i].all(other => numeral.is_clear_of(other))
+  }
+}
+
 test "no two entries in the key look alike" {
   key = read_page(Handout.new(book_with_dance([threes()], [])).page().text())[0].key
   expect Set.of(key.values()).size == 6
