@@ -4,7 +4,7 @@ import json
 import ./book { Book, Part }
 import ./chain { chain }
 import ./dancer { Beat, Dancer, Passage, rehearse }
-import ./floor { Facing, Spot }
+import ./floor { Facing, Spot, Turn }
 import ./handout { Handout }
 import ./paper { Figure, Look, Section, read_page }
 import ./phrase { Foot, Move, Phrase, Side }
@@ -88,6 +88,27 @@ fn check_plan(figure: Figure, key: Map<Text, Look>, passages: [Passage]) {
   check_drawing(figure, key, feet + [outline_of(finish, finish.weight)], [trail])
 }
 
+// Every part's number is in type of at least 3 mm, clear of the others, at the part's start.
+fn check_part_numbers(plans: [Figure], passages: [Passage]) {
+  numbers = plans.flat_map(plan => plan.numerals.map(numeral => numeral.value))
+  expect numbers == List.filled_by(passages.size, i => i + 1)
+  for plan in plans {
+    // A plan's trail begins where its first part does.
+    (drawn, danced) =
+      (plan.trails[0][0], passages[plan.numerals[0].value - 1].start.standing_spot())
+    for i, numeral in plan.numerals {
+      start = passages[numeral.value - 1].start.standing_spot()
+      expect drawn.stride_to(numeral.spot, :front) == danced.stride_to(start, :front)
+      expect numeral.size >= 3.0
+      expect plan.numerals[..i].all(other => numeral.is_clear_of(other))
+    }
+  }
+}
+
+fn plans_in(section: Section) -> List<Figure> {
+  section.figures.filter(figure => figure.heading.starts_with("Floor plan"))
+}
+
 // How far through the page the checks have got.
 type Reader { sections: List<Section>, charts: Int = 0, warnings: Int = 0 }
 
@@ -112,6 +133,7 @@ fn Reader.check_phrase(edit self, phrase: Phrase) {
 fn Reader.check_dance(edit self, dance: book.Dance, phrases: [Phrase]) {
   var section = @sections.remove(0), done = 0
   passages = chain(phrases)
+  check_part_numbers(plans_in(section), passages)
   check_plan(section.figures.remove(0), section.key, passages)
   for i, passage in passages {
     title = "Part {i + 1}, {phrases[i].name}, {dance.parts[i].side.words}"
@@ -190,13 +212,29 @@ fn in_place() -> Phrase {
 
 test "the parts' numbers can be read in a long line, and when they all begin on one square" {
   (phrase, parts) = each((threes(), 16), (in_place(), 12))
-  page = Handout.new(book_with_dance([phrase], List.filled(parts, 0))).page()
-  numerals = read_page(page.text())[1].figures[0].numerals
-  expect numerals.map(numeral => numeral.value) == List.filled_by(parts, i => i + 1)
-  for i, numeral in numerals {
-    expect numeral.size >= 3.0
-    expect numerals[..i].all(other => numeral.is_clear_of(other))
-  }
+  made = book_with_dance([phrase], List.filled(parts, 0))
+  plans = plans_in(read_page(Handout.new(made).page().text())[1])
+  expect plans.size == 1
+  check_part_numbers(plans, chain(made.phrases_in(made.dances[0])))
+}
+
+type Near = Int where -6 <= it <= 6
+
+// A phrase of one hop, which is danced several times running.
+data Run { x: Near, y: Near, turn: Turn, times: Repeats }
+
+type Repeats = Int where 1 <= it <= 12
+type Runs = List<Run> where 1 <= it.size <= 6
+
+test "the parts' numbers can be read, wherever a dance of many parts wanders" (runs: Runs) {
+  phrases = runs.map(run => Phrase {
+    name: "Hop",
+    counts: [put(:left, :hop, run.x - 1, run.y, turn: run.turn)],
+  })
+
+  var order = List<Size>()
+  for i, run in runs { order.grow_by(run.times, i) }
+  check_pages(book_with_dance(phrases, order))
 }
 
 test "no two entries in the key look alike" {
