@@ -38,6 +38,7 @@
 - A folder can be open in only one copy of the program. A steps.json that's damaged, or that something else changes while it's open, is never overwritten. Such a change, or a removal, is found at the next save, even the last one when there's been no edit since.
 - A rescue file that's changed or removed while it's in use is treated like steps.json, and so is one whose last save fails: the book goes to the lowest number that's then free. The program never removes a rescue file, or makes the folder again if that's gone.
 - The notice of rescued work lasts until the next action. If steps.json is damaged, the refusal names the rescue file instead.
+- Closing the window keeps every edit that the screen has shown. A key that's still unread, as in the instant of a save, is dropped.
 - Ctrl-Z and printing both save first.
 - A save that fails is shown in the top row and tried again. If it still fails at the end, and so does the rescue, the book is printed on the terminal, in steps.json's format.
 - After a rescue or a printed book, the exit code is 1, unless a signal stopped the program.

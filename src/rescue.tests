@@ -214,6 +214,9 @@ test "however it's stopped, the latest work is in a file, and nobody else's is t
         :add_count => {
           program.type_text("o")
           counts += 1
+
+          // A signal could overtake a key that's still unread.
+          expect shows(program, "{counts}. Hold")
         }
         :pause(ms) => wait(Duration.from_ms(ms))
         :put_back(file) => theirs[file.path] = copy reel
@@ -228,7 +231,6 @@ test "however it's stopped, the latest work is in a file, and nobody else's is t
       }
 
       if happening is :put_back(file) | :scribble(file) { write_file(file.path, theirs[file.path]) }
-      wait(10ms)  // This lets the program read a key before any signal.
     }
 
     set_disk_fault(:ok)

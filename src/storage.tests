@@ -124,7 +124,7 @@ test "a save succeeds only if its file then holds that book" (happenings: List<H
         if now != path { expect had.get(path) != ours or ours is none }
         if now != path or had.get(path) == "theirs".bytes { expect not had.has(now) }
         expect had.all((name, contents) => name == now or on_disk(name) == contents)
-        if now != path or had.get(path) == ours or is_saved { ours = on_disk(now) }
+        if not had.has(now) or had.get(now) == ours or is_saved { ours = on_disk(now) }
 
         if is_saved {
           copies.push(ours else panic("there's no file"))
