@@ -2,7 +2,6 @@
 
 ## Open questions about the spec
 - **Should the opening notice name the newest rescue file?** It names the highest-numbered one. A rescue takes the lowest free number, so that isn't always the newest: with 1 and 3 in the folder, the latest work goes to 2, and the notice still says to use 3. The alternative is to number a rescue after the highest.
-- **Should a long dance's floor plan be split, or its numbers enlarged?** It shrinks to fit 140 mm. For 16 skip threes in a line, that makes the parts' numbers about 1 mm high. The charts of the parts aren't affected.
 
 ## Rules that must always hold
 1. A count is flagged exactly when the foot that bears the weight is asked to step, point or touch. On any other count, that foot stays put or hops.
@@ -14,6 +13,7 @@
 7. While the folder can be written, quitting or closing the window leaves the teacher's latest work in a file there.
 8. A rescue never overwrites or removes a file that this run didn't write, or that something else has changed since.
 9. An edit to a count changes only what its key names.
+10. On a floor plan, every part's number prints in type of at least 3 mm, clear of the others, and shows where that part begins.
 
 ## Other rules
 - A step, point or touch with the standing foot is flagged even if it lands on the same square, since the foot has to leave the floor to make it.
@@ -33,6 +33,7 @@
 - A blank name keeps the old one, and two phrases or dances may have the same name.
 - Undo goes back to when the program was started. Undo and redo open the page where the edit was made.
 - A phrase with no counts and a dance with no parts aren't printed, and each print replaces charts.html.
+- A floor plan is split in half, as often as it takes, if its ringed numbers don't all fit, or if two parts begin on different squares less than 2 mm apart on paper.
 - On a printed chart, footprints that share a square shrink to fit side by side, in the order of their counts. A foot whose first movement is in place gets no outline of its start.
 - On the screen, a shared square shows one footprint, with a + if the counts don't all fit under it.
 - A folder can be open in only one copy of the program. A steps.json that's damaged, or that something else changes while it's open, is never overwritten. Such a change, or a removal, is found at the next save, even the last one when there's been no edit since.

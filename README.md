@@ -39,6 +39,8 @@ Press Tab, and then `a` to add a phrase on either side. `L→R` means that it st
 ## Printing
 `P` writes charts.html in your folder. Open it in a browser to put it on paper. Each phrase starts a page, with both of its sides, and so does each dance, with a floor plan. A numbered chart has up to eight counts, with the movements written out underneath.
 
+A floor plan's numbers are in type of at least 3 mm, for any dance, as long as the page is printed at full size on A4 or Letter paper. If any would be smaller on its footprint, they're all put in rings, each with a line to where its part begins. A dance that has too many for one plan gets several.
+
 ## What's proved
 These hold for every phrase, dance and book. A proof says nothing about a call that panics: indexes and arithmetic that aren't proved safe are checked at run time.
 
@@ -81,4 +83,4 @@ These proofs stop at the lists. Dividing the counts among the charts, numbering 
 | pen, arranger, app | Editing a phrase, editing a dance, and the rest of the interface's state |
 | keys, view, phrase_view, dance_view, floor_view | The keys and the screens |
 | words, marks | The movements in words and as numbered footprints, for both screen and paper |
-| diagram, handout | The printed pages |
+| diagram, callouts, handout | The printed pages |

@@ -1,6 +1,7 @@
 // Draws footprints on a floor grid as SVG, for paper. Feet and movements differ in shape and shade,
 // so that a chart survives a black-and-white photocopy.
 import markup
+import ./callouts { Callout, Point, Sheet, margin_for }
 import ./floor { Spot }
 import ./marks { Area, Mark }
 import ./phrase { Foot, Move }
@@ -11,6 +12,21 @@ const square_mm = 16
 
 // A chart has at least this many squares each way, so that the floor around the feet shows.
 const min_squares = 5
+
+// The style shrinks a drawing to fit its figure's width, and this height.
+pub table Width | mm: F64 {
+  half          | 88.0
+  wide          | 182.0
+}
+
+const max_height_mm = 140.0
+
+// A chart with more columns than this takes the whole width of the page.
+const half_page_columns = 7
+
+// A part's number is never printed in smaller type than this.
+const min_type_mm = 3.0
+const callout_type_mm = 3.5
 
 const red = "#c4161c"
 
@@ -38,16 +54,91 @@ pub fn diagram_area(spots: [Spot]) -> Area {
   Area.centered(used.center(), max(used.columns(), min_squares), max(used.rows(), min_squares))
 }
 
+pub fn figure_width(area: Area) -> Width {
+  if area.columns() > half_page_columns { :wide } else { :half }
+}
+
 // Each trail is a dotted line through those squares, under the footprints.
 pub fn diagram(area: Area, marks: [Mark], trails: [List<Spot>]) -> Html {
   (width, height) = (area.columns() * square, area.rows() * square)
   lines = trails.map(spots => trail(area, spots))
-  var prints = List<Html>()
-  for i, slot in slots(area, marks) { prints.push(footprint(marks[i], slot)) }
-
   """
     <svg class="floor" viewBox="0 0 {width} {height}" width="{area.columns() * square_mm}mm" height="{area.rows() * square_mm}mm">
-    {grid(width, height)}{lines}{prints}</svg>
+    {grid(width, height)}{lines}{footprints(area, marks)}</svg>
+    """
+}
+
+// Draws a floor plan. If any number would be too small on its footprint, they all go in callouts.
+// Returns none if there isn't room for those.
+pub fn plan_diagram(area: Area, marks: [Mark], path: List<Spot>) -> Html? {
+  shrink = printed_square_mm(area, 0.0) / F64(square * square)
+  for i, slot in slots(area, marks) {
+    type_mm = F64(font_size(marks[i]) * slot.size) * shrink
+    if marks[i].number > 0 and type_mm < min_type_mm { return with_callouts(area, marks, path) }
+  }
+
+  diagram(area, marks, [path])
+}
+
+// Returns the side of a square on paper, once the floor and a margin around it fit their figure.
+fn printed_square_mm(area: Area, margin: F64) -> F64 {
+  across = (figure_width(area).mm - 2.0 * margin) / F64(area.columns())
+  down = (max_height_mm - 2.0 * margin) / F64(area.rows())
+  min(F64(square_mm), min(across, down))
+}
+
+// This drawing is made to fit its figure, so the style doesn't shrink it.
+fn with_callouts(area: Area, marks: [Mark], path: [Spot]) -> Html? {
+  numbered = marks.filter(mark => mark.number > 0)
+  digits = numbered.map(mark => label(mark).size).max() else panic("a plan has a part")
+  radius = F64(max(digits, 2) + 1)  // A digit is about 2 mm wide.
+  margin = margin_for(radius)
+  side = printed_square_mm(area, margin)
+  per_mm = F64(square) / side
+  (floor_width, floor_height) = (F64(area.columns()) * side, F64(area.rows()) * side)
+  sheet = Sheet {
+    low: Point { x: -margin, y: -margin },
+    high: Point { x: floor_width + margin, y: floor_height + margin },
+    feet: marks.map(mark => on_paper(area, mark.spot, per_mm)),
+    square: side,
+    radius,
+  }
+
+  var drawn = List<Html>()
+  targets = numbered.map(mark => on_paper(area, mark.spot, per_mm))
+  for i, placed in try sheet.place_callouts(targets) {
+    drawn.push(callout(placed, numbered[i].number, radius, per_mm))
+  }
+
+  (width, height) = (floor_width + 2.0 * margin, floor_height + 2.0 * margin)
+  view_box = [-margin, -margin, width, height].map(length => units(length, per_mm))
+  feet = footprints(area, marks.map(mark => Mark { ..mark, number: 0 }))
+  page: Html = """
+    <svg class="floor" viewBox="{view_box.join(" ")}" width="{width.to_fixed(2)}mm" height="{height.to_fixed(2)}mm">
+    {grid(area.columns() * square, area.rows() * square)}{trail(area, path)}{drawn}{feet}</svg>
+    """
+  page
+}
+
+fn on_paper(area: Area, spot: Spot, per_mm: F64) -> Point {
+  (x, y) = middle(area, spot)
+  Point { x: F64(x) / per_mm, y: F64(y) / per_mm }
+}
+
+// Returns a length on paper in the drawing's units.
+fn units(mm: F64, per_mm: F64) -> Text { (mm * per_mm).to_fixed(1) }
+
+// The line ends in a dot, which shows even if the footprint is too small to. The ring has units of
+// its own, in tenths of a millimeter.
+fn callout(placed: Callout, number: Size, radius: F64, per_mm: F64) -> Html {
+  Callout { center, target } = placed
+  (x, y) = (units(target.x, per_mm), units(target.y, per_mm))
+  (size, half) = (units(2.0 * radius, per_mm), 10.0 * radius)
+  """
+    <g class="callout"><line x1="{units(center.x, per_mm)}" y1="{units(center.y, per_mm)}" x2="{x}" y2="{y}" stroke="#111111" stroke-width="{units(0.25, per_mm)}"/><circle cx="{x}" cy="{y}" r="{units(0.5, per_mm)}" fill="#111111"/>
+    <svg viewBox="{-half} {-half} {2.0 * half} {2.0 * half}" x="{units(center.x - radius, per_mm)}" y="{units(center.y - radius, per_mm)}" width="{size}" height="{size}"><circle r="{half - 1.0}" fill="#ffffff" stroke="#111111" stroke-width="2"/>
+    <text y="12" font-size="{10.0 * callout_type_mm}" font-weight="bold" text-anchor="middle" fill="#111111">{number}</text></svg></g>
+
     """
 }
 
@@ -74,10 +165,15 @@ fn corner(area: Area, spot: Spot) -> (Int, Int) {
   ((spot.x - area.low.x) * square, (area.high.y - spot.y) * square)
 }
 
+fn middle(area: Area, spot: Spot) -> (Int, Int) {
+  (x, y) = corner(area, spot)
+  (x + square / 2, y + square / 2)
+}
+
 fn trail(area: Area, spots: [Spot]) -> Html {
   points = spots.map(spot => {
-    (x, y) = corner(area, spot)
-    "{x + square / 2},{y + square / 2}"
+    (x, y) = middle(area, spot)
+    "{x},{y}"
   })
 
   """
@@ -106,6 +202,12 @@ fn slots(area: Area, marks: [Mark]) -> List<Slot> {
   found
 }
 
+fn footprints(area: Area, marks: [Mark]) -> List<Html> {
+  var prints = List<Html>()
+  for i, slot in slots(area, marks) { prints.push(footprint(marks[i], slot)) }
+  prints
+}
+
 fn footprint(mark: Mark, slot: Slot) -> Html {
   shade: Shade = if mark.move is none {
     :ghost
@@ -115,7 +217,6 @@ fn footprint(mark: Mark, slot: Slot) -> Html {
     :dark
   }
 
-  label: Text = if mark.number == 0 { mark.foot.letter } else { "{mark.number}" }
   angle = 90 * Int(mark.facing)
   flip = if mark.foot is :left { -1 } else { 1 }
 
@@ -123,9 +224,19 @@ fn footprint(mark: Mark, slot: Slot) -> Html {
   """
     <svg x="{slot.x}" y="{slot.y}" width="{slot.size}" height="{slot.size}" viewBox="-60 -60 120 120">{flag(mark)}{ring(mark)}
     <path transform="rotate({angle}) scale({flip} 1)" d="{outline(mark.move)}" fill="{shade.fill}" stroke="{shade.outline}" stroke-width="3" stroke-dasharray="{shade.dashes}"/>
-    <text transform="rotate({angle}) translate(0 -16) rotate({-angle})" y="12" font-size="{if label.size > 2 { 84 / label.size } else { 38 }}" font-weight="bold" text-anchor="middle" fill="{shade.ink}">{label}</text></svg>
+    <text transform="rotate({angle}) translate(0 -16) rotate({-angle})" y="12" font-size="{font_size(mark)}" font-weight="bold" text-anchor="middle" fill="{shade.ink}">{label(mark)}</text></svg>
 
     """
+}
+
+fn label(mark: Mark) -> Text {
+  if mark.number == 0 { mark.foot.letter } else { "{mark.number}" }
+}
+
+// Returns the size of the label on a footprint that has a square to itself.
+fn font_size(mark: Mark) -> Int {
+  characters = label(mark).size
+  if characters > 2 { 84 / characters } else { 38 }
 }
 
 fn outline(move: Move?) -> Text {

@@ -3,7 +3,7 @@ import markup
 import ./book { Book, Dance }
 import ./chain { chain }
 import ./dancer { Beat, Passage, rehearse }
-import ./diagram { diagram, diagram_area, symbol }
+import ./diagram { diagram, diagram_area, figure_width, plan_diagram, symbol }
 import ./floor { Spot }
 import ./marks { Area, Mark, chart_marks, plan_marks, without_retraced }
 import ./phrase { Foot, Move, Phrase, Side }
@@ -11,9 +11,6 @@ import ./words
 
 // More footprints than this on one chart are hard to follow.
 const counts_per_chart = 8
-
-// A chart with more columns than this takes the whole width of the page.
-const half_page_columns = 7
 
 const style: Html = embed "handout_style.html"
 
@@ -59,7 +56,7 @@ fn Handout.add_phrase(edit self, phrase: Phrase) {
 
 fn Handout.add_dance(edit self, dance: Dance, phrases: [Phrase]) {
   passages = chain(phrases)
-  var figures: List<Html> = [floor_plan(passages)], number = 1
+  var figures = floor_plans(passages, 0, passages.size), number = 1
   for i, passage in passages {
     title = "Part {i + 1}, {phrases[i].name}, {dance.parts[i].side.words}"
     figures.append(@charts(title, passage, number))
@@ -115,23 +112,40 @@ fn written_count(number: Size, beat: Beat) -> Html {
   "<li value='{number}'>{words.movement(beat)}{flag}</li>\n"
 }
 
-// Shows the way that the whole dance goes across the floor, and where each part begins.
-fn floor_plan(passages: [Passage]) -> Html {
+// Shows the way that the parts from `from` up to `to` go across the floor, and where each begins.
+// If their numbers can't all be read on one plan, each half of them gets its own.
+fn floor_plans(passages: [Passage], from: Size, to: Size) -> List<Html> {
+  require from < to <= passages.size
+
+  if floor_plan(passages, from, to) is some(plan) { return [plan] }
+  if to - from == 1 { panic("there's always room for one number") }
+  half = (from + to) / 2
+  floor_plans(passages, from, half) + floor_plans(passages, half, to)
+}
+
+fn floor_plan(passages: [Passage], from: Size, to: Size) -> Html? {
   var path = List<Spot>()
-  for passage in passages {
+  for passage in passages[from..to] {
     path.push(passage.start.standing_spot())
     path.extend(passage.beats.map(beat => beat.after.standing_spot()))
   }
 
   area = diagram_area(path)
-  caption: Html = "<p>Each number is where that part begins, and the dotted foot is the finish.</p>"
-  figure("Floor plan", area, diagram(area, plan_marks(passages), [path]), caption)
+  drawing = try plan_diagram(area, plan_marks(passages[from..to], from + 1), path)
+  heading: Text = match to - from {
+    count if count == passages.size => "Floor plan"
+    1 => "Floor plan, part {to}"
+    else => "Floor plan, parts {from + 1} to {to}"
+  }
+
+  end: Text = if to == passages.size { "the finish" } else { "where the next plan begins" }
+  caption: Html = "<p>Each number shows where that part begins, and the dotted foot is {end}.</p>"
+  figure(heading, area, drawing, caption)
 }
 
 fn figure(heading: Str, area: Area, drawing: Html, caption: Html) -> Html {
-  width = if area.columns() > half_page_columns { "wide" } else { "half" }
   """
-    <figure class="{width}"><h2>{heading}</h2>
+    <figure class="{figure_width(area).name}"><h2>{heading}</h2>
     <div class="front">↑ Front of the room</div>
     {drawing}
     <figcaption>{caption}</figcaption></figure>

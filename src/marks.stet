@@ -71,19 +71,19 @@ fn is_retraced(mark: Mark, marks: [Mark]) -> Bool {
 }
 
 // Returns a floor plan's marks: a numbered one where each part begins, and then the finish.
-pub fn plan_marks(passages: [Passage]) -> List<Mark> {
+pub fn plan_marks(passages: [Passage], first_number: Size) -> List<Mark> {
   require passages.size > 0
 
   claim result.size == passages.size + 1
   claim every i, passage in passages {
-    stands_as(result[i], passage.start) and result[i].number == i + 1
+    stands_as(result[i], passage.start) and result[i].number == first_number + i
   }
 
   claim stands_as(result[passages.size], passages[passages.size - 1].end)
 
   var marks = List<Mark>()
   for i, passage in passages {
-    marks.push(Mark { ..standing_mark(passage.start), move: :step, number: i + 1 })
+    marks.push(Mark { ..standing_mark(passage.start), move: :step, number: first_number + i })
   }
 
   marks.push(standing_mark(passages[passages.size - 1].end))

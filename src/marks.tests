@@ -13,7 +13,7 @@ test "marks show both feet, and then each footprint by its count" {
 }
 
 test "a floor plan marks where each part begins, and where the last one ends" {
-  expect plan_marks(chain([corner(), threes()])) == [
+  expect plan_marks(chain([corner(), threes()]), 1) == [
     Mark { spot: Spot { x: -1, y: 0 }, foot: :left, facing: :front, move: :step, number: 1 },
     Mark { spot: Spot { x: -1, y: 1 }, foot: :left, facing: :right, move: :step, number: 2 },
     Mark { spot: Spot { x: 2, y: 0 }, foot: :right, facing: :right },

@@ -25,6 +25,7 @@ pub data Figure {
   heading: Text,
   prints: List<Print>,
   numerals: List<Numeral>,
+  square_mm: F64,
   trails: List<List<Spot>>,
   sentences: List<Text>,
   counts: List<(Int, Text)>,
@@ -54,16 +55,33 @@ pub fn between(text: Str, open: Str, close: Str) -> List<Text> {
 
 fn read_figure(figure: Str, style: Str) -> Figure {
   (drawing, some(caption)) = figure.cut_text("<figcaption>") else panic("there's no caption")
-  [_, _, width, height] = numbers(attribute(drawing, "svg", "viewBox")) else panic("no viewBox")
+  [left, top, view_width, view_height] =
+    lengths(attribute(drawing, "svg", "viewBox")) else panic("no viewBox")
+  [width, height] = ["width", "height"].map(name => numbers(attribute(drawing, "rect", name))[0])
+    else panic("no floor")
+  expect left <= 0.0 and F64(width) <= left + view_width
+  expect top <= 0.0 and F64(height) <= top + view_height
+
   prints = read_prints(drawing)
   expect prints.all(
     print => 0 <= print.spot.x < width / square and 0 <= -print.spot.y < height / square
   )
 
+  scale = printed_width(drawing, style) / view_width
+  callouts =
+    between(drawing, `<g class="callout">`, "</g>").map(drawn => read_callout(drawn, scale))
+  for number in callouts {
+    expect left * scale <= number.x - number.width() / 2.0
+    expect number.x + number.width() / 2.0 <= (left + view_width) * scale
+    expect top * scale <= number.y - number.size / 2.0
+    expect number.y + number.size / 2.0 <= (top + view_height) * scale
+  }
+
   Figure {
     heading: plain(between(drawing, "<h2>", "</h2>")[0]),
     prints,
-    numerals: read_numerals(drawing, printed_width(drawing, style) / F64(width)),
+    numerals: read_numerals(drawing, scale) + callouts,
+    square_mm: F64(square) * scale,
     trails: between(drawing, `<polyline points="`, `"`).map(points => {
       numbers(points).chunks(2).map(point => spot_at(point[0], point[1]))
     }),
@@ -105,6 +123,30 @@ fn read_numerals(drawing: Str, scale: F64) -> List<Numeral> {
     }
   })
 }
+
+// A callout stands for the square that its line leads to from the middle of its ring.
+fn read_callout(drawn: Str, scale: F64) -> Numeral {
+  [x, y, end_x, end_y] = ["x1", "y1", "x2", "y2"].map(
+    name => length(attribute(drawn, "line", name))
+  ) else panic("no line")
+  size = length(attribute(drawn, "svg", "width"))
+  expect (length(attribute(drawn, "svg", "x")) + size / 2.0 - x).abs() * scale < 0.1
+  expect (length(attribute(drawn, "svg", "y")) + size / 2.0 - y).abs() * scale < 0.1
+
+  shrink = size / lengths(attribute(drawn, "svg", "viewBox"))[2]
+  numeral = Numeral {
+    value: numbers(plain(drawn))[0],
+    spot: spot_at(end_x.to_int() else panic("no x"), end_y.to_int() else panic("no y")),
+    size: length(attribute(drawn, "text", "font-size")) * shrink * scale,
+    x: x * scale,
+    y: y * scale,
+  }
+
+  expect numeral.width().hypot(numeral.size) <= size * scale
+  numeral
+}
+
+fn lengths(text: Str) -> List<F64> { text.words().map(word => length(word)) }
 
 fn length(text: Str) -> F64 {
   text.trim_suffix("mm").to_float() else panic("{text} isn't a length")

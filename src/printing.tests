@@ -73,19 +73,27 @@ fn check_chart(figure: Figure, key: Map<Text, Look>, beats: [Beat], first_number
   expect figure.sentences == ["Start {words.stance(start)}.", "End {words.stance(end)}."]
 }
 
-fn check_plan(figure: Figure, key: Map<Text, Look>, passages: [Passage]) {
+// Checks the plan that follows this many parts, and returns how many have been shown after it.
+fn check_plan(figure: Figure, key: Map<Text, Look>, passages: [Passage], done: Size) -> Size {
+  shown = passages[done..done + figure.numerals.size]
+  has_callouts = figure.prints[0].label.to_int() is none
   var feet = List<Expected>(), trail = List<Spot>()
-  for i, passage in passages {
-    start = passage.start
-    feet.push(Expected { ..outline_of(start, start.weight), label: "{i + 1}", move: :step })
+  for i, passage in shown {
+    foot = Expected { ..outline_of(passage.start, passage.start.weight), move: :step }
+    feet.push(if has_callouts { foot } else { Expected { ..foot, label: "{done + i + 1}" } })
     for counts in 0..=passage.beats.size {
       trail.push(passage.dancer_after(counts).standing_spot())
     }
   }
 
-  finish = passages[passages.size - 1].end
-  expect figure.heading == "Floor plan"
+  finish = shown[shown.size - 1].end
   check_drawing(figure, key, feet + [outline_of(finish, finish.weight)], [trail])
+
+  last = done + shown.size
+  parts: Text = if shown.size == 1 { "part {last}" } else { "parts {done + 1} to {last}" }
+  expect figure.heading == if shown == passages { "Floor plan" } else { "Floor plan, {parts}" }
+  expect figure.sentences[0].ends_with("is the finish.") == (last == passages.size)
+  last
 }
 
 // Every part's number is in type of at least 3 mm, clear of the others, at the part's start.
@@ -100,7 +108,14 @@ fn check_part_numbers(plans: [Figure], passages: [Passage]) {
       start = passages[numeral.value - 1].start.standing_spot()
       expect drawn.stride_to(numeral.spot, :front) == danced.stride_to(start, :front)
       expect numeral.size >= 3.0
-      expect plan.numerals[..i].all(other => numeral.is_clear_of(other))
+      for other in plan.numerals[..i] {
+        expect numeral.is_clear_of(other)
+
+        // Parts that begin on different squares are seen to.
+        apart = numeral.spot.stride_to(other.spot, :front)
+        squares = F64(apart.right).hypot(F64(apart.forward))
+        expect squares == 0.0 or squares * plan.square_mm >= 1.0
+      }
     }
   }
 }
@@ -134,7 +149,11 @@ fn Reader.check_dance(edit self, dance: book.Dance, phrases: [Phrase]) {
   var section = @sections.remove(0), done = 0
   passages = chain(phrases)
   check_part_numbers(plans_in(section), passages)
-  check_plan(section.figures.remove(0), section.key, passages)
+  var planned = 0
+  while planned < passages.size {
+    planned = check_plan(section.figures.remove(0), section.key, passages, planned)
+  }
+
   for i, passage in passages {
     title = "Part {i + 1}, {phrases[i].name}, {dance.parts[i].side.words}"
     @check_passage(edit section, title, passage, done)
@@ -216,6 +235,19 @@ test "the parts' numbers can be read in a long line, and when they all begin on 
   plans = plans_in(read_page(Handout.new(made).page().text())[1])
   expect plans.size == 1
   check_part_numbers(plans, chain(made.phrases_in(made.dances[0])))
+}
+
+test "a short dance keeps its numbers on its footprints" {
+  plans = plans_in(read_page(Handout.new(book_with_dance([threes()], [0, 0])).page().text())[1])
+  expect plans.size == 1 and plans[0].prints.map(print => print.label) == ["1", "2", "L"]
+}
+
+test "a plan that has no room for all of its numbers is split" {
+  far = Phrase { name: "Far", counts: [put(:left, :hop, 9999, -9999)] }
+  order = each(List.filled(120, 0), List.filled(120, 1), [0, 0, 2, 1, 1, 0, 2])
+  made = book_with_dance([threes(), in_place(), far], order.map(index => Size(index)))
+  expect plans_in(read_page(Handout.new(made).page().text())[3]).size > 1
+  check_pages(made)
 }
 
 type Near = Int where -6 <= it <= 6
