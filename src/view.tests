@@ -10,6 +10,7 @@ const right = "\x1b[C"
 const home = "\x1b[H"
 const end = "\x1b[F"
 const escape = "\x1b"
+const erase_line = "\x15"
 const page_up = "\x1b[5~"
 const page_down = "\x1b[6~"
 const threes_keys = "{left}lh{up}{up}\x1b[Cr{down}l{up}{up}r"
@@ -203,6 +204,30 @@ test "an edit that spoils a join is shown, and mirroring the part mends it" {
   expect screen_after(spoiled).contains("Part 2 doesn't join")
   expect screen_after(spoiled).contains("Mirror part 2 with m")
   expect screen_after("{spoiled}m").contains("10 counts")
+}
+
+const long_name = "Beginners' reel, second step, rising and grinding"
+
+fn title_of(screen: Str) -> Text {
+  screen.lines()[1].cut_text("╮").0.replace("╭", "").replace("─", "").trim()
+}
+
+// Returns the rows of the list in "Add a phrase".
+fn choices_in(screen: Str) -> List<Text> {
+  cells = screen.lines().flat_map(line => line.split_text("│").map(cell => "{cell.trim()}"))
+  cells.filter(
+    cell => cell.contains("→") and cell.contains(", ") and cell.get(0) is some('L' | 'R')
+  )
+}
+
+test "a long name is shortened, so that the side and the wrong foot still show" {
+  named = "{threes_keys}N{erase_line}{long_name}\r"
+  expect title_of(screen_after(named)) == "Beginners' reel, second step, ris…, as written"
+  expect title_of(screen_after("{named}m")).ends_with("…, other side")
+
+  choices = choices_in(screen_after("{named}\ta\ra\ra"))
+  expect choices[0].ends_with("…, as written")
+    and choices[1].ends_with("…, other side (wrong foot)")
 }
 
 test "a phrase that's in a dance isn't deleted" {
