@@ -1,6 +1,6 @@
 // A Session runs the view with no terminal.
 import ./book { Book }
-import ./phrase { Footprint }
+import ./phrase { Footprint, Phrase }
 import ./samples { put, threes }
 
 const up = "\x1b[A"
@@ -228,6 +228,38 @@ test "a long name is shortened, so that the side and the wrong foot still show" 
   choices = choices_in(screen_after("{named}\ta\ra\ra"))
   expect choices[0].ends_with("…, as written")
     and choices[1].ends_with("…, other side (wrong foot)")
+}
+
+type NameWidth = Int where 1 <= it <= 200
+type Columns = Int where 80 <= it <= 160
+
+// Returns the words under the panels, however they're wrapped.
+fn message_in(screen: Str) -> Text {
+  screen.lines().last_items(5).flat_map(line => line.words().list()).join(" ")
+}
+
+test "no name hides the words that follow it" (repeats: NameWidth, columns: Columns) {
+  name: Text = each("x", "舞", "jig ").repeat(repeats).trim()
+  var book = Book.new()
+  book.set_phrase(0, Phrase { ..threes(), name })
+  book.rename_dance(0, name)
+  for _ in 0..each(0, 7) { book.add_phrase() }  // With this many, the list has a scroll bar.
+  var app = App.new(book)
+  size = (Int(columns), 24)
+
+  // A name is only shortened if it has to be.
+  for side in ["other side", "as written"] {
+    title = title_of(press(edit app, "m", size))
+    expect title.ends_with(", {side}")
+    expect title == "{name}, {side}" or tui.display_width("{name}, {side}") > columns - 34
+  }
+
+  choices = choices_in(press(edit app, "\ta\ra", size))
+  expect choices[0].contains(", as written (wrong foot)") and choices[1].contains(", other side")
+  expect message_in(press(edit app, "{up}\r", size)).ends_with("Its other side would join.")
+  expect message_in(press(edit app, "a\rm", size)).contains("or add a phrase before it.")
+  expect message_in(press(edit app, "\tD", size)).ends_with("take it out of that first.")
+  expect message_in(press(edit app, "\tD", size)).ends_with("Press u to bring it back.")
 }
 
 test "a phrase that's in a dance isn't deleted" {
