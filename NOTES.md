@@ -30,6 +30,7 @@
 - At a join, the next phrase's grid is laid under the standing foot and turned the way that the dancer faces. The free foot stays where it was, so its first distance may differ from the one on the phrase's own chart.
 - A dance's counts run on from part to part.
 - A phrase can't be deleted while a dance uses it. Deleting the only phrase or dance leaves an empty one.
+- A name that would crowd out the words after it is shortened on the screen, with an ellipsis. A message shows at most 50 columns of it. Printed pages have it in full.
 - A blank name keeps the old one, and two phrases or dances may have the same name.
 - Undo goes back to when the program was started. Undo and redo open the page where the edit was made.
 - A phrase with no counts and a dance with no parts aren't printed, and each print replaces charts.html.

@@ -7,6 +7,9 @@ import ./pen { Pen, Stroke }
 import ./phrase { Phrase, Side }
 import ./words
 
+// The width of a notice's rows, on the smallest screen.
+const notice_columns = 78
+
 // A page is one phrase or one dance, depending on the screen.
 pub type Screen = phrases | dances
 
@@ -144,7 +147,7 @@ fn App.ask_part(edit self) {
 
 fn App.add_part(edit self, part: Part) {
   @place.arranger.add(edit @book, part) catch wrong {
-    @notice = "{words.bad_join(wrong.first, wrong.second)} Its other side would join."
+    @notice = "{words.short_bad_join(wrong.first, wrong.second)} Its other side would join."
   }
 }
 
@@ -180,11 +183,12 @@ fn App.new_page(edit self) {
 }
 
 fn App.delete_page(edit self) {
-  (name, had) = (@page_name(), @book)
+  (name, had) = (words.short_name(@page_name()), @book)
   match @place.screen {
     :phrases => {
       @book.remove_phrase(@place.phrase) catch in_use {
-        return @notice.add("{name} is part of {in_use.dance}, so take it out of that first.")
+        advice = words.keeping_end(in_use.dance, ", so take it out of that first.", notice_columns)
+        return @notice.add("{name} is part of {advice}")
       }
 
       @open_phrase(min(@place.phrase, @book.phrases.size - 1))

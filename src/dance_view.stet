@@ -89,7 +89,7 @@ fn caption(phrases: [Phrase], passages: [Passage], selected: Size) {
   }
 
   if selected > passages.size {
-    ui.text(words.bad_join(phrases[passages.size - 1], phrases[passages.size]), style: red)
+    ui.text(words.short_bad_join(phrases[passages.size - 1], phrases[passages.size]), style: red)
     return ui.text("Mirror part {passages.size + 1} with m, or add a phrase before it.")
   }
 
@@ -108,12 +108,12 @@ pub fn part_dialog(edit app: App, chosen: Size) {
     choices = app.book.all_parts()
     row = ui.list("choices", choices.size, chosen, height: :fixed(min(choices.size, 12)), i => {
       phrase = app.book.phrase_for(choices[i])
-      title = "{feet(phrase)} {phrase.name}, {choices[i].side.words}"
-      if app.can_add(choices[i]) {
-        ui.label(title)
-      } else {
-        ui.label("{title} (wrong foot)", style: Style { dim: true })
-      }
+      joins = app.can_add(choices[i])
+      ending = ", {choices[i].side.words}{if joins { "" } else { " (wrong foot)" }}"
+      ui.with_size(height: :fixed(1), (columns, _) => {
+        title = words.keeping_end("{feet(phrase)} {phrase.name}", ending, columns)
+        ui.label(title, style: Style { dim: not joins })
+      })
     })
 
     app.dialog = :choosing_part(row)

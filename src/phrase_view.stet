@@ -12,12 +12,18 @@ import ./words
 // Most phrases travel forward, so the view rests a little ahead of the start.
 const resting_center = Spot { x: 0, y: 2 }
 
+// A panel's title has a corner and a space on each side.
+const title_margins = 4
+
 pub fn show(app: App) {
   shown = app.shown_phrase()
   passage = rehearse(shown)
   ui.row(height: :fill, () => {
-    ui.panel("{shown.name}, {app.place.side.words}", width: :fill, () => {
-      ui.canvas((edit frame) => draw_phrase(edit frame, passage, app.place.pen))
+    ui.with_size((columns, _) => {
+      title = words.keeping_end(shown.name, ", {app.place.side.words}", columns - title_margins)
+      ui.panel(title, () => {
+        ui.canvas((edit frame) => draw_phrase(edit frame, passage, app.place.pen))
+      })
     })
 
     ui.panel("Counts", width: :fixed(30), () => count_list(passage, app.place.pen.selected))

@@ -1,4 +1,5 @@
 // Writes movements out as a teacher would call them.
+import extra/tui
 import ./chain { ending_foot }
 import ./dancer { Beat, Dancer }
 import ./floor { Stride, Turn }
@@ -35,6 +36,19 @@ pub fn warning(beat: Beat) -> Text? {
 pub fn bad_join(first: Phrase, second: Phrase) -> Text {
   "{first.name} ends on the {ending_foot(first).name} foot, "
     + "but the next phrase starts on the {second.starts_on.name}."
+}
+
+// A message on the screen has only two rows, so this shortens the phrase's name.
+pub fn short_bad_join(first: Phrase, second: Phrase) -> Text {
+  bad_join(Phrase { ..first, name: short_name(first.name) }, second)
+}
+
+// Leaves room in those two rows for the rest of a message.
+pub fn short_name(name: Str) -> Text { tui.truncate(name, 50) }
+
+// Shortens the start, and never the ending, so that both fit in this many columns.
+pub fn keeping_end(start: Str, ending: Str, columns: Int) -> Text {
+  tui.truncate(start, max(columns - tui.display_width(ending), 0)) + ending
 }
 
 fn verb(beat: Beat, footprint: Footprint) -> Str {
