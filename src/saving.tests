@@ -190,6 +190,14 @@ test "closing the window rescues the work if an older file was put back" with sc
   })
 }
 
+test "a folder can be written with a dot at its end" with scenarios {
+  scenarios.run(main.main, autostart: false, () => {
+    write_file("class/steps.json", reel)
+    expect run_command("class/.", input: "lq", has_terminal: true).exit_code == 0
+    expect saved_counts() == 5
+  })
+}
+
 test "a second copy is turned away while the first is open" with scenarios {
   scenarios.run(main.main, autostart: false, () => {
     first = open_class()
