@@ -198,6 +198,28 @@ test "a folder can be written with a dot at its end" with scenarios {
   })
 }
 
+test "however a folder is spelled, it's locked, saved, printed and rescued in" with scenarios {
+  scenarios.run(main.main, autostart: false, () => {
+    if each(false, true) {
+      write_file("class/notes.txt", "The folder is there already.")
+    }
+
+    spelling = each("", "./", "/here/") + "class" + each("", "/", "/.", "/./", "//.", "/./.")
+    program = start_command(spelling, has_terminal: true)
+    program.type_text("rP")
+    expect shows(program, "Printed 2 charts") and read_file("class/charts.html") is not none
+    expect saved_counts() == 1
+
+    second = start_command("class", has_terminal: true)
+    expect second.wait_for_exit(1s) == 1 and shows(second, "already open")
+
+    write_file("class/steps.json", reel)
+    program.type_text("lq")
+    expect program.wait_for_exit(1s) == 1 and saved_counts("steps-rescued-1.json") == 2
+    expect shows(start_command(spelling, has_terminal: true), "steps-rescued-1.json")
+  })
+}
+
 test "a second copy is turned away while the first is open" with scenarios {
   scenarios.run(main.main, autostart: false, () => {
     first = open_class()
