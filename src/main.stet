@@ -87,7 +87,9 @@ fn run_on_screen(edit state: State) -> ui.Ending {
 
 fn lock_folder(folder: Path) -> io.Lock {
   io.make_folders(folder)
-  io.lock("{folder}/", 0s) catch io.Error { reason: :busy, .. } {
+
+  // No slash is added, since a Path can't end in /./ and the folder may be written as my-steps/.
+  io.lock(folder, 0s) catch io.Error { reason: :busy, .. } {
     fail Failure { message: "that folder is already open in another window" }
   }
 }
