@@ -83,10 +83,10 @@ test "a dance has a floor plan, and its counts run on from part to part" {
   expect Handout.new(book).warning_count == 1
 }
 
-test "a dance of empty phrases has only a floor plan" {
+test "a dance of empty phrases isn't printed" {
   var book = Book.new()
   book.insert_part(0, 0, Part { phrase: 0, side: :as_written })
-  expect between(printed(book), "<h2>", "</h2>") == ["Floor plan"]
+  expect between(printed(book), "<h1>", "</h1>").is_empty()
 }
 
 test "a name can't add markup" {
