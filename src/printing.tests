@@ -179,7 +179,8 @@ fn check_pages(printed: Book) {
   }
 
   for dance in printed.dances {
-    if not dance.parts.is_empty() { reader.check_dance(dance, printed.phrases_in(dance)) }
+    phrases = printed.phrases_in(dance)
+    if phrases.sum(phrase => phrase.counts.size) > 0 { reader.check_dance(dance, phrases) }
   }
 
   expect reader.sections.is_empty()
@@ -235,6 +236,13 @@ test "the parts' numbers can be read in a long line, and when they all begin on 
   plans = plans_in(read_page(Handout.new(made).page().text())[1])
   expect plans.size == 1
   check_part_numbers(plans, chain(made.phrases_in(made.dances[0])))
+}
+
+test "a dance is printed exactly when one of its phrases has a count, even a held one" {
+  phrases = [Phrase { name: "Empty" }, Phrase { name: "Held", counts: [none] }]
+  var made = book_with_dance(phrases, [each(0, 1), each(0, 1)])
+  if each(false, true) { made.mirror_part(0, 1) }
+  check_pages(made)
 }
 
 test "a short dance keeps its numbers on its footprints" {
