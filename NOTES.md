@@ -33,7 +33,7 @@
 - A name that would crowd out the words after it is shortened on the screen, with an ellipsis. A message shows at most 50 columns of it. Printed pages have it in full.
 - A blank name keeps the old one, and two phrases or dances may have the same name.
 - Undo goes back to when the program was started. Undo and redo open the page where the edit was made.
-- A phrase with no counts and a dance with no parts aren't printed, and each print replaces charts.html.
+- A phrase with no counts isn't printed, and nor is a dance with no parts or only such phrases. Each print replaces charts.html.
 - A floor plan is split in half, as often as it takes, if its ringed numbers don't all fit, or if two parts begin on different squares less than 2 mm apart on paper.
 - On a printed chart, footprints that share a square shrink to fit side by side, in the order of their counts. A foot whose first movement is in place gets no outline of its start.
 - On the screen, a shared square shows one footprint, with a + if the counts don't all fit under it.

@@ -21,7 +21,7 @@ pub type Handout {
   pub readonly warning_count: Size = 0,
 }
 
-// Has a section for each phrase and each dance that isn't empty.
+// Has a section for each phrase and each dance that has a count.
 pub fn Handout.new(book: Book) -> Handout {
   var handout = Handout {}
   for phrase in book.phrases {
@@ -29,7 +29,8 @@ pub fn Handout.new(book: Book) -> Handout {
   }
 
   for dance in book.dances {
-    if not dance.parts.is_empty() { handout.add_dance(dance, book.phrases_in(dance)) }
+    phrases = book.phrases_in(dance)
+    if phrases.any(phrase => not phrase.counts.is_empty()) { handout.add_dance(dance, phrases) }
   }
 
   handout
