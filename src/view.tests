@@ -74,6 +74,18 @@ test "each key makes the edit that the help says" {
   expect counts_after("rlo,,.{each("x", "\x7f")}") == [put(:right, :step, 0, 0), none]
 }
 
+test "a mark, a turn or a swap leaves the rest of the footprint, wherever the cursor is" {
+  expect counts_after("r]{up}h") == [put(:right, :hop, 0, 0, turn: 1)]
+  expect counts_after("r]{up}f") == [put(:left, :step, 0, 0, turn: 1)]
+  expect counts_after("r]{up}f]") == [put(:left, :step, 0, 0, turn: 2)]
+}
+
+test "Enter on a held count steps with the foot that's free at that count" {
+  expect counts_after("or,\r") == [put(:right, :step, 0, 0), put(:right, :step, 0, 0)]
+  expect panel_rows(screen_after("or,\r"), 1)[1..3]
+    == ["  1 R step  on R ↑", "  2 R step  on R ↑ ! stuck"]
+}
+
 test "a phrase's screen shows the weight, the facing and any flag on every count" {
   screen = screen_after(turning_keys)
   expect panel_rows(screen, 0) == [
