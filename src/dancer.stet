@@ -73,6 +73,10 @@ pub fn follow(phrase: Phrase, start: Dancer) -> Passage {
   claim result.end == result.dancer_after(phrase.counts.size)
   claim result.end.weight == weight_after(phrase.starts_on, phrase.counts)
   claim every i, beat in result.beats {
+    beat.after.weight == weight_after(phrase.starts_on, phrase.counts[..i + 1])
+  }
+
+  claim every i, beat in result.beats {
     beat.footprint == phrase.counts[i] and beat.before == result.dancer_after(i)
   }
 

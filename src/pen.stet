@@ -1,6 +1,6 @@
 // Editing one phrase: the cursor on its floor, the selected count, and what the teacher can do
 // there.
-import ./dancer { rehearse }
+import ./dancer { rehearse, weight_after }
 import ./floor { Facing, Stride, Turn }
 import ./phrase { Coordinate, Foot, Footprint, Move, Phrase, Square }
 
@@ -51,6 +51,34 @@ pub fn Pen.apply(edit self, edit phrase: Phrase, stroke: Stroke) {
       :erase => at > 0 and phrase.counts == had.without(at - 1)
       :mark(_) | :turn(_) | :swap_foot | :move_here => phrase.counts.size == had.size
         and every i, count in had { i == at - 1 or phrase.counts[i] == count }
+    }
+  }
+
+  // On the selected footprint, a stroke changes only what it names.
+  claim if succeeds and at > 0 and had[at - 1] is some(was) {
+    match stroke {
+      :mark(move) => phrase.counts[at - 1] == Footprint { ..was, move }
+      :turn(more) => phrase.counts[at - 1] is some(now)
+        and now.turn == was.turn + more
+        and Footprint { ..now, turn: was.turn } == was
+      :swap_foot => phrase.counts[at - 1] == Footprint { ..was, foot: was.foot.other() }
+      :move_here => phrase.counts[at - 1] == Footprint { ..was, at: old @cursor }
+      else => true
+    }
+  }
+
+  // A held count can only be moved, which makes it a step of the foot that's free at that count.
+  claim if at > 0 and had[at - 1] is none {
+    match stroke {
+      :mark(_) | :turn(_) | :swap_foot => fails
+      :move_here => succeeds
+        and phrase.counts[at - 1] == Footprint {
+          foot: weight_after((old phrase).starts_on, had[..at]).other(),
+          move: :step,
+          at: old @cursor,
+          turn: 0,
+        }
+      else => true
     }
   }
 
