@@ -1,4 +1,5 @@
 // These tests run the real main on a fake terminal. Time is simulated, so waiting takes no time.
+import file_details
 import sockets { FakeSignals }
 import system { FakeDisk, FakeEnv, FakeLog, FakeStdin, FakeStdout }
 import unix { FakeTerminal }
@@ -72,6 +73,15 @@ test "P prints nothing for an empty book, or when it's typed in a name" {
   Stdin.after(1s, each("P", "rNP\r"))
   Stdin.after(2s, "q")
   expect main() == 0 and not io.exists("class/charts.html")
+}
+
+test "a steps.json that's a link is saved through, however the folder is spelled" {
+  run_as_written()
+  Env.arguments = [each("class", "class/.", "./class/./.")]
+  io.make_folders("class")
+  file_details.make_symlink("reel.json", "class/steps.json")
+  Stdin.after(1s, "rq")
+  expect main() == 0 and io.read_text("class/reel.json").contains(`"foot": "right"`)
 }
 
 test "it says so if the charts can't be written" {
