@@ -5,6 +5,7 @@ import cli
 import io
 import json
 import screen_io { ScreenIo }
+import system { Setting }
 import terminal
 import extra/term_ui as ui
 import ./app { App }
@@ -85,11 +86,20 @@ fn run_on_screen(edit state: State) -> ui.Ending {
   ending
 }
 
+// Turns my-steps/. into my-steps. In a Path, /./ is a marker that restricts what may follow it.
+fn without_dots(written: Setting) -> Path {
+  names = written.split_settings("/")
+  var folder = names[0]
+  for name in names[1..] {
+    if name != "." { folder = "{folder}/{name}" }
+  }
+
+  if folder.is_empty() { "{folder}/" } else { "{folder}" }
+}
+
 fn lock_folder(folder: Path) -> io.Lock {
   io.make_folders(folder)
-
-  // No slash is added, since a Path can't end in /./ and the folder may be written as my-steps/.
-  io.lock(folder, 0s) catch io.Error { reason: :busy, .. } {
+  io.lock("{folder}/", 0s) catch io.Error { reason: :busy, .. } {
     fail Failure { message: "that folder is already open in another window" }
   }
 }
@@ -151,7 +161,7 @@ fn run(folder: Path) -> ui.Ending {
 
 fn main() -> u8 {
   options = cli.read<Options>("footprints") catch e { return cli.report(e) }
-  ending = run(options.folder.path()) catch e {
+  ending = run(without_dots(options.folder.setting())) catch e {
     return match e {
       Failure(failure) => io.report(1, "footprints: {failure.message}")
       io.Error(problem) => io.report(1, "footprints: {problem}")
