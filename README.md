@@ -56,30 +56,32 @@ These hold for every phrase, dance and book. A proof says nothing about a call t
 - A part is added exactly when it joins the one before, or is to be the first, and it goes in at that place. It may spoil the join after it, and the chain then stops there.
 - Removing or mirroring a part changes that part alone. Adding, renaming or deleting a phrase or a dance leaves the others as they were, and deleting a phrase never changes which phrases a dance has.
 - An edit to a phrase changes or erases only the selected count, adds one after it, or at Start swaps the standing foot.
+- A mark changes only the footprint's movement, a turn only its turn, a swap only its foot, and a move only its square. A move on a held count makes it a step at the cursor, of the foot that's free at that count.
 
-These proofs begin once the page, the position and the edit are chosen. That a key chooses the right ones, and that an edited phrase is put back in the book on the right side, is only tested. So is what a mark, turn, swap or move makes of the selected count, and when an edit to a phrase is refused.
+These proofs begin once the page, the position and the edit are chosen. That a key chooses the right ones, and that an edited phrase is put back in the book on the right side, is only tested. So is when an edit to a phrase is refused.
 
 **Charts**
 - The list of footprints that's made for a chart's counts has each of them, with its square, foot, movement, facing, number and flag. Leaving out a start's outline drops none of them.
-- The list that's made for a floor plan has where each part begins, and where the last one ends.
+- The list that's made for a floor plan has where each of its parts begins, and where the last one ends.
 
-These proofs stop at the lists. Dividing the counts among the charts, numbering them from chart to chart and drawing the lists are only tested.
+These proofs stop at the lists. Dividing the counts among the charts and the parts among the plans, numbering them from one to the next, and drawing the lists are only tested.
 
 **Saving**
-- Once the screen has closed, for whatever reason, a last save is tried. If it fails, something is printed and the run counts as a failure. That it's the book that's printed, and the exit code, are only tested.
+- Once the screen has closed, for whatever reason, a last save is tried. If it fails, a rescue is tried, and something is printed exactly when that fails too. A run that ends with a failed save, or in a rescue file, counts as a failure. That it's the book that's printed, the message and the exit code are only tested.
+- Starting a rescue only ever makes a new file, and replaces or removes none. Its number, and that later saves leave it alone once something else has changed it, are only tested.
 - A changed book only counts as saved once the write has succeeded. What the file then holds, and noticing that something else has changed it, are only tested.
 
 ## What's only tested
-- **The printed pages** are read back from their markup and compared with the dancing: each foot's square, shape, direction, symbol, count and flag, the trails, and the lines underneath. How a browser lays them out isn't tested.
+- **The printed pages** are read back from their markup and compared with the dancing: each foot's square, shape, direction, symbol, count and flag, the trails, and the lines underneath. A floor plan's numbers are measured in millimeters, from the markup and the style. How a browser lays them out isn't tested.
 - **The words** are followed by a pupil who has no drawing, and who has to end up where the dancer does on every count. "In front of", "behind" and "up against" are tested by examples.
 - **The screens and keys,** by examples, and **undo** against a plain list of versions, and that it shows the page that it changes.
-- **Saving,** with a kill or a power cut a quarter of a second after a key, steady typing, Ctrl-Z, full and failing disks, a file that's damaged, or changed or removed from outside, and two copies at once. The quarter of a second is tested on a disk that takes up to 20 ms to sync. A much slower disk, or a terminal that has stopped taking output, can make it longer, and such a terminal also keeps the screen from closing.
+- **Saving,** with a kill or a power cut a quarter of a second after a key, steady typing, Ctrl-Z, full and failing disks, a file that's damaged, or changed or removed from outside, and two copies at once. **Rescues** are tested in the same ways, and with drawn mixes of edits, outside changes and ways to stop. An outside change in the very instant that a save replaces the file can't be noticed. The quarter of a second is tested on a disk that takes up to 20 ms to sync. A much slower disk, or a terminal that has stopped taking output, can make it longer, and such a terminal also keeps the screen from closing.
 
 ## The code
 | In src/ | What it has |
 |-|-|
 | floor, phrase, dancer, chain | The rules: squares, mirroring, weight and facing, and joins |
-| book, storage | All of the phrases and dances, and their file |
+| book, storage | All of the phrases and dances, their file, and rescues |
 | pen, arranger, app | Editing a phrase, editing a dance, and the rest of the interface's state |
 | keys, view, phrase_view, dance_view, floor_view | The keys and the screens |
 | words, marks | The movements in words and as numbered footprints, for both screen and paper |
