@@ -11,9 +11,9 @@ It needs a terminal of about 80 by 24 or more. Your work is saved as you go, in 
     tmp/main my-reel
 
 ## Rescued work
-If something else changes or removes steps.json while the program is open, or the last save fails, the whole book is saved beside it as steps-rescued-N.json, where N is the lowest number that's free. Your edits then go to that file, and the top row names it. The program names it again as it ends, and exits with 1. Only if the rescue fails too is the book printed on the terminal.
+If something else changes or removes steps.json while the program is open, or the last save fails, the whole book is saved beside it as steps-rescued-N.json, where N is one more than the folder's highest. Your edits then go to that file, and the top row names it. The program names it again as it ends, and exits with 1. Only if the rescue fails too is the book printed on the terminal.
 
-While the folder has any such file, the program opens steps.json as usual, with a notice that names the highest-numbered one. To use it, quit and rename it to steps.json.
+While the folder has any such file, the program opens steps.json as usual, with a notice that names the highest-numbered one, which is the newest. To use it, quit and rename it to steps.json.
 
 ## Making up a phrase
 For a skip threes, press `←` `l` `h`, then `↑` `↑` `→` `r`, then `↓` `l`, then `↑` `↑` `r`. Press `m` to see the other side, and `P` to print both.

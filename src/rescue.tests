@@ -21,7 +21,7 @@ fn open_reel() -> HostProcess {
 
 fn was_printed(program: HostProcess) -> Bool { program.terminal_output().contains(`"phrases"`) }
 
-test "edits go on in the lowest rescue file that's free, and the top row names it" with scenarios {
+test "edits go on in a rescue file after the highest, and the top row names it" with scenarios {
   scenarios.run(main.main, autostart: false, () => {
     write_file("class/steps-rescued-1.json", "one")
     write_file("class/steps-rescued-3.json", "three")
@@ -33,20 +33,32 @@ test "edits go on in the lowest rescue file that's free, and the top row names i
     wait(1s)
     program.type_text("r")
     wait(most_lost)
-    expect top_row(program).contains("steps-rescued-2.json")
+    expect top_row(program).contains("steps-rescued-4.json")
 
     if each(false, true) {
       program.signal(:kill)
     } else {
       expect stop(program, each(Stop.quit, Stop.interrupt)) == 1 and not was_printed(program)
-      expect program.terminal_output().contains("your work is in class/steps-rescued-2.json")
+      expect program.terminal_output().contains("your work is in class/steps-rescued-4.json")
     }
 
-    expect saved_counts("steps-rescued-2.json") == 6
+    expect saved_counts("steps-rescued-4.json") == 6
     expect read_file("class/steps-rescued-1.json") == "one"
     expect read_file("class/steps-rescued-3.json") == "three"
     expect names_in_folder()
-      == ["steps-rescued-1.json", "steps-rescued-2.json", "steps-rescued-3.json"]
+      == ["steps-rescued-1.json", "steps-rescued-3.json", "steps-rescued-4.json"]
+  })
+}
+
+test "the next start names the newest rescue" with scenarios {
+  scenarios.run(main.main, autostart: false, () => {
+    write_file("class/steps-rescued-1.json", "one")
+    write_file("class/steps-rescued-3.json", "three")
+    program = open_reel()
+    remove_file("class/steps.json")
+    program.type_text("l")
+    expect stop(program, :quit) == 1 and saved_counts("steps-rescued-4.json") == 5
+    expect shows(open_class(), "rescued work in steps-rescued-4.json")
   })
 }
 

@@ -50,7 +50,7 @@ pub fn Storage.save(edit self, book: Book) {
   (@saved, @has_failed) = (book, false)
 }
 
-// Saves the book under the first rescue name that's free. Later saves go there too.
+// Saves the book in a new rescue file. Later saves go there too.
 pub fn Storage.rescue(edit self, book: Book) {
   claim if succeeds { io.save_new returned _ and @rescue_name is not none }
   claim if succeeds { @saved == book and not @is_behind(book) }
@@ -60,8 +60,7 @@ pub fn Storage.rescue(edit self, book: Book) {
   claim never uses files except [files.read, io.save_new]
 
   @has_failed = true
-  var number = 1
-  while io.exists("{@folder}/{rescue_name(number)}") { number += 1 }
+  number = next_rescue_number(@folder)
 
   // This comes first, so that a retry takes up a file that was made but not synced.
   contents = encode(book).into_bytes()
@@ -74,8 +73,20 @@ fn rescue_name(number: Int) -> Text { "steps-rescued-{number}.json" }
 
 // Returns the name of the folder's rescue file with the highest number, if it has any.
 pub fn highest_rescue(folder: Path) -> Text? {
-  numbers = io.list_names(folder).filter_map(name => rescue_number(name))
-  numbers.max().map(number => rescue_name(number))
+  highest_rescue_number(folder).map(number => rescue_name(number))
+}
+
+fn highest_rescue_number(folder: Path) -> Int? {
+  io.list_names(folder).filter_map(name => rescue_number(name)).max()
+}
+
+// Returns the number after the folder's highest. If that can't be had, the work still has to be
+// kept, so it's the lowest that's free.
+fn next_rescue_number(folder: Path) -> Int {
+  highest = highest_rescue_number(folder) catch io.Error { reason: :denied, .. } { none }
+  var number = (highest else 0).checked_add(1) else 1
+  while io.exists("{folder}/{rescue_name(number)}") { number += 1 }
+  number
 }
 
 fn rescue_number(name: Str) -> Int? {

@@ -39,6 +39,23 @@ test "a rescue takes no name that's in use, even for the same book, a folder or 
   expect storage.rescue_name == "steps-rescued-4.json"
 }
 
+test "the work is rescued even if no number comes after the highest" {
+  run_as_written()
+  var storage = opened()
+  for number in [1, Int.max_value()] { io.save("class/steps-rescued-{number}.json", "theirs") }
+  storage.rescue(two_phrases())
+  expect io.read_text("class/steps-rescued-2.json") == encode(two_phrases())
+}
+
+test "the work is rescued even if the folder may not be listed" {
+  run_as_written()
+  var storage = opened()
+  Fs.list.answer_next(:failed(:denied))
+  storage.rescue(two_phrases())
+  expect Fs.list called
+  expect io.read_text("class/steps-rescued-1.json") == encode(two_phrases())
+}
+
 test "the highest rescue goes by its number, and other names don't count" {
   run_as_written()
   io.make_folders("class")
