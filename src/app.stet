@@ -155,7 +155,7 @@ fn App.add_part(edit self, part: Part) {
 fn App.open_phrase(edit self, index: Size) {
   @place = Place { ..@place, phrase: index, side: :as_written, pen: Pen {} }
   opened = @shown_phrase()
-  @place.pen.select(opened, opened.counts.size)
+  @place.pen.select(opened, opened.rows.size)
 }
 
 fn App.open_dance(edit self, index: Size) { @place.arranger = Arranger.open(@book, index) }

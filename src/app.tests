@@ -39,7 +39,7 @@ test "undo and redo go through every version of the book, one at a time" (action
     }
 
     expect app.book == versions[at]
-    expect app.place.pen.selected <= app.shown_phrase().counts.size
+    expect app.place.pen.selected <= app.shown_phrase().rows.size
     expect app.place.arranger.selected <= app.book.dances[app.place.arranger.dance].parts.size
   }
 }

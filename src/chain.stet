@@ -5,13 +5,13 @@ import ./dancer {
 import ./phrase { Foot, Phrase }
 
 pub fn ending_foot(phrase: Phrase) -> Foot {
-  claim result == weight_after(phrase.starts_on, phrase.counts)
+  claim result == weight_after(phrase.starts_on, phrase.rows)
 
   rehearse(phrase).end.weight
 }
 
 pub fn joins(first: Phrase, second: Phrase) -> Bool {
-  claim result == (weight_after(first.starts_on, first.counts) == second.starts_on)
+  claim result == (weight_after(first.starts_on, first.rows) == second.starts_on)
 
   ending_foot(first) == second.starts_on
 }

@@ -34,7 +34,7 @@ test "a chain stops at the first bad join, even if later phrases would fit" {
 
 test "a closing point doesn't change the foot that a phrase ends on" {
   var pointed = threes()
-  pointed.counts.push(put(:left, :point, -1, 4))
+  pointed.rows.push(put(:left, :point, -1, 4))
   expect ending_foot(pointed) is :right
 }
 

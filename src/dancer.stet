@@ -2,11 +2,11 @@
 import ./floor {
   Facing, Spot, Stride, turned_clockwise, turning_keeps_differences, turning_keeps_strides,
 }
-import ./phrase { Foot, Footprint, Phrase, Square }
+import ./phrase { Foot, Footprint, Phrase, Row, Square }
 
 pub data Dancer { left: Spot, right: Spot, weight: Foot, facing: Facing }
 
-// The dancer before count 1, on a phrase's own grid.
+// The dancer before the first row, on a phrase's own grid.
 pub fn Dancer.at_home(weight: Foot) -> Dancer {
   Dancer { left: Foot.left.home().spot(), right: Foot.right.home().spot(), weight, facing: :front }
 }
@@ -40,7 +40,7 @@ fn Dancer.after(self, count: Footprint?, start: Dancer) -> Dancer {
   }
 }
 
-// One count as it's danced.
+// One row as it's danced.
 pub data Beat { footprint: Footprint?, before: Dancer, after: Dancer }
 
 pub fn Beat.is_flagged(self) -> Bool {
@@ -69,15 +69,15 @@ pub fn follow(phrase: Phrase, start: Dancer) -> Passage {
   proved require start.weight == phrase.starts_on
 
   // Every count is danced, in order, and each begins where the one before it ended.
-  claim result.start == start and result.beats.size == phrase.counts.size
-  claim result.end == result.dancer_after(phrase.counts.size)
-  claim result.end.weight == weight_after(phrase.starts_on, phrase.counts)
+  claim result.start == start and result.beats.size == phrase.rows.size
+  claim result.end == result.dancer_after(phrase.rows.size)
+  claim result.end.weight == weight_after(phrase.starts_on, phrase.rows)
   claim every i, beat in result.beats {
-    beat.after.weight == weight_after(phrase.starts_on, phrase.counts[..i + 1])
+    beat.after.weight == weight_after(phrase.starts_on, phrase.rows[..i + 1])
   }
 
   claim every i, beat in result.beats {
-    beat.footprint == phrase.counts[i] and beat.before == result.dancer_after(i)
+    beat.footprint == phrase.rows[i].footprint and beat.before == result.dancer_after(i)
   }
 
   // The proofs about mirroring and chaining rest on this one.
@@ -89,9 +89,9 @@ pub fn follow(phrase: Phrase, start: Dancer) -> Passage {
   claim every beat in result.beats { lands_on_its_square(beat, start) }
 
   var beats = List<Beat>(), dancer = start
-  for footprint in phrase.counts {
-    next = dancer.after(footprint, start)
-    beats.push(Beat { footprint, before: dancer, after: next })
+  for row in phrase.rows {
+    next = dancer.after(row.footprint, start)
+    beats.push(Beat { footprint: row.footprint, before: dancer, after: next })
     dancer = next
   }
 
@@ -104,8 +104,8 @@ pub fn rehearse(phrase: Phrase) -> Passage {
   claim result == follow(phrase, result.start) and result.start.weight == phrase.starts_on
 
   // Each foot lands where the teacher placed it.
-  claim every i, count in phrase.counts {
-    if count is some(made) {
+  claim every i, row in phrase.rows {
+    if row.footprint is some(made) {
       result.beats[i].after.spot_of(made.foot) == Spot { x: made.at.x, y: made.at.y }
     }
   }
@@ -121,10 +121,10 @@ pub spec fn is_at_center(dancer: Dancer) -> Bool {
 }
 
 // The weight is on the foot that last stepped or hopped.
-pub spec fn weight_after(starts_on: Foot, counts: [Footprint?]) -> Foot {
-  last = counts.last() else return starts_on
-  if last is some(footprint) and footprint.move is :step | :hop { return footprint.foot }
-  weight_after(starts_on, counts[..counts.size - 1])
+pub spec fn weight_after(starts_on: Foot, rows: [Row]) -> Foot {
+  last = rows.last() else return starts_on
+  if last.footprint is some(footprint) and footprint.move is :step | :hop { return footprint.foot }
+  weight_after(starts_on, rows[..rows.size - 1])
 }
 
 spec fn follows_weight_and_facing(beat: Beat) -> Bool {
@@ -172,7 +172,7 @@ spec fn is_reflection(a: Dancer, b: Dancer) -> Bool {
 // After any count, the dancer on the other side is the reflection of the first, and that count is
 // flagged on both sides or on neither.
 pub proof fn other_side_is_a_reflection(phrase: Phrase, counts: Size) {
-  require counts <= phrase.counts.size
+  require counts <= phrase.rows.size
 
   claim is_reflection(
     rehearse(phrase).dancer_after(counts),
@@ -189,7 +189,7 @@ pub proof fn other_side_is_a_reflection(phrase: Phrase, counts: Size) {
 // Wherever a phrase is danced, it's the step that was taught. After any count, the weight is on the
 // same foot as on its own chart, she has turned as far, and that count has the same flag.
 pub proof fn is_the_same_step_anywhere(phrase: Phrase, start: Dancer, counts: Size) {
-  require start.weight == phrase.starts_on and counts <= phrase.counts.size
+  require start.weight == phrase.starts_on and counts <= phrase.rows.size
 
   spec here = follow(phrase, start)
   spec alone = rehearse(phrase)
@@ -206,18 +206,18 @@ pub proof fn is_the_same_step_anywhere(phrase: Phrase, start: Dancer, counts: Si
 // Nor is it ever stretched or flipped. Seen from either of any two footprints, the other is as far
 // forward and as far to the right as on the phrase's own chart.
 pub proof fn keeps_its_shape_anywhere(phrase: Phrase, start: Dancer, i: Size, j: Size) {
-  require start.weight == phrase.starts_on and i < phrase.counts.size and j < phrase.counts.size
+  require start.weight == phrase.starts_on and i < phrase.rows.size and j < phrase.rows.size
 
   spec here = follow(phrase, start)
   spec alone = rehearse(phrase)
-  claim if phrase.counts[i] is some(from) and phrase.counts[j] is some(to) {
+  claim if phrase.rows[i].footprint is some(from) and phrase.rows[j].footprint is some(to) {
     here.beats[i].after.spot_of(from.foot)
         .stride_to(here.beats[j].after.spot_of(to.foot), here.beats[i].after.facing)
       == from.at.spot().stride_to(to.at.spot(), alone.beats[i].after.facing)
   }
 
   is_the_same_step_anywhere(phrase, start, i + 1)
-  if phrase.counts[i] is some(from) and phrase.counts[j] is some(to) {
+  if phrase.rows[i].footprint is some(from) and phrase.rows[j].footprint is some(to) {
     turning_keeps_differences(
       (from.at.x - start.weight.home().x, from.at.y),
       (to.at.x - start.weight.home().x, to.at.y),

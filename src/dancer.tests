@@ -1,8 +1,8 @@
 import ./phrase { Move }
-import ./samples { corner, put, threes }
+import ./samples { corner, hold, put, threes }
 
-fn flags(counts: List<Footprint?>) -> List<Bool> {
-  rehearse(Phrase { name: "Test", starts_on: :left, counts }).beats.map(beat => beat.is_flagged())
+fn flags(rows: List<Row>) -> List<Bool> {
+  rehearse(Phrase { name: "Test", starts_on: :left, rows }).beats.map(beat => beat.is_flagged())
 }
 
 test "steps transfer the weight, and a hop keeps it" {
@@ -14,7 +14,7 @@ test "steps transfer the weight, and a hop keeps it" {
 
 test "a point and a hold leave the weight alone, and a turn lasts" {
   var longer = corner()
-  longer.counts.push(put(:right, :touch, 0, 1))
+  longer.rows.push(put(:right, :touch, 0, 1))
   passage = rehearse(longer)
   expect passage.beats.all(beat => beat.after.weight is :left)
   expect passage.beats.map(beat => beat.after.facing) == [:front, :front, :right, :right]
@@ -31,7 +31,7 @@ test "a foot is free again after a transfer, but not after a touch or a hold" {
   expect flags([put(:right, :step, 1, 1), again]) == [false, false]
   expect flags([put(:right, :hop, 1, 1), again]) == [false, false]
   expect flags([put(:right, :touch, 1, 1), again]) == [false, true]
-  expect flags([none, again]) == [false, true]
+  expect flags([hold, again]) == [false, true]
 }
 
 test "one mistake doesn't flag the counts after it" {

@@ -1,7 +1,7 @@
 import ./dancer { rehearse }
 import ./marks { chart_marks }
 import ./paper { between }
-import ./phrase { Footprint, Phrase }
+import ./phrase { Phrase, Row }
 import ./samples { put }
 
 fn mark_at(x: Int, y: Int) -> Mark { Mark { spot: Spot { x, y }, foot: :left, facing: :front } }
@@ -84,8 +84,8 @@ test "every foot, movement, facing and flag has a symbol of its own" {
 }
 
 test "a drawing of the whole floor is still small" {
-  counts: List<Footprint?> = [put(:right, :step, 9999, 9999), put(:left, :step, -9999, -9999)]
-  passage = rehearse(Phrase { name: "Far", counts })
+  rows: List<Row> = [put(:right, :step, 9999, 9999), put(:left, :step, -9999, -9999)]
+  passage = rehearse(Phrase { name: "Far", rows })
   marks = chart_marks(passage.start, passage.beats, 1)
   expect diagram(diagram_area(marks.map(mark => mark.spot)), marks, []).text().size < 4000
 }

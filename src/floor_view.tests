@@ -35,8 +35,8 @@ test "the standing foot is highlighted" {
 }
 
 test "a shared square lists its counts while they fit, with any flags" {
-  var written = Phrase { name: "Spot", counts: [put(:left, :hop, 0, 3), put(:left, :step, 0, 3)] }
+  var written = Phrase { name: "Spot", rows: [put(:left, :hop, 0, 3), put(:left, :step, 0, 3)] }
   expect rows(drawn(written, 1, :near))[..2] == ["  ·   L↑h   ·", "      1,2!"]
-  written.counts.push(put(:left, :hop, 0, 3))
+  written.rows.push(put(:left, :hop, 0, 3))
   expect rows(drawn(written, 2, :near))[..2] == ["  ·   L↑s   ·", "      2!+"]
 }

@@ -25,12 +25,12 @@ pub type Handout {
 pub fn Handout.new(book: Book) -> Handout {
   var handout = Handout {}
   for phrase in book.phrases {
-    if not phrase.counts.is_empty() { handout.add_phrase(phrase.value) }
+    if not phrase.rows.is_empty() { handout.add_phrase(phrase.value) }
   }
 
   for dance in book.dances {
     phrases = book.phrases_in(dance)
-    if phrases.any(phrase => not phrase.counts.is_empty()) { handout.add_dance(dance, phrases) }
+    if phrases.any(phrase => not phrase.rows.is_empty()) { handout.add_dance(dance, phrases) }
   }
 
   handout

@@ -2,7 +2,7 @@ import json
 import ./book { Part }
 import ./floor { Facing }
 import ./paper { between, read_page }
-import ./samples { put, threes, two_phrases }
+import ./samples { hold, put, threes, two_phrases }
 
 fn book_of(written: Phrase) -> Book {
   var book = Book.new()
@@ -36,8 +36,8 @@ test "every footprint is drawn, every count is written, and every flag is on bot
   written: Phrase,
 ) {
   page = printed(book_of(written))
-  all = List.filled_by(written.counts.size, i => i + 1)
-  placed = all.filter(number => written.counts[number - 1] is not none)
+  all = List.filled_by(written.rows.size, i => i + 1)
+  placed = all.filter(number => written.rows[number - 1].footprint is not none)
   expect written_numbers(page) == all + all and drawn_numbers(page) == placed + placed
 
   flags = 2 * rehearse(written).flag_count()
@@ -47,8 +47,8 @@ test "every footprint is drawn, every count is written, and every flag is on bot
 test "a footprint has its foot's shape, and points the way that the dancer faces" {
   (turn, facing) = each((0, Facing.front), (1, Facing.right), (2, Facing.back), (-1, Facing.left))
   foot = each(Foot.all)
-  counts = [put(foot, each(Move.all), 0, 2, turn: turn)]
-  prints = read_page(printed(book_of(Phrase { name: "Turn", counts })))[0].figures[0].prints
+  rows = [put(foot, each(Move.all), 0, 2, turn: turn)]
+  prints = read_page(printed(book_of(Phrase { name: "Turn", rows })))[0].figures[0].prints
   expect prints.map(print => (print.label[..], print.foot, print.facing))
     == [("L", :left, :front), ("R", :right, :front), ("1", foot, facing)]
 }
@@ -59,8 +59,8 @@ test "a foot's start is outlined, unless its first movement is in place" {
 }
 
 test "a long phrase carries on in another chart, from where the last ended" {
-  counts = threes().counts + List.filled(4, none) + [put(:left, :step, 0, 4)]
-  charts = between(printed(book_of(Phrase { name: "Long", counts })), "<figure", "</figure>")
+  rows = threes().rows + List.filled(4, hold) + [put(:left, :step, 0, 4)]
+  charts = between(printed(book_of(Phrase { name: "Long", rows })), "<figure", "</figure>")
   expect charts.size == 4 and drawn_numbers(charts[0]) == [1, 2, 3, 4]
   expect drawn_numbers(charts[1]) == [9] and written_numbers(charts[1]) == [9]
   expect charts[1].contains("Start on the right foot")

@@ -2,10 +2,10 @@
 // there.
 import ./dancer { rehearse, weight_after }
 import ./floor { Facing, Stride, Turn }
-import ./phrase { Coordinate, Foot, Footprint, Move, Phrase, Square }
+import ./phrase { Coordinate, Foot, Footprint, Move, Phrase, Row, Square }
 
 pub data Pen {
-  // The number of the selected count, where 0 is the stance before count 1.
+  // The number of the selected row, where 0 is the stance before the first.
   selected: Size = 0,
   cursor: Square = Square { x: 0, y: 0 },
 }
@@ -32,47 +32,47 @@ pub table Refusal | message: Str {
 }
 
 pub fn Pen.apply(edit self, edit phrase: Phrase, stroke: Stroke) {
-  require @selected <= phrase.counts.size
+  require @selected <= phrase.rows.size
 
-  claim @selected <= phrase.counts.size
+  claim @selected <= phrase.rows.size
   claim if fails { phrase == old phrase }
 
   // A stroke changes the selected count, or adds one after it, and leaves the rest as they were.
-  spec had = (old phrase).counts
+  spec had = (old phrase).rows
   spec at = old @selected
   claim phrase.name == (old phrase).name
   claim phrase.starts_on == (old phrase).starts_on or stroke is :swap_foot and at == 0
   claim if succeeds {
     match stroke {
-      :move_cursor(_) | :previous | :next | :first | :last => phrase.counts == had
-      :place(foot) =>
-        phrase.counts == had[..at] + [some(Footprint { foot, at: old @cursor })] + had[at..]
-      :hold => phrase.counts == had[..at] + [none] + had[at..]
-      :erase => at > 0 and phrase.counts == had.without(at - 1)
-      :mark(_) | :turn(_) | :swap_foot | :move_here => phrase.counts.size == had.size
-        and every i, count in had { i == at - 1 or phrase.counts[i] == count }
+      :move_cursor(_) | :previous | :next | :first | :last => phrase.rows == had
+      :place(foot) => phrase.rows
+        == had[..at] + [Row { footprint: Footprint { foot, at: old @cursor } }] + had[at..]
+      :hold => phrase.rows == had[..at] + [Row {}] + had[at..]
+      :erase => at > 0 and phrase.rows == had.without(at - 1)
+      :mark(_) | :turn(_) | :swap_foot | :move_here => phrase.rows.size == had.size
+        and every i, row in had { i == at - 1 or phrase.rows[i] == row }
     }
   }
 
   // On the selected footprint, a stroke changes only what it names.
-  claim if succeeds and at > 0 and had[at - 1] is some(was) {
+  claim if succeeds and at > 0 and had[at - 1].footprint is some(was) {
     match stroke {
-      :mark(move) => phrase.counts[at - 1] == Footprint { ..was, move }
-      :turn(more) => phrase.counts[at - 1] is some(now)
+      :mark(move) => phrase.rows[at - 1].footprint == Footprint { ..was, move }
+      :turn(more) => phrase.rows[at - 1].footprint is some(now)
         and now.turn == was.turn + more
         and Footprint { ..now, turn: was.turn } == was
-      :swap_foot => phrase.counts[at - 1] == Footprint { ..was, foot: was.foot.other() }
-      :move_here => phrase.counts[at - 1] == Footprint { ..was, at: old @cursor }
+      :swap_foot => phrase.rows[at - 1].footprint == Footprint { ..was, foot: was.foot.other() }
+      :move_here => phrase.rows[at - 1].footprint == Footprint { ..was, at: old @cursor }
       else => true
     }
   }
 
   // A held count can only be moved, which makes it a step of the foot that's free at that count.
-  claim if at > 0 and had[at - 1] is none {
+  claim if at > 0 and had[at - 1].footprint is none {
     match stroke {
       :mark(_) | :turn(_) | :swap_foot => fails
       :move_here => succeeds
-        and phrase.counts[at - 1] == Footprint {
+        and phrase.rows[at - 1].footprint == Footprint {
           foot: weight_after((old phrase).starts_on, had[..at]).other(),
           move: :step,
           at: old @cursor,
@@ -85,9 +85,9 @@ pub fn Pen.apply(edit self, edit phrase: Phrase, stroke: Stroke) {
   match stroke {
     :move_cursor(toward) => @move_cursor(toward)
     :previous => if @selected > 0 { @select(phrase, @selected - 1) }
-    :next => if @selected < phrase.counts.size { @select(phrase, @selected + 1) }
+    :next => if @selected < phrase.rows.size { @select(phrase, @selected + 1) }
     :first => @select(phrase, 0)
-    :last => @select(phrase, phrase.counts.size)
+    :last => @select(phrase, phrase.rows.size)
     :place(foot) => @insert(edit phrase, Footprint { foot, at: @cursor })
     :hold => @insert(edit phrase, none)
     :mark(move) => @rewrite(edit phrase, Footprint { ..@footprint(phrase), move })
@@ -100,10 +100,10 @@ pub fn Pen.apply(edit self, edit phrase: Phrase, stroke: Stroke) {
 
 // The cursor goes to the count's footprint, if it has one.
 pub fn Pen.select(edit self, phrase: Phrase, count: Size) {
-  require count <= phrase.counts.size
+  require count <= phrase.rows.size
 
   @selected = count
-  if count > 0 and phrase.counts[count - 1] is some(footprint) { @cursor = footprint.at }
+  if count > 0 and phrase.rows[count - 1].footprint is some(footprint) { @cursor = footprint.at }
 }
 
 fn Pen.move_cursor(edit self, toward: Facing) {
@@ -113,18 +113,18 @@ fn Pen.move_cursor(edit self, toward: Facing) {
   @cursor = Square { x, y }
 }
 
-fn Pen.insert(edit self, edit phrase: Phrase, count: Footprint?) {
-  phrase.counts.insert(@selected, count)
+fn Pen.insert(edit self, edit phrase: Phrase, footprint: Footprint?) {
+  phrase.rows.insert(@selected, Row { footprint })
   @selected += 1
 }
 
 fn Pen.footprint(self, phrase: Phrase) -> Footprint {
   if @selected == 0 { fail Refusal.no_footprint }
-  phrase.counts[@selected - 1] else fail Refusal.no_footprint
+  phrase.rows[@selected - 1].footprint else fail Refusal.no_footprint
 }
 
 fn Pen.rewrite(self, edit phrase: Phrase, footprint: Footprint) {
-  phrase.counts[@selected - 1] = footprint
+  phrase.rows[@selected - 1].footprint = footprint
 }
 
 fn Pen.turn(self, edit phrase: Phrase, more: Turn) {
@@ -147,12 +147,12 @@ fn Pen.swap_foot(self, edit phrase: Phrase) {
 fn Pen.move_here(self, edit phrase: Phrase) {
   if @selected == 0 { fail Refusal.no_count }
   free = rehearse(phrase).dancer_after(@selected).weight.other()
-  footprint = phrase.counts[@selected - 1] else Footprint { foot: free, at: @cursor }
+  footprint = phrase.rows[@selected - 1].footprint else Footprint { foot: free, at: @cursor }
   @rewrite(edit phrase, Footprint { ..footprint, at: @cursor })
 }
 
 fn Pen.erase(edit self, edit phrase: Phrase) {
   if @selected == 0 { fail Refusal.no_count }
-  phrase.counts.remove(@selected - 1)
+  phrase.rows.remove(@selected - 1)
   @select(phrase, @selected - 1)
 }

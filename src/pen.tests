@@ -1,4 +1,4 @@
-import ./samples { corner, put, threes }
+import ./samples { corner, hold, put, threes }
 
 fn after(take written: Phrase, strokes: [Stroke]) -> Phrase {
   var pen = Pen {}, draft = written
@@ -14,27 +14,27 @@ test "a footprint is placed at the cursor, and then marked and turned" {
     :mark(:hop),
     :turn(1),
   ]
-  expect after(Phrase { name: "New" }, strokes).counts == [put(:left, :hop, -1, 1, turn: 1)]
+  expect after(Phrase { name: "New" }, strokes).rows == [put(:left, :hop, -1, 1, turn: 1)]
 }
 
 test "a new count goes after the selected one" {
-  counts = corner().counts
-  expect after(corner(), [:next, :place(:left), :hold]).counts
-    == [counts[0], put(:left, :step, 1, 2), none, counts[1], counts[2]]
+  rows = corner().rows
+  expect after(corner(), [:next, :place(:left), :hold]).rows
+    == [rows[0], put(:left, :step, 1, 2), hold, rows[1], rows[2]]
 }
 
 test "erasing a count closes the gap, and selects the one before" {
-  expect after(threes(), [:last, :previous, :erase, :erase]).counts
-    == [threes().counts[0], threes().counts[3]]
+  expect after(threes(), [:last, :previous, :erase, :erase]).rows
+    == [threes().rows[0], threes().rows[3]]
 }
 
 test "a footprint that's moved keeps its mark, and a held count gets the free foot" {
   moved = after(corner(), [:last, :move_cursor(:back), :move_here, :previous, :move_here])
-  expect moved.counts[1..] == [put(:right, :step, -1, 0), put(:left, :hop, -1, 0, turn: 1)]
+  expect moved.rows[1..] == [put(:right, :step, -1, 0), put(:left, :hop, -1, 0, turn: 1)]
 }
 
 test "swapping changes a count's foot, or at the start the foot that's required" {
-  expect after(corner(), [:next, :swap_foot]).counts[0] == put(:left, :point, 1, 2)
+  expect after(corner(), [:next, :swap_foot]).rows[0] == put(:left, :point, 1, 2)
   expect after(corner(), [:swap_foot]) == Phrase { ..corner(), starts_on: :right }
 }
 
@@ -44,7 +44,7 @@ test "a stroke that makes no sense is refused" {
   expect after(corner(), [each(Stroke.erase, Stroke.move_here)]) fails :no_count
   expect after(corner(), [:last, :turn(4)]) fails :full_turn
 
-  far = Phrase { name: "Far", counts: [put(:right, :step, 9999, -9999)] }
+  far = Phrase { name: "Far", rows: [put(:right, :step, 9999, -9999)] }
   expect after(far, [:next, :move_cursor(each(Facing.right, Facing.back))]) fails :edge
 }
 
@@ -52,6 +52,6 @@ test "no strokes move the selection off the phrase" (written: Phrase, strokes: L
   var pen = Pen {}, draft = written
   for stroke in strokes {
     pen.apply(edit draft, stroke) catch Refusal(_) {}
-    expect pen.selected <= draft.counts.size
+    expect pen.selected <= draft.rows.size
   }
 }

@@ -1,4 +1,5 @@
 // A phrase as the teacher writes it down, and its mirror image for the other foot.
+import json { Json }
 import ./floor { Spot, Turn }
 
 pub table Foot | letter: Str {
@@ -25,7 +26,7 @@ pub fn Square.spot(self) -> Spot { Spot { x: @x, y: @y } }
 
 pub fn Square.mirrored(self) -> Square { Square { x: -@x, y: @y } }
 
-// Where this foot is before count 1, to one side of the center line.
+// Where this foot is before the first row, to one side of the center line.
 pub fn Foot.home(self) -> Square {
   Square { x: if self is :left { -1 } else { 1 }, y: 0 }
 }
@@ -37,33 +38,50 @@ pub fn Footprint.mirrored(self) -> Footprint {
   Footprint { foot: @foot.other(), move: @move, at: @at.mirrored(), turn: -@turn }
 }
 
-pub data Phrase {
-  name: Text,
-  // The foot that has to bear the weight before count 1.
-  starts_on: Foot = :left,
-  // A count with no footprint is held.
-  counts: List<Footprint?> = [],
+// A row with no footprint is a hold.
+pub data Row { footprint: Footprint? = none }
+
+fn Row.mirrored(self) -> Row {
+  Row { footprint: @footprint.map(footprint => footprint.mirrored()) }
 }
 
+pub data Phrase {
+  name: Text,
+  // The foot that has to bear the weight before the first row.
+  starts_on: Foot = :left,
+  rows: List<Row> = [],
+}
+
+pub Phrase is Json {
+  version = 2
+  rows as "counts"
+
+  fn upgrade(take old: PhraseV1) -> Phrase {
+    rows = old.counts.map(footprint => Row { footprint })
+    Phrase { name: old.name, starts_on: old.starts_on, rows }
+  }
+}
+
+// A phrase as it was saved before it had any timing.
+data PhraseV1 { name: Text, starts_on: Foot = :left, counts: List<Footprint?> = [] }
+
+pub PhraseV1 is Json
+
 pub fn Phrase.mirrored(self) -> Phrase {
-  // Each count keeps its movement, on the other foot and with the opposite turn.
-  claim result.starts_on != @starts_on and result.counts.size == @counts.size
-  claim every i, count in @counts {
-    if count is some(made) {
-      result.counts[i] is some(other)
+  // Each row keeps its movement, on the other foot and with the opposite turn.
+  claim result.starts_on != @starts_on and result.rows.size == @rows.size
+  claim every i, row in @rows {
+    if row.footprint is some(made) {
+      result.rows[i].footprint is some(other)
         and other.foot != made.foot
         and other.move == made.move
         and other.turn + made.turn == 0
     } else {
-      result.counts[i] is none
+      result.rows[i].footprint is none
     }
   }
 
-  Phrase {
-    name: @name,
-    starts_on: @starts_on.other(),
-    counts: @counts.map(count => count.map(footprint => footprint.mirrored())),
-  }
+  Phrase { ..self, starts_on: @starts_on.other(), rows: @rows.map(row => row.mirrored()) }
 }
 
 pub proof fn mirroring_twice_restores(phrase: Phrase) {

@@ -1,10 +1,10 @@
-import ./samples { corner, put }
+import ./samples { corner, hold, put }
 
 test "the mirror swaps the feet, the sides and the turns, and keeps the rest" {
   expect corner().mirrored() == Phrase {
     name: "Corner",
     starts_on: :right,
-    counts: [put(:left, :point, -1, 2), none, put(:right, :hop, 1, 1, turn: -1)],
+    rows: [put(:left, :point, -1, 2), hold, put(:right, :hop, 1, 1, turn: -1)],
   }
 }
 

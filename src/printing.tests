@@ -8,7 +8,7 @@ import ./floor { Facing, Spot, Turn }
 import ./handout { Handout }
 import ./paper { Figure, Look, Section, read_page }
 import ./phrase { Foot, Move, Phrase, Side }
-import ./samples { corner, put, threes }
+import ./samples { corner, hold, put, threes }
 import ./words
 
 // A foot that a drawing should have. One with no movement is a dotted outline.
@@ -175,12 +175,12 @@ fn check_pages(printed: Book) {
   pages = Handout.new(printed)
   var reader = Reader { sections: read_page(pages.page().text()) }
   for written in printed.phrases {
-    if not written.counts.is_empty() { reader.check_phrase(written.value) }
+    if not written.rows.is_empty() { reader.check_phrase(written.value) }
   }
 
   for dance in printed.dances {
     phrases = printed.phrases_in(dance)
-    if phrases.sum(phrase => phrase.counts.size) > 0 { reader.check_dance(dance, phrases) }
+    if phrases.sum(phrase => phrase.rows.size) > 0 { reader.check_dance(dance, phrases) }
   }
 
   expect reader.sections.is_empty()
@@ -212,8 +212,8 @@ test "the pages show just what's danced" (a: Phrase, b: Phrase, order: Order, sp
 }
 
 test "the pages show a long dance that goes all four ways, up to any bad join" {
-  counts = threes().counts + corner().counts + [put(:left, :touch, 0, 1), put(:left, :step, 2, 2)]
-  long = Phrase { name: "Long", counts: counts + counts }
+  rows = threes().rows + corner().rows + [put(:left, :touch, 0, 1), put(:left, :step, 2, 2)]
+  long = Phrase { name: "Long", rows: rows + rows }
   var made = book_with_dance([corner(), long, threes()], [0, 0, 0, 1, 2, 0, 1, 2])
   expect Set.of(chain(made.phrases_in(made.dances[0])).map(part => part.start.facing)).size == 4
   check_pages(made)
@@ -226,9 +226,7 @@ const reel: [u8] = embed "../examples/reel/steps.json"
 
 test "the pages show the example" { check_pages(json.decode_saved<Book>(reel)) }
 
-fn in_place() -> Phrase {
-  Phrase { name: "In place", counts: [put(:left, :hop, -1, 0)] }
-}
+fn in_place() -> Phrase { Phrase { name: "In place", rows: [put(:left, :hop, -1, 0)] } }
 
 test "the parts' numbers can be read in a long line, and when they all begin on one square" {
   (phrase, parts) = each((threes(), 16), (in_place(), 12))
@@ -239,7 +237,7 @@ test "the parts' numbers can be read in a long line, and when they all begin on 
 }
 
 test "a dance is printed exactly when one of its phrases has a count, even a held one" {
-  phrases = [Phrase { name: "Empty" }, Phrase { name: "Held", counts: [none] }]
+  phrases = [Phrase { name: "Empty" }, Phrase { name: "Held", rows: [hold] }]
   var made = book_with_dance(phrases, [each(0, 1), each(0, 1)])
   if each(false, true) { made.mirror_part(0, 1) }
   check_pages(made)
@@ -251,7 +249,7 @@ test "a short dance keeps its numbers on its footprints" {
 }
 
 test "a plan that has no room for all of its numbers is split" {
-  far = Phrase { name: "Far", counts: [put(:left, :hop, 9999, -9999)] }
+  far = Phrase { name: "Far", rows: [put(:left, :hop, 9999, -9999)] }
   order = each(List.filled(120, 0), List.filled(120, 1), [0, 0, 2, 1, 1, 0, 2])
   made = book_with_dance([threes(), in_place(), far], order.map(index => Size(index)))
   expect plans_in(read_page(Handout.new(made).page().text())[3]).size > 1
@@ -269,7 +267,7 @@ type Runs = List<Run> where 1 <= it.size <= 6
 test "the parts' numbers can be read, wherever a dance of many parts wanders" (runs: Runs) {
   phrases = runs.map(run => Phrase {
     name: "Hop",
-    counts: [put(:left, :hop, run.x - 1, run.y, turn: run.turn)],
+    rows: [put(:left, :hop, run.x - 1, run.y, turn: run.turn)],
   })
 
   var order = List<Size>()

@@ -1,17 +1,19 @@
 // Footprints and phrases for the other tests to use.
 import ./book { Book }
 import ./floor { Turn }
-import ./phrase { Coordinate, Foot, Footprint, Move, Phrase, Square }
+import ./phrase { Coordinate, Foot, Footprint, Move, Phrase, Row, Square }
 
-pub fn put(foot: Foot, move: Move, x: Coordinate, y: Coordinate, turn: Turn = 0) -> Footprint? {
-  Footprint { foot, move, at: Square { x, y }, turn }
+pub fn put(foot: Foot, move: Move, x: Coordinate, y: Coordinate, turn: Turn = 0) -> Row {
+  Row { footprint: Footprint { foot, move, at: Square { x, y }, turn } }
 }
+
+pub const hold = Row {}
 
 // Starts on the left foot, and ends on the right.
 pub fn threes() -> Phrase {
   Phrase {
     name: "Threes",
-    counts: [
+    rows: [
       put(:left, :hop, -1, 0),
       put(:right, :step, 0, 2),
       put(:left, :step, 0, 1),
@@ -24,7 +26,7 @@ pub fn threes() -> Phrase {
 pub fn corner() -> Phrase {
   Phrase {
     name: "Corner",
-    counts: [put(:right, :point, 1, 2), none, put(:left, :hop, -1, 1, turn: 1)],
+    rows: [put(:right, :point, 1, 2), hold, put(:left, :hop, -1, 1, turn: 1)],
   }
 }
 

@@ -26,7 +26,7 @@ pub fn open_class() -> HostProcess {
 
 pub fn saved_counts(name: Str = "steps.json") -> Size {
   saved = read_file("class/{name}") else return 0
-  json.decode_saved<Book>(saved).phrases[0].counts.size
+  json.decode_saved<Book>(saved).phrases[0].rows.size
 }
 
 test "work survives a power cut, without being asked to save" with scenarios {

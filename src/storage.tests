@@ -2,7 +2,7 @@ import file_details
 import system { FakeDisk }
 import ./book { Part }
 import ./phrase { Phrase }
-import ./samples { two_phrases }
+import ./samples { corner, two_phrases }
 
 with Fs, Disk, FileInfo, FileControl = FakeDisk.new()
 
@@ -18,6 +18,16 @@ test "a book is the same after it's saved and opened again" (written: Phrase) {
   book.insert_part(0, 0, Part { phrase: 1, side: :mirrored })
   storage.save(book)
   expect opened().saved == book
+}
+
+test "a book that was saved before phrases had rows still opens" {
+  run_as_written()
+  io.make_folders("class")
+  counts = `{"foot":"left","move":"point","at":{"x":-1,"y":2},"turn":0},null,`
+    + `{"foot":"right","move":"hop","at":{"x":1,"y":1},"turn":-1}`
+  written = `{"name":"Corner","starts_on":"right","counts":[` + counts + `]}`
+  io.save("class/steps.json", `{"phrases":[` + written + `],"dances":[{"name":"Reel"}]}`)
+  expect opened().saved.phrases[0].value == corner().mirrored()
 }
 
 test "a file that someone else has changed isn't overwritten" {

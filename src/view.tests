@@ -1,7 +1,7 @@
 // A Session runs the view with no terminal.
 import ./book { Book }
-import ./phrase { Footprint, Phrase }
-import ./samples { put, threes }
+import ./phrase { Phrase, Row }
+import ./samples { hold, put, threes }
 
 const up = "\x1b[A"
 const down = "\x1b[B"
@@ -47,41 +47,41 @@ fn styled_after(typed: Str, is_wanted: fn(Style) -> Bool) -> List<Text> {
   runs.flat_map(run => run.text.words().map(word => "{word}"))
 }
 
-fn counts_after(typed: Str) -> List<Footprint?> {
+fn rows_after(typed: Str) -> List<Row> {
   var app = App.new(Book.new())
   _ = press(edit app, typed)
-  app.shown_phrase().counts
+  app.shown_phrase().rows
 }
 
 test "the threes are typed in, drawn and written out" {
   var app = App.new(Book.new())
   screen = press(edit app, threes_keys)
-  expect app.shown_phrase().counts == threes().counts
+  expect app.shown_phrase().rows == threes().rows
   expect screen.contains("[R↑s]") and screen.contains("Ends on the right")
   expect screen.contains("4. Step onto the right foot, 1 forward, in front of the left.")
 }
 
 test "each key makes the edit that the help says" {
-  expect counts_after(turning_keys) == [
+  expect rows_after(turning_keys) == [
     put(:left, :step, -1, 1, turn: 1),
     put(:right, :touch, 1, 2, turn: 1),
-    none,
+    hold,
     put(:left, :point, -1, 2, turn: 1),
   ]
-  expect counts_after("rhs[[") == [put(:right, :step, 0, 0, turn: -2)]
-  expect counts_after("rf{up}\r") == [put(:left, :step, 0, 1)]
-  expect counts_after("r{home}l{end}o") == [put(:left, :step, 0, 0), put(:right, :step, 0, 0), none]
-  expect counts_after("rlo,,.{each("x", "\x7f")}") == [put(:right, :step, 0, 0), none]
+  expect rows_after("rhs[[") == [put(:right, :step, 0, 0, turn: -2)]
+  expect rows_after("rf{up}\r") == [put(:left, :step, 0, 1)]
+  expect rows_after("r{home}l{end}o") == [put(:left, :step, 0, 0), put(:right, :step, 0, 0), hold]
+  expect rows_after("rlo,,.{each("x", "\x7f")}") == [put(:right, :step, 0, 0), hold]
 }
 
 test "a mark, a turn or a swap leaves the rest of the footprint, wherever the cursor is" {
-  expect counts_after("r]{up}h") == [put(:right, :hop, 0, 0, turn: 1)]
-  expect counts_after("r]{up}f") == [put(:left, :step, 0, 0, turn: 1)]
-  expect counts_after("r]{up}f]") == [put(:left, :step, 0, 0, turn: 2)]
+  expect rows_after("r]{up}h") == [put(:right, :hop, 0, 0, turn: 1)]
+  expect rows_after("r]{up}f") == [put(:left, :step, 0, 0, turn: 1)]
+  expect rows_after("r]{up}f]") == [put(:left, :step, 0, 0, turn: 2)]
 }
 
 test "Enter on a held count steps with the foot that's free at that count" {
-  expect counts_after("or,\r") == [put(:right, :step, 0, 0), put(:right, :step, 0, 0)]
+  expect rows_after("or,\r") == [put(:right, :step, 0, 0), put(:right, :step, 0, 0)]
   expect panel_rows(screen_after("or,\r"), 1)[1..3]
     == ["  1 R step  on R ↑", "  2 R step  on R ↑ ! stuck"]
 }

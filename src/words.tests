@@ -1,6 +1,6 @@
 import ./dancer { follow, rehearse }
 import ./floor { Facing, Spot }
-import ./phrase { Foot, Phrase }
+import ./phrase { Foot, Phrase, Row }
 import ./samples { corner, put, threes }
 
 fn called(written: Phrase) -> List<Text> { rehearse(written).beats.map(beat => movement(beat)) }
@@ -23,12 +23,12 @@ test "the other side swaps every left and right" {
 }
 
 test "after a turn, distances are as the dancer sees them" {
-  counts: List<Footprint?> = [
+  rows: List<Row> = [
     put(:right, :hop, 1, 0, turn: 2),
     put(:left, :touch, -3, 1),
     put(:left, :step, 1, 0, turn: -4),
   ]
-  expect called(Phrase { name: "About", counts }) == [
+  expect called(Phrase { name: "About", rows }) == [
     "Spring onto the right foot, in place, with a half turn right to face the back.",
     "Touch the left foot, 1 back and 2 right.",
     "Step onto the left foot, 1 forward and 4 left, up against the right, with a full turn left to face the back.",
@@ -36,15 +36,15 @@ test "after a turn, distances are as the dancer sees them" {
 }
 
 test "in front and behind are as the dancer faces once she has turned" {
-  counts: List<Footprint?> = [put(:right, :step, 1, 0, turn: 1), put(:left, :touch, 0, 0)]
-  expect called(Phrase { name: "Across", counts }) == [
+  rows: List<Row> = [put(:right, :step, 1, 0, turn: 1), put(:left, :touch, 0, 0)]
+  expect called(Phrase { name: "Across", rows }) == [
     "Step onto the right foot, in place, in front of the left, with a quarter turn right to face the right wall.",
     "Touch the left foot, 1 forward, behind the right.",
   ]
 }
 
 test "a warning names the foot that's stuck" {
-  passage = rehearse(Phrase { name: "Stuck", counts: [put(:left, :point, 0, 1)] })
+  passage = rehearse(Phrase { name: "Stuck", rows: [put(:left, :point, 0, 1)] })
   expect warning(passage.beats[0])
     == "The left foot bears the weight, so it needs a hop or a transfer to move."
 }
