@@ -38,11 +38,19 @@ pub fn Footprint.mirrored(self) -> Footprint {
   Footprint { foot: @foot.other(), move: @move, at: @at.mirrored(), turn: -@turn }
 }
 
-// A row with no footprint is a hold.
-pub data Row { footprint: Footprint? = none }
+// `room` is how many quick rows fit after a count.
+pub table Tune | words: Str | counts_per_bar: Size | room: Size {
+  reel         | "reel"     | 4                    | 1
+  jig          | "jig"      | 2                    | 2
+  slip_jig     | "slip jig" | 3                    | 2
+  hornpipe     | "hornpipe" | 4                    | 2
+}
+
+// A row with no footprint is a hold. A whole row takes a count, and a quick one doesn't.
+pub data Row { footprint: Footprint? = none, is_quick: Bool = false }
 
 fn Row.mirrored(self) -> Row {
-  Row { footprint: @footprint.map(footprint => footprint.mirrored()) }
+  Row { ..self, footprint: @footprint.map(footprint => footprint.mirrored()) }
 }
 
 pub data Phrase {
@@ -50,6 +58,10 @@ pub data Phrase {
   // The foot that has to bear the weight before the first row.
   starts_on: Foot = :left,
   rows: List<Row> = [],
+  // With no tune, the lead-in and the quick rows are kept, but ignored.
+  tune: Tune? = none,
+  // Whether the first whole row comes before count 1.
+  has_lead_in: Bool = false,
 }
 
 pub Phrase is Json {

@@ -1,7 +1,7 @@
 // Footprints and phrases for the other tests to use.
 import ./book { Book }
 import ./floor { Turn }
-import ./phrase { Coordinate, Foot, Footprint, Move, Phrase, Row, Square }
+import ./phrase { Coordinate, Foot, Footprint, Move, Phrase, Row, Square, Tune }
 
 pub fn put(foot: Foot, move: Move, x: Coordinate, y: Coordinate, turn: Turn = 0) -> Row {
   Row { footprint: Footprint { foot, move, at: Square { x, y }, turn } }
@@ -28,6 +28,14 @@ pub fn corner() -> Phrase {
     name: "Corner",
     rows: [put(:right, :point, 1, 2), hold, put(:left, :hop, -1, 1, turn: 1)],
   }
+}
+
+// Hops on the spot, with a whole row for each x in the rhythm and a quick one for each &. An i
+// gives it a lead-in.
+pub fn hops(tune: Tune?, rhythm: Str) -> Phrase {
+  rows = rhythm.trim_prefix("i").bytes
+    .map(sign => Row { ..put(:left, :hop, -1, 0), is_quick: sign == '&' })
+  Phrase { name: "Hops", rows, tune, has_lead_in: rhythm.starts_with("i") }
 }
 
 // Has the threes and then the corner, and an empty dance.
