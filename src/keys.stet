@@ -3,7 +3,7 @@ import extra/tui { Key }
 import ./app { Action, Screen }
 
 const phrase_hints = [
-  "arrows cursor  l r place a foot  s h p t step hop point touch  [ ] turn",
+  "arrows cursor  l r foot  s h p t step hop point touch  [ ] turn  T & i timing",
   ", . count  x erase  m mirror  u undo  Tab dances  P print  ? keys  q quit",
 ]
 
@@ -17,6 +17,9 @@ const phrase_help = [
   ("Enter", "move this count's footprint to the cursor"),
   ("f", "swap this count's foot, or at Start the standing foot"),
   ("x", "erase this count"),
+  ("T", "change the tune: none, reel, jig, slip jig, hornpipe"),
+  ("&", "make this row quick, as in 2&, or whole again"),
+  ("i", "turn the lead-in before count 1 on or off"),
   ("m", "mirror: go over to the other side, or back"),
 ]
 
@@ -76,6 +79,9 @@ table phrase_action(key: Key) -> Action? {
   :char('f')               => :draw(:swap_foot)
   :enter                   => :draw(:move_here)
   :char('x') or :backspace => :draw(:erase)
+  :char('T')               => :draw(:next_tune)
+  :char('&')               => :draw(:toggle_quick)
+  :char('i')               => :draw(:toggle_lead_in)
   :char('m')               => :mirror
   else                     => none
 }

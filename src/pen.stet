@@ -2,7 +2,7 @@
 // there.
 import ./dancer { rehearse, weight_after }
 import ./floor { Facing, Stride, Turn }
-import ./phrase { Coordinate, Foot, Footprint, Move, Phrase, Row, Square }
+import ./phrase { Coordinate, Foot, Footprint, Move, Phrase, Row, Square, Tune }
 
 pub data Pen {
   // The number of the selected row, where 0 is the stance before the first.
@@ -23,12 +23,16 @@ pub type Stroke =
   | swap_foot
   | move_here
   | erase
+  | next_tune
+  | toggle_quick
+  | toggle_lead_in
 
 pub table Refusal | message: Str {
   no_footprint    | "Select a count that has a footprint, or place one with l or r."
   no_count        | "Select a count first, with , and ."
   full_turn       | "One count can't have more than a full turn."
   edge            | "That's the edge of the floor."
+  no_tune         | "Choose a tune first, with T."
 }
 
 pub fn Pen.apply(edit self, edit phrase: Phrase, stroke: Stroke) {
@@ -44,14 +48,28 @@ pub fn Pen.apply(edit self, edit phrase: Phrase, stroke: Stroke) {
   claim phrase.starts_on == (old phrase).starts_on or stroke is :swap_foot and at == 0
   claim if succeeds {
     match stroke {
-      :move_cursor(_) | :previous | :next | :first | :last => phrase.rows == had
+      :move_cursor(_) | :previous | :next | :first | :last | :next_tune | :toggle_lead_in =>
+        phrase.rows == had
       :place(foot) => phrase.rows
         == had[..at] + [Row { footprint: Footprint { foot, at: old @cursor } }] + had[at..]
       :hold => phrase.rows == had[..at] + [Row {}] + had[at..]
       :erase => at > 0 and phrase.rows == had.without(at - 1)
-      :mark(_) | :turn(_) | :swap_foot | :move_here => phrase.rows.size == had.size
+      :mark(_) | :turn(_) | :swap_foot | :move_here | :toggle_quick => phrase.rows.size == had.size
         and every i, row in had { i == at - 1 or phrase.rows[i] == row }
     }
+  }
+
+  // Timing is changed only by its own strokes, and they change no footprint.
+  claim (phrase.tune != (old phrase).tune) == (stroke is :next_tune)
+  claim (phrase.has_lead_in != (old phrase).has_lead_in) == (succeeds and stroke is :toggle_lead_in)
+  claim if succeeds and at > 0 and stroke is not :erase {
+    (phrase.rows[at - 1].is_quick != had[at - 1].is_quick) == (stroke is :toggle_quick)
+  }
+
+  claim if stroke is :toggle_lead_in { succeeds == (phrase.tune is not none) }
+  claim if stroke is :toggle_quick {
+    succeeds == (phrase.tune is not none and at > 0)
+      and (fails or phrase.rows[at - 1].footprint == had[at - 1].footprint)
   }
 
   // On the selected footprint, a stroke changes only what it names.
@@ -95,6 +113,9 @@ pub fn Pen.apply(edit self, edit phrase: Phrase, stroke: Stroke) {
     :swap_foot => @swap_foot(edit phrase)
     :move_here => @move_here(edit phrase)
     :erase => @erase(edit phrase)
+    :next_tune => phrase.tune = tune_after(phrase.tune)
+    :toggle_quick => @toggle_quick(edit phrase)
+    :toggle_lead_in => toggle_lead_in(edit phrase)
   }
 }
 
@@ -155,4 +176,24 @@ fn Pen.erase(edit self, edit phrase: Phrase) {
   if @selected == 0 { fail Refusal.no_count }
   phrase.rows.remove(@selected - 1)
   @select(phrase, @selected - 1)
+}
+
+table tune_after(tune: Tune?) -> Tune? {
+  none            => :reel
+  some(:reel)     => :jig
+  some(:jig)      => :slip_jig
+  some(:slip_jig) => :hornpipe
+  some(:hornpipe) => none
+}
+
+fn Pen.toggle_quick(self, edit phrase: Phrase) {
+  if phrase.tune is none { fail Refusal.no_tune }
+  if @selected == 0 { fail Refusal.no_count }
+  edit row = phrase.rows[@selected - 1]
+  row.is_quick = not row.is_quick
+}
+
+fn toggle_lead_in(edit phrase: Phrase) {
+  if phrase.tune is none { fail Refusal.no_tune }
+  phrase.has_lead_in = not phrase.has_lead_in
 }

@@ -1,4 +1,4 @@
-import ./samples { corner, hold, put, threes }
+import ./samples { corner, hold, hops, put, threes }
 
 fn after(take written: Phrase, strokes: [Stroke]) -> Phrase {
   var pen = Pen {}, draft = written
@@ -46,6 +46,31 @@ test "a stroke that makes no sense is refused" {
 
   far = Phrase { name: "Far", rows: [put(:right, :step, 9999, -9999)] }
   expect after(far, [:next, :move_cursor(each(Facing.right, Facing.back))]) fails :edge
+}
+
+test "the tunes go round, and the marks are kept while there's none" {
+  var pen = Pen {}, draft = hops(none, "ix&")
+  for tune in [Tune.reel, :jig, :slip_jig, :hornpipe] {
+    pen.apply(edit draft, :next_tune)
+    expect draft == hops(tune, "ix&")
+  }
+
+  expect after(draft, [:next_tune]) == hops(none, "ix&")
+}
+
+test "a quick row and a lead-in need a tune, and Start can't be quick" {
+  expect after(hops(none, "x"), [
+    each(Stroke.first, Stroke.last),
+    each(Stroke.toggle_quick, Stroke.toggle_lead_in),
+  ]) fails :no_tune
+  expect after(hops(:jig, "x"), [:toggle_quick]) fails :no_count
+  expect after(hops(:jig, "xx"), [:toggle_lead_in, :last, :toggle_quick]) == hops(:jig, "ix&")
+  expect after(hops(:jig, "ix&"), [:last, :toggle_quick, :toggle_lead_in]) == hops(:jig, "xx")
+}
+
+test "a new row is whole, and a quick hold that's given a footprint is still quick" {
+  strokes: [Stroke] = [:last, :hold, :toggle_quick, :move_here, :place(:left), :hold]
+  expect after(hops(:jig, "&"), strokes).rows.map(row => row.is_quick) == [true, true, false, false]
 }
 
 test "no strokes move the selection off the phrase" (written: Phrase, strokes: List<Stroke>) {

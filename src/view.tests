@@ -131,6 +131,27 @@ test "an edit to the other side reaches the original" {
   expect screen_after("m{left}l]m") == screen_after("\x1b[Cr[")
 }
 
+test "a timing key works from either side, and is undone and redone" {
+  key = each("T", "&", "i")
+  var app = App.new(Book.new()), other = App.new(Book.new())
+  _ = press(edit app, "Trl")
+  had = app.book
+  _ = press(edit app, key)
+  _ = press(edit other, "Trlm{key}")
+  expect app.book == other.book and app.book != had
+
+  _ = press(edit app, "u")
+  expect app.book == had
+  _ = press(edit app, "U")
+  expect app.book == other.book
+}
+
+test "the timing keys are listed, and those that need a tune name T" {
+  expect screen_after("").contains("T & i timing")
+  expect screen_after("?").contains(each("change the tune", "make this row quick", "the lead-in"))
+  expect screen_after(each("r&", "ri")).contains("Choose a tune first, with T.")
+}
+
 test "the floor scrolls to keep the cursor in sight" {
   expect screen_after(each(up, down, left).repeat(40) + "r").contains("[R↑s]")
 }
@@ -317,7 +338,7 @@ test "no keys on any screen lead to a panic" (choices: List<u8>) {
     "a\r",
     "n\r",
   ]
-  letters = "lroshpt[]f,.xmaDNuU?".char_list().map(char => "{char}")
+  letters = "lroshpt[]f,.xmaDNuU?T&i".char_list().map(char => "{char}")
   all = pool.map(key => "{key}") + letters
   var app = App.new(Book.new())
   _ = press(edit app, choices.map(choice => all[choice % all.size]).join(""))
