@@ -9,6 +9,7 @@ import ./floor { Spot }
 import ./floor_view { Scene, Zoom, draw_floor, visible_area }
 import ./marks { Area, chart_marks }
 import ./phrase { Phrase }
+import ./timing { numbered }
 import ./words
 
 const red = Style { color: :red }
@@ -39,11 +40,13 @@ fn draw_dance(edit frame: Frame, passages: [Passage], arranger: Arranger) {
   last: read Passage? = reached.last()
   now = reached.sum(passage => passage.beats.size)
   dancer = last?.end else passages[0].start
+  beats = passages.flat_map(passage => passage.beats)
   scene = Scene {
-    marks: chart_marks(passages[0].start, passages.flat_map(passage => passage.beats), 1),
+    marks: chart_marks(passages[0].start, beats, numbered(beats.size, 1)),
     first_lit: now + 1 - (last?.beats.size else 0),
     now,
     weight: dancer.weight,
+    has_tune: false,
   }
 
   whole = Area.around(scene.marks.map(mark => mark.spot))

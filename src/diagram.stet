@@ -230,6 +230,7 @@ fn footprint(mark: Mark, slot: Slot) -> Html {
 }
 
 fn label(mark: Mark) -> Text {
+  if mark.call is some(call) { return "{call}" }
   if mark.number == 0 { mark.foot.letter } else { "{mark.number}" }
 }
 

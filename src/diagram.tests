@@ -3,6 +3,7 @@ import ./marks { chart_marks }
 import ./paper { between }
 import ./phrase { Phrase, Row }
 import ./samples { put }
+import ./timing { numbered }
 
 fn mark_at(x: Int, y: Int) -> Mark { Mark { spot: Spot { x, y }, foot: :left, facing: :front } }
 
@@ -86,6 +87,6 @@ test "every foot, movement, facing and flag has a symbol of its own" {
 test "a drawing of the whole floor is still small" {
   rows: List<Row> = [put(:right, :step, 9999, 9999), put(:left, :step, -9999, -9999)]
   passage = rehearse(Phrase { name: "Far", rows })
-  marks = chart_marks(passage.start, passage.beats, 1)
+  marks = chart_marks(passage.start, passage.beats, numbered(2, 1))
   expect diagram(diagram_area(marks.map(mark => mark.spot)), marks, []).text().size < 4000
 }

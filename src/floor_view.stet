@@ -10,8 +10,8 @@ pub table Zoom | columns: Size | rows: Size {
   far          | 2             | 1
 }
 
-// The floor at one moment. Counts from `first_lit` to `now` are bright, and the rest are faint.
-pub data Scene { marks: List<Mark>, first_lit: Size = 0, now: Size, weight: Foot }
+// The floor at one moment. Rows from `first_lit` to `now` are bright, and the rest are faint.
+pub data Scene { marks: List<Mark>, first_lit: Size = 0, now: Size, weight: Foot, has_tune: Bool }
 
 // How much a mark stands out. Where several share a square, the one with the most is on top.
 type Emphasis = faint | lit | free_foot | standing_foot
@@ -39,7 +39,7 @@ pub fn draw_floor(edit frame: Frame, zoom: Zoom, area: Area, scene: Scene) {
       spot = Spot { x, y }
       (column, row) = corner(zoom, area, spot)
       if squares.get(spot) is some(pile) {
-        draw_pile(edit frame, zoom, column, row, pile)
+        draw_pile(edit frame, zoom, column, row, pile, scene.has_tune)
       } else {
         frame.put(column + (zoom.columns - 1) / 2, row, "·", Style { dim: true })
       }
@@ -71,8 +71,15 @@ fn Scene.emphasis(self, mark: Mark, is_latest: Bool) -> Emphasis {
   if @first_lit <= mark.number <= @now { :lit } else { :faint }
 }
 
-// Draws the marks that share a square: the top one, and then the numbers of all of them.
-fn draw_pile(edit frame: Frame, zoom: Zoom, column: Int, row: Int, pile: [(Mark, Emphasis)]) {
+// Draws the marks that share a square: the top one, and then the calls of all of them.
+fn draw_pile(
+  edit frame: Frame,
+  zoom: Zoom,
+  column: Int,
+  row: Int,
+  pile: [(Mark, Emphasis)],
+  has_tune: Bool,
+) {
   (top, emphasis) =
     pile.max_by(((mark, weight)) => (Int(weight), mark.number)) else panic("a pile has a mark")
   color: Color = if top.is_flagged { :red } else { foot_color(top.foot) }
@@ -88,17 +95,20 @@ fn draw_pile(edit frame: Frame, zoom: Zoom, column: Int, row: Int, pile: [(Mark,
 
   initial = if top.move is some(move) { move.name[..1] } else { " " }
   frame.put(column + 1, row, "{glyph}{initial}", style)
-  numbers = number_list(pile.map(((mark, _)) => mark), top)
-  frame.put(column + 1, row + 1, numbers, Style { color, dim: emphasis is :faint })
+  calls = call_list(pile.map(((mark, _)) => mark), top, has_tune)
+  frame.put(column + 1, row + 1, calls, Style { color, dim: emphasis is :faint })
 }
 
-// If the numbers don't all fit, this gives the top one's and a plus sign.
-fn number_list(pile: [Mark], top: Mark) -> Text {
-  labels = pile.filter(mark => mark.move is not none).map(mark => number_label(mark))
+// If the calls don't all fit, this gives the top one's and a sign that there are more. With a tune
+// that can't be a plus, which would say that the row is too quick.
+fn call_list(pile: [Mark], top: Mark, has_tune: Bool) -> Text {
+  labels = pile.filter(mark => mark.move is not none).map(mark => call_label(mark))
   all = labels.join(",")
-  if labels.size == 1 or all.size < Zoom.near.columns { all } else { "{number_label(top)}+" }
+  if labels.size == 1 or all.size < Zoom.near.columns { return all }
+  call_label(top) + if has_tune { "…" } else { "+" }
 }
 
-fn number_label(mark: Mark) -> Text {
-  if mark.move is none { "" } else if mark.is_flagged { "{mark.number}!" } else { "{mark.number}" }
+fn call_label(mark: Mark) -> Text {
+  call = mark.call else return ""
+  if mark.is_flagged { "{call}!" } else { "{call}" }
 }

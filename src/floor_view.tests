@@ -3,13 +3,15 @@ import ./dancer { rehearse }
 import ./marks { chart_marks }
 import ./phrase { Phrase }
 import ./samples { put, threes }
+import ./timing { phrase_calls }
 
 fn drawn(written: Phrase, now: Size, zoom: Zoom) -> Frame {
   passage = rehearse(written)
-  marks = chart_marks(passage.start, passage.beats, 1)
+  marks = chart_marks(passage.start, passage.beats, phrase_calls(written))
   var frame = Frame.new((3 * zoom.columns, 4 * zoom.rows))
   area = visible_area(frame, zoom, Spot { x: 0, y: 2 })
-  draw_floor(edit frame, zoom, area, Scene { marks, now, weight: passage.dancer_after(now).weight })
+  weight = passage.dancer_after(now).weight
+  draw_floor(edit frame, zoom, area, Scene { marks, now, weight, has_tune: written.tune != none })
   frame
 }
 
@@ -39,4 +41,11 @@ test "a shared square lists its counts while they fit, with any flags" {
   expect rows(drawn(written, 1, :near))[..2] == ["  ·   L↑h   ·", "      1,2!"]
   written.rows.push(put(:left, :hop, 0, 3))
   expect rows(drawn(written, 2, :near))[..2] == ["  ·   L↑s   ·", "      2!+"]
+}
+
+test "with a tune, footprints show their calls, and a shared square doesn't look too quick" {
+  var written = Phrase { ..threes(), tune: :reel, has_lead_in: true }
+  written.rows.append([put(:right, :hop, 0, 3), put(:right, :hop, 0, 3)])
+  shown = rows(drawn(written, 6, :near))
+  expect shown[1] == "      5…" and shown[7] == " (4)"
 }

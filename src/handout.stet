@@ -7,6 +7,7 @@ import ./diagram { diagram, diagram_area, figure_width, plan_diagram, symbol }
 import ./floor { Spot }
 import ./marks { Area, Mark, chart_marks, plan_marks, without_retraced }
 import ./phrase { Foot, Move, Phrase, Side }
+import ./timing { numbered }
 import ./words
 
 // More footprints than this on one chart are hard to follow.
@@ -92,7 +93,7 @@ fn chart(heading: Str, beats: [Beat], first_number: Size) -> Html {
   require beats.size > 0
 
   (start, end) = (beats[0].before, beats[beats.size - 1].after)
-  marks = chart_marks(start, beats, first_number)
+  marks = chart_marks(start, beats, numbered(beats.size, first_number))
   trails = Foot.all.map(foot => marks.filter(mark => mark.foot == foot).map(mark => mark.spot))
   area = diagram_area(marks.map(mark => mark.spot))
   var items = List<Html>()

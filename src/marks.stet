@@ -2,6 +2,7 @@
 import ./dancer { Beat, Dancer, Passage }
 import ./floor { Facing, Spot }
 import ./phrase { Foot, Move }
+import ./timing { Call }
 
 pub data Mark {
   spot: Spot,
@@ -9,19 +10,23 @@ pub data Mark {
   facing: Facing,
   // This is none for a foot that's just standing there as the chart begins.
   move: Move? = none,
+  // Which of the chart's rows or the dance's parts this is, from 1. Only a row has a call.
   number: Size = 0,
+  call: Call? = none,
   is_flagged: Bool = false,
 }
 
-// Returns where both feet begin, and then a mark for each footprint, in order. The beats are
-// numbered from `first_number`, and a held count uses up its number.
-pub fn chart_marks(start: Dancer, beats: [Beat], first_number: Size) -> List<Mark> {
+// Returns where both feet begin, and then a mark for each footprint, in order. Each beat has a
+// call, even if it's held.
+pub fn chart_marks(start: Dancer, beats: [Beat], calls: [Call]) -> List<Mark> {
+  require calls.size == beats.size
+
   claim result.size == 2 + beats.count(beat => beat.footprint is not none)
   claim result[0] == Mark { spot: start.left, foot: :left, facing: start.facing }
   claim result[1] == Mark { spot: start.right, foot: :right, facing: start.facing }
   claim every i, beat in beats {
     if beat.footprint is not none {
-      any mark in result { shows(mark, beat, first_number + i) }
+      any mark in result { shows(mark, beat, i + 1, calls[i]) }
     }
   }
 
@@ -33,7 +38,8 @@ pub fn chart_marks(start: Dancer, beats: [Beat], first_number: Size) -> List<Mar
       foot: footprint.foot,
       facing: beat.after.facing,
       move: footprint.move,
-      number: first_number + i,
+      number: i + 1,
+      call: calls[i],
       is_flagged: beat.is_flagged(),
     })
   }
@@ -41,10 +47,11 @@ pub fn chart_marks(start: Dancer, beats: [Beat], first_number: Size) -> List<Mar
   marks
 }
 
-// Whether the mark is this count's footprint, with this number and any flag.
-pub spec fn shows(mark: Mark, beat: Beat, number: Int) -> Bool {
+// Whether the mark is this row's footprint, with this number and call, and any flag.
+pub spec fn shows(mark: Mark, beat: Beat, number: Int, call: Call) -> Bool {
   made = beat.footprint else return false
   mark.number == number
+    and mark.call == call
     and mark.foot == made.foot
     and mark.move == made.move
     and mark.spot == (if made.foot is :left { beat.after.left } else { beat.after.right })

@@ -1,14 +1,29 @@
 import ./chain { chain }
 import ./dancer { rehearse }
 import ./samples { corner, threes }
+import ./timing { numbered }
 
 test "marks show both feet, and then each footprint by its count" {
   passage = rehearse(corner())
-  expect chart_marks(passage.start, passage.beats, 9) == [
+  expect chart_marks(passage.start, passage.beats, numbered(3, 9)) == [
     Mark { spot: Spot { x: -1, y: 0 }, foot: :left, facing: :front },
     Mark { spot: Spot { x: 1, y: 0 }, foot: :right, facing: :front },
-    Mark { spot: Spot { x: 1, y: 2 }, foot: :right, facing: :front, move: :point, number: 9 },
-    Mark { spot: Spot { x: -1, y: 1 }, foot: :left, facing: :right, move: :hop, number: 11 },
+    Mark {
+      spot: Spot { x: 1, y: 2 },
+      foot: :right,
+      facing: :front,
+      move: :point,
+      number: 1,
+      call: Call { count: 9 },
+    },
+    Mark {
+      spot: Spot { x: -1, y: 1 },
+      foot: :left,
+      facing: :right,
+      move: :hop,
+      number: 3,
+      call: Call { count: 11 },
+    },
   ]
 }
 

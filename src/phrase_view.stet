@@ -1,4 +1,4 @@
-// The screen on which a phrase is made up: its floor, its counts, and the selected count in words.
+// The screen on which a phrase is made up: its floor, its rows, and the selected row in words.
 import extra/term_ui as ui
 import extra/tui { Frame, Style }
 import ./app { App }
@@ -7,6 +7,7 @@ import ./floor { Spot }
 import ./floor_view { Scene, draw_cursor, draw_floor, foot_color, visible_area }
 import ./marks { Area, chart_marks }
 import ./pen { Pen }
+import ./timing { Call, phrase_calls }
 import ./words
 
 // Most phrases travel forward, so the view rests a little ahead of the start.
@@ -15,31 +16,39 @@ const resting_center = Spot { x: 0, y: 2 }
 // A panel's title has a corner and a space on each side.
 const title_margins = 4
 
+const red = Style { color: :red }
+
 pub fn show(app: App) {
   shown = app.shown_phrase()
-  passage = rehearse(shown)
+  (passage, calls, pen) = (rehearse(shown), phrase_calls(shown), app.place.pen)
+  has_tune = shown.tune is not none
   ui.row(height: :fill, () => {
     ui.with_size((columns, _) => {
       title = words.keeping_end(shown.name, ", {app.place.side.words}", columns - title_margins)
       ui.panel(title, () => {
-        ui.canvas((edit frame) => draw_phrase(edit frame, passage, app.place.pen))
+        ui.canvas((edit frame) => draw_phrase(edit frame, passage, calls, has_tune, pen))
       })
     })
 
-    ui.panel("Counts", width: :fixed(30), () => count_list(passage, app.place.pen.selected))
+    ui.panel("Counts", width: :fixed(30), () => count_list(passage, calls, has_tune, pen.selected))
   })
 
-  ui.column(height: :fixed(3), padding: (1, 0), () => caption(passage, app.place.pen.selected))
+  // A tune takes a line, and so may a row that's too quick.
+  ui.column(height: :fixed(if has_tune { 5 } else { 3 }), padding: (1, 0), () => {
+    if words.phrase_timing(shown) is some(summary) { ui.label(summary) }
+    caption(passage, calls, pen.selected)
+  })
 }
 
-fn draw_phrase(edit frame: Frame, passage: Passage, pen: Pen) {
+fn draw_phrase(edit frame: Frame, passage: Passage, calls: [Call], has_tune: Bool, pen: Pen) {
   cursor = pen.cursor.spot()
   resting = visible_area(frame, :near, resting_center)
   area = visible_area(frame, :near, scrolled_center(resting, cursor))
   scene = Scene {
-    marks: chart_marks(passage.start, passage.beats, 1),
+    marks: chart_marks(passage.start, passage.beats, calls),
     now: pen.selected,
     weight: passage.dancer_after(pen.selected).weight,
+    has_tune,
   }
 
   draw_floor(edit frame, :near, area, scene)
@@ -59,41 +68,49 @@ fn overshoot(value: Int, low: Int, high: Int) -> Int {
   if value < low { value - low } else if value > high { value - high } else { 0 }
 }
 
-fn count_list(passage: Passage, selected: Size) {
+fn count_list(passage: Passage, calls: [Call], has_tune: Bool, selected: Size) {
+  call_width = if has_tune { "(4&)".size } else { 3 }
+  indent = " ".repeat(call_width)
   _ = ui.list("counts", passage.beats.size + 1, selected, row => {
     if row == 0 {
-      ui.label("    Start on the {passage.start.weight.name}")
-    } else {
-      count_row(row, passage.beats[row - 1])
+      return ui.label("{indent} Start on the {passage.start.weight.name}")
     }
+
+    call = calls[row - 1]
+    count_row("{call}".pad_start(call_width), passage.beats[row - 1])
+    if call.is_too_quick() { ui.label("{indent} ♪ too quick", style: red) }
   })
 
   ui.separator()
   ui.label("Ends on the {passage.end.weight.name} {passage.end.facing.arrow}")
   flags = passage.flag_count()
   if flags > 0 {
-    ui.label("! {flags.with_noun("count", "counts")} flagged", style: Style { color: :red })
+    ui.label("! {flags.with_noun("count", "counts")} flagged", style: red)
+  }
+
+  too_quick = calls.count(call => call.is_too_quick())
+  if too_quick > 0 {
+    ui.label("♪ {too_quick.with_noun("row", "rows")} too quick", style: red)
   }
 }
 
-fn count_row(number: Size, beat: Beat) {
-  count = "{number}".pad_start(3)
-  footprint = beat.footprint else return ui.label("{count} hold")
+fn count_row(call: Str, beat: Beat) {
+  footprint = beat.footprint else return ui.label("{call} hold")
   action = "{footprint.foot.letter} {footprint.move.name}".pad_end(7)
   state = "on {beat.after.weight.letter} {beat.after.facing.arrow}"
   if beat.is_flagged() {
-    ui.label("{count} {action} {state} ! stuck", style: Style { color: :red })
+    ui.label("{call} {action} {state} ! stuck", style: red)
   } else {
-    ui.label("{count} {action} {state}", style: Style { color: foot_color(footprint.foot) })
+    ui.label("{call} {action} {state}", style: Style { color: foot_color(footprint.foot) })
   }
 }
 
-fn caption(passage: Passage, selected: Size) {
+fn caption(passage: Passage, calls: [Call], selected: Size) {
   if selected == 0 {
     return ui.text("Start {words.stance(passage.start)}. Press f to start on the other foot.")
   }
 
-  beat = passage.beats[selected - 1]
-  ui.text("{selected}. {words.movement(beat)}")
-  if words.warning(beat) is some(warning) { ui.text(warning, style: Style { color: :red }) }
+  (beat, call) = (passage.beats[selected - 1], calls[selected - 1])
+  ui.text("{call}. {words.movement(beat)}")
+  for warning in words.row_warnings(beat, call) { ui.text(warning, style: red) }
 }

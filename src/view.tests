@@ -131,6 +131,51 @@ test "an edit to the other side reaches the original" {
   expect screen_after("m{left}l]m") == screen_after("\x1b[Cr[")
 }
 
+// Returns the first word of each row in the list.
+fn calls_in(screen: Str) -> Text {
+  cells = panel_rows(screen, 1).map(row => "{row.trim().cut(' ').0}")
+  cells.filter(cell => cell.get(0) is some('(' | '0'..='9')).join(" ")
+}
+
+test "a row with no room is too quick, until the tune has room or there's none" {
+  typed = "Trl&r&l"
+  reel = screen_after(typed)
+  expect reel.contains("Tune: reel. Length: 2 counts.")
+  expect panel_rows(reel, 1) == [
+    "     Start on the left",
+    "   1 R step  on R ↑",
+    "  1& L step  on L ↑",
+    "  1+ R step  on R ↑",
+    "     ♪ too quick",
+    "   2 L step  on L ↑",
+    "Ends on the left ↑",
+    "♪ 1 row too quick",
+  ]
+
+  jig = screen_after("{typed}T")
+  expect calls_in(jig) == "1 1& 1a 2" and jig.contains("Tune: jig. Length: 1 bar.")
+  expect not jig.contains("too quick")
+  expect screen_after("{typed}TTTT") == screen_after("rlrl")
+}
+
+test "calls follow the edits, and a row keeps its timing" {
+  var app = App.new(Book.new())
+  expect calls_in(press(edit app, "Trl&rl&r")) == "1 1& 2 2& 3"
+  expect calls_in(press(edit app, ",,x")) == "1 1& 1+ 2"
+  expect panel_rows(press(edit app, "."), 1)[3..5]
+    == ["  1+ L step  on L ↑ ! stuck", "     ♪ too quick"]
+  expect calls_in(press(edit app, "u")) == "1 1& 2 2& 3"
+  for key in [",", "h", "]", "f", "\r"] { expect press(edit app, key).contains("\n 1&. ") }
+  expect calls_in(press(edit app, "m&m")) == "1 2 3 3& 4"
+}
+
+test "too quick doesn't hide a weight flag, even in a long list and after a long sentence" {
+  screen = screen_after("T{"o".repeat(20)}rl&{up}{left}l]]]&")
+  expect screen.contains(" 21+ L step  on L ← ! stuck") and screen.contains("♪ too quick")
+  expect screen.contains("so it needs a hop or a transfer to move.")
+  expect screen.contains("This is too quick, since the tune has no more room after that count.")
+}
+
 test "a timing key works from either side, and is undone and redone" {
   key = each("T", "&", "i")
   var app = App.new(Book.new()), other = App.new(Book.new())

@@ -1,9 +1,10 @@
-// Writes movements out as a teacher would call them.
+// Writes movements and timing out as a teacher would call them.
 import extra/tui
 import ./chain { ending_foot }
 import ./dancer { Beat, Dancer }
 import ./floor { Stride, Turn }
-import ./phrase { Footprint, Phrase }
+import ./phrase { Footprint, Phrase, Tune }
+import ./timing { Call, length }
 
 pub fn stance(dancer: Dancer) -> Text {
   "on the {dancer.weight.name} foot, facing {dancer.facing.words}"
@@ -31,6 +32,32 @@ pub fn warning(beat: Beat) -> Text? {
 
   if not beat.is_flagged() { return none }
   "The {beat.before.weight.name} foot bears the weight, so it needs a hop or a transfer to move."
+}
+
+// Returns all that's wrong with a row, with any weight flag first.
+pub fn row_warnings(beat: Beat, call: Call) -> List<Text> {
+  var warnings = List<Text>()
+  if warning(beat) is some(flag) { warnings.push(flag) }
+  if call.is_too_quick() {
+    warnings.push("This is too quick, since the tune has no more room after that count.")
+  }
+
+  warnings
+}
+
+// Names the phrase's tune and gives its length, if it has a tune.
+pub fn phrase_timing(phrase: Phrase) -> Text? {
+  tune = try phrase.tune
+  lead_in = if phrase.has_lead_in { ", with a lead-in" } else { "" }
+  "Tune: {tune.words}{lead_in}. Length: {bars_and_counts(length(phrase.rows), tune)}."
+}
+
+fn bars_and_counts(counts: Int, tune: Tune) -> Text {
+  (bars, rest) = (counts / tune.counts_per_bar, counts % tune.counts_per_bar)
+  var parts = List<Text>()
+  if bars > 0 { parts.push(bars.with_noun("bar", "bars")) }
+  if rest > 0 or bars == 0 { parts.push(rest.with_noun("count", "counts")) }
+  parts.join(" and ")
 }
 
 pub fn bad_join(first: Phrase, second: Phrase) -> Text {

@@ -1,7 +1,7 @@
 import ./dancer { follow, rehearse }
 import ./floor { Facing, Spot }
 import ./phrase { Foot, Phrase, Row }
-import ./samples { corner, put, threes }
+import ./samples { corner, hops, put, threes }
 
 fn called(written: Phrase) -> List<Text> { rehearse(written).beats.map(beat => movement(beat)) }
 
@@ -47,6 +47,15 @@ test "a warning names the foot that's stuck" {
   passage = rehearse(Phrase { name: "Stuck", rows: [put(:left, :point, 0, 1)] })
   expect warning(passage.beats[0])
     == "The left foot bears the weight, so it needs a hop or a transfer to move."
+}
+
+test "a length is the whole rows' in bars and counts, lead-in included" {
+  expect phrase_timing(hops(:reel, "ixxxx&")) == "Tune: reel, with a lead-in. Length: 1 bar."
+  expect phrase_timing(hops(:jig, "xx&xx")) == "Tune: jig. Length: 2 bars."
+  expect phrase_timing(hops(:slip_jig, "xxxx")) == "Tune: slip jig. Length: 1 bar and 1 count."
+  expect phrase_timing(hops(:hornpipe, "xxx")) == "Tune: hornpipe. Length: 3 counts."
+  expect phrase_timing(hops(:reel, "&")) == "Tune: reel. Length: 0 counts."
+  expect phrase_timing(hops(none, "ix")) is none
 }
 
 // Does what the sentence says, as a pupil would who has no drawing.
