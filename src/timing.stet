@@ -63,4 +63,4 @@ pub fn lead_in_counts(phrase: Phrase) -> Int {
 }
 
 // Returns how many counts the rows take, when there's a tune.
-pub fn length(rows: [Row]) -> Size { rows.count(row => not row.is_quick) }
+pub fn length_in_counts(rows: [Row]) -> Size { rows.count(row => not row.is_quick) }

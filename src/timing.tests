@@ -27,5 +27,5 @@ test "with no tune, the lead-in and the quick rows are ignored" {
 
 test "both sides have the same calls and length" (written: Phrase) {
   expect phrase_calls(written.mirrored()) == phrase_calls(written)
-  expect length(written.mirrored().rows) == length(written.rows)
+  expect length_in_counts(written.mirrored().rows) == length_in_counts(written.rows)
 }

@@ -4,7 +4,7 @@ import ./chain { ending_foot }
 import ./dancer { Beat, Dancer }
 import ./floor { Stride, Turn }
 import ./phrase { Footprint, Phrase, Tune }
-import ./timing { Call, length }
+import ./timing { Call, length_in_counts }
 
 pub fn stance(dancer: Dancer) -> Text {
   "on the {dancer.weight.name} foot, facing {dancer.facing.words}"
@@ -49,7 +49,7 @@ pub fn row_warnings(beat: Beat, call: Call) -> List<Text> {
 pub fn phrase_timing(phrase: Phrase) -> Text? {
   tune = try phrase.tune
   lead_in = if phrase.has_lead_in { ", with a lead-in" } else { "" }
-  "Tune: {tune.words}{lead_in}. Length: {bars_and_counts(length(phrase.rows), tune)}."
+  "Tune: {tune.words}{lead_in}. Length: {bars_and_counts(length_in_counts(phrase.rows), tune)}."
 }
 
 fn bars_and_counts(counts: Int, tune: Tune) -> Text {
