@@ -4,12 +4,13 @@ import extra/tui { Frame, Style }
 import ./app { App }
 import ./arranger { Arranger }
 import ./chain { chain, ending_foot }
+import ./dance_timing { DanceTiming, PartTiming, time_dance }
 import ./dancer { Passage }
 import ./floor { Spot }
 import ./floor_view { Scene, Zoom, draw_floor, visible_area }
 import ./marks { Area, chart_marks }
 import ./phrase { Phrase }
-import ./timing { numbered }
+import ./timing { too_quick_count }
 import ./words
 
 const red = Style { color: :red }
@@ -19,34 +20,50 @@ pub fn show(app: App) {
   dance = app.book.dances[arranger.dance]
   phrases = app.book.phrases_in(dance)
   passages = chain(phrases)
+  timed = time_dance(phrases, passages.size)
   ui.row(height: :fill, () => {
     ui.panel(dance.name, width: :fill, () => {
       if passages.is_empty() {
         ui.text("Press a to add the first phrase.", align: :center)
       } else {
-        ui.canvas((edit frame) => draw_dance(edit frame, passages, arranger))
+        ui.canvas((edit frame) => draw_dance(edit frame, passages, timed, arranger))
       }
     })
 
-    ui.panel("Parts", width: :fixed(30), () => part_list(phrases, passages, arranger.selected))
+    ui.panel(
+      "Parts",
+      width: :fixed(30),
+      () => part_list(phrases, passages, timed, arranger.selected),
+    )
   })
 
-  ui.column(height: :fixed(3), padding: (1, 0), () => caption(phrases, passages, arranger.selected))
+  // A tune takes a line, and so does the selected part's bar.
+  ui.column(height: :fixed(if timed.music is :no_tune { 3 } else { 5 }), padding: (1, 0), () => {
+    if words.dance_summary(timed) is some(summary) {
+      ui.label(summary, style: red_if(timed.music is :mixed))
+    }
+
+    caption(phrases, passages, timed, arranger.selected)
+  })
+}
+
+fn red_if(is_warning: Bool) -> Style {
+  if is_warning { red } else { Style {} }
 }
 
 // If the whole dance doesn't fit, this draws it smaller, and then follows the selected part.
-fn draw_dance(edit frame: Frame, passages: [Passage], arranger: Arranger) {
+fn draw_dance(edit frame: Frame, passages: [Passage], timed: DanceTiming, arranger: Arranger) {
   reached = passages.first_items(arranger.selected)
   last: read Passage? = reached.last()
   now = reached.sum(passage => passage.beats.size)
   dancer = last?.end else passages[0].start
   beats = passages.flat_map(passage => passage.beats)
   scene = Scene {
-    marks: chart_marks(passages[0].start, beats, numbered(beats.size, 1)),
+    marks: chart_marks(passages[0].start, beats, timed.parts.flat_map(part => part.calls)),
     first_lit: now + 1 - (last?.beats.size else 0),
     now,
     weight: dancer.weight,
-    has_tune: false,
+    has_tune: timed.music is :tune(_),
   }
 
   whole = Area.around(scene.marks.map(mark => mark.spot))
@@ -61,13 +78,19 @@ fn fits(frame: Frame, zoom: Zoom, area: Area) -> Bool {
   visible.has(area.low) and visible.has(area.high)
 }
 
-fn part_list(phrases: [Phrase], passages: [Passage], selected: Size) {
+fn part_list(phrases: [Phrase], passages: [Passage], timed: DanceTiming, selected: Size) {
   _ = ui.list("parts", phrases.size + 1, selected, row => {
     if row == 0 { return ui.label("    Start") }
     phrase = phrases[row - 1]
     title = "{"{row}".pad_start(3)} {feet(phrase)}"
-    if passages.get(row - 1) is some(passage) and passage.flag_count() > 0 {
-      ui.label("{title} ! {phrase.name}", style: red)
+    signs: Text = if row > passages.size {
+      ""
+    } else {
+      warning_signs(passages[row - 1], timed.parts[row - 1])
+    }
+
+    if not signs.is_empty() {
+      ui.label("{title} {signs} {phrase.name}", style: red)
     } else if row == passages.size + 1 {
       ui.label("{title} ✗ {phrase.name}", style: red)
     } else {
@@ -79,14 +102,32 @@ fn part_list(phrases: [Phrase], passages: [Passage], selected: Size) {
   if passages.size < phrases.size {
     ui.label("✗ Part {passages.size + 1} doesn't join", style: red)
   } else {
-    ui.label(passages.sum(passage => passage.beats.size).with_noun("count", "counts"))
+    ui.label(timed.length.with_noun("count", "counts"))
   }
+
+  off = timed.parts.count(part => part.is_off_the_bar())
+  if off > 0 {
+    ui.label("♪ {off.with_noun("part", "parts")} off the bar", style: red)
+  }
+
+  too_quick = timed.parts.sum(part => too_quick_count(part.calls))
+  if too_quick > 0 {
+    ui.label("♪ {too_quick.with_noun("row", "rows")} too quick", style: red)
+  }
+}
+
+// Timing has a sign of its own, so that it doesn't hide a weight flag.
+fn warning_signs(passage: Passage, part: PartTiming) -> Text {
+  var signs = ""
+  if passage.flag_count() > 0 { signs.add("!") }
+  if part.is_off_the_bar() or too_quick_count(part.calls) > 0 { signs.add("♪") }
+  signs
 }
 
 // The foot that the phrase requires, and the one that it ends on.
 fn feet(phrase: Phrase) -> Text { "{phrase.starts_on.letter}→{ending_foot(phrase).letter}" }
 
-fn caption(phrases: [Phrase], passages: [Passage], selected: Size) {
+fn caption(phrases: [Phrase], passages: [Passage], timed: DanceTiming, selected: Size) {
   if selected == 0 {
     return ui.text("Press a to add a phrase at the start of the dance.")
   }
@@ -96,13 +137,28 @@ fn caption(phrases: [Phrase], passages: [Passage], selected: Size) {
     return ui.text("Mirror part {passages.size + 1} with m, or add a phrase before it.")
   }
 
-  passage = passages[selected - 1]
+  part_caption(passages[selected - 1], timed.parts[selected - 1])
+}
+
+fn part_caption(passage: Passage, part: PartTiming) {
   ui.text("Starts {words.stance(passage.start)}.")
   ui.text("Ends {words.stance(passage.end)}.")
+  if part.count_one is some(place) {
+    ui.text(words.count_one(place), style: red_if(part.is_off_the_bar()))
+  }
+
+  var faults = List<Text>()
   flags = passage.flag_count()
   if flags > 0 {
-    ui.text("It has {flags.with_noun("flagged count", "flagged counts")}.", style: red)
+    faults.push(flags.with_noun("flagged count", "flagged counts"))
   }
+
+  too_quick = part.calls.filter(call => call.is_too_quick()).map(call => "{call}")
+  if too_quick.size > 0 {
+    faults.push("{too_quick.size.with_noun("row", "rows")} too quick: {too_quick.join(" ")}")
+  }
+
+  if faults.size > 0 { ui.label("It has {faults.join(", and ")}.", style: red) }
 }
 
 // Lists both sides of every phrase, and dims those that can't follow the selected part.

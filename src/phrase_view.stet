@@ -7,7 +7,7 @@ import ./floor { Spot }
 import ./floor_view { Scene, draw_cursor, draw_floor, foot_color, visible_area }
 import ./marks { Area, chart_marks }
 import ./pen { Pen }
-import ./timing { Call, phrase_calls }
+import ./timing { Call, phrase_calls, too_quick_count }
 import ./words
 
 // Most phrases travel forward, so the view rests a little ahead of the start.
@@ -35,7 +35,7 @@ pub fn show(app: App) {
 
   // A tune takes a line, and so may a row that's too quick.
   ui.column(height: :fixed(if has_tune { 5 } else { 3 }), padding: (1, 0), () => {
-    if words.phrase_timing(shown) is some(summary) { ui.label(summary) }
+    if words.phrase_summary(shown) is some(summary) { ui.label(summary) }
     caption(passage, calls, pen.selected)
   })
 }
@@ -88,7 +88,7 @@ fn count_list(passage: Passage, calls: [Call], has_tune: Bool, selected: Size) {
     ui.label("! {flags.with_noun("count", "counts")} flagged", style: red)
   }
 
-  too_quick = calls.count(call => call.is_too_quick())
+  too_quick = too_quick_count(calls)
   if too_quick > 0 {
     ui.label("♪ {too_quick.with_noun("row", "rows")} too quick", style: red)
   }

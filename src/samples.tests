@@ -1,4 +1,5 @@
 // Footprints and phrases for the other tests to use.
+import json
 import ./book { Book }
 import ./floor { Turn }
 import ./phrase { Coordinate, Foot, Footprint, Move, Phrase, Row, Square, Tune }
@@ -46,3 +47,8 @@ pub fn two_phrases() -> Book {
   book.set_phrase(1, corner())
   book
 }
+
+const reel: [u8] = embed "../examples/reel/steps.json"
+
+// The example, which was saved before phrases had tunes.
+pub fn first_reel() -> Book { json.decode_saved<Book>(reel) }

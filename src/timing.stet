@@ -23,6 +23,8 @@ pub fn Call.is_quick(self) -> Bool { @division is not :on_count }
 
 pub fn Call.is_too_quick(self) -> Bool { @division is :too_quick }
 
+pub fn too_quick_count(calls: [Call]) -> Size { calls.count(call => call.is_too_quick()) }
+
 // Returns a call for each row, as on the phrase's own chart.
 pub fn phrase_calls(phrase: Phrase) -> List<Call> {
   tune = phrase.tune else return numbered(phrase.rows.size, 1)

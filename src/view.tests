@@ -1,7 +1,7 @@
 // A Session runs the view with no terminal.
 import ./book { Book }
 import ./phrase { Phrase, Row }
-import ./samples { hold, put, threes }
+import ./samples { first_reel, hold, put, threes }
 
 const up = "\x1b[A"
 const down = "\x1b[B"
@@ -282,6 +282,64 @@ test "an edit that spoils a join is shown, and mirroring the part mends it" {
   expect screen_after(spoiled).contains("Part 2 doesn't join")
   expect screen_after(spoiled).contains("Mirror part 2 with m")
   expect screen_after("{spoiled}m").contains("10 counts")
+}
+
+test "the example is given its tunes, a phrase at a time" {
+  var app = App.new(first_reel())
+  expect not press(edit app, "&i").contains("Tune:") and app.book == first_reel()
+  for typed in ["Ti", "m"] {
+    screen = press(edit app, typed)
+    expect calls_in(screen) == "(4) 1 2 3" and screen.contains("Length: 1 bar.")
+  }
+
+  mixed = press(edit app, "\t")
+  expect mixed.contains("Mixed tunes")
+    and mixed.contains("are numbered.")
+    and mixed.contains("36 counts")
+  expect calls_in(press(edit app, "\t{page_down}Ti")) == "(4) 1 2 3 4 5 6 7"
+
+  tuned = press(edit app, "{page_down}T\t{home}")
+  expect tuned.contains("Tune: reel. Length: 9 bars, 4 counts over 8 bars.")
+  expect panel_rows(tuned, 1).filter(row => row.contains("♪"))
+    == ["  3 L→R ♪ Point and turn", "  5 L→R ♪ Point and turn", "♪ 2 parts off the bar"]
+  for place in [
+    "begins bar 1",
+    "begins bar 2",
+    "falls on count 4 of bar 2",
+    "begins bar 5",
+    "falls on count 4 of bar 6",
+    "begins bar 9",
+  ] {
+    expect press(edit app, ".").contains("Count 1 {place}.")
+  }
+
+  mended = press(edit app, "\ti\t{home}")
+  expect mended.contains("9 bars, 4 counts over 8 bars.") and not mended.contains("♪")
+  for bar in [1, 2, 3, 5, 7, 9] {
+    expect press(edit app, ".").contains("Count 1 begins bar {bar}.")
+  }
+}
+
+test "a dance's length is given up to any bad join" {
+  var app = App.new(first_reel())
+  expect press(edit app, "Ti\tn\r" + "a\r".repeat(7)).contains(" 7 bars, 4 counts short of 8 bars.")
+  expect press(edit app, "a\r").contains("Length: 8 bars.")
+  expect press(edit app, "a\r".repeat(4)).contains(" 12 bars, 16 counts short of 16 bars.")
+  expect press(edit app, "{home}...m").contains(" 2 bars, 24 counts short of 8 bars.")
+}
+
+test "a dance's screen shows a row that's too quick only at a join, beside any weight flag" {
+  typed = "Tr&{up}lrlrl&\ta\ra\r"
+  screen = screen_after(typed)
+  expect panel_rows(screen, 0).any(row => row.contains("(4+)"))
+  expect panel_rows(screen, 1)[1..]
+    == ["  1 L→L Phrase 1", "  2 L→L ♪ Phrase 1", "8 counts", "♪ 1 row too quick"]
+  expect screen.contains("Count 1 begins bar 2.")
+    and screen.contains("It has 1 row too quick: (4+).")
+
+  both = screen_after("{typed}\t{home}.r\t")
+  expect both.contains("2 L→L !♪ Phrase 1")
+  expect both.contains("It has 1 flagged count, and 1 row too quick: (4+).")
 }
 
 const long_name = "Beginners' reel, second step, rising and grinding"

@@ -1,10 +1,14 @@
 // Writes movements and timing out as a teacher would call them.
 import extra/tui
 import ./chain { ending_foot }
+import ./dance_timing { BarPlace, DanceTiming }
 import ./dancer { Beat, Dancer }
 import ./floor { Stride, Turn }
 import ./phrase { Footprint, Phrase, Tune }
 import ./timing { Call, length_in_counts }
+
+// A dance is measured against multiples of this.
+const bars_per_step = 8
 
 pub fn stance(dancer: Dancer) -> Text {
   "on the {dancer.weight.name} foot, facing {dancer.facing.words}"
@@ -46,10 +50,35 @@ pub fn row_warnings(beat: Beat, call: Call) -> List<Text> {
 }
 
 // Names the phrase's tune and gives its length, if it has a tune.
-pub fn phrase_timing(phrase: Phrase) -> Text? {
+pub fn phrase_summary(phrase: Phrase) -> Text? {
   tune = try phrase.tune
   lead_in = if phrase.has_lead_in { ", with a lead-in" } else { "" }
   "Tune: {tune.words}{lead_in}. Length: {bars_and_counts(length_in_counts(phrase.rows), tune)}."
+}
+
+// Names the dance's tune and gives its length, or warns that its tunes are mixed.
+pub fn dance_summary(timed: DanceTiming) -> Text? {
+  match timed.music {
+    :no_tune => none
+    :mixed => "Mixed tunes: the parts don't all have the same tune, so the rows are numbered."
+    :tune(tune) => "Tune: {tune.words}. Length: {dance_length(timed.length, tune)}."
+  }
+}
+
+fn dance_length(counts: Int, tune: Tune) -> Text {
+  per_step = bars_per_step * tune.counts_per_bar
+  steps = max((counts + per_step / 2) / per_step, 1)
+  over = counts - steps * per_step
+  if over == 0 { return bars_and_counts(counts, tune) }
+
+  way = if over > 0 { "over" } else { "short of" }
+  difference = "{over.abs().with_noun("count", "counts")} {way} {steps * bars_per_step} bars"
+  "{bars_and_counts(counts, tune)}, {difference}"
+}
+
+pub fn count_one(place: BarPlace) -> Text {
+  if place.count == 1 { return "Count 1 begins bar {place.bar}." }
+  "Count 1 falls on count {place.count} of bar {place.bar}."
 }
 
 fn bars_and_counts(counts: Int, tune: Tune) -> Text {

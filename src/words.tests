@@ -50,12 +50,27 @@ test "a warning names the foot that's stuck" {
 }
 
 test "a length is the whole rows' in bars and counts, lead-in included" {
-  expect phrase_timing(hops(:reel, "ixxxx&")) == "Tune: reel, with a lead-in. Length: 1 bar."
-  expect phrase_timing(hops(:jig, "xx&xx")) == "Tune: jig. Length: 2 bars."
-  expect phrase_timing(hops(:slip_jig, "xxxx")) == "Tune: slip jig. Length: 1 bar and 1 count."
-  expect phrase_timing(hops(:hornpipe, "xxx")) == "Tune: hornpipe. Length: 3 counts."
-  expect phrase_timing(hops(:reel, "&")) == "Tune: reel. Length: 0 counts."
-  expect phrase_timing(hops(none, "ix")) is none
+  expect phrase_summary(hops(:reel, "ixxxx&")) == "Tune: reel, with a lead-in. Length: 1 bar."
+  expect phrase_summary(hops(:jig, "xx&xx")) == "Tune: jig. Length: 2 bars."
+  expect phrase_summary(hops(:slip_jig, "xxxx")) == "Tune: slip jig. Length: 1 bar and 1 count."
+  expect phrase_summary(hops(:hornpipe, "xxx")) == "Tune: hornpipe. Length: 3 counts."
+  expect phrase_summary(hops(:reel, "&")) == "Tune: reel. Length: 0 counts."
+  expect phrase_summary(hops(none, "ix")) is none
+}
+
+test "a dance is measured against the nearest of 8, 16, 24 bars and so on, the longer on a tie" {
+  expect [0, 28, 31, 32, 36, 47, 48, 97].map(counts => dance_length(counts, :reel)) == [
+    "0 counts, 32 counts short of 8 bars",
+    "7 bars, 4 counts short of 8 bars",
+    "7 bars and 3 counts, 1 count short of 8 bars",
+    "8 bars",
+    "9 bars, 4 counts over 8 bars",
+    "11 bars and 3 counts, 15 counts over 8 bars",
+    "12 bars, 16 counts short of 16 bars",
+    "24 bars and 1 count, 1 count over 24 bars",
+  ]
+  expect dance_length(32, :jig) == "16 bars"
+  expect dance_length(36, :slip_jig) == "12 bars, 12 counts short of 16 bars"
 }
 
 // Does what the sentence says, as a pupil would who has no drawing.
