@@ -2,27 +2,28 @@
 import markup
 import ./book { Book, Dance }
 import ./chain { chain }
+import ./dance_timing { DanceTiming, PartTiming, time_dance }
 import ./dancer { Beat, Passage, rehearse }
 import ./diagram { diagram, diagram_area, figure_width, plan_diagram, symbol }
 import ./floor { Spot }
 import ./marks { Area, Mark, chart_marks, plan_marks, without_retraced }
 import ./phrase { Foot, Move, Phrase, Side }
-import ./timing { numbered }
+import ./timing { Call, phrase_calls, too_quick_count }
 import ./words
 
 // More footprints than this on one chart are hard to follow.
-const counts_per_chart = 8
+const rows_per_chart = 8
 
 const style: Html = embed "handout_style.html"
 
 pub type Handout {
   sections: List<Html> = [],
   pub readonly chart_count: Size = 0,
-  // How many flagged counts and bad joins the pages show.
+  // How many weight flags, bad joins and faults of timing the pages show.
   pub readonly warning_count: Size = 0,
 }
 
-// Has a section for each phrase and each dance that has a count.
+// Has a section for each phrase and each dance that has a row.
 pub fn Handout.new(book: Book) -> Handout {
   var handout = Handout {}
   for phrase in book.phrases {
@@ -50,19 +51,25 @@ pub fn Handout.page(self) -> Html {
 fn Handout.add_phrase(edit self, phrase: Phrase) {
   var figures = List<Html>()
   for side in Side.all {
-    figures.append(@charts("{phrase.name}, {side.words}", rehearse(phrase.on(side)), 1))
+    shown = phrase.on(side)
+    title = "{phrase.name}, {side.words}"
+    figures.append(@charts(title, rehearse(shown), phrase_calls(shown), phrase_note(shown)))
   }
 
-  @sections.push(section(phrase.name, figures))
+  @sections.push(section(phrase.name, "", figures))
 }
 
 fn Handout.add_dance(edit self, dance: Dance, phrases: [Phrase]) {
   passages = chain(phrases)
-  var figures = floor_plans(passages, 0, passages.size), number = 1
+  timed = time_dance(phrases, passages.size)
+  if timed.music is :mixed { @warning_count += 1 }
+  @warning_count += timed.parts.count(part => part.is_off_the_bar())
+
+  var figures = floor_plans(passages, 0, passages.size)
   for i, passage in passages {
     title = "Part {i + 1}, {phrases[i].name}, {dance.parts[i].side.words}"
-    figures.append(@charts(title, passage, number))
-    number += passage.beats.size
+    note = if timed.music is :tune(_) { part_note(phrases[i], timed.parts[i]) } else { none }
+    figures.append(@charts(title, passage, timed.parts[i].calls, note))
   }
 
   if passages.size < phrases.size {
@@ -73,34 +80,74 @@ fn Handout.add_dance(edit self, dance: Dance, phrases: [Phrase]) {
       """)
   }
 
-  @sections.push(section(dance.name, figures))
+  @sections.push(section(dance.name, dance_note(timed), figures))
 }
 
-// Returns as many charts as the passage needs, with its counts numbered from `first_number`.
-fn Handout.charts(edit self, title: Str, passage: Passage, first_number: Size) -> List<Html> {
-  var figures = List<Html>(), number = first_number
-  for beats in passage.beats.chunks(counts_per_chart) {
+fn phrase_note(phrase: Phrase) -> Html? { paragraph(try words.phrase_summary(phrase), false) }
+
+fn part_note(phrase: Phrase, part: PartTiming) -> Html? {
+  summary = try phrase_note(phrase)
+  place = part.count_one else return summary
+  Html.join([summary, paragraph(words.count_one(place), part.is_off_the_bar())])
+}
+
+fn dance_note(timed: DanceTiming) -> Html {
+  summary = words.dance_summary(timed) else return ""
+  paragraph(summary, timed.music is :mixed)
+}
+
+fn paragraph(text: Str, is_warning: Bool) -> Html {
+  if is_warning { "<p class=\"warning\"><b>{text}</b></p>" } else { "<p>{text}</p>" }
+}
+
+// Returns as many charts as the passage needs. If there's a tune, each of them has the note on it.
+fn Handout.charts(
+  edit self,
+  title: Str,
+  passage: Passage,
+  calls: [Call],
+  tune_note: Html?,
+) -> List<Html> {
+  var figures = List<Html>(), from = 0
+  while from < calls.size {
+    to = from + rows_on_next_chart(calls[from..])
     @chart_count += 1
-    figures.push(chart("Chart {@chart_count}. {title}", beats, number))
-    number += beats.size
+    heading = "Chart {@chart_count}. {title}"
+    figures.push(chart(heading, passage.beats[from..to], calls[from..to], tune_note))
+    from = to
   }
 
-  @warning_count += passage.flag_count()
+  @warning_count += passage.flag_count() + too_quick_count(calls)
   figures
 }
 
-fn chart(heading: Str, beats: [Beat], first_number: Size) -> Html {
+// A chart ends early to keep a count with its quick rows, if they'd fit on one.
+fn rows_on_next_chart(calls: [Call]) -> Size {
+  if calls.size <= rows_per_chart { return calls.size }
+
+  // This is the count of the first row that there's no room for.
+  count = calls[..rows_per_chart + 1].find_last_where(call => not call.is_quick())
+    else return rows_per_chart
+  following = calls[count + 1..].first_items(rows_per_chart)
+  would_fit = following.size < rows_per_chart or following.any(call => not call.is_quick())
+  if would_fit { count } else { rows_per_chart }
+}
+
+fn chart(heading: Str, beats: [Beat], calls: [Call], tune_note: Html?) -> Html {
   require beats.size > 0
 
   (start, end) = (beats[0].before, beats[beats.size - 1].after)
-  marks = chart_marks(start, beats, numbered(beats.size, first_number))
+  marks = chart_marks(start, beats, calls)
   trails = Foot.all.map(foot => marks.filter(mark => mark.foot == foot).map(mark => mark.spot))
   area = diagram_area(marks.map(mark => mark.spot))
   var items = List<Html>()
-  for i, beat in beats { items.push(written_count(first_number + i, beat)) }
+  for i, beat in beats {
+    items.push(written_row(beat, calls[i], tune_note is not none))
+  }
 
+  note: Html = tune_note else ""
   caption: Html = """
-    <p>Start {words.stance(start)}.</p>
+    {note}<p>Start {words.stance(start)}.</p>
     <ol>
     {items}</ol>
     <p>End {words.stance(end)}.</p>
@@ -108,10 +155,19 @@ fn chart(heading: Str, beats: [Beat], first_number: Size) -> Html {
   figure(heading, area, diagram(area, without_retraced(marks), trails), caption)
 }
 
-fn written_count(number: Size, beat: Beat) -> Html {
-  var flag: Html = ""
-  if words.warning(beat) is some(warning) { flag = " <b class='warning'>! {warning}</b>" }
-  "<li value='{number}'>{words.movement(beat)}{flag}</li>\n"
+// A list can only number its items, so a call is written in the number's place.
+fn written_row(beat: Beat, call: Call, has_tune: Bool) -> Html {
+  var warnings = List<Html>()
+  for warning in words.row_warnings(beat, call) {
+    warnings.push(" <b class='warning'>! {warning}</b>")
+  }
+
+  line: Html = "{words.movement(beat)}{warnings}"
+  if has_tune {
+    "<li class='called'><b>{call}</b> {line}</li>\n"
+  } else {
+    "<li value='{call.count}'>{line}</li>\n"
+  }
 }
 
 // Shows the way that the parts from `from` up to `to` go across the floor, and where each begins.
@@ -155,9 +211,9 @@ fn figure(heading: Str, area: Area, drawing: Html, caption: Html) -> Html {
     """
 }
 
-fn section(title: Str, figures: [Html]) -> Html {
+fn section(title: Str, note: Html, figures: [Html]) -> Html {
   """
-    <section><h1>{title}</h1>
+    <section><h1>{title}</h1>{note}
     {key()}
     <div class="charts">
     {Html.join(figures)}</div></section>

@@ -35,11 +35,12 @@ test "a phrase is printed for both sides, with the words under each drawing" {
 test "every footprint is drawn, every count is written, and every flag is on both" (
   written: Phrase,
 ) {
-  page = printed(book_of(written))
+  numbered = printed(book_of(Phrase { ..written, tune: none }))
   all = List.filled_by(written.rows.size, i => i + 1)
   placed = all.filter(number => written.rows[number - 1].footprint is not none)
-  expect written_numbers(page) == all + all and drawn_numbers(page) == placed + placed
+  expect written_numbers(numbered) == all + all and drawn_numbers(numbered) == placed + placed
 
+  page = printed(book_of(written))
   flags = 2 * rehearse(written).flag_count()
   expect page.count("<b class='warning'>! The") == flags and page.count(">!</text>") == flags
 }

@@ -8,6 +8,8 @@ h2 { margin: 0 0 2mm; font-size: 11pt; }
 p, ol { margin: 1.5mm 0; }
 ol { padding-left: 9mm; }
 li::marker { font-weight: bold; }
+.called { list-style: none; }
+.called > b:first-child { display: inline-block; min-width: 8mm; margin-left: -9mm; }
 .charts { display: flex; flex-wrap: wrap; gap: 7mm 6mm; margin-top: 4mm; }
 figure { width: calc(50% - 3mm); margin: 0; break-inside: avoid; }
 figure.wide { width: 100%; }

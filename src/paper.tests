@@ -28,23 +28,34 @@ pub data Figure {
   square_mm: F64,
   trails: List<List<Spot>>,
   sentences: List<Text>,
-  counts: List<(Int, Text)>,
+  // Each row's number or call, and its words.
+  rows: List<(Text, Text)>,
 }
 
-pub data Section { title: Text, key: Map<Text, Look>, figures: List<Figure>, warnings: List<Text> }
+// The notes are above the figures, and the warnings are below them.
+pub data Section {
+  title: Text,
+  notes: List<Text>,
+  key: Map<Text, Look>,
+  figures: List<Figure>,
+  warnings: List<Text>,
+}
 
 const square = 120
 
 pub fn read_page(page: Str) -> List<Section> {
   style = between(page, "<style>", "</style>")[0]
+  expect style.contains(".called \{ list-style: none; }")
   between(page, "<section>", "</section>").map(section => Section {
     title: plain(between(section, "<h1>", "</h1>")[0]),
+    notes: paragraphs(section.cut_text("<div").0),
     key: Map.of(
       between(section, "<span>", "</span>"),
       entry => ("{entry.cut_last('>').1 else ""}".trim_prefix(" "), read_prints(entry)[0].look),
     ),
     figures: between(section, "<figure", "</figure>").map(figure => read_figure(figure, style)),
-    warnings: between(section, `<p class="warning">`, "</p>").map(warning => plain(warning)),
+    warnings: between(section.split_text("</figure>").last() else "", `<p class="warning">`, "</p>")
+      .map(warning => plain(warning)),
   })
 }
 
@@ -85,12 +96,27 @@ fn read_figure(figure: Str, style: Str) -> Figure {
     trails: between(drawing, `<polyline points="`, `"`).map(points => {
       numbers(points).chunks(2).map(point => spot_at(point[0], point[1]))
     }),
-    sentences: between(caption, "<p>", "</p>").map(sentence => plain(sentence)),
-    counts: between(caption, "<li value=", "</li>").map(item => {
-      (value, some(words)) = item.cut('>') else panic("a tag isn't closed")
-      (numbers(value)[0], plain(words))
-    }),
+    sentences: paragraphs(caption),
+    rows: between(caption, "<li ", "</li>").map(item => read_row(item)),
   }
+}
+
+fn read_row(item: Str) -> (Text, Text) {
+  (tag, some(inside)) = item.cut('>') else panic("a tag isn't closed")
+  line = plain(inside)
+  if tag.starts_with("value=") { return ("{numbers(tag)[0]}", line) }
+
+  expect tag == "class='called'"
+  (call, some(words)) = line.cut(' ') else panic("a row has no words")
+  (call, words)
+}
+
+// One that's printed as a warning gets a ! in front.
+fn paragraphs(source: Str) -> List<Text> {
+  between(source, "<p", "</p>").map(rest => {
+    sign = if rest.starts_with(` class="warning"`) { "! " } else { "" }
+    sign + plain("<p{rest}")
+  })
 }
 
 // Returns how many millimeters wide the drawing is, once the style has shrunk it to fit the page.

@@ -1,14 +1,16 @@
 // These tests read every chart back from the page, and compare it with the dancing. That comes from
-// `rehearse` and `chain`, which are proved, and not from anything that lays the page out.
-import json
+// `rehearse` and `chain`, which are proved, and from the model in counting.tests, and not from
+// anything that lays the page out.
 import ./book { Book, Part }
 import ./chain { chain }
+import ./counting { Rhythms, count_aloud, phrases_of }
+import ./dance_timing { time_dance }
 import ./dancer { Beat, Dancer, Passage, rehearse }
 import ./floor { Facing, Spot, Turn }
 import ./handout { Handout }
 import ./paper { Figure, Look, Section, read_page }
-import ./phrase { Foot, Move, Phrase, Side }
-import ./samples { corner, hold, put, threes }
+import ./phrase { Foot, Move, Phrase, Side, Tune }
+import ./samples { corner, first_reel, hold, hops, put, threes }
 import ./words
 
 // A foot that a drawing should have. One with no movement is a dotted outline.
@@ -46,15 +48,21 @@ fn check_drawing(figure: Figure, key: Map<Text, Look>, feet: [Expected], trails:
   expect figure.trails == trails.map(trail => trail.map(at => Spot { x: at.x + dx, y: at.y + dy }))
 }
 
-fn check_chart(figure: Figure, key: Map<Text, Look>, beats: [Beat], first_number: Int) {
-  var footprints = List<Expected>(), lines = List<(Int, Text)>()
+fn check_chart(figure: Figure, key: Map<Text, Look>, beats: [Beat], calls: [Text], notes: [Text]) {
+  var footprints = List<Expected>(), lines = List<(Text, Text)>()
   for i, beat in beats {
     warning: Text = if words.warning(beat) is some(reason) { " ! {reason}" } else { "" }
-    lines.push((first_number + i, words.movement(beat) + warning))
+    too_quick = if calls[i].contains("+") {
+      " ! This is too quick, since the tune has no more room after that count."
+    } else {
+      ""
+    }
+
+    lines.push((calls[i], words.movement(beat) + warning + too_quick))
     made = beat.footprint else continue
     footprints.push(Expected {
       ..outline_of(beat.after, made.foot),
-      label: "{first_number + i}",
+      label: calls[i],
       move: made.move,
       is_flagged: beat.is_flagged(),
     })
@@ -69,8 +77,8 @@ fn check_chart(figure: Figure, key: Map<Text, Look>, beats: [Beat], first_number
   }
 
   check_drawing(figure, key, outlines + footprints, trails)
-  expect figure.counts == lines
-  expect figure.sentences == ["Start {words.stance(start)}.", "End {words.stance(end)}."]
+  expect figure.rows == lines
+  expect figure.sentences == notes + ["Start {words.stance(start)}.", "End {words.stance(end)}."]
 }
 
 // Checks the plan that follows this many parts, and returns how many have been shown after it.
@@ -127,26 +135,66 @@ fn plans_in(section: Section) -> List<Figure> {
 // How far through the page the checks have got.
 type Reader { sections: List<Section>, charts: Int = 0, warnings: Int = 0 }
 
-fn Reader.check_passage(edit self, edit section: Section, title: Str, passage: Passage, done: Int) {
-  for from in 0..passage.beats.size by 8 {
-    @charts += 1
-    figure = section.figures.remove(0)
-    expect figure.heading == "Chart {@charts}. {title}"
-    check_chart(figure, section.key, passage.beats[from..].first_items(8), done + from + 1)
+// Fills each chart with whole counts, each with its quick rows. One that no chart could hold goes
+// in a row at a time.
+fn chart_sizes(calls: [Text]) -> List<Int> {
+  var counts: List<Int> = [0], sizes: List<Int> = [0]
+  for call in calls {
+    if call.trim_chars(ascii_set("()")).to_int() is not none { counts.push(0) }
+    counts[counts.size - 1] += 1
   }
 
+  for rows in counts.flat_map(size => if size > 8 {
+    List.filled(size, 1)
+  } else {
+    List.filled(1, size)
+  }) {
+    if sizes[sizes.size - 1] + rows > 8 { sizes.push(0) }
+    sizes[sizes.size - 1] += rows
+  }
+
+  sizes.filter(size => size > 0)
+}
+
+fn Reader.check_passage(
+  edit self,
+  edit section: Section,
+  title: Str,
+  passage: Passage,
+  calls: [Text],
+  notes: [Text],
+) {
+  var from = 0
+  for size in chart_sizes(calls) {
+    @charts += 1
+    (figure, to) = (section.figures.remove(0), from + size)
+    expect figure.heading == "Chart {@charts}. {title}"
+    check_chart(figure, section.key, passage.beats[from..to], calls[from..to], notes)
+    from = to
+  }
+
+  expect from == passage.beats.size
   @warnings += passage.beats.count(beat => beat.is_flagged())
+  @warnings += calls.count(call => call.contains("+"))
 }
 
 fn Reader.check_phrase(edit self, phrase: Phrase) {
   var section = @sections.remove(0)
-  @check_passage(edit section, "{phrase.name}, as written", rehearse(phrase), 0)
-  @check_passage(edit section, "{phrase.name}, other side", rehearse(phrase.mirrored()), 0)
+  calls = count_aloud([phrase], 1).parts[0].calls
+  notes: List<Text> = if words.phrase_summary(phrase) is some(summary) { [summary] } else { [] }
+  @check_passage(edit section, "{phrase.name}, as written", rehearse(phrase), calls, notes)
+  @check_passage(
+    edit section,
+    "{phrase.name}, other side",
+    rehearse(phrase.mirrored()),
+    calls,
+    notes,
+  )
   expect section.title == phrase.name and section.figures.is_empty() and section.warnings.is_empty()
 }
 
 fn Reader.check_dance(edit self, dance: book.Dance, phrases: [Phrase]) {
-  var section = @sections.remove(0), done = 0
+  var section = @sections.remove(0)
   passages = chain(phrases)
   check_part_numbers(plans_in(section), passages)
   var planned = 0
@@ -154,10 +202,32 @@ fn Reader.check_dance(edit self, dance: book.Dance, phrases: [Phrase]) {
     planned = check_plan(section.figures.remove(0), section.key, passages, planned)
   }
 
+  counted = count_aloud(phrases, passages.size)
+  summary = words.dance_summary(time_dance(phrases, passages.size)) else ""
+  if counted.is_mixed {
+    @warnings += 1
+    expect section.notes == ["! {summary}"] and summary.starts_with("Mixed tunes")
+  } else {
+    expect section.notes.join("") == summary and summary.is_empty() == (counted.tune is none)
+  }
+
   for i, passage in passages {
+    var notes = List<Text>()
+    if counted.tune is not none {
+      notes.push(words.phrase_summary(phrases[i]) else panic("no tune"))
+    }
+
+    match counted.parts[i].count_one {
+      none => {}
+      some((bar, 1)) => notes.push("Count 1 begins bar {bar}.")
+      some((bar, count)) => {
+        @warnings += 1
+        notes.push("! Count 1 falls on count {count} of bar {bar}.")
+      }
+    }
+
     title = "Part {i + 1}, {phrases[i].name}, {dance.parts[i].side.words}"
-    @check_passage(edit section, title, passage, done)
-    done += passage.beats.size
+    @check_passage(edit section, title, passage, counted.parts[i].calls, notes)
   }
 
   expect section.title == dance.name and section.figures.is_empty()
@@ -222,9 +292,71 @@ test "the pages show a long dance that goes all four ways, up to any bad join" {
   check_pages(made)
 }
 
-const reel: [u8] = embed "../examples/reel/steps.json"
+test "the pages show the example" { check_pages(first_reel()) }
 
-test "the pages show the example" { check_pages(json.decode_saved<Book>(reel)) }
+test "the pages show a dance as it's counted aloud" (tune: Tune, rhythms: Rhythms, spoiled: u8?) {
+  phrases = phrases_of(tune, rhythms)
+  var made = book_with_dance(phrases, List.filled_by(phrases.size, i => i))
+  if spoiled is some(at) and at < phrases.size { made.mirror_part(0, at) }
+  check_pages(made)
+}
+
+fn sections_of(printed: Book) -> List<Section> { read_page(Handout.new(printed).page().text()) }
+
+// Returns the calls under each chart.
+fn calls_in(section: Section) -> List<Text> {
+  charts = section.figures.filter(figure => figure.heading.starts_with("Chart"))
+  charts.map(figure => figure.rows.map(((call, _)) => call).join(" "))
+}
+
+fn retune(edit made: Book, index: Size, tune: Tune, has_lead_in: Bool) {
+  made.set_phrase(index, Phrase { ..made.phrases[index].value, tune, has_lead_in })
+  check_pages(made)
+}
+
+test "the example is numbered from 1 to 36 until all of its phrases are reels" {
+  var made = first_reel()
+  numbers = List.filled_by(36, i => "{i + 1}").join(" ")
+  expect calls_in(sections_of(made)[3]).join(" ") == numbers
+
+  retune(edit made, 0, :reel, true)
+  mixed = sections_of(made)
+  expect calls_in(mixed[0]) == ["(4) 1 2 3", "(4) 1 2 3"]
+  expect calls_in(mixed[3]).join(" ") == numbers and Handout.new(made).warning_count == 1
+
+  retune(edit made, 1, :reel, true)
+  retune(edit made, 2, :reel, false)
+  dance = sections_of(made)[3]
+  expect dance.notes == ["Tune: reel. Length: 9 bars, 4 counts over 8 bars."]
+  expect calls_in(dance).size == 6 and calls_in(dance)[3] == "(4) 1 2 3 4 5 6 7"
+  expect Handout.new(made).warning_count == 2
+
+  retune(edit made, 2, :reel, true)
+  expect Handout.new(made).warning_count == 0
+}
+
+test "a row that's too quick only at a join is the one warning" {
+  var made = book_with_dance([hops(:reel, "&xxxx&")], [0, 0])
+  expect calls_in(sections_of(made)[1]) == ["(4&) 1 2 3 4 4&", "(4+) 1 2 3 4 4&"]
+  expect Handout.new(made).warning_count == 1
+
+  retune(edit made, 0, :jig, false)
+  expect Handout.new(made).warning_count == 0
+}
+
+test "a chart ends early to keep a count with its quick rows, but only if they'd fit on one" {
+  (rhythm, expected) = each(
+    ("x&&x&&x&&x", "1 1& 1a 2 2& 2a | 3 3& 3a 4"),
+    ("x&&x&&x&x", "1 1& 1a 2 2& 2a 3 3& | 4"),
+    ("xx&&&&&&&", "1 | 2 2& 2a 2+ 2+ 2+ 2+ 2+"),
+    ("xx&&&&&&&&x", "1 2 2& 2a 2+ 2+ 2+ 2+ | 2+ 2+ 3"),
+    ("&&&&&&&&&x", "(3&) (3a) (3+) (3+) (3+) (3+) (3+) (3+) | (3+) 1"),
+  )
+
+  made = book_with_dance([hops(:slip_jig, rhythm)], [0])
+  expect calls_in(sections_of(made)[1]).join(" | ") == expected
+  check_pages(made)
+}
 
 fn in_place() -> Phrase { Phrase { name: "In place", rows: [put(:left, :hop, -1, 0)] } }
 

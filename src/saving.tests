@@ -38,6 +38,21 @@ test "work survives a power cut, without being asked to save" with scenarios {
   })
 }
 
+test "timing is saved, even while there's no tune, and P counts its warnings" with scenarios {
+  scenarios.run(main.main, autostart: false, () => {
+    first = open_class()
+    first.type_text("Trl&r&lP")
+    expect shows(first, "Printed 2 charts with 2 warnings")
+    first.type_text("TTTTq")
+    expect first.wait_for_exit(1s) == 0
+
+    second = open_class()
+    expect shows(second, "4. Step onto")
+    second.type_text("T")
+    expect shows(second, "1& L step") and shows(second, "1+ R step") and shows(second, "2. Step")
+  })
+}
+
 // The limit comes from rule 6 in NOTES.md, and it includes the time that the disk takes.
 pub const most_lost = 250ms
 
