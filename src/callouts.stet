@@ -3,7 +3,8 @@
 
 pub data Point { x: F64, y: F64 }
 
-pub data Callout { center: Point, target: Point }
+// The ring is around `center`, and the line runs from `tail` to `target`.
+pub data Callout { center: Point, tail: Point, target: Point }
 
 // The space that the callouts have to share with a floor's footprints.
 pub data Sheet {
@@ -14,6 +15,8 @@ pub data Sheet {
   square: F64,
   // The radius of a callout's ring.
   radius: F64,
+  // The center of each footprint, if a line has to pick one out from others that share its square.
+  prints: List<Point> = [],
 }
 
 // The least blank paper around a ring.
@@ -34,22 +37,69 @@ pub fn Sheet.place_callouts(self, targets: [Point]) -> List<Callout>? {
   var placed = List<Callout>()
   for target in targets {
     if placed.any(other => 0.0 < other.target.distance_to(target) < resolution) { return none }
-    placed.push(try @candidates(target).first_where(callout => {
-      @has_room_for(callout) and placed.all(other => @are_apart(callout, other))
+    neighbors = @prints.filter(print => 0.0 < print.distance_to(target) < @square)
+    placed.push(try @candidates(target, neighbors).first_where(callout => {
+      @has_room_for(callout)
+        and @passes_between(callout, neighbors)
+        and placed.all(other => @are_apart(callout, other))
     }))
   }
 
   placed
 }
 
-// The nearest come first, clockwise from the right.
-fn Sheet.candidates(self, target: Point) -> List<Callout> {
-  List.filled_by(distances * directions, i => {
+// Returns a callout for each target, in a column down the right margin. There's always room, since
+// the sheet is lengthened if it has to be.
+pub fn Sheet.line_up(edit self, targets: [Point]) -> List<Callout> {
+  spacing = max(2.0 * @radius + gap, (@high.y - @low.y) / F64(targets.size))
+  @high.y = max(@high.y, @low.y + spacing * F64(targets.size))
+
+  var waiting = List.filled_by(targets.size, i => i), placed = Map<Int, Callout>()
+  for row in 0..targets.size {
+    center = Point { x: @high.x - @radius, y: @low.y + (F64(row) + 0.5) * spacing }
+
+    // A line that leaves from the ring's left edge meets no other ring. It goes to the target that
+    // looks highest from there, so no later line crosses it.
+    tail = Point { x: center.x - @radius, y: center.y }
+    highest = waiting.find_min_by(i => (targets[i].y - tail.y) / (tail.x - targets[i].x))
+    chosen = waiting.remove(highest else panic("each row has a target"))
+    placed[chosen] = Callout { center, tail, target: targets[chosen] }
+  }
+
+  List.filled_by(targets.size, i => placed[i])
+}
+
+// Those that lead away from the neighbors come first. Otherwise the nearest do, clockwise from the
+// right.
+fn Sheet.candidates(self, target: Point, neighbors: [Point]) -> List<Callout> {
+  around = List.filled_by(distances * directions, i => {
     reach = @foot_clearance() + gap + F64(i / directions) * 2.0 * (@radius + gap)
     angle = (360.0 * F64(i % directions) / F64(directions)).to_radians()
     center = Point { x: target.x + reach * angle.cos(), y: target.y + reach * angle.sin() }
-    Callout { center, target }
+    Callout { center, tail: center, target }
   })
+
+  if neighbors.is_empty() { return around }
+  around.sorted_by(callout => crowding(callout, neighbors))
+}
+
+// Returns how squarely the line heads for a neighbor, from -100 to 100. It's rounded so that rings
+// in the same direction tie.
+fn crowding(callout: Callout, neighbors: [Point]) -> F64 {
+  Callout { center, target, .. } = callout
+  (across, down) = (center.x - target.x, center.y - target.y)
+  var most = -1.0
+  for other in neighbors {
+    along = (other.x - target.x) * across + (other.y - target.y) * down
+    most = max(most, along / (other.distance_to(target) * center.distance_to(target)))
+  }
+
+  (100.0 * most).round()
+}
+
+// Whether the line misses the middle of each neighbor. It can, even from the center of nine.
+fn Sheet.passes_between(self, callout: Callout, neighbors: [Point]) -> Bool {
+  neighbors.all(other => other.distance_to_line(callout) >= @square / 9.0)
 }
 
 // A ring whose center is this far from a square's doesn't touch even its corners.
@@ -58,7 +108,7 @@ fn Sheet.foot_clearance(self) -> F64 { @square / 2.0.sqrt() + gap + @radius }
 // Whether the ring is on the sheet and covers no footprint, and the line runs through none on its
 // way. The line can't keep farther from a footprint than its own end is.
 fn Sheet.has_room_for(self, callout: Callout) -> Bool {
-  Callout { center, target } = callout
+  Callout { center, target, .. } = callout
   line_clearance = max(@square, resolution) / 2.0
   @low.x + @radius <= center.x <= @high.x - @radius
     and @low.y + @radius <= center.y <= @high.y - @radius
@@ -78,8 +128,8 @@ fn Sheet.are_apart(self, a: Callout, b: Callout) -> Bool {
 fn Point.distance_to(self, other: Point) -> F64 { (@x - other.x).hypot(@y - other.y) }
 
 fn Point.distance_to_line(self, callout: Callout) -> F64 {
-  Callout { center, target } = callout
-  (across, down) = (center.x - target.x, center.y - target.y)
+  Callout { tail, target, .. } = callout
+  (across, down) = (tail.x - target.x, tail.y - target.y)
   along = ((@x - target.x) * across + (@y - target.y) * down) / (across * across + down * down)
   share = along.clamp(0.0, 1.0)
   @distance_to(Point { x: target.x + share * across, y: target.y + share * down })

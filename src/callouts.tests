@@ -56,3 +56,29 @@ test "there's always room for one number, wherever its part ends" (
   sheet = sheet_for([start, finish], tenths, radius)
   expect sheet.place_callouts(sheet.feet[..1]) is not none
 }
+
+// Positive on one side of the callout's line, and negative on the other.
+fn side_of(point: Point, callout: Callout) -> F64 {
+  Callout { tail, target, .. } = callout
+  (target.x - tail.x) * (point.y - tail.y) - (target.y - tail.y) * (point.x - tail.x)
+}
+
+fn straddles(a: Callout, b: Callout) -> Bool { side_of(a.tail, b) * side_of(a.target, b) < -0.001 }
+
+test "callouts that are lined up are apart and off the floor, and their lines don't cross" (
+  squares: List<(Near, Near)>,
+  tenths: Side,
+  radius: Radius,
+) {
+  var sheet = sheet_for(squares + [(12, 12)], tenths, radius)
+  placed = sheet.line_up(sheet.feet)
+  expect placed.map(callout => callout.target) == sheet.feet
+  for i, callout in placed {
+    expect callout.center.x - sheet.radius > 13.0 * sheet.square
+    expect sheet.low.y + sheet.radius <= callout.center.y <= sheet.high.y - sheet.radius
+    for other in placed[..i] {
+      expect callout.center.distance_to(other.center) > 2.0 * sheet.radius
+      expect not (straddles(callout, other) and straddles(other, callout))
+    }
+  }
+}

@@ -24,7 +24,7 @@ const max_height_mm = 140.0
 // A chart with more columns than this takes the whole width of the page.
 const half_page_columns = 7
 
-// A part's number is never printed in smaller type than this.
+// A number or a call is never printed in smaller type than this.
 const min_type_mm = 3.0
 const callout_type_mm = 3.5
 
@@ -44,6 +44,8 @@ table Shade | fill: Str | ink: Str  | outline: Str | dashes: Str {
 // The part of a square that one mark has, by its top left corner.
 data Slot { x: Int, y: Int, size: Int }
 
+fn Slot.middle(self) -> (Int, Int) { (@x + @size / 2, @y + @size / 2) }
+
 // Returns the squares that a diagram of these spots covers.
 pub fn diagram_area(spots: [Spot]) -> Area {
   claim every spot in spots {
@@ -59,7 +61,7 @@ pub fn figure_width(area: Area) -> Width {
 }
 
 // Each trail is a dotted line through those squares, under the footprints.
-pub fn diagram(area: Area, marks: [Mark], trails: [List<Spot>]) -> Html {
+fn diagram(area: Area, marks: [Mark], trails: [List<Spot>]) -> Html {
   (width, height) = (area.columns() * square, area.rows() * square)
   lines = trails.map(spots => trail(area, spots))
   """
@@ -68,16 +70,58 @@ pub fn diagram(area: Area, marks: [Mark], trails: [List<Spot>]) -> Html {
     """
 }
 
+// Draws a chart. A call that would be too small on its footprint goes in a callout. If there isn't
+// room for those near their footprints, every call goes in one at the side.
+pub fn chart_diagram(area: Area, marks: [Mark], trails: [List<Spot>]) -> Html {
+  if all_are_legible(area, marks) { return diagram(area, marks, trails) }
+
+  var sheet = sheet_for(area, marks)
+  sheet.prints = slots(area, marks).map(slot => on_paper(slot.middle(), sheet.square))
+  var ringed = too_small(area, marks, sheet.square)
+  placed = sheet.place_callouts(ringed.map(i => sheet.prints[i])) else {
+    ringed = numbered_marks(marks)
+    sheet.line_up(ringed.map(i => sheet.prints[i]))
+  }
+
+  // The lines go over the footprints, so that each is seen to end on its own.
+  lines = trails.map(spots => trail(area, spots))
+  feet = footprints(area, without_numbers(marks, ringed))
+  on_sheet(area, sheet, lines + feet + rings(sheet, placed, ringed.map(i => marks[i])))
+}
+
 // Draws a floor plan. If any number would be too small on its footprint, they all go in callouts.
 // Returns none if there isn't room for those.
 pub fn plan_diagram(area: Area, marks: [Mark], path: List<Spot>) -> Html? {
-  shrink = printed_square_mm(area, 0.0) / F64(square * square)
-  for i, slot in slots(area, marks) {
-    type_mm = F64(font_size(marks[i]) * slot.size) * shrink
-    if marks[i].number > 0 and type_mm < min_type_mm { return with_callouts(area, marks, path) }
-  }
+  if all_are_legible(area, marks) { return diagram(area, marks, [path]) }
 
-  diagram(area, marks, [path])
+  (sheet, ringed) = (sheet_for(area, marks), numbered_marks(marks))
+  placed = try sheet.place_callouts(ringed.map(i => sheet.feet[i]))
+  var layers: List<Html> = [trail(area, path)]
+  layers.append(rings(sheet, placed, ringed.map(i => marks[i])))
+  layers.append(footprints(area, without_numbers(marks, ringed)))
+  on_sheet(area, sheet, layers)
+}
+
+fn all_are_legible(area: Area, marks: [Mark]) -> Bool {
+  too_small(area, marks, printed_square_mm(area, 0.0)).is_empty()
+}
+
+// Returns the positions of the marks whose labels would be too small, on squares of this side.
+fn too_small(area: Area, marks: [Mark], side_mm: F64) -> List<Int> {
+  found = slots(area, marks)
+  shrink = side_mm / F64(square * square)
+  numbered_marks(marks).filter(i => F64(font_size(marks[i]) * found[i].size) * shrink < min_type_mm)
+}
+
+// Returns the positions of the marks that have a number or a call.
+fn numbered_marks(marks: [Mark]) -> List<Int> {
+  List.filled_by(marks.size, i => Int(i)).filter(i => marks[i].number > 0)
+}
+
+fn without_numbers(marks: [Mark], positions: [Int]) -> List<Mark> {
+  var bare = copy marks
+  for i in positions { (bare[i].number, bare[i].call) = (0, none) }
+  bare
 }
 
 // Returns the side of a square on paper, once the floor and a margin around it fit their figure.
@@ -87,57 +131,55 @@ fn printed_square_mm(area: Area, margin: F64) -> F64 {
   min(F64(square_mm), min(across, down))
 }
 
-// This drawing is made to fit its figure, so the style doesn't shrink it.
-fn with_callouts(area: Area, marks: [Mark], path: [Spot]) -> Html? {
-  numbered = marks.filter(mark => mark.number > 0)
-  digits = numbered.map(mark => label(mark).size).max() else panic("a plan has a part")
+// Returns the floor on paper, with a margin that has room for a ring around the longest label.
+fn sheet_for(area: Area, marks: [Mark]) -> Sheet {
+  digits = marks.map(mark => label(mark).size).max() else panic("a drawing has a mark")
   radius = F64(max(digits, 2) + 1)  // A digit is about 2 mm wide.
   margin = margin_for(radius)
   side = printed_square_mm(area, margin)
-  per_mm = F64(square) / side
-  (floor_width, floor_height) = (F64(area.columns()) * side, F64(area.rows()) * side)
-  sheet = Sheet {
+  Sheet {
     low: Point { x: -margin, y: -margin },
-    high: Point { x: floor_width + margin, y: floor_height + margin },
-    feet: marks.map(mark => on_paper(area, mark.spot, per_mm)),
+    high: Point { x: F64(area.columns()) * side + margin, y: F64(area.rows()) * side + margin },
+    feet: marks.map(mark => on_paper(middle(area, mark.spot), side)),
     square: side,
     radius,
   }
-
-  var drawn = List<Html>()
-  targets = numbered.map(mark => on_paper(area, mark.spot, per_mm))
-  for i, placed in try sheet.place_callouts(targets) {
-    drawn.push(callout(placed, numbered[i].number, radius, per_mm))
-  }
-
-  (width, height) = (floor_width + 2.0 * margin, floor_height + 2.0 * margin)
-  view_box = [-margin, -margin, width, height].map(length => units(length, per_mm))
-  feet = footprints(area, marks.map(mark => Mark { ..mark, number: 0 }))
-  page: Html = """
-    <svg class="floor" viewBox="{view_box.join(" ")}" width="{width.to_fixed(2)}mm" height="{height.to_fixed(2)}mm">
-    {grid(area.columns() * square, area.rows() * square)}{trail(area, path)}{drawn}{feet}</svg>
-    """
-  page
 }
 
-fn on_paper(area: Area, spot: Spot, per_mm: F64) -> Point {
-  (x, y) = middle(area, spot)
-  Point { x: F64(x) / per_mm, y: F64(y) / per_mm }
+// This drawing is made to fit its figure, so the style doesn't shrink it.
+fn on_sheet(area: Area, sheet: Sheet, layers: [Html]) -> Html {
+  per_mm = F64(square) / sheet.square
+  (width, height) = (sheet.high.x - sheet.low.x, sheet.high.y - sheet.low.y)
+  view_box = [sheet.low.x, sheet.low.y, width, height].map(length => units(length, per_mm))
+  """
+    <svg class="floor" viewBox="{view_box.join(" ")}" width="{width.to_fixed(2)}mm" height="{height.to_fixed(2)}mm">
+    {grid(area.columns() * square, area.rows() * square)}{Html.join(layers)}</svg>
+    """
+}
+
+fn on_paper(at: (Int, Int), side_mm: F64) -> Point {
+  per_mm = F64(square) / side_mm
+  Point { x: F64(at.0) / per_mm, y: F64(at.1) / per_mm }
 }
 
 // Returns a length on paper in the drawing's units.
 fn units(mm: F64, per_mm: F64) -> Text { (mm * per_mm).to_fixed(1) }
 
+fn rings(sheet: Sheet, placed: [Callout], marks: [Mark]) -> List<Html> {
+  per_mm = F64(square) / sheet.square
+  List.filled_by(placed.size, i => callout(placed[i], label(marks[i]), sheet.radius, per_mm))
+}
+
 // The line ends in a dot, which shows even if the footprint is too small to. The ring has units of
 // its own, in tenths of a millimeter.
-fn callout(placed: Callout, number: Size, radius: F64, per_mm: F64) -> Html {
-  Callout { center, target } = placed
+fn callout(placed: Callout, text: Str, radius: F64, per_mm: F64) -> Html {
+  Callout { center, tail, target } = placed
   (x, y) = (units(target.x, per_mm), units(target.y, per_mm))
   (size, half) = (units(2.0 * radius, per_mm), 10.0 * radius)
   """
-    <g class="callout"><line x1="{units(center.x, per_mm)}" y1="{units(center.y, per_mm)}" x2="{x}" y2="{y}" stroke="#111111" stroke-width="{units(0.25, per_mm)}"/><circle cx="{x}" cy="{y}" r="{units(0.5, per_mm)}" fill="#111111"/>
+    <g class="callout"><line x1="{units(tail.x, per_mm)}" y1="{units(tail.y, per_mm)}" x2="{x}" y2="{y}" stroke="#111111" stroke-width="{units(0.25, per_mm)}"/><circle cx="{x}" cy="{y}" r="{units(0.6, per_mm)}" fill="#111111" stroke="#ffffff" stroke-width="{units(0.2, per_mm)}"/>
     <svg viewBox="{-half} {-half} {2.0 * half} {2.0 * half}" x="{units(center.x - radius, per_mm)}" y="{units(center.y - radius, per_mm)}" width="{size}" height="{size}"><circle r="{half - 1.0}" fill="#ffffff" stroke="#111111" stroke-width="2"/>
-    <text y="12" font-size="{10.0 * callout_type_mm}" font-weight="bold" text-anchor="middle" fill="#111111">{number}</text></svg></g>
+    <text y="12" font-size="{10.0 * callout_type_mm}" font-weight="bold" text-anchor="middle" fill="#111111">{text}</text></svg></g>
 
     """
 }

@@ -89,4 +89,5 @@ test "a drawing of the whole floor is still small" {
   passage = rehearse(Phrase { name: "Far", rows })
   marks = chart_marks(passage.start, passage.beats, numbered(2, 1))
   expect diagram(diagram_area(marks.map(mark => mark.spot)), marks, []).text().size < 4000
+  expect chart_diagram(diagram_area(marks.map(mark => mark.spot)), marks, []).text().size < 4000
 }

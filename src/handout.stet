@@ -4,7 +4,7 @@ import ./book { Book, Dance }
 import ./chain { chain }
 import ./dance_timing { DanceTiming, PartTiming, time_dance }
 import ./dancer { Beat, Passage, rehearse }
-import ./diagram { diagram, diagram_area, figure_width, plan_diagram, symbol }
+import ./diagram { chart_diagram, diagram_area, figure_width, plan_diagram, symbol }
 import ./floor { Spot }
 import ./marks { Area, Mark, chart_marks, plan_marks, without_retraced }
 import ./phrase { Foot, Move, Phrase, Side }
@@ -152,7 +152,7 @@ fn chart(heading: Str, beats: [Beat], calls: [Call], tune_note: Html?) -> Html {
     {items}</ol>
     <p>End {words.stance(end)}.</p>
     """
-  figure(heading, area, diagram(area, without_retraced(marks), trails), caption)
+  figure(heading, area, chart_diagram(area, without_retraced(marks), trails), caption)
 }
 
 // A list can only number its items, so a call is written in the number's place.

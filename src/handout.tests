@@ -12,9 +12,11 @@ fn book_of(written: Phrase) -> Book {
 
 fn printed(book: Book) -> Text { Handout.new(book).page().into_text() }
 
-// Returns the numbers that are drawn on footprints.
+// Returns the numbers that are on footprints or in rings, from the lowest in each drawing.
 fn drawn_numbers(html: Str) -> List<Int> {
-  between(html, "<text transform", "</text>").filter_map(tag => tag.cut_last('>').1?.to_int())
+  between(html, `<svg class="floor"`, "<figcaption>").flat_map(drawing => {
+    between(drawing, "<text ", "</text>").filter_map(tag => tag.cut_last('>').1?.to_int()).sorted()
+  })
 }
 
 fn written_numbers(html: Str) -> List<Int> {

@@ -9,12 +9,32 @@ pub data Print { spot: Spot, foot: Foot, facing: Facing, label: Text, is_flagged
 // What a pupil looks up in the key.
 pub data Look { outline: Text, has_ring: Bool, fill: Text }
 
-// A number in a drawing, and the square that it stands for. Its type size and its center are in
-// millimeters on the paper.
-pub data Numeral { value: Int, spot: Spot, size: F64, x: F64, y: F64 }
+// A number or a call in a drawing, and the square that it stands for. Its type size, its center and
+// its line are in millimeters on the paper.
+pub data Numeral {
+  label: Text,
+  spot: Spot,
+  // The position of the print that it's on, or that its line ends in the middle of.
+  print: Int?,
+  size: F64,
+  x: F64,
+  y: F64,
+  line: Line? = none,
+}
 
-// No digit is wider than six tenths of the type size.
-fn Numeral.width(self) -> F64 { 0.6 * @size * F64("{@value}".size) }
+pub data Line { x: F64, y: F64, end_x: F64, end_y: F64 }
+
+// No character is wider than six tenths of the type size, except for & at under three quarters.
+fn Numeral.width(self) -> F64 {
+  @size * (0.6 * F64(@label.size) + 0.13 * F64(@label.count("&")))
+}
+
+pub fn Numeral.is_struck_by(self, line: Line) -> Bool {
+  (across, down) = (line.end_x - line.x, line.end_y - line.y)
+  along = ((@x - line.x) * across + (@y - line.y) * down) / (across * across + down * down)
+  share = along.clamp(0.0, 1.0)
+  (line.x + share * across - @x).hypot(line.y + share * down - @y) < @width().hypot(@size) / 2.0
+}
 
 pub fn Numeral.is_clear_of(self, other: Numeral) -> Bool {
   (@x - other.x).abs() >= (@width() + other.width()) / 2.0
@@ -79,8 +99,13 @@ fn read_figure(figure: Str, style: Str) -> Figure {
   )
 
   scale = printed_width(drawing, style) / view_width
-  callouts =
-    between(drawing, `<g class="callout">`, "</g>").map(drawn => read_callout(drawn, scale))
+  middles = between(drawing, "<svg x=", "viewBox").map(place => {
+    [x, y, size, _] = numbers(place) else panic("a print has no place")
+    (F64(x) + F64(size) / 2.0, F64(y) + F64(size) / 2.0)
+  })
+
+  callouts = between(drawing, `<g class="callout">`, "</g>")
+    .map(drawn => read_callout(drawn, scale, middles))
   for number in callouts {
     expect left * scale <= number.x - number.width() / 2.0
     expect number.x + number.width() / 2.0 <= (left + view_width) * scale
@@ -134,38 +159,47 @@ fn printed_width(figure: Str, style: Str) -> F64 {
 
 // The scale is the millimeters in one of the drawing's units.
 fn read_numerals(drawing: Str, scale: F64) -> List<Numeral> {
-  between(drawing, "<svg x=", "</svg>").filter_map(rest => {
+  var numerals = List<Numeral>()
+  for i, rest in between(drawing, "<svg x=", "</svg>") {
     drawn = "<svg x={rest}"
     print = read_print(drawn)
+    if print.label is "L" | "R" { continue }
     label = "<text transform" + between(drawn, "<text transform", "</text>")[0]
     (across, down) = transformed(attribute(label, "text", "transform"), (0, 0))
     shrink = length(attribute(drawn, "svg", "width")) / F64(square)
-    Numeral {
-      value: try print.label.to_int(),
+    numerals.push(Numeral {
+      label: print.label,
+      print: i,
       spot: print.spot,
       size: length(attribute(label, "text", "font-size")) * shrink * scale,
       x: (length(attribute(drawn, "svg", "x")) + F64(square / 2 + across) * shrink) * scale,
       y: (length(attribute(drawn, "svg", "y")) + F64(square / 2 + down) * shrink) * scale,
-    }
-  })
+    })
+  }
+
+  numerals
 }
 
-// A callout stands for the square that its line leads to from the middle of its ring.
-fn read_callout(drawn: Str, scale: F64) -> Numeral {
-  [x, y, end_x, end_y] = ["x1", "y1", "x2", "y2"].map(
+// A callout stands for the square that its line leads to from the middle or the left edge of its
+// ring.
+fn read_callout(drawn: Str, scale: F64, middles: [(F64, F64)]) -> Numeral {
+  [start_x, y, end_x, end_y] = ["x1", "y1", "x2", "y2"].map(
     name => length(attribute(drawn, "line", name))
   ) else panic("no line")
   size = length(attribute(drawn, "svg", "width"))
-  expect (length(attribute(drawn, "svg", "x")) + size / 2.0 - x).abs() * scale < 0.1
+  x = length(attribute(drawn, "svg", "x")) + size / 2.0
+  expect min((x - start_x).abs(), (x - size / 2.0 - start_x).abs()) * scale < 0.1
   expect (length(attribute(drawn, "svg", "y")) + size / 2.0 - y).abs() * scale < 0.1
 
   shrink = size / lengths(attribute(drawn, "svg", "viewBox"))[2]
   numeral = Numeral {
-    value: numbers(plain(drawn))[0],
+    label: plain(drawn).trim(),
+    print: middles.find_where(middle => (middle.0 - end_x).hypot(middle.1 - end_y) < 1.0),
     spot: spot_at(end_x.to_int() else panic("no x"), end_y.to_int() else panic("no y")),
     size: length(attribute(drawn, "text", "font-size")) * shrink * scale,
     x: x * scale,
     y: y * scale,
+    line: Line { x: start_x * scale, y: y * scale, end_x: end_x * scale, end_y: end_y * scale },
   }
 
   expect numeral.width().hypot(numeral.size) <= size * scale

@@ -8,8 +8,8 @@ import ./dance_timing { time_dance }
 import ./dancer { Beat, Dancer, Passage, rehearse }
 import ./floor { Facing, Spot, Turn }
 import ./handout { Handout }
-import ./paper { Figure, Look, Section, read_page }
-import ./phrase { Foot, Move, Phrase, Side, Tune }
+import ./paper { Figure, Look, Numeral, Section, read_page }
+import ./phrase { Foot, Move, Phrase, Row, Side, Tune }
 import ./samples { corner, first_reel, hold, hops, put, threes }
 import ./words
 
@@ -48,6 +48,17 @@ fn check_drawing(figure: Figure, key: Map<Text, Look>, feet: [Expected], trails:
   expect figure.trails == trails.map(trail => trail.map(at => Spot { x: at.x + dx, y: at.y + dy }))
 }
 
+fn check_legible(figure: Figure) {
+  for i, numeral in figure.numerals {
+    expect numeral.size >= 3.0
+    for j, other in figure.numerals {
+      if i == j { continue }
+      expect numeral.is_clear_of(other)
+      if other.line is some(line) { expect not numeral.is_struck_by(line) }
+    }
+  }
+}
+
 fn check_chart(figure: Figure, key: Map<Text, Look>, beats: [Beat], calls: [Text], notes: [Text]) {
   var footprints = List<Expected>(), lines = List<(Text, Text)>()
   for i, beat in beats {
@@ -76,7 +87,16 @@ fn check_chart(figure: Figure, key: Map<Text, Look>, beats: [Beat], calls: [Text
     trails.push([start.spot_of(foot)] + landings)
   }
 
-  check_drawing(figure, key, outlines + footprints, trails)
+  // Each footprint has one call, which is on it or has a line to it.
+  var labeled = copy figure
+  for numeral in figure.numerals {
+    labeled.prints[numeral.print else panic("a line ends on no footprint")].label = numeral.label
+  }
+
+  expect figure.numerals.size == footprints.size
+  check_legible(figure)
+
+  check_drawing(labeled, key, outlines + footprints, trails)
   expect figure.rows == lines
   expect figure.sentences == notes + ["Start {words.stance(start)}.", "End {words.stance(end)}."]
 }
@@ -106,14 +126,14 @@ fn check_plan(figure: Figure, key: Map<Text, Look>, passages: [Passage], done: S
 
 // Every part's number is in type of at least 3 mm, clear of the others, at the part's start.
 fn check_part_numbers(plans: [Figure], passages: [Passage]) {
-  numbers = plans.flat_map(plan => plan.numerals.map(numeral => numeral.value))
-  expect numbers == List.filled_by(passages.size, i => i + 1)
+  numbers = plans.flat_map(plan => plan.numerals.map(numeral => numeral.label))
+  expect numbers == List.filled_by(passages.size, i => "{i + 1}")
   for plan in plans {
     // A plan's trail begins where its first part does.
     (drawn, danced) =
-      (plan.trails[0][0], passages[plan.numerals[0].value - 1].start.standing_spot())
+      (plan.trails[0][0], passages[part_index(plan.numerals[0])].start.standing_spot())
     for i, numeral in plan.numerals {
-      start = passages[numeral.value - 1].start.standing_spot()
+      start = passages[part_index(numeral)].start.standing_spot()
       expect drawn.stride_to(numeral.spot, :front) == danced.stride_to(start, :front)
       expect numeral.size >= 3.0
       for other in plan.numerals[..i] {
@@ -127,6 +147,8 @@ fn check_part_numbers(plans: [Figure], passages: [Passage]) {
     }
   }
 }
+
+fn part_index(numeral: Numeral) -> Int { (numeral.label.to_int() else panic("not a number")) - 1 }
 
 fn plans_in(section: Section) -> List<Figure> {
   section.figures.filter(figure => figure.heading.starts_with("Floor plan"))
@@ -405,6 +427,70 @@ test "the parts' numbers can be read, wherever a dance of many parts wanders" (r
   var order = List<Size>()
   for i, run in runs { order.grow_by(run.times, i) }
   check_pages(book_with_dance(phrases, order))
+}
+
+test "eight hops on one square have their numbers in rings" {
+  made = book_with_dance([hops(none, "xxxxxxxx")], [])
+  expect sections_of(made)[0].figures[0].numerals.count(numeral => numeral.line is not none) == 8
+  check_pages(made)
+}
+
+test "a slip jig that's all on one square can be read" {
+  var written = hops(:slip_jig, "x&&x&&x&&x")
+  for i, edit row in written.rows {
+    row.footprint = put(if i % 2 == 0 { :right } else { :left }, :step, 0, 0).footprint
+  }
+
+  check_pages(book_with_dance([written], []))
+}
+
+test "a call stays on its footprint if it's large enough there" {
+  var written = threes()
+  written.rows.push(put(:right, :hop, 0, 3))
+  numerals = sections_of(book_with_dance([written], []))[0].figures[0].numerals
+  expect numerals.filter(numeral => numeral.line is none).map(numeral => numeral.label)
+    == ["1", "2", "3"]
+}
+
+test "a long phrase's numbers can be read as they get more digits" {
+  long = Phrase {
+    name: "Long",
+    rows: List.filled(995, hold) + threes().rows + hops(none, "xxxxxxxxxxxxx").rows,
+  }
+
+  check_pages(book_with_dance([long], []))
+}
+
+type Close = Int where -1 <= it <= 1
+
+data Huddled { foot: Foot, x: Close, y: Close, turn: Turn, is_quick: Bool }
+
+type Huddle = List<Huddled> where 6 <= it.size <= 16
+
+test "calls can be read however the feet huddle, and however far one strides" (
+  huddle: Huddle,
+  tune: Tune?,
+  stride: (i8, i8)?,
+) {
+  var rows = huddle.map(step => Row {
+    ..put(step.foot, :step, step.x, step.y, turn: step.turn),
+    is_quick: step.is_quick,
+  })
+
+  if stride is some((x, y)) { rows[3] = put(:left, :hop, x, y) }
+  check_pages(book_with_dance([Phrase { name: "Huddle", rows, tune }], []))
+}
+
+// README.md gives this limit.
+test "footprints that share a square are 2 mm apart, on a chart of 18 squares each way" {
+  var written = hops(:jig, "&xxxxxx")
+  written.rows.push(put(:right, :step, 16, 17))
+  figure = sections_of(book_with_dance([written], []))[0].figures[0]
+  ends = figure.numerals.filter_map(numeral => numeral.line)
+  expect ends.size == 8
+  for i, line in ends {
+    expect ends[..i].all(other => (line.end_x - other.end_x).hypot(line.end_y - other.end_y) >= 2.0)
+  }
 }
 
 test "no two entries in the key look alike" {
