@@ -6,6 +6,9 @@ pub data Point { x: F64, y: F64 }
 // The ring is around `center`, and the line runs from `tail` to `target`.
 pub data Callout { center: Point, tail: Point, target: Point }
 
+// The middle of a footprint, and how far from it the lines to other footprints have to keep.
+pub data Obstacle { center: Point, clearance: F64 }
+
 // The space that the callouts have to share with a floor's footprints.
 pub data Sheet {
   low: Point,
@@ -15,8 +18,7 @@ pub data Sheet {
   square: F64,
   // The radius of a callout's ring.
   radius: F64,
-  // The center of each footprint, if a line has to pick one out from others that share its square.
-  prints: List<Point> = [],
+  obstacles: List<Obstacle>,
 }
 
 // The least blank paper around a ring.
@@ -32,16 +34,18 @@ const distances = 3
 // With this much room around a floor, a ring of this radius fits beside any square at its edge.
 pub fn margin_for(radius: F64) -> F64 { 2.0 * radius + 4.0 }
 
+// Keeps the lines out of these squares altogether.
+pub fn whole_squares(feet: [Point], square: F64) -> List<Obstacle> {
+  feet.map(center => Obstacle { center, clearance: max(square, resolution) / 2.0 })
+}
+
 // Returns a callout for each target, or none if they can't all be told apart on this sheet.
 pub fn Sheet.place_callouts(self, targets: [Point]) -> List<Callout>? {
   var placed = List<Callout>()
   for target in targets {
     if placed.any(other => 0.0 < other.target.distance_to(target) < resolution) { return none }
-    neighbors = @prints.filter(print => 0.0 < print.distance_to(target) < @square)
-    placed.push(try @candidates(target, neighbors).first_where(callout => {
-      @has_room_for(callout)
-        and @passes_between(callout, neighbors)
-        and placed.all(other => @are_apart(callout, other))
+    placed.push(try @candidates(target).first_where(callout => {
+      @has_room_for(callout) and placed.all(other => @are_apart(callout, other))
     }))
   }
 
@@ -69,9 +73,9 @@ pub fn Sheet.line_up(edit self, targets: [Point]) -> List<Callout> {
   List.filled_by(targets.size, i => placed[i])
 }
 
-// Those that lead away from the neighbors come first. Otherwise the nearest do, clockwise from the
-// right.
-fn Sheet.candidates(self, target: Point, neighbors: [Point]) -> List<Callout> {
+// Those that lead away from footprints that share the square come first. Otherwise the nearest do,
+// clockwise from the right.
+fn Sheet.candidates(self, target: Point) -> List<Callout> {
   around = List.filled_by(distances * directions, i => {
     reach = @foot_clearance() + gap + F64(i / directions) * 2.0 * (@radius + gap)
     angle = (360.0 * F64(i % directions) / F64(directions)).to_radians()
@@ -79,6 +83,8 @@ fn Sheet.candidates(self, target: Point, neighbors: [Point]) -> List<Callout> {
     Callout { center, tail: center, target }
   })
 
+  middles = @obstacles.map(obstacle => obstacle.center)
+  neighbors = middles.filter(middle => 0.0 < middle.distance_to(target) < 0.99 * @square)
   if neighbors.is_empty() { return around }
   around.sorted_by(callout => crowding(callout, neighbors))
 }
@@ -97,11 +103,6 @@ fn crowding(callout: Callout, neighbors: [Point]) -> F64 {
   (100.0 * most).round()
 }
 
-// Whether the line misses the middle of each neighbor. It can, even from the center of nine.
-fn Sheet.passes_between(self, callout: Callout, neighbors: [Point]) -> Bool {
-  neighbors.all(other => other.distance_to_line(callout) >= @square / 9.0)
-}
-
 // A ring whose center is this far from a square's doesn't touch even its corners.
 fn Sheet.foot_clearance(self) -> F64 { @square / 2.0.sqrt() + gap + @radius }
 
@@ -109,12 +110,12 @@ fn Sheet.foot_clearance(self) -> F64 { @square / 2.0.sqrt() + gap + @radius }
 // way. The line can't keep farther from a footprint than its own end is.
 fn Sheet.has_room_for(self, callout: Callout) -> Bool {
   Callout { center, target, .. } = callout
-  line_clearance = max(@square, resolution) / 2.0
   @low.x + @radius <= center.x <= @high.x - @radius
     and @low.y + @radius <= center.y <= @high.y - @radius
-    and @feet.all(
-      foot => foot.distance_to(center) >= @foot_clearance()
-        and foot.distance_to_line(callout) >= min(line_clearance, foot.distance_to(target))
+    and @feet.all(foot => foot.distance_to(center) >= @foot_clearance())
+    and @obstacles.all(
+      obstacle => obstacle.center.distance_to_line(callout)
+        >= min(obstacle.clearance, obstacle.center.distance_to(target))
     )
 }
 

@@ -4,12 +4,14 @@ type Radius = Int where 3 <= it <= 7
 
 fn sheet_for(squares: [(Near, Near)], tenths: Side, radius: Radius) -> Sheet {
   (square, margin) = (F64(tenths) / 10.0, margin_for(F64(radius)))
+  feet = squares.map(((x, y)) => Point { x: (F64(x) + 0.5) * square, y: (F64(y) + 0.5) * square })
   Sheet {
     low: Point { x: -margin, y: -margin },
     high: Point { x: 13.0 * square + margin, y: 13.0 * square + margin },
-    feet: squares.map(((x, y)) => Point { x: (F64(x) + 0.5) * square, y: (F64(y) + 0.5) * square }),
+    feet,
     square,
     radius: F64(radius),
+    obstacles: whole_squares(feet, square),
   }
 }
 

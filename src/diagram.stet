@@ -1,7 +1,7 @@
 // Draws footprints on a floor grid as SVG, for paper. Feet and movements differ in shape and shade,
 // so that a chart survives a black-and-white photocopy.
 import markup
-import ./callouts { Callout, Point, Sheet, margin_for }
+import ./callouts { Callout, Obstacle, Point, Sheet, margin_for, whole_squares }
 import ./floor { Spot }
 import ./marks { Area, Mark }
 import ./phrase { Foot, Move }
@@ -44,7 +44,15 @@ table Shade | fill: Str | ink: Str  | outline: Str | dashes: Str {
 // The part of a square that one mark has, by its top left corner.
 data Slot { x: Int, y: Int, size: Int }
 
-fn Slot.middle(self) -> (Int, Int) { (@x + @size / 2, @y + @size / 2) }
+// A line may brush past a footprint that shares its square, or none could reach the middle one of
+// nine. Such a footprint is too small to have its call on it.
+fn Slot.obstacle(self, side_mm: F64) -> Obstacle {
+  size_mm = side_mm * F64(@size) / F64(square)
+  Obstacle {
+    center: on_paper((@x + @size / 2, @y + @size / 2), side_mm),
+    clearance: if @size == square { 0.45 * size_mm } else { size_mm / 3.0 },
+  }
+}
 
 // Returns the squares that a diagram of these spots covers.
 pub fn diagram_area(spots: [Spot]) -> Area {
@@ -76,11 +84,11 @@ pub fn chart_diagram(area: Area, marks: [Mark], trails: [List<Spot>]) -> Html {
   if all_are_legible(area, marks) { return diagram(area, marks, trails) }
 
   var sheet = sheet_for(area, marks)
-  sheet.prints = slots(area, marks).map(slot => on_paper(slot.middle(), sheet.square))
+  sheet.obstacles = slots(area, marks).map(slot => slot.obstacle(sheet.square))
   var ringed = too_small(area, marks, sheet.square)
-  placed = sheet.place_callouts(ringed.map(i => sheet.prints[i])) else {
+  placed = sheet.place_callouts(ringed.map(i => sheet.obstacles[i].center)) else {
     ringed = numbered_marks(marks)
-    sheet.line_up(ringed.map(i => sheet.prints[i]))
+    sheet.line_up(ringed.map(i => sheet.obstacles[i].center))
   }
 
   // The lines go over the footprints, so that each is seen to end on its own.
@@ -137,12 +145,14 @@ fn sheet_for(area: Area, marks: [Mark]) -> Sheet {
   radius = F64(max(digits, 2) + 1)  // A digit is about 2 mm wide.
   margin = margin_for(radius)
   side = printed_square_mm(area, margin)
+  feet = marks.map(mark => on_paper(middle(area, mark.spot), side))
   Sheet {
     low: Point { x: -margin, y: -margin },
     high: Point { x: F64(area.columns()) * side + margin, y: F64(area.rows()) * side + margin },
-    feet: marks.map(mark => on_paper(middle(area, mark.spot), side)),
+    feet,
     square: side,
     radius,
+    obstacles: whole_squares(feet, side),
   }
 }
 

@@ -29,11 +29,15 @@ fn Numeral.width(self) -> F64 {
   @size * (0.6 * F64(@label.size) + 0.13 * F64(@label.count("&")))
 }
 
-pub fn Numeral.is_struck_by(self, line: Line) -> Bool {
-  (across, down) = (line.end_x - line.x, line.end_y - line.y)
-  along = ((@x - line.x) * across + (@y - line.y) * down) / (across * across + down * down)
+pub fn Line.distance_to(self, x: F64, y: F64) -> F64 {
+  (across, down) = (@end_x - @x, @end_y - @y)
+  along = ((x - @x) * across + (y - @y) * down) / (across * across + down * down)
   share = along.clamp(0.0, 1.0)
-  (line.x + share * across - @x).hypot(line.y + share * down - @y) < @width().hypot(@size) / 2.0
+  (@x + share * across - x).hypot(@y + share * down - y)
+}
+
+pub fn Numeral.is_struck_by(self, line: Line) -> Bool {
+  line.distance_to(@x, @y) < @width().hypot(@size) / 2.0
 }
 
 pub fn Numeral.is_clear_of(self, other: Numeral) -> Bool {

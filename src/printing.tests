@@ -461,6 +461,26 @@ test "a long phrase's numbers can be read as they get more digits" {
   check_pages(book_with_dance([long], []))
 }
 
+test "among close steps, no line runs over the end of another" {
+  squares: [(Close, Close)] = [(0, -1), (0, 1), (-1, 1), (0, 1), (1, 1), (-1, -1), (1, 1), (1, 1)]
+  written = Phrase { name: "Close", rows: squares.map(((x, y)) => put(:left, :hop, x, y)) }
+  numerals = sections_of(book_with_dance([written], []))[0].figures[each(0, 1)].numerals
+  lines = numerals.filter_map(numeral => numeral.line)
+  expect lines.size == 5
+  for line in lines {
+    expect lines.all(other => other == line or line.distance_to(other.end_x, other.end_y) > 2.0)
+  }
+}
+
+test "the calls go down the side if there's no room for them near their footprints" {
+  var written = hops(:jig, "&xxxxxx")
+  written.rows.push(put(:right, :step, each(0, 9999), each(40, -9999)))
+  made = book_with_dance([written], [])
+  numerals = sections_of(made)[0].figures[0].numerals
+  expect numerals.all(numeral => numeral.x == numerals[0].x)
+  check_pages(made)
+}
+
 type Close = Int where -1 <= it <= 1
 
 data Huddled { foot: Foot, x: Close, y: Close, turn: Turn, is_quick: Bool }
