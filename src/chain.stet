@@ -1,8 +1,9 @@
 // Chains phrases across the floor, each beginning where the one before it left the dancer.
 import ./dancer {
-  Dancer, Passage, follow, is_at_center, lands_on_its_square, rehearse, weight_after,
+  Dancer, Passage, follow, have_the_same_steps, is_at_center, lands_on_its_square, rehearse,
+  weight_after,
 }
-import ./phrase { Foot, Phrase }
+import ./phrase { Foot, Phrase, Row }
 
 pub fn ending_foot(phrase: Phrase) -> Foot {
   claim result == weight_after(phrase.starts_on, phrase.rows)
@@ -14,6 +15,29 @@ pub fn joins(first: Phrase, second: Phrase) -> Bool {
   claim result == (weight_after(first.starts_on, first.rows) == second.starts_on)
 
   ending_foot(first) == second.starts_on
+}
+
+pub proof fn timing_changes_no_join(
+  first: Phrase,
+  second: Phrase,
+  new_first: Phrase,
+  new_second: Phrase,
+) {
+  require have_the_same_steps(first, new_first) and have_the_same_steps(second, new_second)
+
+  claim joins(first, second) == joins(new_first, new_second)
+
+  same_footprints_end_alike(first.starts_on, first.rows, new_first.rows)
+}
+
+proof fn same_footprints_end_alike(starts_on: Foot, a: [Row], b: [Row]) {
+  require a.size == b.size and every i, row in a { b[i].footprint == row.footprint }
+
+  claim weight_after(starts_on, a) == weight_after(starts_on, b)
+
+  if a.size > 0 {
+    same_footprints_end_alike(starts_on, a[..a.size - 1], b[..b.size - 1])
+  }
 }
 
 // Returns a passage for each phrase, up to the first that doesn't join the one before it.

@@ -234,3 +234,25 @@ pub proof fn keeps_its_shape_anywhere(phrase: Phrase, start: Dancer, i: Size, j:
     )
   }
 }
+
+// Whether the phrases are the same, apart from their names and their timing.
+pub spec fn have_the_same_steps(a: Phrase, b: Phrase) -> Bool {
+  a.starts_on == b.starts_on
+    and a.rows.size == b.rows.size
+    and every i, row in a.rows { b.rows[i].footprint == row.footprint }
+}
+
+// After any row, the feet, the weight and the facing are the same whatever the timing, and so is
+// that row's flag.
+pub proof fn timing_changes_no_step(a: Phrase, b: Phrase, start: Dancer, rows: Size) {
+  require have_the_same_steps(a, b) and start.weight == a.starts_on and rows <= a.rows.size
+
+  spec one = follow(a, start)
+  spec other = follow(b, start)
+  claim one.dancer_after(rows) == other.dancer_after(rows)
+  claim if rows > 0 {
+    one.beats[rows - 1].is_flagged() == other.beats[rows - 1].is_flagged()
+  }
+
+  if rows > 0 { timing_changes_no_step(a, b, start, rows - 1) }
+}

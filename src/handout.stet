@@ -123,6 +123,13 @@ fn Handout.charts(
 
 // A chart ends early to keep a count with its quick rows, if they'd fit on one.
 fn rows_on_next_chart(calls: [Call]) -> Size {
+  // No chart is empty or has more than eight rows, and one only ends early just before a count.
+  claim min(calls.size, 1) <= result <= min(calls.size, 8)
+  claim if result < min(calls.size, 8) {
+    calls[result].division is :on_count
+      and every i in result + 1..=8 { calls[i].division is not :on_count }
+  }
+
   if calls.size <= rows_per_chart { return calls.size }
 
   // This is the count of the first row that there's no room for.

@@ -93,6 +93,10 @@ pub fn Phrase.mirrored(self) -> Phrase {
     }
   }
 
+  // The timing is the same.
+  claim result.tune == @tune and result.has_lead_in == @has_lead_in
+  claim every i, row in @rows { result.rows[i].is_quick == row.is_quick }
+
   Phrase { ..self, starts_on: @starts_on.other(), rows: @rows.map(row => row.mirrored()) }
 }
 
