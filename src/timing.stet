@@ -129,23 +129,9 @@ pub proof fn both_sides_are_timed_alike(phrase: Phrase) {
   claim length_in_counts(phrase.mirrored().rows) == length_in_counts(phrase.rows)
 
   spec other = phrase.mirrored()
-  prove every rows in 0..=phrase.rows.size {
-    keep_time(phrase.rows[..rows], other.rows[..rows])
-  } by {
-    same_marks_keep_time(phrase.rows[..rows], other.rows[..rows])
-  }
-
-  same_marks_keep_time(phrase.rows, other.rows)
+  prove every rows in 0..=phrase.rows.size { keep_time(phrase.rows[..rows], other.rows[..rows]) }
 }
 
 spec fn keep_time(a: [Row], b: [Row]) -> Bool {
   whole_rows(a) == whole_rows(b) and quick_run(a, 0) == quick_run(b, 0)
-}
-
-proof fn same_marks_keep_time(a: [Row], b: [Row]) {
-  require a.size == b.size and every i, row in a { b[i].is_quick == row.is_quick }
-
-  claim keep_time(a, b)
-
-  if a.size > 0 { same_marks_keep_time(a[..a.size - 1], b[..b.size - 1]) }
 }
