@@ -1,6 +1,9 @@
 // A Session runs the view with no terminal.
-import ./book { Book }
-import ./phrase { Phrase, Row }
+import ./book { Book, Part }
+import ./counting { Rhythms, phrases_of }
+import ./handout { Handout }
+import ./paper { read_page }
+import ./phrase { Phrase, Row, Tune }
 import ./samples { first_reel, hold, put, threes }
 
 const up = "\x1b[A"
@@ -340,6 +343,48 @@ test "a dance's screen shows a row that's too quick only at a join, beside any w
   both = screen_after("{typed}\t{home}.r\t")
   expect both.contains("2 L→L !♪ Phrase 1")
   expect both.contains("It has 1 flagged count, and 1 row too quick: (4+).")
+}
+
+test "the screen and the page agree on calls, lengths, bars and warnings" (
+  tune: Tune,
+  rhythms: Rhythms,
+) {
+  phrases = phrases_of(tune, rhythms).filter(written => not written.rows.is_empty())
+  if phrases.is_empty() { return }
+
+  var made = Book.new()
+  for i, written in phrases {
+    made.set_phrase(i, written)
+    made.insert_part(0, i, Part { phrase: i, side: :as_written })
+    made.add_phrase()
+  }
+
+  var app = App.new(made)
+  sections = read_page(Handout.new(made).page().text())
+  for side in ["other side", "as written"] {
+    screen = press(edit app, "m", (80, 40))  // This is tall enough to list every row.
+    charts = sections[0].figures.filter(chart => chart.heading.ends_with(side))
+    rows = charts.flat_map(chart => chart.rows)
+    expect calls_in(screen) == rows.map(row => row.0).join(" ")
+    expect screen.count("♪ too quick") == rows.count(row => row.1.contains("too quick"))
+    expect charts.all(chart => screen.contains(chart.sentences[0]))
+  }
+
+  dance = sections[phrases.size]
+  expect press(edit app, "\t{home}").contains(dance.notes[0])
+  for part in 1..=phrases.size {
+    screen = press(edit app, ".")
+    charts = dance.figures.filter(chart => chart.heading.contains("Part {part},"))
+    bars = charts[0].sentences.filter(sentence => sentence.contains("Count 1"))
+    expect screen.count("Count 1") == bars.size
+    expect bars.all(bar => screen.contains(bar.trim_prefix("! ")))
+
+    too_quick = charts.flat_map(chart => chart.rows).filter(row => row.1.contains("too quick"))
+    expect screen.contains("too quick: {too_quick.map(row => row.0).join(" ")}")
+      == (too_quick.size > 0)
+    is_warned_of = too_quick.size > 0 or bars.any(bar => bar.starts_with("!"))
+    expect panel_rows(screen, 1)[part].contains("♪") == is_warned_of
+  }
 }
 
 const long_name = "Beginners' reel, second step, rising and grinding"

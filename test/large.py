@@ -1,5 +1,5 @@
 #!/usr/bin/env python3
-# Opens a book that's far larger than a teacher's, edits it, looks at its dance, prints it and quits.
+# Opens a book that's far larger than a teacher's, edits it, views its dances, prints it and quits.
 import fcntl
 import json
 import os
@@ -11,6 +11,7 @@ import termios
 import time
 
 PHRASES, COUNTS, PARTS, NEW_PAIRS = 200, 64, 500, 50
+PAGE_DOWN = b"\x1b[6~"
 
 signal.alarm(120)
 
@@ -24,11 +25,20 @@ def walk(number):
     return {"name": f"Walk {number}", "starts_on": "left", "counts": counts}
 
 
+# Hops on one square, so that every call needs a ring.
+def jig():
+    hop = {"foot": "left", "move": "hop", "at": {"x": -1, "y": 0}}
+    rows = [{"footprint": hop, "is_quick": i % 4 != 1} for i in range(COUNTS)]
+    return {"stet_version": 2, "name": "Jig", "tune": "slip_jig", "counts": rows}
+
+
 parts = [{"phrase": 1 + i % (PHRASES - 1), "side": "as_written"} for i in range(PARTS)]
 os.mkdir("class")
 with open("class/steps.json", "w") as file:
-    phrases = [walk(number) for number in range(PHRASES)]
-    json.dump({"phrases": phrases, "dances": [{"name": "Long", "parts": parts}]}, file)
+    phrases = [walk(number) for number in range(PHRASES)] + [jig()]
+    jigs = [{"phrase": PHRASES, "side": "as_written"}] * PARTS
+    dances = [{"name": "Long", "parts": parts}, {"name": "Jigs", "parts": jigs}]
+    json.dump({"phrases": phrases, "dances": dances}, file)
 
 terminal, device = pty.openpty()
 fcntl.ioctl(device, termios.TIOCSWINSZ, struct.pack("HHHH", 24, 80, 0, 0))
@@ -41,7 +51,7 @@ os.close(device)
 output = b""
 while b"Counts" not in output:
     output += os.read(terminal, 65536)
-os.write(terminal, b"rl" * NEW_PAIRS + b"\t" + b"," * 10 + b"Pq")
+os.write(terminal, b"rl" * NEW_PAIRS + b"\t" + b"," * 10 + PAGE_DOWN + b"," * 10 + b"Pq")
 try:
     while chunk := os.read(terminal, 65536):
         output += chunk
@@ -52,6 +62,8 @@ assert program.wait() == 0 and b"panic" not in output, output[-2000:]
 with open("class/steps.json") as file:
     assert len(json.load(file)["phrases"][0]["counts"]) == COUNTS + 2 * NEW_PAIRS
 with open("class/charts.html") as file:
-    written = file.read().count("<li value=")
+    page = file.read()
+written, called = page.count("<li value="), page.count("<li class='called'")
+assert called == (2 + PARTS) * COUNTS, called
 assert written == 2 * (PHRASES * COUNTS + 2 * NEW_PAIRS) + PARTS * COUNTS, written
-print(f"{written} counts printed, in {time.time() - started:.1f} s altogether")
+print(f"{written + called} rows printed, in {time.time() - started:.1f} s altogether")
