@@ -46,6 +46,7 @@
 - A phrase with no counts isn't printed, and nor is a dance with no parts or only such phrases, even if its tunes are mixed. Each print replaces charts.html.
 - A floor plan is split in half, as often as it takes, if its ringed numbers don't all fit, or if two parts begin on different squares less than 2 mm apart on paper.
 - On a printed chart, footprints that share a square shrink to fit side by side, in the order of their counts. A foot whose first movement is in place gets no outline of its start.
+- A tune takes two rows from the floor on the screen, and so does "Mixed tunes".
 - On the screen, a shared square shows one footprint, with a + if the numbers don't all fit under it. With a tune it's …, since 2+ is a call.
 - A folder can be open in only one copy of the program. A steps.json that's damaged, or that something else changes while it's open, is never overwritten. Such a change, or a removal, is found at the next save, even the last one when there's been no edit since.
 - A rescue file that's changed or removed while it's in use is treated like steps.json, and so is one whose last save fails: the book goes to a new one, numbered after the highest that's then in the folder. The program never removes a rescue file, or makes the folder again if that's gone.

@@ -1,6 +1,6 @@
 # Dance Footprint Charts
 
-A full-screen terminal program for writing down dance steps. Place footprints count by count, and it follows the dancer's weight and facing, flags counts that can't be danced, works out the other side, chains phrases into dances and prints take-home charts.
+A full-screen terminal program for writing down dance steps. Place footprints count by count, and it follows the dancer's weight and facing, flags counts that can't be danced, counts them to a tune, works out the other side, chains phrases into dances and prints take-home charts.
 
     stet build
     tmp/main my-steps
@@ -21,11 +21,12 @@ For a skip threes, press `←` `l` `h`, then `↑` `↑` `→` `r`, then `↓` `
 | Key | What it does |
 |-|-|
 | arrows | Move the cursor on the floor |
-| `l` `r` `o` | Place a left or right footprint, or hold, on a new count after the selected one |
+| `l` `r` `o` | Place a left or right footprint, or hold, on a new row after the selected one |
 | `s` `h` `p` `t` | Mark the footprint as a step, hop, point or touch |
-| `[` `]` | Turn a quarter left or right on this count |
-| `,` `.` Home End | Select a count |
+| `[` `]` | Turn a quarter left or right on this row |
+| `,` `.` Home End | Select a row |
 | Enter, `f`, `x` | Move its footprint to the cursor, swap its foot, or erase it. At Start, `f` swaps the standing foot |
+| `T`, `&`, `i` | Change the tune, make the row quick or whole, or turn the lead-in on or off |
 | `m` | Go over to the other side, or back. You can edit either, and the other follows |
 | `n` `N` `D`, PgUp PgDn | Make, name or delete a phrase, or go to another |
 | `u` `U` | Undo, redo |
@@ -33,18 +34,40 @@ For a skip threes, press `←` `l` `h`, then `↑` `↑` `→` `r`, then `↓` `
 
 On the floor, `R↑s` over `4` is the right foot, facing the front, in a step on count 4. The foot that bears the weight is highlighted. A step or a hop takes the weight, and a point or a touch doesn't. A flagged count is red, with a `!`.
 
+## Counting to the music
+A row is one footprint or hold, and its call is its label. With no tune, rows are just numbered. `T` takes a phrase round the tunes, and back to none.
+
+| Tune | Counts to a bar | Room after a count |
+|-|-|-|
+| reel | 4 | & |
+| jig | 2 | &, a |
+| slip jig | 3 | &, a |
+| hornpipe | 4 | &, a |
+
+Whole rows are called 1, 2, 3 and on. `&` makes a row quick, so that it takes no count and follows the one before: 2&, then 2a. One that has no room is called 2+, and warned of as too quick, with a `♪`.
+
+`i` puts the first whole row before count 1. Whatever precedes count 1 is called by its place in the bar before, so `T` `i` makes the skip threes a reel of 1 bar, called (4) 1 2 3. With no tune, the lead-in and the quick rows are kept but ignored.
+
+Books from before there were tunes open with none. Once one has been saved again, the older program can't open it.
+
 ## Chaining a dance
 Press Tab, and then `a` to add a phrase on either side. `L→R` means that it starts on the left foot and ends on the right. One that starts on the wrong foot is refused. Select a part with `,` and `.`, mirror it with `m`, or remove it with `x`. If a change spoils a join, the dance is marked there, and is only drawn and printed up to that point.
 
+A dance has a tune if all its parts share one. Each part is then called as on its own chart, though quick rows that meet at a join share the room after one count. The screen and the charts say which bar a part's count 1 is in. A part that's off the bar, or has a row that's too quick, gets a `♪` in the list. The dance's length is compared with the nearest of 8, 16, 24… bars. With mixed tunes, there's a warning, and the rows are numbered from first to last.
+
 ## Printing
-`P` writes charts.html in your folder. Open it in a browser to put it on paper. Each phrase starts a page, with both of its sides, and so does each dance, with a floor plan. A numbered chart has up to eight counts, with the movements written out underneath.
+`P` writes charts.html in your folder. Open it in a browser to put it on paper. Each phrase starts a page, with both of its sides, and so does each dance, with a floor plan. A numbered chart has up to eight rows, with the movements written out underneath. It ends early to keep a count with its quick rows, if they'd fit on one.
+
+A chart's numbers or calls are in type of at least 3 mm, and clear of each other, as long as the page is printed at full size on A4 or Letter paper. One that would be smaller on its footprint goes in a ring, with a line that ends in a dot on that footprint. If there's no room for the rings nearby, they all go down the side, and a line may then pass over other footprints on its way.
+
+**The limit** is on the footprints, which shrink with the floor. They're about 2 mm apart or more while a chart covers up to 18 squares each way, or 54 if none share a square. Beyond that the calls are just as large, but the dots of neighboring footprints may run together.
 
 A floor plan's numbers are in type of at least 3 mm, for any dance, as long as the page is printed at full size on A4 or Letter paper. If any would be smaller on its footprint, they're all put in rings, each with a line to where its part begins. A dance that has too many for one plan gets several.
 
 ## What's proved
 These hold for every phrase, dance and book. A proof says nothing about a call that panics: indexes and arithmetic that aren't proved safe are checked at run time.
 
-**Dancing**
+**Dancing** (here a count is any row, whole or quick)
 - A count is flagged exactly when the foot that bears the weight steps, points or touches. On any count that isn't flagged, that foot stays on its square or hops. Only the foot that's marked on a count moves.
 - The weight is on the foot that last stepped or hopped, and the facing changes by just the turn that's marked.
 - On the other side, each count has the same movement, the other foot and the opposite turn. Mirroring twice restores the original exactly.
@@ -52,19 +75,26 @@ These hold for every phrase, dance and book. A proof says nothing about a call t
 - A chain goes on for exactly as long as each phrase ends on the foot that the next requires, and each begins with the dancer as the last one left her.
 - In a phrase by itself, each foot lands where it was placed. In a dance, it lands on its square of the phrase's grid, laid under the standing foot and turned the way that the dancer faces. So wherever a phrase is danced, it has the same weight, turns and flags, and its footprints are never stretched apart or flipped.
 
+**Timing**
+- Phrases that differ only in their timing have the same feet, weight, facing and weight flag on every row, and join the same phrases.
+- Each row gets the count and the place in it that are described above, and is too quick exactly when the tune has no room for it. In a dance with a tune, that room is shared across joins. Both sides of a phrase have the same calls and length.
+- A dance has a tune exactly when all its parts share one, and its length is then the number of whole rows that are danced. A part is off the bar exactly when its count 1 isn't a whole number of bars after the dance's first, and it's given the bar and the count that it falls on. A part with no count 1 is given neither.
+
+These proofs stop at the timing that the screen and the pages are both given. Stopping it at a bad join, writing it out, comparing a length with 8, 16, 24… bars and counting the warnings are only tested. So is numbering a dance that has no tune.
+
 **Editing**
 - A part is added exactly when it joins the one before, or is to be the first, and it goes in at that place. It may spoil the join after it, and the chain then stops there.
 - Removing or mirroring a part changes that part alone. Adding, renaming or deleting a phrase or a dance leaves the others as they were, and deleting a phrase never changes which phrases a dance has.
-- An edit to a phrase changes or erases only the selected count, adds one after it, or at Start swaps the standing foot.
+- An edit to a phrase changes or erases only the selected row, adds a whole one after it, changes the tune or the lead-in, or at Start swaps the standing foot. Only the timing edits change the tune, the lead-in or whether a row is quick, and they change no footprint.
 - A mark changes only the footprint's movement, a turn only its turn, a swap only its foot, and a move only its square. A move on a held count makes it a step at the cursor, of the foot that's free at that count.
 
 These proofs begin once the page, the position and the edit are chosen. That a key chooses the right ones, and that an edited phrase is put back in the book on the right side, is only tested. So is when an edit to a phrase is refused.
 
 **Charts**
-- The list of footprints that's made for a chart's counts has each of them, with its square, foot, movement, facing, number and flag. Leaving out a start's outline drops none of them.
+- The list of footprints that's made for a chart's rows has each of them, with its square, foot, movement, facing, call and flag. Leaving out a start's outline drops none of them.
 - The list that's made for a floor plan has where each of its parts begins, and where the last one ends.
 
-These proofs stop at the lists. Dividing the counts among the charts and the parts among the plans, numbering them from one to the next, and drawing the lists are only tested.
+These proofs stop at the lists. Dividing the rows among the charts and the parts among the plans, numbering them from one to the next, and drawing the lists are only tested.
 
 **Saving**
 - Once the screen has closed, for whatever reason, a last save is tried. If it fails, a rescue is tried, and something is printed exactly when that fails too. A run that ends with a failed save, or in a rescue file, counts as a failure. That it's the book that's printed, the message and the exit code are only tested.
@@ -72,7 +102,7 @@ These proofs stop at the lists. Dividing the counts among the charts and the par
 - A changed book only counts as saved once the write has succeeded. What the file then holds, and noticing that something else has changed it, are only tested.
 
 ## What's only tested
-- **The printed pages** are read back from their markup and compared with the dancing: each foot's square, shape, direction, symbol, count and flag, the trails, and the lines underneath. A floor plan's numbers are measured in millimeters, from the markup and the style. How a browser lays them out isn't tested.
+- **The printed pages** are read back from their markup and compared with the dancing: each foot's square, shape, direction, symbol, call and flag, the trails, and the lines underneath. Calls and bars are compared with a slow model that counts the dance aloud, and with the screen. The numbers and calls on charts and floor plans are measured in millimeters, from the markup and the style. How a browser lays them out isn't tested.
 - **The words** are followed by a pupil who has no drawing, and who has to end up where the dancer does on every count. "In front of", "behind" and "up against" are tested by examples.
 - **The screens and keys,** by examples, and **undo** against a plain list of versions, and that it shows the page that it changes.
 - **Saving,** with a kill or a power cut a quarter of a second after a key, steady typing, Ctrl-Z, full and failing disks, a file that's damaged, or changed or removed from outside, and two copies at once. **Rescues** are tested in the same ways, and with drawn mixes of edits, outside changes and ways to stop. An outside change in the very instant that a save replaces the file can't be noticed. The quarter of a second is tested on a disk that takes up to 20 ms to sync. A much slower disk, or a terminal that has stopped taking output, can make it longer, and such a terminal also keeps the screen from closing.
@@ -81,8 +111,9 @@ These proofs stop at the lists. Dividing the counts among the charts and the par
 | In src/ | What it has |
 |-|-|
 | floor, phrase, dancer, chain | The rules: squares, mirroring, weight and facing, and joins |
+| timing, dance_timing | Calls, lengths and bars, for a phrase and for a dance |
 | book, storage | All of the phrases and dances, their file, and rescues |
 | pen, arranger, app | Editing a phrase, editing a dance, and the rest of the interface's state |
 | keys, view, phrase_view, dance_view, floor_view | The keys and the screens |
-| words, marks | The movements in words and as numbered footprints, for both screen and paper |
+| words, marks | The movements and timing in words, and as numbered footprints, for both screen and paper |
 | diagram, callouts, handout | The printed pages |
