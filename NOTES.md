@@ -3,6 +3,7 @@
 ## Open questions about the spec
 - **Should parts after a bad join count toward a dance's tune?** They do, since the tune is what "all its parts" share. So one of them can make the dance "Mixed tunes", though it isn't drawn. They get no bar and no timing warning until the join is mended.
 - **Is a dance's length measured from its lead-in, or from its first count 1?** From the lead-in, as a phrase's is. So "8 bars" that open with a lead-in end one count before bar 8 does.
+- **Is it acceptable that an outside change is lost if it comes in the instant before a save replaces the file?** It is lost today, which is a gap in rules 6 and 8. Closing it would take another way of saving, such as swapping the two files and then checking the old one, which not every disk supports.
 
 ## Rules that must always hold
 1. A count is flagged exactly when the foot that bears the weight is asked to step, point or touch. On any other count, that foot stays put or hops.
