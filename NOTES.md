@@ -1,9 +1,8 @@
 # Notes
 
 ## Open questions about the spec
-- **Should parts after a bad join count toward a dance's tune?** They do, since the tune is what "all its parts" share. So one of them can make the dance "Mixed tunes", though it isn't drawn. They get no bar and no timing warning until the join is mended.
-- **Is a dance's length measured from its lead-in, or from its first count 1?** From the lead-in, as a phrase's is. So "8 bars" that open with a lead-in end one count before bar 8 does.
-- **Is it acceptable that an outside change is lost if it comes in the instant before a save replaces the file?** It is lost today, which is a gap in rules 6 and 8. Closing it would take another way of saving, such as swapping the two files and then checking the old one, which not every disk supports.
+- **What should `R` do when the dancer can't go straight on into the repeat?** The ticket has her always do so, but rule 4 forbids it if the dance ends on the foot that it starts on, since the repeat starts on the other. First reel in examples/reel is such a dance, and so is any that has just been repeated. `R` is refused there, as `a` is on the wrong foot, and the notice names the feet. The other choice is to add the parts, and mark the dance as stopping before them.
+- **Should `R` repeat a dance that already has a bad join?** It doesn't, since the repeat would copy that join, and by rule 4 none of it could be drawn or printed. The notice names the part to mend first.
 
 ## Rules that must always hold
 1. A count is flagged exactly when the foot that bears the weight is asked to step, point or touch. On any other count, that foot stays put or hops.
@@ -11,9 +10,9 @@
 3. The other side is the same step in a mirror: the other foot, the opposite turns and the same flagged counts.
 4. Two phrases join only if the first ends on the foot that the second requires, and the dancer doesn't slide or turn at the join.
 5. A printed chart shows each of its footprints with its call, and writes out every row underneath, warnings included.
-6. The teacher's work is never silently lost or overwritten. A crash costs at most the last quarter of a second, except on a slow disk or a frozen terminal, where the save waits for them.
+6. The teacher's work is never silently lost or overwritten. A crash costs at most the last quarter of a second, except on a slow disk or a frozen terminal, where the save waits for them. One limit is accepted: an outside change in the very instant that a save replaces the file is lost.
 7. While the folder can be written, quitting or closing the window leaves the teacher's latest work in a file there.
-8. A rescue never overwrites or removes a file that this run didn't write, or that something else has changed since.
+8. A rescue never overwrites or removes a file that this run didn't write, or that something else has changed since. Rule 6's limit applies here too: a change in the very instant that a save replaces the rescue file is lost.
 9. An edit to a row changes only what its key names.
 10. On a floor plan, every part's number prints in type of at least 3 mm, clear of the others, and shows where that part begins.
 11. On a chart, every number or call prints in type of at least 3 mm, clear of the others, and shows its footprint. README.md gives the limit.
@@ -21,6 +20,9 @@
 13. Both sides have the same calls, length and timing warnings, and screen and paper agree on them.
 14. A part is warned of as off the bar exactly when its count 1 isn't a whole number of bars after the dance's first.
 15. "Too quick" never hides a weight flag.
+16. A repeat is the same phrases, in the same order, each on the other foot.
+17. `R` changes no earlier part, no phrase and no other dance.
+18. One `u` takes the whole repeat back.
 
 ## Other rules
 - A step, point or touch with the standing foot is flagged even if it lands on the same square, since the foot has to leave the floor to make it.
@@ -37,6 +39,8 @@
 - At a join, the next phrase's grid is laid under the standing foot and turned the way that the dancer faces. The free foot stays where it was, so its first distance may differ from the one on the phrase's own chart.
 - In a dance with no tune, the rows are numbered on from part to part, and none is too quick.
 - Quick rows that open a phrase follow the count before its first whole row, even while it has none. In a dance, they share their room across any parts that have no whole row.
+- Parts after a bad join count toward a dance's tune, so one of them can make it "Mixed tunes", though it isn't drawn. They get no bar and no timing warning until the join is mended.
+- A dance's length is measured from its lead-in, as a phrase's is. So "8 bars" that open with a lead-in end one count before bar 8 does.
 - A dance's difference from 8, 16, 24… bars is always given in counts.
 - `P` counts a row that's both flagged and too quick as two warnings. A part that's off the bar is one, though each of its charts says so.
 - A count that has more than seven quick rows doesn't end a chart early. A chart never has rows of two parts, even quick ones that share a count.
@@ -49,7 +53,7 @@
 - On a printed chart, footprints that share a square shrink to fit side by side, in the order of their counts. A foot whose first movement is in place gets no outline of its start.
 - A tune takes two rows from the floor on the screen, and so does "Mixed tunes".
 - On the screen, a shared square shows one footprint, with a + if the numbers don't all fit under it. With a tune it's …, since 2+ is a call.
-- A folder can be open in only one copy of the program. A steps.json that's damaged, or that something else changes while it's open, is never overwritten. Such a change, or a removal, is found at the next save, even the last one when there's been no edit since.
+- A folder can be open in only one copy of the program. A steps.json that's damaged, or that something else changes while it's open, is never overwritten, within rule 6's limit. Such a change, or a removal, is found at the next save, even the last one when there's been no edit since.
 - A rescue file that's changed or removed while it's in use is treated like steps.json, and so is one whose last save fails: the book goes to a new one, numbered after the highest that's then in the folder. The program never removes a rescue file, or makes the folder again if that's gone.
 - If the folder may no longer be listed, or its highest rescue number is too large to add one to, a rescue takes the lowest free number, so that rule 7 holds.
 - The notice of rescued work lasts until the next action. If steps.json is damaged, the refusal names the rescue file instead.
