@@ -1,10 +1,12 @@
 // All of the teacher's work: her phrases, and the dances that she chains them into.
 import json { Json }
-import ./chain { joins }
-import ./phrase { Phrase, Side }
+import ./chain { chain, ending_foot, joins }
+import ./phrase { Foot, Phrase, Side }
 
 // A part refers to its phrase by position, so that a correction reaches every dance that uses it.
 pub data Part { phrase: Size, side: Side }
+
+fn Part.mirrored(self) -> Part { Part { ..self, side: @side.other() } }
 
 // A later edit can spoil a join, so it's `chain` that decides how much of this can be danced.
 pub data Dance { name: Text, parts: List<Part> = [] }
@@ -21,6 +23,9 @@ pub Book is Json { is_saved = true }
 
 pub data PhraseInUse { dance: Text }
 pub data WrongFoot { first: Phrase, second: Phrase }
+
+// Why a dance can't be repeated. A bad join has the number of the part that doesn't join.
+pub type Unrepeatable = no_parts | bad_join(Size) | same_foot(Foot)
 
 pub fn Book.new() -> Book {
   Book { phrases: [empty_phrase("Phrase 1")], dances: [Dance { name: "Dance 1" }] }
@@ -173,8 +178,24 @@ pub fn Book.mirror_part(edit self, dance: Size, at: Size) {
   claim @dances[dance].parts == had.with_item_at(at, Part { ..had[at], side: had[at].side.other() })
   claim differs_only_in_parts(self, old self, dance)
 
-  edit part = @dances[dance].parts[at]
-  part.side = part.side.other()
+  @dances[dance].parts[at] = @dances[dance].parts[at].mirrored()
+}
+
+// Adds every part again on its other side, if the dancer can then go through to the new end.
+pub fn Book.repeat_dance(edit self, dance: Size) {
+  require dance < @dances.size
+
+  phrases = @phrases_in(@dances[dance])
+  if phrases.is_empty() { fail Unrepeatable.no_parts }
+
+  danced = chain(phrases).size
+  if danced < phrases.size { fail Unrepeatable.bad_join(danced + 1) }
+
+  last = phrases[phrases.size - 1]
+  if not joins(last, phrases[0].mirrored()) { fail Unrepeatable.same_foot(ending_foot(last)) }
+
+  repeat = @dances[dance].parts.map(part => part.mirrored())
+  @dances[dance].parts.append(repeat)
 }
 
 spec fn differs_only_in_dance(a: Book, b: Book, dance: Int) -> Bool {

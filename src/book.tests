@@ -40,3 +40,55 @@ test "a new phrase gets a name that's free" {
   book.add_phrase()
   expect book.phrases.map(phrase => phrase.name) == ["Phrase 2", "Phrase 3"]
 }
+
+// Has these parts of the two sample phrases in its second dance, whether or not they join.
+fn with_parts(parts: [(Bool, Side)]) -> Book {
+  second = parts.map(((is_corner, side)) => Part { phrase: if is_corner { 1 } else { 0 }, side })
+  first: List<Part> = [Part { phrase: 0, side: :as_written }]
+  Book {
+    phrases: two_phrases().phrases,
+    dances: [Dance { name: "First", parts: first }, Dance { name: "Second", parts: second }],
+  }
+}
+
+test "a repeat adds the same phrases in the same order, each on the other side" {
+  var book = with_parts([(true, :as_written), (false, :as_written), (true, :mirrored)])
+  book.repeat_dance(1)
+  expect book == with_parts([
+    (true, :as_written),
+    (false, :as_written),
+    (true, :mirrored),
+    (true, :mirrored),
+    (false, :mirrored),
+    (true, :as_written),
+  ])
+}
+
+test "a repeat that's refused says why" {
+  var empty = with_parts([])
+  expect empty.repeat_dance(1) fails Unrepeatable.no_parts
+
+  var there_and_back = with_parts([(false, :mirrored), (false, :as_written)])
+  expect there_and_back.repeat_dance(1) fails Unrepeatable.same_foot(:right)
+
+  // Its last part would join the repeat's first.
+  var broken = with_parts([(true, :as_written), (false, :as_written), (false, :as_written)])
+  expect broken.repeat_dance(1) fails Unrepeatable.bad_join(3)
+}
+
+// Adds the repeat as the teacher used to, a part at a time.
+fn repeat_by_hand(edit book: Book, dance: Size) {
+  parts = book.dances[dance].parts
+  for i, part in parts {
+    side: Side = if part.side is :mirrored { :as_written } else { :mirrored }
+    book.insert_part(dance, parts.size + i, Part { phrase: part.phrase, side })
+  }
+}
+
+test "a repeat is what adding each part by hand gives, or nothing if one would be refused" {
+  parts = List.filled_by(each(0..=4), _ => (each(false, true), each(Side.all)))
+  var book = with_parts(parts), by_hand = with_parts(parts)
+  repeat_by_hand(edit by_hand, 1) catch _ { by_hand = with_parts(parts) }
+  book.repeat_dance(1) catch _ {}
+  expect book == by_hand
+}
