@@ -53,6 +53,8 @@ Books from before there were tunes open with none. Once one has been saved again
 ## Chaining a dance
 Press Tab, and then `a` to add a phrase on either side. `L→R` means that it starts on the left foot and ends on the right. One that starts on the wrong foot is refused. Select a part with `,` and `.`, mirror it with `m`, or remove it with `x`. If a change spoils a join, the dance is marked there, and is only drawn and printed up to that point.
 
+`R` repeats the whole dance on the other foot. After the last part, it adds every part again, in the same order, each on its opposite side. They're ordinary parts, which use the same phrases, and one `u` takes them all back. The dancer has to be able to go straight on, so `R` is refused if the dance has a bad join, or ends on the foot that it starts on. First reel does end on that foot, so to try `R` there, remove its last part with `x` first.
+
 A dance has a tune if all its parts share one. Each part is then called as on its own chart, though quick rows that meet at a join share the room after one count. The screen and the charts say which bar a part's count 1 is in. A part that's off the bar, or has a row that's too quick, gets a `♪` in the list. The dance's length is compared with the nearest of 8, 16, 24… bars. With mixed tunes, there's a warning, and the rows are numbered from first to last.
 
 ## Printing

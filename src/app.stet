@@ -2,7 +2,7 @@
 // keys or the screen.
 import unicode
 import ./arranger { Arranger, Change }
-import ./book { Book, Part }
+import ./book { Book, Part, Unrepeatable }
 import ./pen { Pen, Stroke }
 import ./phrase { Phrase, Side }
 import ./words
@@ -134,8 +134,20 @@ fn App.mirror(edit self) {
 }
 
 fn App.arrange(edit self, change: Change) {
-  @place.arranger.apply(edit @book, change) catch arranger.NoPartSelected(_) {
-    @notice = "Select a part first, or add one with a."
+  @place.arranger.apply(edit @book, change) catch e {
+    @notice = match e {
+      arranger.NoPartSelected(_) => "Select a part first, or add one with a."
+      Unrepeatable(reason) => repeat_refusal(reason)
+    }
+  }
+}
+
+fn repeat_refusal(reason: Unrepeatable) -> Text {
+  match reason {
+    :no_parts => "There's nothing to repeat yet. Add a part with a."
+    :bad_join(part) => "Part {part} doesn't join, so mend that before you repeat the dance."
+    :same_foot(foot) => "The dance ends on the {foot.name} foot, but its repeat would start on the "
+      + "{foot.other().name}.\nAdd or remove a part, so that it ends on the {foot.other().name}."
   }
 }
 

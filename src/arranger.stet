@@ -10,7 +10,7 @@ pub data Arranger {
   scroll: Spot = Spot { x: 0, y: 0 },
 }
 
-pub type Change = scroll(Facing) | previous | next | first | last | mirror | remove
+pub type Change = scroll(Facing) | previous | next | first | last | mirror | remove | repeat
 
 pub data NoPartSelected {}
 
@@ -31,6 +31,10 @@ pub fn Arranger.apply(edit self, edit book: Book, change: Change) {
     :remove => {
       book.remove_part(@dance, @selected_index())
       @select(@selected - 1)
+    }
+    :repeat => {
+      book.repeat_dance(@dance)
+      @select(book.dances[@dance].parts.size)
     }
   }
 }

@@ -24,7 +24,7 @@ const phrase_help = [
 ]
 
 const dance_hints = [
-  "a add a phrase  , . part  m mirror it  x remove it  arrows scroll",
+  "a add a phrase  , . part  m mirror it  x remove it  R repeat  arrows scroll",
   "u undo  Tab phrases  P print  ? keys  q quit",
 ]
 
@@ -33,6 +33,7 @@ const dance_help = [
   (",  .  Home  End", "select a part"),
   ("m", "dance this part on its other side"),
   ("x", "remove this part from the dance"),
+  ("R", "repeat the whole dance on the other foot"),
   ("arrows", "scroll the floor"),
 ]
 
@@ -97,6 +98,7 @@ table dance_action(key: Key) -> Action? {
   :end                     => :arrange(:last)
   :char('m')               => :arrange(:mirror)
   :char('x') or :backspace => :arrange(:remove)
+  :char('R')               => :arrange(:repeat)
   :char('a')               => :ask_part
   else                     => none
 }
