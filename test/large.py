@@ -1,5 +1,6 @@
 #!/usr/bin/env python3
-# Opens a book that's far larger than a teacher's, edits it, views its dances, prints it and quits.
+# Opens a book that's far larger than a teacher's, edits it, views its dances, repeats one, prints
+# it and quits.
 import fcntl
 import json
 import os
@@ -32,11 +33,17 @@ def jig():
     return {"stet_version": 2, "name": "Jig", "tune": "slip_jig", "counts": rows}
 
 
+# Ends on the other foot, so that a dance that ends with it can be repeated.
+def crossing():
+    return {"name": "Crossing", "counts": [{"foot": "right", "at": {"x": 1, "y": 1}}]}
+
+
 parts = [{"phrase": 1 + i % (PHRASES - 1), "side": "as_written"} for i in range(PARTS)]
 os.mkdir("class")
 with open("class/steps.json", "w") as file:
-    phrases = [walk(number) for number in range(PHRASES)] + [jig()]
+    phrases = [walk(number) for number in range(PHRASES)] + [jig(), crossing()]
     jigs = [{"phrase": PHRASES, "side": "as_written"}] * PARTS
+    parts.append({"phrase": PHRASES + 1, "side": "as_written"})
     dances = [{"name": "Long", "parts": parts}, {"name": "Jigs", "parts": jigs}]
     json.dump({"phrases": phrases, "dances": dances}, file)
 
@@ -51,7 +58,7 @@ os.close(device)
 output = b""
 while b"Counts" not in output:
     output += os.read(terminal, 65536)
-os.write(terminal, b"rl" * NEW_PAIRS + b"\t" + b"," * 10 + PAGE_DOWN + b"," * 10 + b"Pq")
+os.write(terminal, b"rl" * NEW_PAIRS + b"\t" + b"," * 10 + b"R" + PAGE_DOWN + b"," * 10 + b"Pq")
 try:
     while chunk := os.read(terminal, 65536):
         output += chunk
@@ -60,10 +67,12 @@ except OSError:  # This is how Linux reports that the program has closed the ter
 
 assert program.wait() == 0 and b"panic" not in output, output[-2000:]
 with open("class/steps.json") as file:
-    assert len(json.load(file)["phrases"][0]["counts"]) == COUNTS + 2 * NEW_PAIRS
+    saved = json.load(file)
+assert len(saved["phrases"][0]["counts"]) == COUNTS + 2 * NEW_PAIRS
+assert saved["dances"][0]["parts"] == parts + [{**part, "side": "mirrored"} for part in parts]
 with open("class/charts.html") as file:
     page = file.read()
 written, called = page.count("<li value="), page.count("<li class='called'")
 assert called == (2 + PARTS) * COUNTS, called
-assert written == 2 * (PHRASES * COUNTS + 2 * NEW_PAIRS) + PARTS * COUNTS, written
+assert written == 2 * (PHRASES * COUNTS + 2 * NEW_PAIRS + 1) + 2 * (PARTS * COUNTS + 1), written
 print(f"{written + called} rows printed, in {time.time() - started:.1f} s altogether")
