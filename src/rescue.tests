@@ -211,43 +211,102 @@ fn counts_in_folder() -> List<Size> {
   names.filter_map(name => saved_counts(name) catch json.Error(_) { none })
 }
 
+// How long the simulated disk takes over one operation, such as the rename that ends a save.
+const instant = 2ms
+
+// Writes the file as another program would. Returns false if that met the accepted limit in rules 6
+// and 8: a save was under way, and its very next operation put the teacher's book in that place.
+fn write_theirs(file: File, contents: [u8]) -> Bool {
+  is_saving = names_in_folder().any(name => name.ends_with(".saving~"))
+  write_file(file.path, contents)
+  if not is_saving { return true }
+
+  wait(instant)
+  if read_file(file.path) == contents.utf8() { return true }
+  expect saved_counts(file.path.trim_prefix("class/")) >= 5
+  false
+}
+
+fn check_nothing_is_lost(happenings: [Happening], how: Stop) {
+  program = open_reel()
+  program.type_text("o")
+  wait(most_lost)
+
+  var counts = 5, theirs = Map<Text, List<u8>>()
+  for happening in happenings {
+    match happening {
+      :add_count => {
+        program.type_text("o")
+        counts += 1
+
+        // A signal could overtake a key that's still unread.
+        expect shows(program, "{counts}. Hold")
+      }
+      :pause(ms) => wait(Duration.from_ms(ms))
+      :put_back(file) => theirs[file.path] = copy reel
+      :scribble(file) => theirs[file.path] = copy "theirs".bytes
+      :remove(file) => {
+        remove_file(file.path)
+        _ = theirs.swap_remove(file.path)
+      }
+      :fill_disk => set_disk_fault(:full, optional: true)
+      :fail_syncs(left) => set_disk_fault(:error_after(left % 3), optional: true)
+      :mend_disk => set_disk_fault(:ok)
+    }
+
+    if happening is :put_back(file) | :scribble(file)
+        and not write_theirs(file, theirs[file.path]) {
+      _ = theirs.swap_remove(file.path)
+    }
+  }
+
+  set_disk_fault(:ok)
+  expect stop(program, how) is not none
+  expect counts_in_folder().has(counts)
+  for path, contents in theirs { expect read_file(path) == contents.utf8() }
+}
+
 test "however it's stopped, the latest work is in a file, and nobody else's is touched" (
   happenings: Happenings,
   how: Stop,
 ) with scenarios {
+  scenarios.run(main.main, autostart: false, () => check_nothing_is_lost(happenings, how))
+}
+
+// A long search found that a pause of 9 ms ends in the instant of the save.
+test "the latest work is kept if an older file is put back as a save is tried again"
+    with scenarios {
   scenarios.run(main.main, autostart: false, () => {
-    program = open_reel()
-    program.type_text("o")
-    wait(most_lost)
+    pause = Happening.pause(u8(each(0..=12)))
+    check_nothing_is_lost(
+      [:fill_disk, :add_count, :mend_disk, pause, :put_back(:steps)],
+      :close_window,
+    )
+  })
+}
 
-    var counts = 5, theirs = Map<Text, List<u8>>()
-    for happening in happenings {
-      match happening {
-        :add_count => {
-          program.type_text("o")
-          counts += 1
+test "in the whole of a save, there's just one instant when an outside change is lost"
+    with scenarios {
+  scenarios.run(main.main, autostart: false, () => {
+    file = each(File.steps, File.first_rescue)
+    var lost = List<Duration>()
+    for ms in 90..130 {
+      delay = Duration.from_ms(ms)
+      for name in names_in_folder() { remove_file("class/{name}") }
+      program = open_reel()
+      if file is :first_rescue { remove_file("class/steps.json") }
+      program.type_text("o")
+      wait(1s)
 
-          // A signal could overtake a key that's still unread.
-          expect shows(program, "{counts}. Hold")
-        }
-        :pause(ms) => wait(Duration.from_ms(ms))
-        :put_back(file) => theirs[file.path] = copy reel
-        :scribble(file) => theirs[file.path] = copy "theirs".bytes
-        :remove(file) => {
-          remove_file(file.path)
-          _ = theirs.swap_remove(file.path)
-        }
-        :fill_disk => set_disk_fault(:full, optional: true)
-        :fail_syncs(left) => set_disk_fault(:error_after(left % 3), optional: true)
-        :mend_disk => set_disk_fault(:ok)
-      }
-
-      if happening is :put_back(file) | :scribble(file) { write_file(file.path, theirs[file.path]) }
+      program.type_text("o")
+      wait(delay)
+      is_kept = write_theirs(file, "theirs")
+      if not is_kept { lost.push(delay) }
+      expect stop(program, :quit) is not none and counts_in_folder().has(6)
+      expect (read_file(file.path) == "theirs") == is_kept
     }
 
-    set_disk_fault(:ok)
-    expect stop(program, how) is not none
-    expect counts_in_folder().has(counts)
-    for path, contents in theirs { expect read_file(path) == contents.utf8() }
+    // These are the two milliseconds of one operation.
+    expect lost.size == 2 and lost[1] == lost[0] + 1ms
   })
 }
