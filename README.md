@@ -85,12 +85,13 @@ These hold for every phrase, dance and book. A proof says nothing about a call t
 These proofs stop at the timing that the screen and the pages are both given. Stopping it at a bad join, writing it out, comparing a length with 8, 16, 24… bars and counting the warnings are only tested. So is numbering a dance that has no tune.
 
 **Editing**
-- A part is added exactly when it joins the one before, or is to be the first, and it goes in at that place. It may spoil the join after it, and the chain then stops there.
+- A single part is added exactly when it joins the one before, or is to be the first, and it goes in at that place. It may spoil the join after it, and the chain then stops there.
+- A dance is repeated exactly when it has parts, they all join, and it ends on the other foot from the one that it starts on. It then gains the same phrases in the same order, each on the other side, and every part joins the one before, to the new end. No earlier part, no phrase and no other dance changes, and a refusal changes nothing.
 - Removing or mirroring a part changes that part alone. Adding, renaming or deleting a phrase or a dance leaves the others as they were, and deleting a phrase never changes which phrases a dance has.
 - An edit to a phrase changes or erases only the selected row, adds a whole one after it, changes the tune or the lead-in, or at Start swaps the standing foot. Only the timing edits change the tune, the lead-in or whether a row is quick, and they change no footprint.
 - A mark changes only the footprint's movement, a turn only its turn, a swap only its foot, and a move only its square. A move on a held count makes it a step at the cursor, of the foot that's free at that count.
 
-These proofs begin once the page, the position and the edit are chosen. That a key chooses the right ones, and that an edited phrase is put back in the book on the right side, is only tested. So is when an edit to a phrase is refused.
+These proofs begin once the page, the position and the edit are chosen. That a key chooses the right ones, and that an edited phrase is put back in the book on the right side, is only tested. So are when an edit to a phrase is refused, the reason that's given for refusing a repeat, and that one `u` takes a repeat back.
 
 **Charts**
 - The list of footprints that's made for a chart's rows has each of them, with its square, foot, movement, facing, call and flag. Leaving out a start's outline drops none of them.
@@ -107,7 +108,7 @@ These proofs stop at the lists. Dividing the rows among the charts and the parts
 - **The printed pages** are read back from their markup and compared with the dancing: each foot's square, shape, direction, symbol, call and flag, the trails, and the lines underneath. Calls and bars are compared with a slow model that counts the dance aloud, and with the screen. The numbers and calls on charts and floor plans are measured in millimeters, from the markup and the style. How a browser lays them out isn't tested.
 - **The words** are followed by a pupil who has no drawing, and who has to end up where the dancer does on every count. "In front of", "behind" and "up against" are tested by examples.
 - **The screens and keys,** by examples, and **undo** against a plain list of versions, and that it shows the page that it changes.
-- **Saving,** with a kill or a power cut a quarter of a second after a key, steady typing, Ctrl-Z, full and failing disks, a file that's damaged, or changed or removed from outside, and two copies at once. **Rescues** are tested in the same ways, and with drawn mixes of edits, outside changes and ways to stop. An outside change in the very instant that a save replaces the file can't be noticed. The quarter of a second is tested on a disk that takes up to 20 ms to sync. A much slower disk, or a terminal that has stopped taking output, can make it longer, and such a terminal also keeps the screen from closing.
+- **Saving,** with a kill or a power cut a quarter of a second after a key, steady typing, Ctrl-Z, full and failing disks, a file that's damaged, or changed or removed from outside, and two copies at once. **Rescues** are tested in the same ways, and with drawn mixes of edits, outside changes and ways to stop. An outside change in the very instant that a save replaces the file can't be noticed, and is lost. That's an accepted limit, for steps.json and for a rescue file, and the tests allow for that one file operation alone. The quarter of a second is tested on a disk that takes up to 20 ms to sync. A much slower disk, or a terminal that has stopped taking output, can make it longer, and such a terminal also keeps the screen from closing.
 
 ## The code
 | In src/ | What it has |

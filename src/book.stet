@@ -1,7 +1,7 @@
 // All of the teacher's work: her phrases, and the dances that she chains them into.
 import json { Json }
-import ./chain { chain, ending_foot, joins }
-import ./phrase { Foot, Phrase, Side }
+import ./chain { a_repeat_joins_throughout, chain, ending_foot, joins }
+import ./phrase { Foot, Phrase, Side, mirroring_twice_restores }
 
 // A part refers to its phrase by position, so that a correction reaches every dance that uses it.
 pub data Part { phrase: Size, side: Side }
@@ -185,6 +185,33 @@ pub fn Book.mirror_part(edit self, dance: Size, at: Size) {
 pub fn Book.repeat_dance(edit self, dance: Size) {
   require dance < @dances.size
 
+  spec had = (old @dances)[dance].parts
+  spec once = (old self).phrases_in((old @dances)[dance])
+  claim succeeds
+    == (once.size > 0
+      and (every i in 1..once.size { joins(once[i - 1], once[i]) })
+      and ending_foot(once[once.size - 1]) != once[0].starts_on)
+  claim if fails { self == old self }
+
+  // The earlier parts stay, and the same phrases follow in the same order, each on the other foot.
+  claim differs_only_in_parts(self, old self, dance)
+  claim if succeeds {
+    @dances[dance].parts.size == 2 * had.size and had.is_prefix_of(@dances[dance].parts)
+  }
+
+  claim if succeeds {
+    every i, part in had {
+      @dances[dance].parts[had.size + i].phrase == part.phrase
+        and @dances[dance].parts[had.size + i].side != part.side
+        and @phrase_for(@dances[dance].parts[had.size + i]) == once[i].mirrored()
+    }
+  }
+
+  // She's never left with parts that can't be danced.
+  claim if succeeds and @phrases_in(@dances[dance]) returns repeated {
+    every i in 1..repeated.size { joins(repeated[i - 1], repeated[i]) }
+  }
+
   phrases = @phrases_in(@dances[dance])
   if phrases.is_empty() { fail Unrepeatable.no_parts }
 
@@ -196,6 +223,18 @@ pub fn Book.repeat_dance(edit self, dance: Size) {
 
   repeat = @dances[dance].parts.map(part => part.mirrored())
   @dances[dance].parts.append(repeat)
+
+  spec parts = @dances[dance].parts
+  prove every part in parts { part.phrase < @phrases.size }
+  prove every i, phrase in phrases { @phrase_for(parts[i]) == phrase }
+  prove every i, phrase in phrases {
+    @phrase_for(parts[phrases.size + i]) == phrase.mirrored()
+  } by {
+    mirroring_twice_restores(@phrases[had[i].phrase].value)
+  }
+
+  spec twice = @phrases_in(@dances[dance])
+  proof a_repeat_joins_throughout(phrases, twice)
 }
 
 spec fn differs_only_in_dance(a: Book, b: Book, dance: Int) -> Bool {

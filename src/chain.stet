@@ -1,7 +1,7 @@
 // Chains phrases across the floor, each beginning where the one before it left the dancer.
 import ./dancer {
-  Dancer, Passage, follow, have_the_same_steps, is_at_center, lands_on_its_square, rehearse,
-  weight_after,
+  Dancer, Passage, follow, have_the_same_steps, is_at_center, lands_on_its_square,
+  other_side_is_a_reflection, rehearse, weight_after,
 }
 import ./phrase { Foot, Phrase, Row }
 
@@ -71,4 +71,27 @@ pub fn chain(phrases: [Phrase]) -> List<Passage> {
   }
 
   passages
+}
+
+// If a dance joins up to the start of its repeat on the other foot, it joins all the way through.
+pub proof fn a_repeat_joins_throughout(once: [Phrase], twice: [Phrase]) {
+  require once.size > 0 and twice.size == 2 * once.size
+  require every i, phrase in once {
+    twice[i] == phrase and twice[once.size + i] == phrase.mirrored()
+  }
+
+  require every i in 1..once.size { joins(once[i - 1], once[i]) }
+  require joins(once[once.size - 1], once[0].mirrored())
+
+  claim every i in 1..twice.size { joins(twice[i - 1], twice[i]) }
+
+  prove every i in 1..once.size { joins(once[i - 1].mirrored(), once[i].mirrored()) } by {
+    other_side_ends_on_the_other_foot(once[i - 1])
+  }
+}
+
+proof fn other_side_ends_on_the_other_foot(phrase: Phrase) {
+  claim ending_foot(phrase.mirrored()) != ending_foot(phrase)
+
+  other_side_is_a_reflection(phrase, phrase.rows.size)
 }
