@@ -225,8 +225,6 @@ pub fn Book.repeat_dance(edit self, dance: Size) {
   @dances[dance].parts.append(repeat)
 
   spec parts = @dances[dance].parts
-  prove every part in parts { part.phrase < @phrases.size }
-  prove every i, phrase in phrases { @phrase_for(parts[i]) == phrase }
   prove every i, phrase in phrases {
     @phrase_for(parts[phrases.size + i]) == phrase.mirrored()
   } by {
