@@ -67,7 +67,7 @@ A chart's numbers or calls are in type of at least 3 mm, and clear of each other
 A floor plan's numbers are in type of at least 3 mm, for any dance, as long as the page is printed at full size on A4 or Letter paper. If any would be smaller on its footprint, they're all put in rings, each with a line to where its part begins. A dance that has too many for one plan gets several.
 
 ## What's proved
-These hold for every phrase, dance and book. A proof says nothing about a call that panics: indexes and arithmetic that aren't proved safe are checked at run time.
+These hold for every phrase, dance and book. They're about what the program works out. That the screen and the pages show it faithfully is only tested, and it isn't proved that the program never crashes.
 
 **Dancing** (here a count is any row, whole or quick)
 - A count is flagged exactly when the foot that bears the weight steps, points or touches. On any count that isn't flagged, that foot stays on its square or hops. Only the foot that's marked on a count moves.
@@ -75,14 +75,14 @@ These hold for every phrase, dance and book. A proof says nothing about a call t
 - On the other side, each count has the same movement, the other foot and the opposite turn. Mirroring twice restores the original exactly.
 - After every count on the other side, the feet, weight and facing are the reflection of the original's, and the same counts are flagged.
 - A chain goes on for exactly as long as each phrase ends on the foot that the next requires, and each begins with the dancer as the last one left her.
-- In a phrase by itself, each foot lands where it was placed. In a dance, it lands on its square of the phrase's grid, laid under the standing foot and turned the way that the dancer faces. So wherever a phrase is danced, it has the same weight, turns and flags, and its footprints are never stretched apart or flipped.
+- In a phrase by itself, each foot lands where it was placed. In a dance, it lands on its square of the phrase's grid, laid under the standing foot and turned the way that the dancer faces. So wherever a phrase is danced, it has the same weight, turns and flags, and its footprints are never stretched apart or flipped. The free foot sets off from where the last phrase left it, so its first distance may differ from the phrase's own chart.
 
 **Timing**
 - Phrases that differ only in their timing have the same feet, weight, facing and weight flag on every row, and join the same phrases.
-- Each row gets the count and the place in it that are described above, and is too quick exactly when the tune has no room for it. In a dance with a tune, that room is shared across joins. Both sides of a phrase have the same calls and length.
-- A dance has a tune exactly when all its parts share one, and its length is then the number of whole rows that are danced. A part is off the bar exactly when its count 1 isn't a whole number of bars after the dance's first, and it's given the bar and the count that it falls on. A part with no count 1 is given neither.
+- Each row is counted as "Counting to the music" says, and is too quick exactly when the tune has no room for it. In a dance with a tune, that room is shared across joins. Both sides of a phrase have the same calls and length.
+- A dance has a tune exactly when all its parts share one, and its length is then the number of whole rows that are danced. A part is off the bar exactly when its count 1 isn't a whole number of bars after the dance's first. Each part's count 1 is placed in the right bar, on the right count. A part with no count 1 gets no bar, and is never off the bar.
 
-These proofs stop at the timing that the screen and the pages are both given. Stopping it at a bad join, writing it out, comparing a length with 8, 16, 24… bars and counting the warnings are only tested. So is numbering a dance that has no tune.
+Only tested: that the timing stops at a bad join, the comparison with 8, 16, 24… bars, the number of warnings, and the numbering of a dance that has no tune.
 
 **Editing**
 - A single part is added exactly when it joins the one before, or is to be the first, and it goes in at that place. It may spoil the join after it, and the chain then stops there.
@@ -91,18 +91,22 @@ These proofs stop at the timing that the screen and the pages are both given. St
 - An edit to a phrase changes or erases only the selected row, adds a whole one after it, changes the tune or the lead-in, or at Start swaps the standing foot. Only the timing edits change the tune, the lead-in or whether a row is quick, and they change no footprint.
 - A mark changes only the footprint's movement, a turn only its turn, a swap only its foot, and a move only its square. A move on a held count makes it a step at the cursor, of the foot that's free at that count.
 
-These proofs begin once the page, the position and the edit are chosen. That a key chooses the right ones, and that an edited phrase is put back in the book on the right side, is only tested. So are when an edit to a phrase is refused, the reason that's given for refusing a repeat, and that one `u` takes a repeat back.
+Only tested: that a key makes the right edit to the selected row, part, phrase or dance, that an edit to the other side reaches the original, which edits to a phrase are refused, the reason that's given for a refusal, and undo, even of a repeat.
 
 **Charts**
-- The list of footprints that's made for a chart's rows has each of them, with its square, foot, movement, facing, call and flag. Leaving out a start's outline drops none of them.
-- The list that's made for a floor plan has where each of its parts begins, and where the last one ends.
+- Every footprint in a chart's rows is listed for drawing, with its square, foot, movement, facing, call and flag.
+- A floor plan's list has where each of its parts begins, and where the last one ends.
 
-These proofs stop at the lists. Dividing the rows among the charts and the parts among the plans, numbering them from one to the next, and drawing the lists are only tested.
+Only tested: dividing the rows among the charts and the parts among the plans, and carrying their numbers on from one to the next.
 
 **Saving**
-- Once the screen has closed, for whatever reason, a last save is tried. If it fails, a rescue is tried, and something is printed exactly when that fails too. A run that ends with a failed save, or in a rescue file, counts as a failure. That it's the book that's printed, the message and the exit code are only tested.
-- Starting a rescue only ever makes a new file, and replaces or removes none. Its number, and that later saves leave it alone once something else has changed it, are only tested.
-- A changed book only counts as saved once the write has succeeded. What the file then holds, and noticing that something else has changed it, are only tested.
+- When the screen closes, a last save is tried, unless the program has crashed or been killed. If that fails, a rescue is tried, and the program falls back on printing to the terminal exactly when that fails too. A run whose last save fails, or that ends in a rescue file, counts as a failure.
+- Starting a rescue only ever makes a new file, and replaces or removes none.
+- A changed book only counts as saved once the write has succeeded.
+
+It isn't proved that the last save has time to finish. Closing the window leaves it about 5 seconds, so a disk that stalls for longer can lose the latest edits. `q` waits for the disk.
+
+Only tested: that edits are saved as you go, that what's saved or printed is your book, that a file which something else has changed is noticed and left alone, a rescue's number, and the closing message and exit code.
 
 ## What's only tested
 - **The printed pages** are read back from their markup and compared with the dancing: each foot's square, shape, direction, symbol, call and flag, the trails, and the lines underneath. Calls and bars are compared with a slow model that counts the dance aloud, and with the screen. The numbers and calls on charts and floor plans are measured in millimeters, from the markup and the style. How a browser lays them out isn't tested.
