@@ -5,18 +5,13 @@ import server/scenarios {
   set_disk_fault, wait, write_file,
 }
 import ./main
-import ./saving { most_lost, open_class, reel, saved_counts, screen, shows }
+import ./saving { most_lost, open_class, open_reel, reel, saved_counts, screen, shows }
 
 fn top_row(program: HostProcess) -> Text { screen(program).lines()[0] }
 
 fn names_in_folder() -> List<Text> {
   paths = main_host().edit_disk((edit disk) => disk.files.keys())
   paths.filter_map(path => path.strip_prefix("class/").map(name => "{name}")).sorted()
-}
-
-fn open_reel() -> HostProcess {
-  write_file("class/steps.json", reel)
-  open_class()
 }
 
 fn was_printed(program: HostProcess) -> Bool { program.terminal_output().contains(`"phrases"`) }

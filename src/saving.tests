@@ -190,6 +190,11 @@ test "steps that were saved aren't dropped in silence if an older file is put ba
 
 pub const reel: [u8] = embed "../examples/reel/steps.json"
 
+pub fn open_reel() -> HostProcess {
+  write_file("class/steps.json", reel)
+  open_class()
+}
+
 test "closing the window rescues the work if an older file was put back" with scenarios {
   scenarios.run(main.main, autostart: false, () => {
     write_file("class/steps.json", reel)
