@@ -49,3 +49,88 @@ test "Esc closes a dialog at once, and a second later [ is a turn" with scenario
     expect shows(program, "4 R step  on R ←")
   })
 }
+
+// The keys that only move about, in the ways that terminals send them.
+const moving_keys = [
+  "\x1b[A", "\x1b[B", "\x1b[C", "\x1b[D", "\x1bOA", "\x1bOB", "\x1bOC", "\x1bOD",
+  "\x1b[H", "\x1b[F", "\x1bOH", "\x1bOF", "\x1b[1~", "\x1b[4~", "\x1b[5~", "\x1b[6~",
+  "\x1b[1;2D", "\x1b[1;3D", "\x1b[1;5D", "\x1b\x1b[D", "\x1b[[D", "\x1b[Z", "\x1b", "\t", ",", ".",
+]
+
+type Ascii = u8 where it < 128
+type Harmless = moving(u8) | with_alt(Ascii)
+
+fn Harmless.bytes(self) -> List<u8> {
+  match self {
+    :moving(which) => copy moving_keys[which % moving_keys.size].bytes
+    :with_alt(byte) => concat(["\x1b", [byte]])
+  }
+}
+
+// The limit comes from the rule about keys in NOTES.md.
+const longest_gap = 500ms
+
+fn share_of(longest: Duration, share: u8) -> Duration { longest * share / 255 }
+
+// A key, the gap after each of its bytes but the last, and the pause before the next key.
+data Sending { key: Harmless, gaps: [u8; 5], pause: u8 }
+
+type Sendings = List<Sending> where it.size <= 12
+
+test "however they arrive, keys that only move about or have Alt never change the book" (
+  sendings: Sendings,
+) with scenarios {
+  scenarios.run(main.main, autostart: false, () => {
+    program = open_reel()
+    program.type_text(each("", "\t", "?", "N", "\ta"))
+    for sending in sendings {
+      for i, byte in sending.key.bytes() {
+        if i > 0 { wait(share_of(longest_gap, sending.gaps[i - 1])) }
+        program.type_bytes([byte])
+      }
+
+      wait(share_of(2s, sending.pause))
+    }
+
+    wait(2s)
+    program.type_text("\x1b")
+    wait(1s)
+    program.type_text("u")
+    expect shows(program, "nothing to undo") and quits_unchanged(program)
+  })
+}
+
+test "a key that's cut anywhere acts as it does whole" with scenarios {
+  scenarios.run(main.main, autostart: false, () => {
+    key = moving_keys[each(0..moving_keys.size)]
+    var screens = List<Text>()
+    for cut in 0..key.size {
+      program = open_reel()
+      program.type_text(",")
+      send_apart(program, key[..cut], longest_gap, key[cut..])
+      screens.push(screen(program))
+      expect quits_unchanged(program)
+    }
+
+    expect screens.all(shown => shown == screens[0])
+  })
+}
+
+test "no key with Alt does anything, on either screen or in a dialog" with scenarios {
+  scenarios.run(main.main, autostart: false, () => {
+    program = open_reel()
+    program.type_text(each("", "\t", "?", "N", "\ta"))
+    wait(1s)
+    before = screen(program)
+    ascii = List.filled_by(128, code => "{Char(u8(code))}").filter(key => key != "\x1b")
+    for key in ascii + ["é", "[1;3A", "[1;3D", "\x1b[A", "\x1b[D", "\x1b[6~"] {
+      program.type_text("\x1b{key}")
+      wait(1s)
+      expect screen(program) == before
+    }
+
+    program.type_text("\x1b")
+    wait(1s)
+    expect quits_unchanged(program)
+  })
+}
