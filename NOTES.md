@@ -23,6 +23,7 @@
 16. A repeat is the same phrases, in the same order, each on the other foot.
 17. `R` changes no earlier part, no phrase and no other dance.
 18. One `u` takes the whole repeat back.
+19. Keys that only move about never change the book, even if their pieces come up to half a second apart, and a key with Alt does nothing. README.md gives the limits.
 
 ## Other rules
 - A step, point or touch with the standing foot is flagged even if it lands on the same square, since the foot has to leave the floor to make it.

@@ -34,6 +34,10 @@ For a skip threes, press `←` `l` `h`, then `↑` `↑` `→` `r`, then `↓` `
 
 On the floor, `R↑s` over `4` is the right foot, facing the front, in a step on count 4. The foot that bears the weight is highlighted. A step or a hop takes the weight, and a point or a touch doesn't. A flagged count is red, with a `!`.
 
+**Keys that come in pieces.** A terminal sends an arrow, Home, PgDn or the like as Esc and a few characters, which a poor connection can deliver apart. Such a key still acts as itself if its pieces are up to half a second apart, though its Esc may close a dialog first. A key with Alt, which is sent as Esc and that key, does nothing. These can look like typing, so there are two limits:
+- After a longer gap, the rest may be read as typing. `←` then ends in a `D`, and `↑` may begin with a `[`.
+- A key that you press within about 0.6 seconds of Esc, Alt-`[` or Alt-`O` is taken for the rest of that key, and so is the one after a `[` or an `O` that's taken that way. It usually does nothing, so press it again. The time doesn't run while the program is busy, as in a slow save.
+
 ## Counting to the music
 A row is one footprint or hold, and its call is its label. With no tune, rows are just numbered. `T` takes a phrase round the tunes, and back to none.
 
@@ -111,7 +115,7 @@ Only tested: that edits are saved as you go, that what's saved or printed is you
 ## What's only tested
 - **The printed pages** are read back from their markup and compared with the dancing: each foot's square, shape, direction, symbol, call and flag, the trails, and the lines underneath. Calls and bars are compared with a slow model that counts the dance aloud, and with the screen. The numbers and calls on charts and floor plans are measured in millimeters, from the markup and the style. How a browser lays them out isn't tested.
 - **The words** are followed by a pupil who has no drawing, and who has to end up where the dancer does on every count. "In front of", "behind" and "up against" are tested by examples.
-- **The screens and keys,** by examples, and **undo** against a plain list of versions, and that it shows the page that it changes.
+- **The screens and keys,** by examples, and **undo** against a plain list of versions, and that it shows the page that it changes. Keys that only move about, and keys with Alt, are drawn at random and sent with gaps between their bytes.
 - **Saving,** with a kill or a power cut a quarter of a second after a key, steady typing, Ctrl-Z, full and failing disks, a file that's damaged, or changed or removed from outside, and two copies at once. **Rescues** are tested in the same ways, and with drawn mixes of edits, outside changes and ways to stop. An outside change in the very instant that a save replaces the file can't be noticed, and is lost. That's an accepted limit, for steps.json and for a rescue file, and the tests allow for that one file operation alone. The quarter of a second is tested on a disk that takes up to 20 ms to sync. A much slower disk, or a terminal that has stopped taking output, can make it longer, and such a terminal also keeps the screen from closing.
 
 ## The code
@@ -121,6 +125,6 @@ Only tested: that edits are saved as you go, that what's saved or printed is you
 | timing, dance_timing | Calls, lengths and bars, for a phrase and for a dance |
 | book, storage | All of the phrases and dances, their file, and rescues |
 | pen, arranger, app | Editing a phrase, editing a dance, and the rest of the interface's state |
-| keys, view, phrase_view, dance_view, floor_view | The keys and the screens |
+| keyboard, keys, view, phrase_view, dance_view, floor_view | Joining a key's pieces, what each key does, and the screens |
 | words, marks | The movements and timing in words, and as numbered footprints, for both screen and paper |
 | diagram, callouts, handout | The printed pages |

@@ -1,7 +1,7 @@
 // These tests run the real main, and send it keys as a poor connection or a Mac might.
-import server/scenarios { HostProcess, read_file, wait }
+import server/scenarios { HostProcess, read_file, set_disk_fault, wait }
 import ./main
-import ./saving { open_reel, reel, screen, shows }
+import ./saving { open_reel, reel, saved_counts, screen, shows }
 
 fn send_apart(program: HostProcess, first: Str, gap: Duration, second: Str) {
   program.type_text(first)
@@ -47,6 +47,41 @@ test "Esc closes a dialog at once, and a second later [ is a turn" with scenario
     wait(930ms)
     program.type_text("[")
     expect shows(program, "4 R step  on R ←")
+  })
+}
+
+test "a slow save between a key's pieces doesn't part them" with scenarios {
+  scenarios.run(main.main, autostart: false, () => {
+    program = open_reel()
+    set_disk_fault(:slow(4s))
+    program.type_text("l")
+    wait(10ms * each(0..10))
+    send_apart(program, "\x1b", 400ms, "[A")
+    wait(10s)
+    program.type_text("u")
+    expect shows(program, "4. Step onto")
+  })
+}
+
+test "typing goes on after a key that's never finished" with scenarios {
+  scenarios.run(main.main, autostart: false, () => {
+    program = open_reel()
+    (front, gap) = each(("\x1b", 700ms), ("\x1b[", 700ms), ("\x1b[1;", 2s), ("\x1b]", 100ms))
+    send_apart(program, front, gap, "l")
+    expect saved_counts() == 5
+  })
+}
+
+test "a paste that's cut anywhere is still a paste" with scenarios {
+  scenarios.run(main.main, autostart: false, () => {
+    program = open_reel()
+    paste = "\x1b[200~lx\x1b[201~"
+    cut = each(0..paste.size)
+    send_apart(program, paste[..cut], longest_gap, paste[cut..])
+    program.type_text("N{paste}\r")
+    expect shows(program, "Skip threeslx, as written")
+    program.type_text("uu")
+    expect shows(program, "nothing to undo")
   })
 }
 

@@ -10,6 +10,7 @@ import terminal
 import extra/term_ui as ui
 import ./app { App }
 import ./handout { Handout }
+import ./keyboard { Joiner, Pieces, WholeKeys }
 import ./storage { Storage }
 import ./view
 
@@ -25,7 +26,7 @@ const time_to_stop = 5s
 // can arrive just as one begins.
 const save_delay = 100ms
 
-const screen_options = ui.Options { uses_mouse: false, uses_alt: false }
+const screen_options = ui.Options { uses_mouse: false }
 
 type Failure { message: LogLine }
 
@@ -67,18 +68,24 @@ fn print_charts(state: State) -> Text {
   "Printed {summary}. To put them on paper, open {path.display()} in a browser."
 }
 
+fn show(edit state: State) {
+  view.show(edit state.app)
+  if ui.is_pressed(:char('P')) {
+    save_now(edit state)  // The timer can't run while a large book is being laid out.
+    state.app.notice = print_charts(state)
+  }
+
+  autosave(edit state)
+}
+
 // Takes over the terminal, runs the view until it ends, and then puts the terminal back.
 fn run_on_screen(edit state: State) -> ui.Ending {
-  (ending, received) = terminal.full_screen(time_to_stop, screen => with ScreenIo = screen.io() {
-    ui.run(edit state, screen_options, (edit draft, edit provider) => with ui.View = edit provider {
-      view.show(edit draft.app)
-      if ui.is_pressed(:char('P')) {
-        save_now(edit draft)  // The timer can't run while a large book is being laid out.
-        draft.app.notice = print_charts(draft)
-      }
-
-      autosave(edit draft)
-    })
+  (ending, received) = terminal.full_screen(time_to_stop, screen => {
+    with ScreenIo = screen.io(), Pieces = Joiner.new(), ScreenIo = WholeKeys {} {
+      ui.run(edit state, screen_options, (edit draft, edit provider) => {
+        with ui.View = edit provider { show(edit draft) }
+      })
+    }
   })
 
   // If a signal stopped the program, it exits by that signal once main has returned.

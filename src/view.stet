@@ -8,6 +8,7 @@ import ./phrase_view
 
 // This runs again after every key, so change the state only inside a handler.
 pub fn show(edit app: App) {
+  ignore_alt()
   if app.dialog is none { handle_keys(edit app) }
   header(app)
   match app.place.screen {
@@ -23,6 +24,11 @@ pub fn show(edit app: App) {
     some(:naming(name)) => name_dialog(edit app, name)
     some(:choosing_part(row)) => dance_view.part_dialog(edit app, row)
   }
+}
+
+// Some Macs send Option with an arrow as Alt with a letter.
+fn ignore_alt() {
+  ui.intercept_keys(event => event is :key(_, mods) and mods.has_alt)
 }
 
 // These keys are taken before the lists see them, since the arrows belong to the floor.

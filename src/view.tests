@@ -28,7 +28,7 @@ fn press(edit app: App, typed: Str, size: (Int, Int) = (80, 24)) -> Text {
 
 fn render(edit app: App, typed: Str, size: (Int, Int) = (80, 24)) -> tui.Frame {
   var session = ui.Session.new(size)
-  session.send_keys(typed, uses_alt: false)
+  session.send_keys(typed)
   session.render((edit provider) => with ui.View = edit provider { show(edit app) })
 }
 
@@ -211,7 +211,10 @@ test "a refusal is explained until the next key" {
 test "a new phrase asks for its name, in which letters aren't commands" {
   expect screen_after("nq leap \r").contains("q leap, as written")
   expect screen_after("n  \r").contains("Phrase 2, as written")
-  expect screen_after("Nxyz{escape}r").contains("Phrase 1, as written")
+
+  var app = App.new(Book.new())
+  _ = press(edit app, "Nxyz{escape}")
+  expect press(edit app, "r") == screen_after("r")
 }
 
 test "renaming the other side doesn't mirror the phrase" {
