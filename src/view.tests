@@ -529,7 +529,7 @@ test "a screen of any size can be drawn" (columns: u8, rows: u8) {
   _ = press(edit app, "\ta\ra\ra", size)
 }
 
-test "no keys on any screen lead to a panic" (choices: List<u8>) {
+fn drawn_key(choice: u8) -> Text {
   pool: List<Str> = [
     up,
     down,
@@ -545,8 +545,35 @@ test "no keys on any screen lead to a panic" (choices: List<u8>) {
     "a\r",
     "n\r",
   ]
-  letters = "lroshpt[]f,.xmaDNuU?T&iR".char_list().map(char => "{char}")
+  letters = "lroshpt[]f,.xmaDNuU?T&iRyY".char_list().map(char => "{char}")
   all = pool.map(key => "{key}") + letters
+  all[choice % all.size]
+}
+
+test "no keys on any screen lead to a panic" (choices: List<u8>) {
   var app = App.new(Book.new())
-  _ = press(edit app, choices.map(choice => all[choice % all.size]).join(""))
+  _ = press(edit app, choices.map(choice => drawn_key(choice)).join(""))
+}
+
+fn page_names(book: Book) -> List<Text> {
+  book.phrases.map(phrase => "the phrase {phrase.name}")
+    + book.dances.map(dance => "the dance {dance.name}")
+}
+
+test "whatever is pressed, a phrase or a dance only goes at a y to a question that names it" (
+  choices: List<u8>,
+) {
+  var book = first_reel()
+  book.add_phrase()
+  var app = App.new(book), screen = press(edit app, each("", page_up, "\t"))
+  for key in choices.map(choice => drawn_key(choice)) + ["D", "y"] {
+    (had, asked, is_naming) = (app.book, screen, app.dialog is some(:naming(_)))
+    screen = press(edit app, key)
+
+    // These may take back a new page or change a name, and redo only repeats what she has done.
+    if is_naming or key is "u" | "U" { continue }
+    for name in page_names(had) {
+      if not page_names(app.book).has(name) { expect key == "y" and asked.contains("{name}?") }
+    }
+  }
 }
