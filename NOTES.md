@@ -24,6 +24,7 @@
 17. `R` changes no earlier part, no phrase and no other dance.
 18. One `u` takes the whole repeat back.
 19. Keys that only move about never change the book, even if their pieces come up to half a second apart, and a key with Alt does nothing. README.md gives the limits.
+20. No phrase or dance is deleted without a `y` to a question that names it.
 
 ## Other rules
 - A step, point or touch with the standing foot is flagged even if it lands on the same square, since the foot has to leave the floor to make it.
@@ -46,6 +47,8 @@
 - `P` counts a row that's both flagged and too quick as two warnings. A part that's off the bar is one, though each of its charts says so.
 - A count that has more than seven quick rows doesn't end a chart early. A chart never has rows of two parts, even quick ones that share a count.
 - A phrase can't be deleted while a dance uses it. Deleting the only phrase or dance leaves an empty one.
+- At `D`'s question, a key with Alt or a paste closes it like any other key. Ctrl-C and Ctrl-Z close it, and still quit or suspend.
+- Undo and redo don't ask, even to take back a new phrase or dance, or to repeat a deletion.
 - A name that would crowd out the words after it is shortened on the screen, with an ellipsis. A message shows at most 50 columns of it. Printed pages have it in full.
 - A blank name keeps the old one, and two phrases or dances may have the same name.
 - Undo goes back to when the program was started. Undo and redo open the page where the edit was made.

@@ -28,7 +28,7 @@ For a skip threes, press `←` `l` `h`, then `↑` `↑` `→` `r`, then `↓` `
 | Enter, `f`, `x` | Move its footprint to the cursor, swap its foot, or erase it. At Start, `f` swaps the standing foot |
 | `T`, `&`, `i` | Change the tune, make the row quick or whole, or turn the lead-in on or off |
 | `m` | Go over to the other side, or back. You can edit either, and the other follows |
-| `n` `N` `D`, PgUp PgDn | Make, name or delete a phrase, or go to another |
+| `n` `N` `D`, PgUp PgDn | Make, name or delete a phrase, or go to another. `D` asks first: `y` deletes, and any other key just closes the question |
 | `u` `U` | Undo, redo |
 | Tab, `P`, `?`, `q` | Switch between phrases and dances, print, list the keys, quit |
 
@@ -92,10 +92,11 @@ Only tested: that the timing stops at a bad join, the comparison with 8, 16, 24�
 - A single part is added exactly when it joins the one before, or is to be the first, and it goes in at that place. It may spoil the join after it, and the chain then stops there.
 - A dance is repeated exactly when it has parts, they all join, and it ends on the other foot from the one that it starts on. It then gains the same phrases in the same order, each on the other side, and every part joins the one before, to the new end. No earlier part, no phrase and no other dance changes, and a refusal changes nothing.
 - Removing or mirroring a part changes that part alone. Adding, renaming or deleting a phrase or a dance leaves the others as they were, and deleting a phrase never changes which phrases a dance has.
+- Asking to delete changes nothing in the book. Apart from undo and redo, only a yes while that question is open can leave it with fewer phrases or dances.
 - An edit to a phrase changes or erases only the selected row, adds a whole one after it, changes the tune or the lead-in, or at Start swaps the standing foot. Only the timing edits change the tune, the lead-in or whether a row is quick, and they change no footprint.
 - A mark changes only the footprint's movement, a turn only its turn, a swap only its foot, and a move only its square. A move on a held count makes it a step at the cursor, of the foot that's free at that count.
 
-Only tested: that a key makes the right edit to the selected row, part, phrase or dance, that an edit to the other side reaches the original, which edits to a phrase are refused, the reason that's given for a refusal, and undo, even of a repeat.
+Only tested: that a key makes the right edit to the selected row, part, phrase or dance, that an edit to the other side reaches the original, which edits to a phrase are refused, the reason that's given for a refusal, that only `y` says yes, that the question names what goes, and undo, even of a repeat.
 
 **Charts**
 - Every footprint in a chart's rows is listed for drawing, with its square, foot, movement, facing, call and flag.

@@ -22,7 +22,7 @@ pub data Place {
   arranger: Arranger = Arranger {},
 }
 
-pub type Dialog = help | naming(Text) | choosing_part(Size)
+pub type Dialog = help | naming(Text) | choosing_part(Size) | deleting
 
 data Version { book: Book, place: Place }
 
@@ -53,6 +53,7 @@ pub type Action =
   | next_page
   | new_page
   | delete_page
+  | confirm_delete
   | ask_name
   | rename(Text)
   | undo
@@ -82,6 +83,15 @@ pub fn App.can_add(self, part: Part) -> Bool {
 }
 
 pub fn App.apply(edit self, action: Action) {
+  // Asking changes nothing, and nor does a yes to a question that isn't open.
+  spec is_confirmed = action is :confirm_delete and old @dialog is some(:deleting)
+  claim if action is :delete_page | :confirm_delete and not is_confirmed { @book == old @book }
+
+  // Nothing else leaves her with fewer phrases or dances, short of going back over her own edits.
+  claim if not is_confirmed and action is not :undo | :redo {
+    @book.phrases.size >= old @book.phrases.size and @book.dances.size >= old @book.dances.size
+  }
+
   @notice.clear()
   closed = @dialog.take()
   before = Version { book: @book, place: @place }
@@ -97,7 +107,8 @@ pub fn App.apply(edit self, action: Action) {
     :previous_page => @turn_page(-1)
     :next_page => @turn_page(1)
     :new_page => @new_page()
-    :delete_page => @delete_page()
+    :delete_page => @delete_page(is_confirmed: false)
+    :confirm_delete => if closed is some(:deleting) { @delete_page(is_confirmed: true) }
     :ask_name => @dialog = :naming(@page_name())
     :rename(name) => @rename(unicode.trim(name))
     :help => @dialog = :help
@@ -194,26 +205,38 @@ fn App.new_page(edit self) {
   @dialog = :naming("")
 }
 
-fn App.delete_page(edit self) {
-  (name, had) = (words.short_name(@page_name()), @book)
-  match @place.screen {
-    :phrases => {
-      @book.remove_phrase(@place.phrase) catch in_use {
-        advice = words.keeping_end(in_use.dance, ", so take it out of that first.", notice_columns)
-        return @notice.add("{name} is part of {advice}")
-      }
-
-      @open_phrase(min(@place.phrase, @book.phrases.size - 1))
-    }
-    :dances => {
-      @book.remove_dance(@place.arranger.dance)
-      @open_dance(min(@place.arranger.dance, @book.dances.size - 1))
-    }
+// Until it's confirmed this only asks, or says why there's nothing to ask.
+fn App.delete_page(edit self, is_confirmed: Bool) {
+  name = words.short_name(@page_name())
+  remaining = @book_without_page() catch in_use {
+    advice = words.keeping_end(in_use.dance, ", so take it out of that first.", notice_columns)
+    return @notice.add("{name} is part of {advice}")
   }
 
   // The only page is replaced by an empty one, which may leave nothing to undo.
-  if @book == had { return @notice.add("{name} is already empty.") }
+  if remaining == @book { return @notice.add("{name} is already empty.") }
+  if not is_confirmed {
+    @dialog = :deleting
+    return
+  }
+
+  @book = remaining
+  match @place.screen {
+    :phrases => @open_phrase(min(@place.phrase, @book.phrases.size - 1))
+    :dances => @open_dance(min(@place.arranger.dance, @book.dances.size - 1))
+  }
+
   @notice = "Deleted {name}. Press u to bring it back."
+}
+
+fn App.book_without_page(self) -> Book {
+  var remaining = @book
+  match @place.screen {
+    :phrases => remaining.remove_phrase(@place.phrase)
+    :dances => remaining.remove_dance(@place.arranger.dance)
+  }
+
+  remaining
 }
 
 // A blank name leaves the old one.

@@ -13,9 +13,15 @@ fn busy_book() -> Book {
   made
 }
 
+// Drawn actions would seldom answer the question about deleting, so this does.
+fn App.carry_out(edit self, action: Action) {
+  @apply(action)
+  if @dialog is some(:deleting) { @apply(:confirm_delete) }
+}
+
 test "whatever is done, undo leads back to the start, and redo to the end" (actions: List<Action>) {
   var app = App.new(two_phrases())
-  for action in actions { app.apply(action) }
+  for action in actions { app.carry_out(action) }
 
   (last, changes) = (app.book, app.earlier.size)
   for _ in 0..changes { app.apply(:undo) }
@@ -27,7 +33,7 @@ test "whatever is done, undo leads back to the start, and redo to the end" (acti
 test "undo and redo go through every version of the book, one at a time" (actions: List<Action>) {
   var app = App.new(busy_book()), versions: List<Book> = [busy_book()], at = 0
   for action in actions + [:undo, :undo, :redo] {
-    app.apply(action)
+    app.carry_out(action)
     match action {
       :undo => at = max(at - 1, 0)
       :redo => at = min(at + 1, versions.size - 1)
@@ -67,7 +73,7 @@ test "an action changes no page but the one that's open" (actions: List<Action>)
       else => place.screen is :dances
     }
 
-    app.apply(action)
+    app.carry_out(action)
     if is_for_dance {
       expect spares_other_pages(app.book.dances, had.dances, place.arranger.dance, action)
       expect app.book.phrases == had.phrases
@@ -87,7 +93,7 @@ fn App.apply_on_its_screen(edit self, action: Action) {
   }
 
   if screen != @place.screen { @apply(:switch_screen) }
-  @apply(action)
+  @carry_out(action)
 }
 
 // Returns whether the lists differ only in the open page, or by one that's gone.
@@ -119,7 +125,7 @@ test "whenever a notice offers an undo, that undoes just the last action" (actio
   var app = App.new(Book.new())
   for action in actions + [:delete_page] {
     had = app.book
-    app.apply(action)
+    app.carry_out(action)
     if not app.notice.ends_with("Press u to bring it back.") { continue }
 
     var following = copy app
@@ -131,13 +137,13 @@ test "whenever a notice offers an undo, that undoes just the last action" (actio
 test "the page that's open is the one that's renamed or deleted" {
   var app = App.new(busy_book())
   for action in [Action.next_page, :rename("Jig"), :switch_screen, :previous_page, :rename("Set")] {
-    app.apply(action)
+    app.carry_out(action)
   }
 
   expect app.book.phrases.map(phrase => phrase.name) == ["Threes", "Jig", "Phrase 3"]
   expect app.book.dances.map(dance => dance.name) == ["Dance 1", "Set"]
 
-  for action in [Action.delete_page, :switch_screen, :delete_page] { app.apply(action) }
+  for action in [Action.delete_page, :switch_screen, :delete_page] { app.carry_out(action) }
   expect app.book.phrases.map(phrase => phrase.name) == ["Threes", "Phrase 3"]
   expect app.book.dances.map(dance => dance.name) == ["Dance 1"]
 }

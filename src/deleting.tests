@@ -1,6 +1,9 @@
 // These tests run the real main, and try to delete phrases and dances.
+import json
 import server/scenarios { read_file, wait }
+import ./book { Book }
 import ./main
+import ./samples { first_reel }
 import ./saving { open_class, open_reel, reel, screen, shows }
 
 test "D asks first, and only y deletes" with scenarios {
@@ -18,7 +21,8 @@ test "D asks first, and only y deletes" with scenarios {
     program.type_text("Dy")
     expect shows(program, "Deleted First reel") and screen(program).contains("╭ Dance 1")
     program.type_text("uq")
-    expect program.wait_for_exit(1s) == 0 and read_file("class/steps.json") == reel.utf8()
+    expect program.wait_for_exit(1s) == 0
+    expect json.decode_saved<Book>(read_file("class/steps.json") else "") == first_reel()
   })
 }
 

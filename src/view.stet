@@ -5,9 +5,11 @@ import ./app { App }
 import ./dance_view
 import ./keys
 import ./phrase_view
+import ./words
 
 // This runs again after every key, so change the state only inside a handler.
 pub fn show(edit app: App) {
+  if app.dialog is some(:deleting) { answer_question(edit app) }
   ignore_alt()
   if app.dialog is none { handle_keys(edit app) }
   header(app)
@@ -23,7 +25,16 @@ pub fn show(edit app: App) {
     some(:help) => help_dialog(edit app)
     some(:naming(name)) => name_dialog(edit app, name)
     some(:choosing_part(row)) => dance_view.part_dialog(edit app, row)
+    some(:deleting) => delete_dialog(app)
   }
+}
+
+// Any key but y just closes the question, though Ctrl-C and Ctrl-Z still stop the program.
+fn answer_question(edit app: App) {
+  ui.intercept_keys(event => {
+    if event is :key(:char('y'), :plain) { app.apply(:confirm_delete) } else { app.dialog = none }
+    event is not :key(_, :ctrl)
+  })
 }
 
 // Some Macs send Option with an arrow as Alt with a letter.
@@ -73,6 +84,14 @@ fn help_dialog(edit app: App) {
     for (names, meaning) in keys.common_help { ui.label("{names.pad_end(17)}{meaning}") }
     if ui.is_pressed(:escape, help: "close") or ui.is_pressed(:char('?')) { app.dialog = none }
     ui.key_help()
+  })
+}
+
+fn delete_dialog(app: App) {
+  kind = if app.place.screen is :phrases { "phrase" } else { "dance" }
+  ui.dialog("deleting", "Delete", width: :fixed(78), () => {
+    ui.text("Delete the {kind} {words.short_name(app.page_name())}?")
+    ui.text("Press y to delete it, or any other key to keep it.")
   })
 }
 

@@ -228,7 +228,7 @@ test "pages wrap around, and open at the last count" {
 }
 
 test "undo brings back an erased count or a deleted phrase, and redo reverses it" {
-  expect screen_after("{threes_keys}{each("x", "D")}u") == screen_after(threes_keys)
+  expect screen_after("{threes_keys}{each("x", "Dy")}u") == screen_after(threes_keys)
   expect screen_after("{threes_keys}uuUU") == screen_after(threes_keys)
   expect screen_after("rulU").contains("nothing to redo")
   expect screen_after("m{up}u").contains("nothing to undo")
@@ -499,22 +499,37 @@ test "no name hides the words that follow it" (repeats: NameWidth, columns: Colu
   expect message_in(press(edit app, "{up}\r", size)).ends_with("Its other side would join.")
   expect message_in(press(edit app, "a\rm", size)).contains("or add a phrase before it.")
   expect message_in(press(edit app, "\tD", size)).ends_with("take it out of that first.")
-  expect message_in(press(edit app, "\tD", size)).ends_with("Press u to bring it back.")
+  expect press(edit app, "\tD", size)
+    .lines()
+    .any(line => line.contains("Delete the dance ") and line.contains("? "))
+  expect message_in(press(edit app, "y", size)).ends_with("Press u to bring it back.")
 }
 
 test "a phrase that's in a dance isn't deleted" {
   expect screen_after("r\ta\r\tD").contains("Phrase 1 is part of Dance 1")
-  expect screen_after("r\ta\rx\tD").contains("Deleted Phrase 1")
+  expect screen_after("r\ta\rx\tDy").contains("Deleted Phrase 1")
 }
 
 test "dances are made, named and deleted as phrases are" {
   expect screen_after("\tnReel\r").contains("╭ Reel")
-  expect screen_after("\tnReel\rD").contains("Dance 1 of 1")
+  expect screen_after("\tnReel\rDy").contains("Dance 1 of 1")
 }
 
 test "deleting a page that's only put back as it was doesn't offer an undo" {
-  screen = screen_after(each("rl\tD", "rDD"))
+  screen = screen_after(each("rl\tD", "rDyD"))
   expect screen.contains("is already empty") and not screen.contains("bring it back")
+  expect not screen.contains("Delete")
+}
+
+test "any key but y just closes the question" {
+  other = each("Y", "D", "n", "q", "u", "l", "x", "?", "\r", "\t", left, page_down, escape, "\x1by")
+  page = each("n\rr", "r\ta\r")
+  var app = App.new(Book.new()), session = ui.Session.new((80, 24))
+  (before, had) = (press(edit app, page), app.book)
+  session.send_keys("D{other}")
+  after = session.render((edit provider) => with ui.View = edit provider { show(edit app) })
+  expect after.text() == before and not session.has_quit()
+  expect press(edit app, "y") == before and app.book == had
 }
 
 test "the help fits the screen, and closes" {
