@@ -1,0 +1,61 @@
+// These tests run the real main, and do as it says about rescued work.
+import json
+import server/scenarios { HostProcess, read_file, remove_file, write_file }
+import ./main
+import ./phrase { Phrase }
+import ./samples { first_reel, hold }
+import ./saving { open_class, open_reel, saved_counts, screen, shows }
+import ./storage
+
+// Returns the example, with this many counts in Skip threes.
+fn reel_of(counts: Size) -> Text {
+  var book = first_reel()
+  book.set_phrase(0, Phrase { ..book.phrases[0].value, rows: List.filled(counts, hold) })
+  storage.encode(book)
+}
+
+fn quit(program: HostProcess) -> Int? {
+  program.type_text("q")
+  program.wait_for_exit(1s)
+}
+
+fn rename(from: Str, to: Str) {
+  write_file("class/{to}", read_file("class/{from}") else return)
+  remove_file("class/{from}")
+}
+
+// Returns the words on the screen, however they're wrapped.
+fn words_on(program: HostProcess) -> Text { screen(program).words().list().join(" ") }
+
+fn gives_all_the_advice(program: HostProcess, name: Str) -> Bool {
+  words_on(program).ends_with(
+    "There's rescued work in {name}. "
+      + "It may be older than the open book. An unwanted rescue can be deleted. "
+      + "To use it, quit, and first give steps.json an unused name. "
+      + "Then rename the rescue to steps.json."
+  )
+}
+
+test "the notice warns that a rescue may be older, and has her keep the newer book" with scenarios {
+  scenarios.run(main.main, autostart: false, () => {
+    first = open_reel()
+    write_file("class/steps.json", reel_of(6))
+    expect quit(first) == 1
+
+    second = open_class()
+    expect shows(second, "6. Hold") and gives_all_the_advice(second, "steps-rescued-1.json")
+    expect quit(second) == 0
+
+    rename("steps.json", "kept.json")
+    rename("steps-rescued-1.json", "steps.json")
+    expect shows(open_class(), "4. Step onto") and saved_counts("kept.json") == 6
+  })
+}
+
+test "the notice names the highest rescue, and shows whole" with scenarios {
+  scenarios.run(main.main, autostart: false, () => {
+    highest = "steps-rescued-{each(12, Int.max_value())}.json"
+    for name in ["steps-rescued-1.json", highest] { write_file("class/{name}", reel_of(5)) }
+    expect gives_all_the_advice(open_reel(), highest)
+  })
+}
