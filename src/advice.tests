@@ -1,6 +1,6 @@
 // These tests run the real main, and do as it says about rescued work.
 import json
-import server/scenarios { HostProcess, read_file, remove_file, write_file }
+import server/scenarios { HostProcess, main_host, read_file, remove_file, write_file }
 import ./main
 import ./phrase { Phrase }
 import ./samples { first_reel, hold }
@@ -57,5 +57,41 @@ test "the notice names the highest rescue, and shows whole" with scenarios {
     highest = "steps-rescued-{each(12, Int.max_value())}.json"
     for name in ["steps-rescued-1.json", highest] { write_file("class/{name}", reel_of(5)) }
     expect gives_all_the_advice(open_reel(), highest)
+  })
+}
+
+// Takes the program at its word, and does no more than it says. Returns the rescue that it named.
+fn follow_advice(said: Str, unused_name: Str) -> Text? {
+  number = try said.cut_text("steps-rescued-").1
+  rescue = "steps-rescued-{number.cut('.').0}.json"
+  (earlier, some(_)) = said.cut_text(" to steps.json") else panic("it doesn't say how to use it")
+  if earlier.contains("unused name") { rename("steps.json", unused_name) }
+  rename(rescue, "steps.json")
+  rescue
+}
+
+type RescueNumbers = List<u8> where it.size <= 4
+
+test "following the advice at every start uses each rescue, highest first, and loses no book" (
+  drawn: RescueNumbers,
+) with scenarios {
+  scenarios.run(main.main, autostart: false, () => {
+    numbers = Set.of(drawn.map(number => Int(number) + 1)).keys().sorted().reversed()
+    books = List.filled_by(numbers.size + 1, counts => reel_of(counts))
+    write_file("class/steps.json", books[0])
+    for i, number in numbers {
+      write_file("class/steps-rescued-{number}.json", books[i + 1])
+    }
+
+    for start in 0..=numbers.size {
+      program = open_class()
+      said = words_on(program)
+      expect quit(program) == 0
+      expect follow_advice(said, "kept-{start}.json")
+        == numbers.get(start).map(number => "steps-rescued-{number}.json")
+    }
+
+    in_folder = main_host().edit_disk((edit disk) => disk.files.values())
+    for book in books { expect in_folder.any(contents => contents == book.bytes) }
   })
 }
