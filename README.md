@@ -13,7 +13,7 @@ It needs a terminal of about 80 by 24 or more. Your work is saved as you go, in 
 ## Rescued work
 If something else changes or removes steps.json while the program is open, or the last save fails, the whole book is saved beside it as steps-rescued-N.json, where N is one more than the folder's highest. Your edits then go to that file, and the top row names it. The program names it again as it ends, and exits with 1. Only if the rescue fails too is the book printed on the terminal.
 
-While the folder has any such file, the program opens steps.json as usual, with a notice that names the highest-numbered one, which is the newest. To use it, quit and rename it to steps.json.
+While the folder has any such file, the program opens steps.json as usual, with a notice that names the highest-numbered one. That's the last to be made, but the work in it may be older than the open book. To use it, quit, and first give steps.json an unused name, so that you keep both. Then rename the rescue to steps.json. An unwanted rescue can be deleted.
 
 ## Making up a phrase
 For a skip threes, press `←` `l` `h`, then `↑` `↑` `→` `r`, then `↓` `l`, then `↑` `↑` `r`. Press `m` to see the other side, and `P` to print both.
@@ -117,7 +117,7 @@ Only tested: that edits are saved as you go, that what's saved or printed is you
 - **The printed pages** are read back from their markup and compared with the dancing: each foot's square, shape, direction, symbol, call and flag, the trails, and the lines underneath. Calls and bars are compared with a slow model that counts the dance aloud, and with the screen. The numbers and calls on charts and floor plans are measured in millimeters, from the markup and the style. How a browser lays them out isn't tested.
 - **The words** are followed by a pupil who has no drawing, and who has to end up where the dancer does on every count. "In front of", "behind" and "up against" are tested by examples.
 - **The screens and keys,** by examples, and **undo** against a plain list of versions, and that it shows the page that it changes. Keys that only move about, and keys with Alt, are drawn at random and sent with gaps between their bytes.
-- **Saving,** with a kill or a power cut a quarter of a second after a key, steady typing, Ctrl-Z, full and failing disks, a file that's damaged, or changed or removed from outside, and two copies at once. **Rescues** are tested in the same ways, and with drawn mixes of edits, outside changes and ways to stop. An outside change in the very instant that a save replaces the file can't be noticed, and is lost. That's an accepted limit, for steps.json and for a rescue file, and the tests allow for that one file operation alone. The quarter of a second is tested on a disk that takes up to 20 ms to sync. A much slower disk, or a terminal that has stopped taking output, can make it longer, and such a terminal also keeps the screen from closing.
+- **Saving,** with a kill or a power cut a quarter of a second after a key, steady typing, Ctrl-Z, full and failing disks, a file that's damaged, or changed or removed from outside, and two copies at once. **Rescues** are tested in the same ways, and with drawn mixes of edits, outside changes and ways to stop. The advice about them is followed word for word, and no book may be lost. An outside change in the very instant that a save replaces the file can't be noticed, and is lost. That's an accepted limit, for steps.json and for a rescue file, and the tests allow for that one file operation alone. The quarter of a second is tested on a disk that takes up to 20 ms to sync. A much slower disk, or a terminal that has stopped taking output, can make it longer, and such a terminal also keeps the screen from closing.
 
 ## The code
 | In src/ | What it has |

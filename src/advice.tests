@@ -1,5 +1,4 @@
 // These tests run the real main, and do as it says about rescued work.
-import json
 import server/scenarios { HostProcess, main_host, read_file, remove_file, write_file }
 import ./main
 import ./phrase { Phrase }

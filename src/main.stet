@@ -134,6 +134,22 @@ fn last_save(edit state: State) {
   }
 }
 
+fn rescue_notice(name: Str) -> Text {
+  """
+    There's rescued work in {name}.
+    It may be older than the open book. An unwanted rescue can be deleted.
+    To use it, quit, and first give steps.json an unused name.
+    Then rename the rescue to steps.json.
+    """
+}
+
+// If she closed the window on a rescue, this is the first that she hears of it.
+fn tell_of_rescue(name: Str) {
+  Log.line("footprints: there's rescued work in {name}")
+  Log.line("footprints: to use it, first move steps.json to an unused name")
+  Log.line("footprints: then rename the rescue to steps.json")
+}
+
 fn run(folder: Path) -> ui.Ending {
   // However the screen closes, the work is saved afterward.
   claim after run_on_screen returned _ { last_save called }
@@ -143,19 +159,13 @@ fn run(folder: Path) -> ui.Ending {
   _lock = lock_folder(folder)
   rescued = storage.highest_rescue(folder)
   opened = Storage.open(folder) catch json.Error(problem) {
-    // If she closed the window on a rescue, this is the first that she hears of it.
-    if rescued is some(name) {
-      Log.line("footprints: there's rescued work in {name}. To use it, rename it to steps.json")
-    }
+    if rescued is some(name) { tell_of_rescue(name) }
 
     fail Failure { message: "steps.json isn't a valid book of steps: {problem}" }
   }
 
   var state = State { app: App.new(opened.saved), storage: opened }
-  if rescued is some(name) {
-    state.app.notice =
-      "There's rescued work in {name}.\nTo use it, quit and rename it to steps.json."
-  }
+  if rescued is some(name) { state.app.notice = rescue_notice(name) }
 
   ending = run_on_screen(edit state) catch e {
     last_save(edit state)

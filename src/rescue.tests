@@ -67,7 +67,7 @@ test "a start names the rescued work, until it's renamed to steps.json" with sce
 
     second = open_class()
     expect shows(second, "4. Step onto") and shows(second, "steps-rescued-1.json")
-    expect shows(second, "quit and rename it to steps.json") and stop(second, :quit) == 0
+    expect shows(second, "rename the rescue to steps.json") and stop(second, :quit) == 0
 
     write_file("class/steps.json", read_file("class/steps-rescued-1.json") else panic("no rescue"))
     remove_file("class/steps-rescued-1.json")

@@ -18,7 +18,8 @@ pub fn show(edit app: App) {
     :dances => dance_view.show(app)
   }
 
-  ui.column(height: :fixed(2), padding: (1, 0), () => footer(app))
+  footer_rows = max(2, app.notice.lines().size)
+  ui.column(height: :fixed(footer_rows), padding: (1, 0), () => footer(app))
 
   match app.dialog {
     none => {}
