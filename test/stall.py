@@ -13,7 +13,13 @@ import sys
 import termios
 import time
 
-STALL = 8
+# How many seconds the stall goes on after the first request to stop.
+# slow/stall.sh asks for the whole minute that's promised.
+STALL = int(sys.argv[1]) if len(sys.argv) > 1 else 8
+
+LEAVE_SCREEN = b"\x1b[?1049l"
+KEYS = {"q": b"q", "Ctrl-C": b"\x03"}
+REQUESTS = ["close", "SIGHUP", "SIGTERM", "SIGINT", "SIGQUIT"]
 
 signal.signal(signal.SIGALRM, lambda *_: sys.exit("it took too long"))
 signal.alarm(STALL + 60)
@@ -52,13 +58,15 @@ class Window:
             skip("strace may not attach to a program here")
         return tracer
 
-    def add_step(self):
-        os.write(self.terminal, b"r")
-        self.wait_for(b"1 R step")
+    def add_step(self, next_key=b""):
+        os.write(self.terminal, b"r" + next_key)
+        self.wait_for(LEAVE_SCREEN if next_key else b"1 R step")
 
     def stop(self, how):
         if how == "close":
             os.close(self.terminal)
+        elif how in KEYS:
+            os.write(self.terminal, KEYS[how])
         else:
             self.program.send_signal(signal.Signals[how])
 
@@ -72,6 +80,8 @@ class Window:
 def own_the_terminal():
     os.setsid()
     fcntl.ioctl(0, termios.TIOCSCTTY, 0)
+    for name in REQUESTS[1:]:  # A job in the background may have inherited some as ignored.
+        signal.signal(signal.Signals[name], signal.SIG_DFL)
 
 
 def skip(reason):
@@ -87,19 +97,28 @@ for how in ["close", "SIGTERM"]:
     window.program.wait(1)
     assert window.has_saved_step(), how
 
-windows = {how: Window(how) for how in ["close", "SIGTERM"]}
-tracers = [window.stall_disk() for window in windows.values()]
-for window in windows.values():
-    window.add_step()
-time.sleep(1)
-for how, window in windows.items():
-    window.stop(how)
+# A case is the key that comes with the step, if any, and the ways in which it's then stopped. With
+# a key, the screen has already closed, and the stall meets the last save and not the timer's.
+cases = [(key, [how]) for key in [None, *KEYS] for how in REQUESTS]
+cases += [(key, [how, "close"]) for key in [None, *KEYS] for how in ["SIGTERM", "Ctrl-C"]]
+cases += [(key, ["Ctrl-C", "Ctrl-C"]) for key in [None, *KEYS]]
+cases += [(None, ["close", "SIGTERM"]), (None, ["SIGTERM", "SIGTERM"]), (None, ["q", "close"])]
+
+windows = [Window(f"stalled-{number}") for number in range(len(cases))]
+tracers = [window.stall_disk() for window in windows]
+for window, (key, _) in zip(windows, cases):
+    window.add_step(KEYS.get(key, b""))
+for turn in range(2):
+    time.sleep(1)
+    for window, (_, ways) in zip(windows, cases):
+        if turn < len(ways):
+            window.stop(ways[turn])
 time.sleep(STALL - 1)
 for tracer in tracers:
     tracer.kill()
 
 # Each has to end as soon as the disk answers, long before its time to stop is up.
-for window in windows.values():
+for window in windows:
     window.program.wait(10)
-lost = [how for how, window in windows.items() if not window.has_saved_step()]
-assert not lost, f"the edit was lost after {lost}"
+lost = [case for window, case in zip(windows, cases) if not window.has_saved_step()]
+assert not lost, f"the edit was lost in {len(lost)} of {len(cases)} cases: {lost}"
