@@ -11,7 +11,7 @@
 4. Two phrases join only if the first ends on the foot that the second requires, and the dancer doesn't slide or turn at the join.
 5. A printed chart shows each of its footprints with its call, and writes out every row underneath, warnings included.
 6. The teacher's work is never silently lost or overwritten. A crash costs at most the last quarter of a second, except on a slow disk or a frozen terminal, where the save waits for them. One limit is accepted: an outside change in the very instant that a save replaces the file is lost.
-7. While the folder can be written, quitting or closing the window leaves the teacher's latest work in a file there.
+7. While the folder can be written, quitting or closing the window leaves the teacher's latest work in a file there, and the next start names any rescue. After the window closes, or a signal asks it to stop, the program gives the save at least a minute (90 seconds today), and ends as soon as the work is saved.
 8. A rescue never overwrites or removes a file that this run didn't write, or that something else has changed since. Rule 6's limit applies here too: a change in the very instant that a save replaces the rescue file is lost.
 9. An edit to a row changes only what its key names.
 10. On a floor plan, every part's number prints in type of at least 3 mm, clear of the others, and shows where that part begins.
@@ -63,6 +63,7 @@
 - If the folder may no longer be listed, or its highest rescue number is too large to add one to, a rescue takes the lowest free number, so that rule 7 holds.
 - The notice of rescued work lasts until the next action. If steps.json is damaged, the refusal names the rescue file instead.
 - Closing the window keeps every edit that the screen has shown. A key that's still unread, as in the instant of a save, is dropped.
+- Ctrl-C and SIGINT are ignored during the last save.
 - Ctrl-Z and printing both save first.
 - A save that fails is shown in the top row and tried again. If it still fails at the end, and so does the rescue, the book is printed on the terminal, in steps.json's format.
 - After a rescue or a printed book, the exit code is 1, unless a signal stopped the program.

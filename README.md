@@ -10,6 +10,9 @@ It needs a terminal of about 80 by 24 or more. Your work is saved as you go, in 
     cp -r examples/reel my-reel
     tmp/main my-reel
 
+## Stopping
+Quitting or closing the window keeps every edit that you've seen, and the program ends as soon as your work is saved. `q` and Ctrl-C wait for the disk, however long it takes. After the window closes, or a signal asks the program to stop, **the save has 90 seconds,** so a disk that stalls for longer can lose the latest edits. Until it ends, the folder counts as open. SIGKILL doesn't wait, and nor does a SIGINT that follows another signal while the screen is still open.
+
 ## Rescued work
 If something else changes or removes steps.json while the program is open, or the last save fails, the whole book is saved beside it as steps-rescued-N.json, where N is one more than the folder's highest. Your edits then go to that file, and the top row names it. The program names it again as it ends, and exits with 1. Only if the rescue fails too is the book printed on the terminal.
 
@@ -109,15 +112,14 @@ Only tested: dividing the rows among the charts and the parts among the plans, a
 - Starting a rescue only ever makes a new file, and replaces or removes none.
 - A changed book only counts as saved once the write has succeeded.
 
-It isn't proved that the last save has time to finish. Closing the window leaves it about 5 seconds, so a disk that stalls for longer can lose the latest edits. `q` waits for the disk.
-
-Only tested: that edits are saved as you go, that what's saved or printed is your book, that a file which something else has changed is noticed and left alone, a rescue's number, and the closing message and exit code.
+Only tested: that the last save has time to finish, that edits are saved as you go, that what's saved or printed is your book, that a file which something else has changed is noticed and left alone, a rescue's number, and the closing message and exit code.
 
 ## What's only tested
 - **The printed pages** are read back from their markup and compared with the dancing: each foot's square, shape, direction, symbol, call and flag, the trails, and the lines underneath. Calls and bars are compared with a slow model that counts the dance aloud, and with the screen. The numbers and calls on charts and floor plans are measured in millimeters, from the markup and the style. How a browser lays them out isn't tested.
 - **The words** are followed by a pupil who has no drawing, and who has to end up where the dancer does on every count. "In front of", "behind" and "up against" are tested by examples.
 - **The screens and keys,** by examples, and **undo** against a plain list of versions, and that it shows the page that it changes. Keys that only move about, and keys with Alt, are drawn at random and sent with gaps between their bytes.
-- **Saving,** with a kill or a power cut a quarter of a second after a key, steady typing, Ctrl-Z, full and failing disks, a file that's damaged, or changed or removed from outside, and two copies at once. **Rescues** are tested in the same ways, and with drawn mixes of edits, outside changes and ways to stop. The advice about them is followed word for word, and no book may be lost. An outside change in the very instant that a save replaces the file can't be noticed, and is lost. That's an accepted limit, for steps.json and for a rescue file, and the tests allow for that one file operation alone. The quarter of a second is tested on a disk that takes up to 20 ms to sync. A much slower disk, or a terminal that has stopped taking output, can make it longer, and such a terminal also keeps the screen from closing.
+- **Saving,** with a kill or a power cut a quarter of a second after a key, steady typing, Ctrl-Z, full and failing disks, a file that's damaged, or changed or removed from outside, and two copies at once. **Rescues** are tested in the same ways, and with drawn mixes of edits, outside changes and ways to stop. The advice about them is followed word for word, and no book may be lost. An outside change in the very instant that a save replaces the file can't be noticed, and is lost. That's an accepted limit, for steps.json and for a rescue file, and the tests allow for that one file operation alone. The quarter of a second is tested on a disk that takes up to 20 ms to sync. A much slower disk, or a terminal that has stopped taking output, can make it longer, and such a terminal also keeps the screen from closing, so that a signal takes its whole 90 seconds to end the program.
+- **Stopping during a stalled save,** by the window, each signal, `q` and Ctrl-C, on the built program. test/stall.py stalls the disk for 8 seconds, and slow/stall.sh for a minute. Both need strace.
 
 ## The code
 | In src/ | What it has |

@@ -5,8 +5,11 @@ import cli
 import io
 import json
 import screen_io { ScreenIo }
+import sockets
 import system { Setting }
+import tasks
 import terminal
+import unix
 import extra/term_ui as ui
 import ./app { App }
 import ./handout { Handout }
@@ -19,8 +22,12 @@ data Options { folder: cli.File }
 
 Options is cli.Cli { folder as "FOLDER" }
 
-// How long the program has to finish after a signal such as SIGTERM.
-const time_to_stop = 5s
+// The signals that ask the program to stop. Closing the window sends SIGHUP.
+const stop_signals: List<unix.SignalKind> = [:hup, :int, :quit, :term]
+
+// How long it then has to finish. That's the minute that a stalled disk is promised, and time for
+// the rest of the save.
+const time_to_stop = 90s
 
 // A crash may cost a quarter of a second. That has to cover this wait and two saves, since a key
 // can arrive just as one begins.
@@ -80,7 +87,7 @@ fn show(edit state: State) {
 
 // Takes over the terminal, runs the view until it ends, and then puts the terminal back.
 fn run_on_screen(edit state: State) -> ui.Ending {
-  (ending, received) = terminal.full_screen(time_to_stop, screen => {
+  (ending, _) = terminal.full_screen(time_to_stop, screen => {
     with ScreenIo = screen.io(), Pieces = Joiner.new(), ScreenIo = WholeKeys {} {
       ui.run(edit state, screen_options, (edit draft, edit provider) => {
         with ui.View = edit provider { show(edit draft) }
@@ -88,8 +95,6 @@ fn run_on_screen(edit state: State) -> ui.Ending {
     }
   })
 
-  // If a signal stopped the program, it exits by that signal once main has returned.
-  if received is some(signal) { Signals.exit_with_signal(signal) }
   ending
 }
 
@@ -134,6 +139,11 @@ fn last_save(edit state: State) {
   }
 }
 
+// No signal cancels this save. Ctrl-C is ignored, since a second one would end the program at once.
+fn save_to_the_end(edit state: State) {
+  sockets.ignore_signals([:int], () => tasks.uncanceled(forever, () => last_save(edit state)))
+}
+
 fn rescue_notice(name: Str) -> Text {
   """
     There's rescued work in {name}.
@@ -167,12 +177,19 @@ fn run(folder: Path) -> ui.Ending {
   var state = State { app: App.new(opened.saved), storage: opened }
   if rescued is some(name) { state.app.notice = rescue_notice(name) }
 
-  ending = run_on_screen(edit state) catch e {
-    last_save(edit state)
-    fail Failure { message: "can't use the terminal: {e}" }
-  }
+  // The screen only catches signals while it's open, and the last save comes after that.
+  (ending, received) = sockets.until_signal(stop_signals, time_to_stop, () => {
+    closed = run_on_screen(edit state) catch e {
+      save_to_the_end(edit state)
+      fail Failure { message: "can't use the terminal: {e}" }
+    }
 
-  last_save(edit state)
+    save_to_the_end(edit state)
+    closed
+  })
+
+  // If a signal stopped the program, it exits by that signal once main has returned.
+  if received is some(signal) { Signals.exit_with_signal(signal) }
   ending
 }
 
