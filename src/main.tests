@@ -91,3 +91,44 @@ test "it says so if the charts can't be written" {
   Stdin.after(2s, "q")
   expect main() == 0 and last_screen().contains("Can't print the charts")
 }
+
+test "a start that's refused for steps.json names the highest rescue, and changes no file" {
+  run_as_written()
+  io.make_folders("class")
+  has_rescues = each(true, false)
+  if has_rescues {
+    for number in [1, 3] { io.save("class/steps-rescued-{number}.json", "rescued") }
+  }
+
+  problem = match each(0..4) {
+    0 => {
+      io.make_folders("class/steps.json")
+      "it's a folder"
+    }
+    1 => {
+      io.save("class/steps.json", "theirs")
+      Fs.denied = ["class/steps.json"]
+      "access is denied"
+    }
+    2 => {
+      io.save("class/steps.json", "theirs")
+      Fs.read.answer_next(:failed(:other))
+      "the system reported an error"
+    }
+    else => {
+      io.save("class/steps.json", "\{")
+      "isn't a valid book"
+    }
+  }
+
+  had = copy Fs.files
+  expect main() == 1 and Fs.files == had
+  expect Log.lines.any(line => line.contains("steps.json") and line.contains(problem))
+
+  said = Log.lines.join("\n")
+  expect said.contains("rescue") == has_rescues and not said.contains("steps-rescued-1.json")
+  if has_rescues {
+    expect said.contains("there's rescued work in steps-rescued-3.json")
+    expect said.contains("first move steps.json to an unused name")
+  }
+}
