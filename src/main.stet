@@ -166,6 +166,10 @@ fn run(folder: Path) -> ui.Ending {
   claim after run_on_screen failed _ { last_save called }
   claim if succeeds { last_save returned _ }
 
+  // Whatever is wrong with steps.json, she's told of the highest rescue.
+  claim not Storage.open failed _ or storage.highest_rescue returned none or tell_of_rescue called
+  claim before tell_of_rescue(name) { last storage.highest_rescue returned found and found == name }
+
   _lock = lock_folder(folder)
   rescued = storage.highest_rescue(folder)
   opened = Storage.open(folder) catch json.Error(problem) {
