@@ -61,7 +61,7 @@
 - A folder can be open in only one copy of the program. A steps.json that's damaged, or that something else changes while it's open, is never overwritten, within rule 6's limit. Such a change, or a removal, is found at the next save, even the last one when there's been no edit since.
 - A rescue file that's changed or removed while it's in use is treated like steps.json, and so is one whose last save fails: the book goes to a new one, numbered after the highest that's then in the folder. The program never removes a rescue file, or makes the folder again if that's gone.
 - If the folder may no longer be listed, or its highest rescue number is too large to add one to, a rescue takes the lowest free number, so that rule 7 holds.
-- The notice of rescued work lasts until the next action. If steps.json is damaged, the refusal names the rescue file instead.
+- The notice of rescued work lasts until the next action.
 - Closing the window keeps every edit that the screen has shown. A key that's still unread, as in the instant of a save, is dropped.
 - Ctrl-C and SIGINT are ignored during the last save.
 - Ctrl-Z and printing both save first.

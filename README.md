@@ -18,6 +18,8 @@ If something else changes or removes steps.json while the program is open, or th
 
 While the folder has any such file, the program opens steps.json as usual, with a notice that names the highest-numbered one. That's the last to be made, but the work in it may be older than the open book. To use it, quit, and first give steps.json an unused name, so that you keep both. Then rename the rescue to steps.json. An unwanted rescue can be deleted.
 
+If steps.json can't be read, or isn't a book, the program says why, changes nothing and exits with 1. It names the highest-numbered rescue then too, and again you should move steps.json to an unused name before you use it.
+
 ## Making up a phrase
 For a skip threes, press `←` `l` `h`, then `↑` `↑` `→` `r`, then `↓` `l`, then `↑` `↑` `r`. Press `m` to see the other side, and `P` to print both.
 
@@ -110,6 +112,7 @@ Only tested: dividing the rows among the charts and the parts among the plans, a
 **Saving**
 - When the screen closes, a last save is tried, unless the program has crashed or been killed. If that fails, a rescue is tried, and the program falls back on printing to the terminal exactly when that fails too. A run whose last save fails, or that ends in a rescue file, counts as a failure.
 - Starting a rescue only ever makes a new file, and replaces or removes none.
+- If steps.json can't be opened, for any reason, the rescue that was found in the folder is reported. Finding the highest, and the words of the report, are only tested.
 - A changed book only counts as saved once the write has succeeded.
 
 Only tested: that the last save has time to finish, that edits are saved as you go, that what's saved or printed is your book, that a file which something else has changed is noticed and left alone, a rescue's number, and the closing message and exit code.

@@ -1,5 +1,7 @@
 // These tests run the real main, and do as it says about rescued work.
-import server/scenarios { HostProcess, main_host, read_file, remove_file, write_file }
+import server/scenarios {
+  HostProcess, main_host, read_file, remove_file, start_command, write_file,
+}
 import ./main
 import ./phrase { Phrase }
 import ./samples { first_reel, hold }
@@ -56,6 +58,17 @@ test "the notice names the highest rescue, and shows whole" with scenarios {
     highest = "steps-rescued-{each(12, Int.max_value())}.json"
     for name in ["steps-rescued-1.json", highest] { write_file("class/{name}", reel_of(5)) }
     expect gives_all_the_advice(open_reel(), highest)
+  })
+}
+
+test "the advice of a refused start gets the rescue back, and keeps steps.json" with scenarios {
+  scenarios.run(main.main, autostart: false, () => {
+    write_file("class/steps.json", "\{")
+    write_file("class/steps-rescued-3.json", reel_of(6))
+    refused = start_command("class", has_terminal: true)
+    expect refused.wait_for_exit(1s) == 1
+    expect follow_advice(words_on(refused), "kept.json") == "steps-rescued-3.json"
+    expect shows(open_class(), "6. Hold") and read_file("class/kept.json") == "\{"
   })
 }
 

@@ -172,10 +172,14 @@ fn run(folder: Path) -> ui.Ending {
 
   _lock = lock_folder(folder)
   rescued = storage.highest_rescue(folder)
-  opened = Storage.open(folder) catch json.Error(problem) {
+  opened = Storage.open(folder) catch e {
     if rescued is some(name) { tell_of_rescue(name) }
-
-    fail Failure { message: "steps.json isn't a valid book of steps: {problem}" }
+    match e {
+      json.Error(problem) => fail Failure {
+        message: "steps.json isn't a valid book of steps: {problem}",
+      }
+      io.Error(problem) => fail problem
+    }
   }
 
   var state = State { app: App.new(opened.saved), storage: opened }
