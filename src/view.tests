@@ -290,6 +290,18 @@ test "an edit that spoils a join is shown, and mirroring the part mends it" {
   expect screen_after("{spoiled}m").contains("10 counts")
 }
 
+test "the advice at a bad join says which part to select" {
+  var app = App.new(first_reel())
+  screen = press(edit app, "\t{home}.m{end}")
+  expect screen.contains("Part 2 doesn't join") and app.place.arranger.selected == 6
+  expect screen.contains("Select part 2 to mirror it with m, or part 1 to add a phrase with a.")
+
+  later = copy app.book.dances[0].parts[2..]
+  expect press(edit app, "{home}..m").contains("Part 3 doesn't join")
+  expect app.book.dances[0].parts[2..] == later
+  expect press(edit app, end).contains("Select part 3 to mirror it with m, or part 2 to add")
+}
+
 test "the example is given its tunes, a phrase at a time" {
   var app = App.new(first_reel())
   expect not press(edit app, "&i").contains("Tune:") and app.book == first_reel()
