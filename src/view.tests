@@ -1,5 +1,6 @@
 // A Session runs the view with no terminal.
 import ./book { Book, Part }
+import ./chain { chain }
 import ./counting { Rhythms, phrases_of }
 import ./handout { Handout }
 import ./paper { read_page }
@@ -300,6 +301,37 @@ test "the advice at a bad join says which part to select" {
   expect press(edit app, "{home}..m").contains("Part 3 doesn't join")
   expect app.book.dances[0].parts[2..] == later
   expect press(edit app, end).contains("Select part 3 to mirror it with m, or part 2 to add")
+}
+
+// Returns the keys for the selection that the advice asks for before this step, if it asks for one.
+fn selection_for(screen: Str, step: Str) -> Text {
+  (_, some(advice)) = message_in(screen).cut_text("Select ") else return ""
+  number = advice.cut_text(step).0.words().filter_map(word => word.to_int()).last()
+  home + ".".repeat(number else panic("it names no part"))
+}
+
+test "wherever the selection is, the advice at a bad join changes that join and nothing else" (
+  mirrored: [Bool; 6],
+) {
+  var book = first_reel()
+  for at, is_mirrored in mirrored {
+    if is_mirrored { book.mirror_part(0, at) }
+  }
+
+  parts = copy book.dances[0].parts
+  joined = chain(book.phrases_in(book.dances[0])).size
+  if joined == parts.size { return }
+
+  // A tune on one phrase takes another row, for "Mixed tunes".
+  var app = App.new(book)
+  screen = press(edit app, each("", "T") + "\t{home}" + ".".repeat(each(joined + 1..=parts.size)))
+  is_adding = each(false, true)
+  (step, keys) = if is_adding { ("add a phrase", "a\r") } else { ("mirror", "m") }
+  _ = press(edit app, selection_for(screen, step) + keys)
+
+  now = app.book.dances[0]
+  expect chain(app.book.phrases_in(now)).size > joined and now.parts[..joined] == parts[..joined]
+  expect now.parts[joined + 1..] == parts[if is_adding { joined } else { joined + 1 }..]
 }
 
 test "the example is given its tunes, a phrase at a time" {
