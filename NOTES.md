@@ -25,7 +25,7 @@
 18. One `u` takes the whole repeat back.
 19. Keys that only move about never change the book, even if their pieces come up to half a second apart, and a key with Alt does nothing. README.md gives the limits.
 20. No phrase or dance is deleted without a `y` to a question that names it.
-21. Following the program's advice never loses work.
+21. Following the program's advice never loses work, or changes the wrong part.
 
 ## Other rules
 - A step, point or touch with the standing foot is flagged even if it lands on the same square, since the foot has to leave the floor to make it.

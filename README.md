@@ -60,7 +60,7 @@ Whole rows are called 1, 2, 3 and on. `&` makes a row quick, so that it takes no
 Books from before there were tunes open with none. Once one has been saved again, the older program can't open it.
 
 ## Chaining a dance
-Press Tab, and then `a` to add a phrase on either side. `L→R` means that it starts on the left foot and ends on the right. One that starts on the wrong foot is refused. Select a part with `,` and `.`, mirror it with `m`, or remove it with `x`. If a change spoils a join, the dance is marked there, and is only drawn and printed up to that point.
+Press Tab, and then `a` to add a phrase on either side. `L→R` means that it starts on the left foot and ends on the right. One that starts on the wrong foot is refused. Select a part with `,` and `.`, mirror it with `m`, or remove it with `x`. If a change spoils a join, the dance is marked there, and is only drawn and printed up to that point. To mend it, select the part that doesn't join and mirror it, or select the one before and add a phrase.
 
 `R` repeats the whole dance on the other foot. After the last part, it adds every part again, in the same order, each on its opposite side. They're ordinary parts, which use the same phrases, and one `u` takes them all back. The dancer has to be able to go straight on, so `R` is refused if the dance has a bad join, or ends on the foot that it starts on. First reel does end on that foot, so to try `R` there, remove its last part with `x` first.
 

@@ -133,8 +133,11 @@ fn caption(phrases: [Phrase], passages: [Passage], timed: DanceTiming, selected:
   }
 
   if selected > passages.size {
-    ui.text(words.short_bad_join(phrases[passages.size - 1], phrases[passages.size]), style: red)
-    return ui.text("Mirror part {passages.size + 1} with m, or add a phrase before it.")
+    joined = passages.size
+    ui.text(words.short_bad_join(phrases[joined - 1], phrases[joined]), style: red)
+    return ui.text(
+      "Select part {joined + 1} to mirror it with m, or part {joined} to add a phrase with a."
+    )
   }
 
   part_caption(passages[selected - 1], timed.parts[selected - 1])

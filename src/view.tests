@@ -287,7 +287,7 @@ test "the side that doesn't join is marked, and refused with the reason" {
 test "an edit that spoils a join is shown, and mirroring the part mends it" {
   spoiled = "{threes_keys}\ta\ra\r\tl\t"
   expect screen_after(spoiled).contains("Part 2 doesn't join")
-  expect screen_after(spoiled).contains("Mirror part 2 with m")
+  expect screen_after(spoiled).contains("Select part 2 to mirror it with m")
   expect screen_after("{spoiled}m").contains("10 counts")
 }
 
@@ -541,7 +541,7 @@ test "no name hides the words that follow it" (repeats: NameWidth, columns: Colu
   choices = choices_in(press(edit app, "\ta\ra", size))
   expect choices[0].contains(", as written (wrong foot)") and choices[1].contains(", other side")
   expect message_in(press(edit app, "{up}\r", size)).ends_with("Its other side would join.")
-  expect message_in(press(edit app, "a\rm", size)).contains("or add a phrase before it.")
+  expect message_in(press(edit app, "a\rm", size)).contains("or part 1 to add a phrase with a.")
   expect message_in(press(edit app, "\tD", size)).ends_with("take it out of that first.")
   expect press(edit app, "\tD", size)
     .lines()
