@@ -1,8 +1,7 @@
 # Notes
 
 ## Open questions about the spec
-- **What should `R` do when the dancer can't go straight on into the repeat?** The ticket has her always do so, but rule 4 forbids it if the dance ends on the foot that it starts on, since the repeat starts on the other. First reel in examples/reel is such a dance, and so is any that has just been repeated. `R` is refused there, as `a` is on the wrong foot, and the notice names the feet. The other choice is to add the parts, and mark the dance as stopping before them.
-- **Should `R` repeat a dance that already has a bad join?** It doesn't, since the repeat would copy that join, and by rule 4 none of it could be drawn or printed. The notice names the part to mend first.
+None.
 
 ## Rules that must always hold
 1. A count is flagged exactly when the foot that bears the weight is asked to step, point or touch. On any other count, that foot stays put or hops.
@@ -10,7 +9,7 @@
 3. The other side is the same step in a mirror: the other foot, the opposite turns and the same flagged counts.
 4. Two phrases join only if the first ends on the foot that the second requires, and the dancer doesn't slide or turn at the join.
 5. A printed chart shows each of its footprints with its call, and writes out every row underneath, warnings included.
-6. The teacher's work is never silently lost or overwritten. A crash costs at most the last quarter of a second, except on a slow disk or a frozen terminal, where the save waits for them. One limit is accepted: an outside change in the very instant that a save replaces the file is lost.
+6. The teacher's work is never silently lost or overwritten. A crash costs at most the last quarter of a second, except on a slow disk or a frozen terminal, or behind a burst of keys in a dance of thousands of rows, where the save waits for them. One limit is accepted: an outside change in the very instant that a save replaces the file is lost.
 7. While the folder can be written, quitting or closing the window leaves the teacher's latest work in a file there, and the next start names any rescue. After the window closes, or a signal asks it to stop, the program gives the save at least a minute (90 seconds today), and ends as soon as the work is saved.
 8. A rescue never overwrites or removes a file that this run didn't write, or that something else has changed since. Rule 6's limit applies here too: a change in the very instant that a save replaces the rescue file is lost.
 9. An edit to a row changes only what its key names.
@@ -40,6 +39,8 @@
 - Enter on a held count makes it a step of the foot that's free at that count, at the cursor.
 - One count can turn up to a full turn. The floor ends 9,999 squares from the center.
 - At a join, the next phrase's grid is laid under the standing foot and turned the way that the dancer faces. The free foot stays where it was, so its first distance may differ from the one on the phrase's own chart.
+- `R` is refused if the dance ends on the foot that it starts on, since the repeat would start on the other. The notice names the feet.
+- `R` is refused if the dance has a bad join, and the notice names the part to mend first.
 - In a dance with no tune, the rows are numbered on from part to part, and none is too quick.
 - Quick rows that open a phrase follow the count before its first whole row, even while it has none. In a dance, they share their room across any parts that have no whole row.
 - Parts after a bad join count toward a dance's tune, so one of them can make it "Mixed tunes", though it isn't drawn. They get no bar and no timing warning until the join is mended.

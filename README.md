@@ -13,6 +13,11 @@ It needs a terminal of about 80 by 24 or more. Your work is saved as you go, in 
 ## Stopping
 Quitting or closing the window keeps every edit that you've seen, and the program ends as soon as your work is saved. `q` and Ctrl-C wait for the disk, however long it takes. After the window closes, or a signal asks the program to stop, **the save has 90 seconds,** so a disk that stalls for longer can lose the latest edits. Until it ends, the folder counts as open. SIGKILL doesn't wait, and nor does a SIGINT that follows another signal while the screen is still open.
 
+## Limits on saving
+- A crash costs at most the last quarter of a second. A slow disk, a frozen terminal, or a burst of keys in a dance of thousands of rows can delay a save beyond that.
+- If the folder is renamed while it's open, later edits are shown as "Not saved". They're lost if the window is closed. `q` prints the book on the terminal.
+- The folder needs a disk that has locks, which some network drives don't, and steps.json can't be a link to outside it.
+
 ## Rescued work
 If something else changes or removes steps.json while the program is open, or the last save fails, the whole book is saved beside it as steps-rescued-N.json, where N is one more than the folder's highest. Your edits then go to that file, and the top row names it. The program names it again as it ends, and exits with 1. Only if the rescue fails too is the book printed on the terminal.
 
