@@ -5,12 +5,14 @@ import screen_io { ScreenIo }
 import tasks
 import extra/tui
 
-// Silence is counted in waits that found no input, and not by the clock, so that a slow save can't
-// use up the time while the rest of a key is already there to be read.
-const tick = 50ms
+// One wait for the rest of a key. It's short, since the screen's timers interrupt it.
+const tick = 10ms
+
+// How soon Esc acts, if nothing follows it.
+const escape_delay = 50ms
 
 // A key's pieces may be half a second apart, and this leaves a little over.
-const ticks_to_give_up = 12
+const longest_silence = 600ms
 
 // Far longer than any key.
 const max_key_bytes = 256
@@ -28,7 +30,7 @@ pub type Joiner {
   parser: tui.InputParser,
   // The front of a key whose rest may be on its way.
   held: List<u8> = [],
-  silent_ticks: Size = 0,
+  silence: Duration = 0s,
   has_sent_escape: Bool = false,
 }
 
@@ -39,7 +41,7 @@ fn Joiner.held_size(self) -> Size { @held.size }
 // Returns the keys that these bytes complete.
 fn Joiner.push(edit self, bytes: [u8]) -> List<u8> {
   var whole = List<u8>()
-  @silent_ticks = 0
+  @silence = 0s
   for byte in bytes {
     @held.push(byte)
     @parser.push([byte])
@@ -54,22 +56,24 @@ fn Joiner.push(edit self, bytes: [u8]) -> List<u8> {
   whole
 }
 
-// Returns what to hand on after a tick of silence.
-fn Joiner.wait(edit self) -> List<u8> {
-  @silent_ticks += 1
+// Only time that's spent listening counts, and at most a tick at once. Otherwise a slow save could
+// use it all up while the rest of the key is already there to be read.
+fn Joiner.add_silence(edit self, waited: Duration) { @silence += min(waited, tick) }
 
+// Returns what to hand on now that a whole tick has brought nothing.
+fn Joiner.time_out(edit self) -> List<u8> {
   // Esc has to close a dialog at once. It's still held, in case it turns out to begin a key.
-  if @held.ends_with(escape) and not @has_sent_escape {
+  if @silence >= escape_delay and @held.ends_with(escape) and not @has_sent_escape {
     @has_sent_escape = true
     return copy whole_escape.bytes
   }
 
-  if @silent_ticks < ticks_to_give_up { return [] }
+  if @silence < longest_silence { return [] }
   unfinished = replace(edit self, Joiner.new()).held
   if unfinished.ends_with(escape) { [] } else { unfinished }
 }
 
-pub shared port Pieces = Joiner { held_size, push, wait }
+pub shared port Pieces = Joiner { held_size, push, add_silence, time_out }
 
 pub data WholeKeys {}
 
@@ -80,9 +84,12 @@ pub WholeKeys is ScreenIo {
     loop {
       held = Pieces.held_size()
       patience = if held == 0 { forever } else { tick }
-      whole = match tasks.limit_waits(patience, () => ScreenIo.read(max(max_bytes - held, 1))) {
+      started = Clock.monotonic()
+      received = tasks.limit_waits(patience, () => ScreenIo.read(max(max_bytes - held, 1)))
+      Pieces.add_silence(Clock.monotonic() - started)
+      whole = match received {
         :bytes(bytes) => Pieces.push(bytes)
-        :timed_out if not tasks.is_canceled() => Pieces.wait()
+        :timed_out if not tasks.is_canceled() => Pieces.time_out()
         other => return other
       }
 

@@ -72,6 +72,18 @@ test "typing goes on after a key that's never finished" with scenarios {
   })
 }
 
+// Each retry interrupts the wait for the rest of a key.
+test "saves that keep failing don't hold an Esc for longer" with scenarios {
+  scenarios.run(main.main, autostart: false, () => {
+    program = open_reel()
+    set_disk_fault(:full)
+    program.type_text("l")
+    wait(1s + 10ms * each(0..10))
+    send_apart(program, "\x1b", 700ms, "o")
+    expect screen(program).contains("6. Hold")
+  })
+}
+
 test "a paste that's cut anywhere is still a paste" with scenarios {
   scenarios.run(main.main, autostart: false, () => {
     program = open_reel()
