@@ -4,27 +4,23 @@
 None.
 
 ## Rules that must always hold
-1. A count is flagged exactly when the foot that bears the weight is asked to step, point or touch. On any other count, that foot stays put or hops.
-2. Mirroring twice restores the original exactly.
-3. The other side is the same step in a mirror: the other foot, the opposite turns and the same flagged counts.
-4. Two phrases join only if the first ends on the foot that the second requires, and the dancer doesn't slide or turn at the join.
-5. A printed chart shows each of its footprints with its call, and writes out every row underneath, warnings included.
-6. The teacher's work is never silently lost or overwritten. A crash costs at most the last quarter of a second, except on a slow disk or a frozen terminal, or behind a burst of keys in a dance of thousands of rows, where the save waits for them. One limit is accepted: an outside change in the very instant that a save replaces the file is lost.
-7. While the folder can be written, quitting or closing the window leaves the teacher's latest work in a file there, and the next start names any rescue. After the window closes, or a signal asks it to stop, the program gives the save at least a minute (90 seconds today), and ends as soon as the work is saved.
-8. A rescue never overwrites or removes a file that this run didn't write, or that something else has changed since. Rule 6's limit applies here too: a change in the very instant that a save replaces the rescue file is lost.
-9. An edit to a row changes only what its key names.
-10. On a floor plan, every part's number prints in type of at least 3 mm, clear of the others, and shows where that part begins.
-11. On a chart, every number or call prints in type of at least 3 mm, clear of the others, and shows its footprint. README.md gives the limit.
-12. Timing never changes a footprint, the weight, the facing, a weight flag or whether two phrases join.
-13. Both sides have the same calls, length and timing warnings, and screen and paper agree on them.
-14. A part is warned of as off the bar exactly when its count 1 isn't a whole number of bars after the dance's first.
-15. "Too quick" never hides a weight flag.
-16. A repeat is the same phrases, in the same order, each on the other foot.
-17. `R` changes no earlier part, no phrase and no other dance.
-18. One `u` takes the whole repeat back.
-19. Keys that only move about never change the book, even if their pieces come up to half a second apart, and a key with Alt does nothing. README.md gives the limits.
-20. No phrase or dance is deleted without a `y` to a question that names it.
-21. Following the program's advice never loses work, or changes the wrong part.
+1. A row is flagged exactly when the foot that bears the weight is asked to step, point or touch. On any other row, that foot stays put or hops.
+2. The other side is the same step in a mirror: the other foot and the opposite turns, with the same flags, calls, length and timing warnings. Mirroring twice restores the original exactly.
+3. Two phrases join only if the first ends on the foot that the second requires, and the dancer doesn't slide or turn at the join.
+4. A printed chart shows each of its footprints with its call, and writes out every row underneath, warnings included. Screen and paper agree on the calls, lengths and timing warnings.
+5. Every number or call on a chart or a floor plan prints in type of at least 3 mm, clear of the others, and shows its footprint, or where its part begins. README.md gives the limit.
+6. The teacher's work is never silently lost or overwritten, within the limits that README.md gives.
+   - A crash costs at most the last quarter of a second.
+   - While the folder can be written, quitting or closing the window leaves her latest work in a file there, and the next start names any rescue.
+   - After the window closes, or a signal asks it to stop, the program gives the save at least a minute, and ends as soon as the work is saved. There are two exceptions. On a frozen terminal it uses all of its time to stop, even if the work is saved. A SIGINT that follows another signal, while the screen is still open, ends it without waiting.
+   - A rescue never overwrites or removes a file that this run didn't write, or that something else has changed since.
+7. An edit to a row changes only what its key names.
+8. Timing never changes a footprint, the weight, the facing, a weight flag or whether two phrases join, and "too quick" never hides a weight flag.
+9. A part is warned of as off the bar exactly when its count 1 isn't a whole number of bars after the dance's first.
+10. A repeat adds the same phrases, in the same order, each on the other foot. It changes no earlier part, no phrase and no other dance, and one `u` takes it all back.
+11. Keys that only move about never change the book, even if their pieces come up to half a second apart, and a key with Alt does nothing. README.md gives the limits.
+12. No phrase or dance is deleted without a `y` to a question that names it.
+13. Following the program's advice never loses work, or changes the wrong part.
 
 ## Other rules
 - A step, point or touch with the standing foot is flagged even if it lands on the same square, since the foot has to leave the floor to make it.
@@ -59,9 +55,9 @@ None.
 - On a printed chart, footprints that share a square shrink to fit side by side, in the order of their counts. A foot whose first movement is in place gets no outline of its start.
 - A tune takes two rows from the floor on the screen, and so does "Mixed tunes".
 - On the screen, a shared square shows one footprint, with a + if the numbers don't all fit under it. With a tune it's …, since 2+ is a call.
-- A folder can be open in only one copy of the program. A steps.json that's damaged, or that something else changes while it's open, is never overwritten, within rule 6's limit. Such a change, or a removal, is found at the next save, even the last one when there's been no edit since.
+- A folder can be open in only one copy of the program. A steps.json that's damaged, or that something else changes while it's open, is never overwritten, within README.md's limits. Such a change, or a removal, is found at the next save, even the last one when there's been no edit since.
 - A rescue file that's changed or removed while it's in use is treated like steps.json, and so is one whose last save fails: the book goes to a new one, numbered after the highest that's then in the folder. The program never removes a rescue file, or makes the folder again if that's gone.
-- If the folder may no longer be listed, or its highest rescue number is too large to add one to, a rescue takes the lowest free number, so that rule 7 holds.
+- If the folder may no longer be listed, or its highest rescue number is too large to add one to, a rescue takes the lowest free number, so that rule 6 holds.
 - The notice of rescued work lasts until the next action.
 - Closing the window keeps every edit that the screen has shown. A key that's still unread, as in the instant of a save, is dropped.
 - Ctrl-C and SIGINT are ignored during the last save.

@@ -114,7 +114,7 @@ fn Harmless.bytes(self) -> List<u8> {
   }
 }
 
-// The limit comes from the rule about keys in NOTES.md.
+// The limit comes from rule 11 in NOTES.md.
 const longest_gap = 500ms
 
 fn share_of(longest: Duration, share: u8) -> Duration { longest * share / 255 }

@@ -209,8 +209,8 @@ fn counts_in_folder() -> List<Size> {
 // How long the simulated disk takes over one operation, such as the rename that ends a save.
 const instant = 2ms
 
-// Writes the file as another program would. Returns false if that met the accepted limit in rules 6
-// and 8: a save was under way, and its very next operation put the teacher's book in that place.
+// Writes the file as another program would. Returns false if that met README.md's limit on rule 6:
+// a save was under way, and its very next operation put the teacher's book in that place.
 fn write_theirs(file: File, contents: [u8]) -> Bool {
   is_saving = names_in_folder().any(name => name.ends_with(".saving~"))
   write_file(file.path, contents)
