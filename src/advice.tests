@@ -2,10 +2,10 @@
 import server/scenarios {
   HostProcess, main_host, read_file, remove_file, start_command, write_file,
 }
+import ./machine { open_class, open_reel, saved_rows, screen, shows, stop }
 import ./main
 import ./phrase { Phrase }
 import ./samples { first_reel, hold }
-import ./saving { open_class, open_reel, saved_counts, screen, shows }
 import ./storage
 
 // Returns the example, with this many counts in Skip threes.
@@ -13,11 +13,6 @@ fn reel_of(counts: Size) -> Text {
   var book = first_reel()
   book.set_phrase(0, Phrase { ..book.phrases[0].value, rows: List.filled(counts, hold) })
   storage.encode(book)
-}
-
-fn quit(program: HostProcess) -> Int? {
-  program.type_text("q")
-  program.wait_for_exit(1s)
 }
 
 fn rename(from: Str, to: Str) {
@@ -41,15 +36,15 @@ test "the notice warns that a rescue may be older, and has her keep the newer bo
   scenarios.run(main.main, autostart: false, () => {
     first = open_reel()
     write_file("class/steps.json", reel_of(6))
-    expect quit(first) == 1
+    expect stop(first, :quit) == 1
 
     second = open_class()
     expect shows(second, "6. Hold") and gives_all_the_advice(second, "steps-rescued-1.json")
-    expect quit(second) == 0
+    expect stop(second, :quit) == 0
 
     rename("steps.json", "kept.json")
     rename("steps-rescued-1.json", "steps.json")
-    expect shows(open_class(), "4. Step onto") and saved_counts("kept.json") == 6
+    expect shows(open_class(), "4. Step onto") and saved_rows("kept.json") == 6
   })
 }
 
@@ -98,7 +93,7 @@ test "following the advice at every start uses each rescue, highest first, and l
     for start in 0..=numbers.size {
       program = open_class()
       said = words_on(program)
-      expect quit(program) == 0
+      expect stop(program, :quit) == 0
       expect follow_advice(said, "kept-{start}.json")
         == numbers.get(start).map(number => "steps-rescued-{number}.json")
     }

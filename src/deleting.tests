@@ -1,10 +1,8 @@
 // These tests run the real main, and try to delete phrases and dances.
-import json
 import server/scenarios { read_file, wait }
-import ./book { Book }
+import ./machine { Stop, open_class, open_reel, saved_book, screen, shows, stop }
 import ./main
-import ./samples { first_reel }
-import ./saving { open_class, open_reel, reel, screen, shows }
+import ./samples { first_reel, reel }
 
 test "D asks first, and only y deletes" with scenarios {
   scenarios.run(main.main, autostart: false, () => {
@@ -20,9 +18,9 @@ test "D asks first, and only y deletes" with scenarios {
 
     program.type_text("Dy")
     expect shows(program, "Deleted First reel") and screen(program).contains("╭ Dance 1")
-    program.type_text("uq")
-    expect program.wait_for_exit(1s) == 0
-    expect json.decode_saved<Book>(read_file("class/steps.json") else "") == first_reel()
+    program.type_text("u")
+    expect stop(program, :quit) == 0
+    expect saved_book() == first_reel()
   })
 }
 
@@ -31,8 +29,7 @@ test "stopping the program at the question deletes nothing" with scenarios {
     program = open_reel()
     program.type_text("\tD")
     wait(1s)
-    if each(false, true) { program.signal(:hup) } else { program.type_text("\x03") }
-    expect program.wait_for_exit(1s) is not none
+    expect stop(program, each(Stop.interrupt, Stop.close_window)) is not none
 
     next = open_class()
     next.type_text("\t")
@@ -45,8 +42,8 @@ test "the D of a left arrow that comes far too late deletes nothing" with scenar
     program = open_reel()
     program.type_text("\t\x1b[")
     wait(2s)
-    program.type_text("D\x1b[Dq")
-    expect program.wait_for_exit(1s) == 0 and read_file("class/steps.json") == reel.utf8()
+    program.type_text("D\x1b[D")
+    expect stop(program, :quit) == 0 and read_file("class/steps.json") == reel.utf8()
   })
 }
 

@@ -1,8 +1,7 @@
-import json
 import ./book { Part }
 import ./floor { Facing }
 import ./paper { between, read_page }
-import ./samples { hold, put, threes, two_phrases }
+import ./samples { first_reel, hold, put, threes, two_phrases }
 
 fn book_of(written: Phrase) -> Book {
   var book = Book.new()
@@ -97,9 +96,7 @@ test "a name can't add markup" {
   expect page.contains("<h1>Síle &amp; &lt;script&gt;</h1>") and not page.contains("<script>")
 }
 
-const reel: [u8] = embed "../examples/reel/steps.json"
-
 test "the example prints with no warnings" {
-  handout = Handout.new(json.decode_saved<Book>(reel))
+  handout = Handout.new(first_reel())
   expect handout.chart_count == 12 and handout.warning_count == 0
 }

@@ -1,7 +1,8 @@
 // These tests run the real main, and send it keys as a poor connection or a Mac might.
 import server/scenarios { HostProcess, read_file, set_disk_fault, wait }
+import ./machine { open_reel, saved_rows, screen, shows, stop }
 import ./main
-import ./saving { open_reel, reel, saved_counts, screen, shows }
+import ./samples { reel }
 
 fn send_apart(program: HostProcess, first: Str, gap: Duration, second: Str) {
   program.type_text(first)
@@ -11,8 +12,7 @@ fn send_apart(program: HostProcess, first: Str, gap: Duration, second: Str) {
 }
 
 fn quits_unchanged(program: HostProcess) -> Bool {
-  program.type_text("q")
-  program.wait_for_exit(1s) == 0 and read_file("class/steps.json") == reel.utf8()
+  stop(program, :quit) == 0 and read_file("class/steps.json") == reel.utf8()
 }
 
 test "a left arrow in two pieces isn't a D" with scenarios {
@@ -68,7 +68,7 @@ test "typing goes on after a key that's never finished" with scenarios {
     program = open_reel()
     (front, gap) = each(("\x1b", 700ms), ("\x1b[", 700ms), ("\x1b[1;", 2s), ("\x1b]", 100ms))
     send_apart(program, front, gap, "l")
-    expect saved_counts() == 5
+    expect saved_rows() == 5
   })
 }
 

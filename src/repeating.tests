@@ -1,32 +1,18 @@
 // These tests repeat a dance in the real main, and read back its screen, its file and its pages.
-import json
-import server/scenarios { HostProcess, power_loss, read_file, wait, write_file }
-import ./book { Book }
+import server/scenarios { HostProcess, power_loss, read_file }
+import ./machine { open_class, open_reel, saved_book, stop, type_keys }
 import ./main
 import ./paper { Section, read_page }
-import ./saving { most_lost, open_class, reel, screen }
 
 const home = "\x1b[H"
 const page_down = "\x1b[6~"
 
-// Types the keys, and returns the screen once they've been handled and saved.
-fn press(program: HostProcess, keys: Str) -> Text {
-  program.type_text(keys)
-  wait(most_lost)
-  screen(program)
-}
-
 // Opens the example, removes First reel's last part and repeats the rest.
 fn open_repeated_reel() -> HostProcess {
-  write_file("class/steps.json", reel)
-  program = open_class()
-  expect press(program, "\tx").contains("32 counts")
-  expect press(program, "{home}R").contains("64 counts")
+  program = open_reel()
+  expect type_keys(program, "\tx").contains("32 counts")
+  expect type_keys(program, "{home}R").contains("64 counts")
   program
-}
-
-fn saved_book() -> Book {
-  json.decode_saved<Book>(read_file("class/steps.json") else panic("it wasn't saved"))
 }
 
 fn saved_part_count() -> Size { saved_book().dances[0].parts.size }
@@ -45,7 +31,8 @@ fn printed_calls(part: Int) -> Text {
 test "a repeated dance is counted and printed to its new end" with scenarios {
   scenarios.run(main.main, autostart: false, () => {
     program = open_repeated_reel()
-    expect press(program, "P").contains("Printed 16 charts. ") and saved_book().phrases.size == 3
+    expect type_keys(program, "P").contains("Printed 16 charts. ")
+      and saved_book().phrases.size == 3
 
     charts = printed_dance().figures.last_items(5)
     expect charts.map(chart => chart.heading) == [
@@ -65,51 +52,46 @@ test "a repeat is saved like any edit, and so are its undo and redo" with scenar
   scenarios.run(main.main, autostart: false, () => {
     program = open_repeated_reel()
     expect saved_part_count() == 10
-    expect press(program, "u").contains("32 counts") and saved_part_count() == 5
-    expect press(program, "U").contains("64 counts")
-    if each(false, true) {
-      power_loss()
-    } else {
-      program.type_text("q")
-      expect program.wait_for_exit(1s) == 0
-    }
+    expect type_keys(program, "u").contains("32 counts") and saved_part_count() == 5
+    expect type_keys(program, "U").contains("64 counts")
+    if each(false, true) { power_loss() } else { expect stop(program, :quit) == 0 }
 
-    expect press(open_class(), "\t").contains("64 counts") and saved_part_count() == 10
+    expect type_keys(open_class(), "\t").contains("64 counts") and saved_part_count() == 10
   })
 }
 
 test "a change to a phrase reaches both halves" with scenarios {
   scenarios.run(main.main, autostart: false, () => {
     program = open_repeated_reel()
-    flagged = press(program, "\t{page_down}{home}.s\t")
+    flagged = type_keys(program, "\t{page_down}{home}.s\t")
     expect flagged.contains("4 R→L ! Side sevens") and flagged.contains("9 L→R ! Side sevens")
     expect flagged.count("!") == 2
     for keys in [",", ",,,,,"] {
-      expect press(program, keys).contains("It has 1 flagged count.")
+      expect type_keys(program, keys).contains("It has 1 flagged count.")
     }
 
-    expect press(program, "P").contains("Printed 16 charts with 4 warnings.")
+    expect type_keys(program, "P").contains("Printed 16 charts with 4 warnings.")
 
-    expect not press(program, "u\t").contains("!")
-    expect press(program, "P").contains("Printed 16 charts. ")
+    expect not type_keys(program, "u\t").contains("!")
+    expect type_keys(program, "P").contains("Printed 16 charts. ")
   })
 }
 
 test "the bars run on through a repeat, whose parts are ordinary ones" with scenarios {
   scenarios.run(main.main, autostart: false, () => {
     program = open_repeated_reel()
-    tuned = press(program, "\tTi{page_down}Ti{page_down}Ti\t{home}.....")
+    tuned = type_keys(program, "\tTi{page_down}Ti{page_down}Ti\t{home}.....")
     expect tuned.contains("Length: 16 bars.") and not tuned.contains("♪")
     for bar in [9, 10, 11, 13, 15] {
-      expect press(program, ".").contains("Count 1 begins bar {bar}.")
+      expect type_keys(program, ".").contains("Count 1 begins bar {bar}.")
     }
 
-    expect press(program, "P").contains("Printed 16 charts. ")
+    expect type_keys(program, "P").contains("Printed 16 charts. ")
 
     had = saved_book().dances[0].parts
-    expect press(program, "m").contains("Part 10 doesn't join")
+    expect type_keys(program, "m").contains("Part 10 doesn't join")
     expect saved_book().dances[0].parts[..9] == had[..9]
-    expect press(program, "x").contains("5 L→R Point and turn")
+    expect type_keys(program, "x").contains("5 L→R Point and turn")
     expect saved_book().dances[0].parts == had[..9]
   })
 }
@@ -117,21 +99,21 @@ test "the bars run on through a repeat, whose parts are ordinary ones" with scen
 test "a repeat that's off the bar is warned of" with scenarios {
   scenarios.run(main.main, autostart: false, () => {
     program = open_class()
-    repeated = press(program, "Trlr\ta\rR")
+    repeated = type_keys(program, "Trlr\ta\rR")
     expect saved_part_count() == 2
     expect repeated.contains("Length: 1 bar and 2 counts, 26 counts short of 8 bars.")
     expect repeated.contains("Count 1 falls on count 4 of bar 1.")
-    expect press(program, "P").contains("Printed 4 charts with 1 warning.")
+    expect type_keys(program, "P").contains("Printed 4 charts with 1 warning.")
   })
 }
 
 test "quick rows share their room across the join with the repeat" with scenarios {
   scenarios.run(main.main, autostart: false, () => {
     program = open_class()
-    repeated = press(program, "Tr&lrlro&\ta\rR")
+    repeated = type_keys(program, "Tr&lrlro&\ta\rR")
     expect repeated.contains("Length: 2 bars,")
     expect repeated.contains("It has 1 row too quick: (4+).")
-    expect press(program, "P").contains("Printed 4 charts with 1 warning.")
+    expect type_keys(program, "P").contains("Printed 4 charts with 1 warning.")
     expect printed_calls(1) == "(4&) 1 2 3 4 4&" and printed_calls(2) == "(4+) 1 2 3 4 4&"
   })
 }

@@ -4,15 +4,11 @@ import server/scenarios {
   DiskFault, HostProcess, main_host, power_loss, read_file, remove_file, start_command,
   set_disk_fault, wait, write_file,
 }
-import ./main
-import ./saving { most_lost, open_class, open_reel, reel, saved_counts, screen, shows }
-
-fn top_row(program: HostProcess) -> Text { screen(program).lines()[0] }
-
-fn names_in_folder() -> List<Text> {
-  paths = main_host().edit_disk((edit disk) => disk.files.keys())
-  paths.filter_map(path => path.strip_prefix("class/").map(name => "{name}")).sorted()
+import ./machine {
+  Stop, most_lost, names_in_folder, open_class, open_reel, saved_rows, screen, shows, stop, top_row,
 }
+import ./main
+import ./samples { reel }
 
 fn was_printed(program: HostProcess) -> Bool { program.terminal_output().contains(`"phrases"`) }
 
@@ -37,7 +33,7 @@ test "edits go on in a rescue file after the highest, and the top row names it" 
       expect program.terminal_output().contains("your work is in class/steps-rescued-4.json")
     }
 
-    expect saved_counts("steps-rescued-4.json") == 6
+    expect saved_rows("steps-rescued-4.json") == 6
     expect read_file("class/steps-rescued-1.json") == "one"
     expect read_file("class/steps-rescued-3.json") == "three"
     expect names_in_folder()
@@ -52,7 +48,7 @@ test "the next start names the newest rescue" with scenarios {
     program = open_reel()
     remove_file("class/steps.json")
     program.type_text("l")
-    expect stop(program, :quit) == 1 and saved_counts("steps-rescued-4.json") == 5
+    expect stop(program, :quit) == 1 and saved_rows("steps-rescued-4.json") == 5
     expect shows(open_class(), "rescued work in steps-rescued-4.json")
   })
 }
@@ -97,7 +93,7 @@ test "a power cut a quarter of a second after a key doesn't lose it from a rescu
     }
 
     power_loss()
-    expect saved_counts("steps-rescued-1.json") == 4 + keys
+    expect saved_rows("steps-rescued-1.json") == 4 + keys
   })
 }
 
@@ -110,7 +106,7 @@ test "closing the window in the middle of a rescue makes just the one file" with
     wait(90ms + 10ms * each(0..8))
     _ = stop(program, :close_window)
     expect names_in_folder() == ["steps-rescued-1.json"]
-    expect saved_counts("steps-rescued-1.json") == 5
+    expect saved_rows("steps-rescued-1.json") == 5
   })
 }
 
@@ -127,7 +123,7 @@ test "a rescue that fails is shown, and tried again in the same file" with scena
     expect shows(program, "Now saving to steps-rescued-1.json")
     expect names_in_folder() == ["steps-rescued-1.json"]
     power_loss()
-    expect saved_counts("steps-rescued-1.json") == 5
+    expect saved_rows("steps-rescued-1.json") == 5
   })
 }
 
@@ -140,7 +136,7 @@ test "a rescue file that something else changes is left for a new one" with scen
 
     write_file("class/steps-rescued-1.json", "theirs")
     program.type_text("r")
-    expect shows(program, "steps-rescued-2.json") and saved_counts("steps-rescued-2.json") == 6
+    expect shows(program, "steps-rescued-2.json") and saved_rows("steps-rescued-2.json") == 6
     expect read_file("class/steps-rescued-1.json") == "theirs"
   })
 }
@@ -154,7 +150,7 @@ test "the work is rescued if the last save fails, though nothing changed the fil
 
     expect stop(program, :quit) == 1 and not was_printed(program)
     expect program.terminal_output().contains("class/steps-rescued-1.json")
-    expect saved_counts("steps-rescued-1.json") == 5
+    expect saved_rows("steps-rescued-1.json") == 5
   })
 }
 
@@ -187,23 +183,10 @@ type Happening =
 
 type Happenings = List<Happening> where it.size <= 12
 
-type Stop = quit | interrupt | terminate | close_window
-
-fn stop(program: HostProcess, how: Stop) -> Int? {
-  match how {
-    :quit => program.type_text("q")
-    :interrupt => program.type_text("\x03")
-    :terminate => program.signal(:term)
-    :close_window => program.signal(:hup)
-  }
-
-  program.wait_for_exit(10s)
-}
-
 // Returns how many counts the first phrase has, in each file of the folder that's a book.
 fn counts_in_folder() -> List<Size> {
   names = names_in_folder().filter(name => name.starts_with("steps"))
-  names.filter_map(name => saved_counts(name) catch json.Error(_) { none })
+  names.filter_map(name => saved_rows(name) catch json.Error(_) { none })
 }
 
 // How long the simulated disk takes over one operation, such as the rename that ends a save.
@@ -218,7 +201,7 @@ fn write_theirs(file: File, contents: [u8]) -> Bool {
 
   wait(instant)
   if read_file(file.path) == contents.utf8() { return true }
-  expect saved_counts(file.path.trim_prefix("class/")) >= 5
+  expect saved_rows(file.path.trim_prefix("class/")) >= 5
   false
 }
 

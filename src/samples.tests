@@ -48,7 +48,7 @@ pub fn two_phrases() -> Book {
   book
 }
 
-const reel: [u8] = embed "../examples/reel/steps.json"
-
 // The example, which was saved before phrases had tunes.
+pub const reel: [u8] = embed "../examples/reel/steps.json"
+
 pub fn first_reel() -> Book { json.decode_saved<Book>(reel) }

@@ -1,33 +1,10 @@
 // These tests run the real main on a simulated machine, whose disk and power can fail.
-import json
-import extra/tui
 import server/scenarios {
-  DiskFault, HostProcess, becomes_true, power_loss, read_file, run_command, set_disk_fault,
-  start_command, wait, write_file,
+  DiskFault, power_loss, read_file, run_command, set_disk_fault, start_command, wait, write_file,
 }
-import ./book { Book }
+import ./machine { Stop, most_lost, open_class, open_reel, saved_rows, shows, stop }
 import ./main
-
-pub fn screen(program: HostProcess) -> Text {
-  var pane = tui.Pane.new(80, 24, 0)
-  _ = pane.push(program.terminal_output().bytes)
-  pane.frame(0).text()
-}
-
-pub fn shows(program: HostProcess, text: Str) -> Bool {
-  becomes_true(2s, () => screen(program).contains(text))
-}
-
-pub fn open_class() -> HostProcess {
-  program = start_command("class", has_terminal: true)
-  expect shows(program, "Counts")
-  program
-}
-
-pub fn saved_counts(name: Str = "steps.json") -> Size {
-  saved = read_file("class/{name}") else return 0
-  json.decode_saved<Book>(saved).phrases[0].rows.size
-}
+import ./samples { reel }
 
 test "work survives a power cut, without being asked to save" with scenarios {
   scenarios.run(main.main, autostart: false, () => {
@@ -43,8 +20,8 @@ test "timing is saved, even while there's no tune, and P counts its warnings" wi
     first = open_class()
     first.type_text("Trl&r&lP")
     expect shows(first, "Printed 2 charts with 2 warnings")
-    first.type_text("TTTTq")
-    expect first.wait_for_exit(1s) == 0
+    first.type_text("TTTT")
+    expect stop(first, :quit) == 0
 
     second = open_class()
     expect shows(second, "4. Step onto")
@@ -52,9 +29,6 @@ test "timing is saved, even while there's no tune, and P counts its warnings" wi
     expect shows(second, "1& L step") and shows(second, "1+ R step") and shows(second, "2. Step")
   })
 }
-
-// The limit comes from rule 6 in NOTES.md, and it includes the time that the disk takes.
-pub const most_lost = 250ms
 
 test "a crash a quarter of a second after a key doesn't lose it" with scenarios {
   scenarios.run(main.main, autostart: false, () => {
@@ -65,7 +39,7 @@ test "a crash a quarter of a second after a key doesn't lose it" with scenarios 
     program.type_text("r" + each("", "\t", "?", "N", "\ta"))
     wait(most_lost)
     if each(false, true) { power_loss() } else { program.signal(:kill) }
-    expect saved_counts() == 1
+    expect saved_rows() == 1
   })
 }
 
@@ -80,7 +54,7 @@ test "steady typing doesn't put the saving off" with scenarios {
     }
 
     power_loss()
-    expect saved_counts() >= keys - 4
+    expect saved_rows() >= keys - 4
   })
 }
 
@@ -89,7 +63,7 @@ test "the last keys are saved before Ctrl-Z or printing can hold the timer up" w
     open_class().type_text(each("r\x1a", "r?\x1a", "rN\x1a", "rP"))
     wait(50ms)  // That is long enough for one save, and too soon for the timer.
     power_loss()
-    expect saved_counts() == 1
+    expect saved_rows() == 1
   })
 }
 
@@ -98,26 +72,19 @@ test "the last keys are saved however the program is stopped" with scenarios {
     program = open_class()
     program.type_text("rl")
     wait(50ms)
-    match each(0..4) {
-      0 => program.type_text("q")
-      1 => program.type_text("\x03")
-      2 => program.signal(:term)
-      else => program.signal(:hup)
-    }
-
-    _ = program.wait_for_exit(10s)
-    expect saved_counts() == 2
+    _ = stop(program, each(Stop.all))
+    expect saved_rows() == 2
   })
 }
 
 test "whatever fails, the file holds the old steps or the new" with scenarios {
   scenarios.run(main.main, autostart: false, () => {
     first = open_class()
-    first.type_text("rq")
-    expect first.wait_for_exit(1s) == 0
+    first.type_text("r")
+    expect stop(first, :quit) == 0
 
     result = simulate(() => run_command("class", input: "lrq", has_terminal: true))
-    expect saved_counts() == 3 or result.exit_code != 0 and saved_counts() == 1
+    expect saved_rows() == 3 or result.exit_code != 0 and saved_rows() == 1
   })
 }
 
@@ -132,7 +99,7 @@ test "a save that fails is shown, and tried again with no more keys" with scenar
     wait(most_lost)
     expect shows(program, "Phrase 1 of 1")
     power_loss()
-    expect saved_counts() == 2
+    expect saved_rows() == 2
   })
 }
 
@@ -149,10 +116,9 @@ test "an undo is saved even if the step that it undid was only partly saved" wit
     program.type_text("u")
     wait(1s)  // Otherwise a retry could save the step in full before it's undone.
     set_disk_fault(:ok)
-    program.type_text("q")
-    expect program.wait_for_exit(1s) == 0 and saved_counts() == 1
+    expect stop(program, :quit) == 0 and saved_rows() == 1
     power_loss()
-    expect saved_counts() == 1
+    expect saved_rows() == 1
   })
 }
 
@@ -166,8 +132,7 @@ test "if something else changes the file, neither its work nor the teacher's is 
     program.type_text("lp")
     expect shows(program, "steps-rescued-1.json")
 
-    program.type_text("q")
-    expect program.wait_for_exit(1s) == 1 and read_file("class/steps.json") == "theirs"
+    expect stop(program, :quit) == 1 and read_file("class/steps.json") == "theirs"
     expect read_file("class/steps-rescued-1.json")?.contains(`"move": "point"`) == true
   })
 }
@@ -182,31 +147,21 @@ test "steps that were saved aren't dropped in silence if an older file is put ba
     wait(1s)
     write_file("class/steps.json", older)
 
-    program.type_text("q")
-    expect program.wait_for_exit(1s) == 1 and read_file("class/steps.json") == older
+    expect stop(program, :quit) == 1 and read_file("class/steps.json") == older
     expect read_file("class/steps-rescued-1.json")?.contains(`"move": "point"`) == true
   })
 }
 
-pub const reel: [u8] = embed "../examples/reel/steps.json"
-
-pub fn open_reel() -> HostProcess {
-  write_file("class/steps.json", reel)
-  open_class()
-}
-
 test "closing the window rescues the work if an older file was put back" with scenarios {
   scenarios.run(main.main, autostart: false, () => {
-    write_file("class/steps.json", reel)
-    program = open_class()
+    program = open_reel()
     program.type_text("l")
     wait(1s)
     write_file("class/steps.json", reel)
 
-    program.signal(:hup)
-    _ = program.wait_for_exit(10s)
+    _ = stop(program, :close_window)
     expect read_file("class/steps.json") == reel.utf8()
-    expect saved_counts("steps-rescued-1.json") == 5
+    expect saved_rows("steps-rescued-1.json") == 5
   })
 }
 
@@ -214,7 +169,7 @@ test "a folder can be written with a dot at its end" with scenarios {
   scenarios.run(main.main, autostart: false, () => {
     write_file("class/steps.json", reel)
     expect run_command("class/.", input: "lq", has_terminal: true).exit_code == 0
-    expect saved_counts() == 5
+    expect saved_rows() == 5
   })
 }
 
@@ -228,14 +183,14 @@ test "however a folder is spelled, it's locked, saved, printed and rescued in" w
     program = start_command(spelling, has_terminal: true)
     program.type_text("rP")
     expect shows(program, "Printed 2 charts") and read_file("class/charts.html") is not none
-    expect saved_counts() == 1
+    expect saved_rows() == 1
 
     second = start_command("class", has_terminal: true)
     expect second.wait_for_exit(1s) == 1 and shows(second, "already open")
 
     write_file("class/steps.json", reel)
-    program.type_text("lq")
-    expect program.wait_for_exit(1s) == 1 and saved_counts("steps-rescued-1.json") == 2
+    program.type_text("l")
+    expect stop(program, :quit) == 1 and saved_rows("steps-rescued-1.json") == 2
     expect shows(start_command(spelling, has_terminal: true), "steps-rescued-1.json")
   })
 }
@@ -247,8 +202,7 @@ test "a second copy is turned away while the first is open" with scenarios {
     first.type_text("r")
     second.type_text("rlrq")
     expect second.wait_for_exit(1s) == 1 and shows(second, "already open")
-    first.type_text("q")
-    expect first.wait_for_exit(1s) == 0 and saved_counts() == 1
+    expect stop(first, :quit) == 0 and saved_rows() == 1
   })
 }
 
