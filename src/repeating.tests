@@ -1,11 +1,9 @@
 // These tests repeat a dance in the real main, and read back its screen, its file and its pages.
 import server/scenarios { HostProcess, power_loss, read_file }
+import ./key_codes { home, page_down }
 import ./machine { open_class, open_reel, saved_book, stop, type_keys }
 import ./main
 import ./paper { Section, read_page }
-
-const home = "\x1b[H"
-const page_down = "\x1b[6~"
 
 // Opens the example, removes First reel's last part and repeats the rest.
 fn open_repeated_reel() -> HostProcess {

@@ -1,55 +1,15 @@
-// A Session runs the view with no terminal.
 import ./book { Book, Part }
 import ./chain { chain }
 import ./counting { Rhythms, phrases_of }
 import ./handout { Handout }
+import ./key_codes {
+  down, end, erase_line, escape, home, left, page_down, page_up, right, threes_keys, turning_keys,
+  up,
+}
 import ./paper { read_page }
 import ./phrase { Phrase, Row, Tune }
 import ./samples { first_reel, hold, put, threes }
-
-const up = "\x1b[A"
-const down = "\x1b[B"
-const left = "\x1b[D"
-const right = "\x1b[C"
-const home = "\x1b[H"
-const end = "\x1b[F"
-const escape = "\x1b"
-const erase_line = "\x15"
-const page_up = "\x1b[5~"
-const page_down = "\x1b[6~"
-const threes_keys = "{left}lh{up}{up}\x1b[Cr{down}l{up}{up}r"
-
-// From the right foot: a step, a touch, a hold and a flagged point, turning right as they land.
-const turning_keys = "f{up}{left}l]{up}{right}{right}rt]o{left}{left}lp]"
-
-// Types the keys, and returns the text on the screen.
-fn press(edit app: App, typed: Str, size: (Int, Int) = (80, 24)) -> Text {
-  render(edit app, typed, size).text()
-}
-
-fn render(edit app: App, typed: Str, size: (Int, Int) = (80, 24)) -> tui.Frame {
-  var session = ui.Session.new(size)
-  session.send_keys(typed)
-  session.render((edit provider) => with ui.View = edit provider { show(edit app) })
-}
-
-fn screen_after(typed: Str) -> Text {
-  var app = App.new(Book.new())
-  press(edit app, typed)
-}
-
-// Returns the rows inside the floor's panel, or the list's, that have more than the grid's dots.
-fn panel_rows(screen: Str, panel: Size) -> List<Text> {
-  rows = screen.lines().filter_map(line => line.split_text("│").get(1 + 2 * panel))
-  rows.map(row => "{row.replace("·", " ").replace("─", "").trim_end()}").filter(row => row.size > 0)
-}
-
-// Returns the words on the screen that are drawn in a style that passes the test.
-fn styled_after(typed: Str, is_wanted: fn(Style) -> Bool) -> List<Text> {
-  var app = App.new(Book.new())
-  runs = render(edit app, typed).runs().flat_map(row => row.filter(run => is_wanted(run.style)))
-  runs.flat_map(run => run.text.words().map(word => "{word}"))
-}
+import ./screens { calls_in, message_in, panel_rows, press, render, screen_after, styled_after }
 
 fn rows_after(typed: Str) -> List<Row> {
   var app = App.new(Book.new())
@@ -132,13 +92,7 @@ test "mirroring shows the other side, and mirroring again restores the screen" {
 }
 
 test "an edit to the other side reaches the original" {
-  expect screen_after("m{left}l]m") == screen_after("\x1b[Cr[")
-}
-
-// Returns the first word of each row in the list.
-fn calls_in(screen: Str) -> Text {
-  cells = panel_rows(screen, 1).map(row => "{row.trim().cut(' ').0}")
-  cells.filter(cell => cell.get(0) is some('(' | '0'..='9')).join(" ")
+  expect screen_after("m{left}l]m") == screen_after("{right}r[")
 }
 
 test "a row with no room is too quick, until the tune has room or there's none" {
@@ -517,11 +471,6 @@ test "a long name is shortened, so that the side and the wrong foot still show" 
 type NameWidth = Int where 1 <= it <= 200
 type Columns = Int where 80 <= it <= 160
 
-// Returns the words under the panels, however they're wrapped.
-fn message_in(screen: Str) -> Text {
-  screen.lines().last_items(5).flat_map(line => line.words().list()).join(" ")
-}
-
 test "no name hides the words that follow it" (repeats: NameWidth, columns: Columns) {
   name: Text = each("x", "舞", "jig ", "\x07").repeat(repeats).trim()
   var book = Book.new()
@@ -571,7 +520,7 @@ test "any key but y just closes the question" {
   var app = App.new(Book.new()), session = ui.Session.new((80, 24))
   (before, had) = (press(edit app, page), app.book)
   session.send_keys("D{other}")
-  after = session.render((edit provider) => with ui.View = edit provider { show(edit app) })
+  after = render(edit session, edit app)
   expect after.text() == before and not session.has_quit()
   expect press(edit app, "y") == before and app.book == had
 }

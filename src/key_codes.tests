@@ -1,0 +1,17 @@
+// What a terminal sends for the keys that aren't characters, and some phrases to type.
+
+pub const up = "\x1b[A"
+pub const down = "\x1b[B"
+pub const left = "\x1b[D"
+pub const right = "\x1b[C"
+pub const home = "\x1b[H"
+pub const end = "\x1b[F"
+pub const escape = "\x1b"
+pub const erase_line = "\x15"
+pub const page_up = "\x1b[5~"
+pub const page_down = "\x1b[6~"
+
+pub const threes_keys = "{left}lh{up}{up}{right}r{down}l{up}{up}r"
+
+// From the right foot: a step, a touch, a hold and a flagged point, turning right as they land.
+pub const turning_keys = "f{up}{left}l]{up}{right}{right}rt]o{left}{left}lp]"
