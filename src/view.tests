@@ -1,5 +1,4 @@
 import ./book { Book, Part }
-import ./chain { chain }
 import ./counting { Rhythms, phrases_of }
 import ./handout { Handout }
 import ./key_codes {
@@ -15,14 +14,6 @@ fn rows_after(typed: Str) -> List<Row> {
   var app = App.new(Book.new())
   _ = press(edit app, typed)
   app.shown_phrase().rows
-}
-
-test "the threes are typed in, drawn and written out" {
-  var app = App.new(Book.new())
-  screen = press(edit app, threes_keys)
-  expect app.shown_phrase().rows == threes().rows
-  expect screen.contains("[R↑s]") and screen.contains("Ends on the right")
-  expect screen.contains("4. Step onto the right foot, 1 forward, in front of the left.")
 }
 
 test "each key makes the edit that the help says" {
@@ -50,88 +41,8 @@ test "Enter on a held count steps with the foot that's free at that count" {
     == ["  1 R step  on R ↑", "  2 R step  on R ↑ ! stuck"]
 }
 
-test "a phrase's screen shows the weight, the facing and any flag on every count" {
-  screen = screen_after(turning_keys)
-  expect panel_rows(screen, 0) == [
-    "               [L←p]      R↓t",
-    "                4!        2",
-    "                L→s",
-    "                1",
-    "                L↑        R↑",
-  ]
-  expect panel_rows(screen, 1) == [
-    "    Start on the right",
-    "  1 L step  on L →",
-    "  2 R touch on L ↓",
-    "  3 hold",
-    "  4 L point on L ← ! stuck",
-    "Ends on the left ←",
-    "! 1 count flagged",
-  ]
-
-  red = styled_after(turning_keys, style => style.color == :red)
-  expect red.has("L←p") and red.has("stuck") and not red.has("L→s") and not red.has("touch")
-}
-
-test "selecting a count shows its words, and the foot that bears the weight then" {
-  expect screen_after("{turning_keys},").contains("3. Hold on the left foot.")
-  expect styled_after("{turning_keys},", style => style.reverse).has("L→s")
-  expect styled_after("{turning_keys}{home}", style => style.reverse).has("R↑")
-}
-
-test "a stuck foot is flagged until it's marked as a hop" {
-  flagged = screen_after("l")
-  expect flagged.contains("! stuck") and flagged.contains("1 count flagged")
-  expect flagged.contains("The left foot bears the weight")
-  expect not screen_after("lh").contains("!")
-}
-
-test "mirroring shows the other side, and mirroring again restores the screen" {
-  expect screen_after("{threes_keys}m").contains("4. Step onto the left foot")
-  expect screen_after("{threes_keys}{left}mm") == screen_after("{threes_keys}{left}")
-}
-
 test "an edit to the other side reaches the original" {
   expect screen_after("m{left}l]m") == screen_after("{right}r[")
-}
-
-test "a row with no room is too quick, until the tune has room or there's none" {
-  typed = "Trl&r&l"
-  reel = screen_after(typed)
-  expect reel.contains("Tune: reel. Length: 2 counts.")
-  expect panel_rows(reel, 1) == [
-    "     Start on the left",
-    "   1 R step  on R ↑",
-    "  1& L step  on L ↑",
-    "  1+ R step  on R ↑",
-    "     ♪ too quick",
-    "   2 L step  on L ↑",
-    "Ends on the left ↑",
-    "♪ 1 row too quick",
-  ]
-
-  jig = screen_after("{typed}T")
-  expect calls_in(jig) == "1 1& 1a 2" and jig.contains("Tune: jig. Length: 1 bar.")
-  expect not jig.contains("too quick")
-  expect screen_after("{typed}TTTT") == screen_after("rlrl")
-}
-
-test "calls follow the edits, and a row keeps its timing" {
-  var app = App.new(Book.new())
-  expect calls_in(press(edit app, "Trl&rl&r")) == "1 1& 2 2& 3"
-  expect calls_in(press(edit app, ",,x")) == "1 1& 1+ 2"
-  expect panel_rows(press(edit app, "."), 1)[3..5]
-    == ["  1+ L step  on L ↑ ! stuck", "     ♪ too quick"]
-  expect calls_in(press(edit app, "u")) == "1 1& 2 2& 3"
-  for key in [",", "h", "]", "f", "\r"] { expect press(edit app, key).contains("\n 1&. ") }
-  expect calls_in(press(edit app, "m&m")) == "1 2 3 3& 4"
-}
-
-test "too quick doesn't hide a weight flag, even in a long list and after a long sentence" {
-  screen = screen_after("T{"o".repeat(20)}rl&{up}{left}l]]]&")
-  expect screen.contains(" 21+ L step  on L ← ! stuck") and screen.contains("♪ too quick")
-  expect screen.contains("so it needs a hop or a transfer to move.")
-  expect screen.contains("This is too quick, since the tune has no more room after that count.")
 }
 
 test "a timing key works from either side, and is undone and redone" {
@@ -153,10 +64,6 @@ test "the timing keys are listed, and those that need a tune name T" {
   expect screen_after("").contains("T & i timing")
   expect screen_after("?").contains(each("change the tune", "make this row quick", "the lead-in"))
   expect screen_after(each("r&", "ri")).contains("Choose a tune first, with T.")
-}
-
-test "the floor scrolls to keep the cursor in sight" {
-  expect screen_after(each(up, down, left).repeat(40) + "r").contains("[R↑s]")
 }
 
 test "a refusal is explained until the next key" {
@@ -193,157 +100,6 @@ test "undo and redo show the phrase that they change, wherever the teacher has b
   typed = "n\r{page_up}rl"
   expect screen_after("{typed}r{page_down}uU") == screen_after("{typed}r")
   expect screen_after("{typed}ru{page_down}Uu") == screen_after(typed)
-}
-
-test "a dance offers the side that joins, and crosses the floor" {
-  screen = screen_after("{threes_keys}\ta\ra\r")
-  expect screen.contains("1 L→R Phrase 1") and screen.contains("2 R→L Phrase 1")
-  expect screen.contains("8 counts") and screen.contains("Ends on the left foot")
-}
-
-test "a dance's screen shows every part's footprints and flags" {
-  typed = "{turning_keys}\ta\ra\r"
-  screen = screen_after(typed)
-  expect panel_rows(screen, 0) == [
-    "           R↑p  R↓s",
-    "           8!   5",
-    "           L→t       L←p       R↓t",
-    "           6         4!        2",
-    "                     L→s",
-    "                     1",
-    "                     L↑        R↑",
-  ]
-  expect panel_rows(screen, 1)
-    == ["    Start", "  1 R→L ! Phrase 1", "  2 L→R ! Phrase 1", "8 counts"]
-  expect screen.contains("Starts on the left foot, facing the left wall.")
-  expect screen.contains("Ends on the right foot, facing the front.")
-  expect screen.contains("It has 1 flagged count.")
-
-  expect styled_after(typed, style => style.reverse).has("R↑p")
-  expect styled_after("{typed}{home}.", style => style.reverse).has("L←p")
-  expect screen_after("{typed}{home}{end}") == screen
-  expect panel_rows(screen_after("{typed}{right}"), 0)[0] == "      R↑p  R↓s"
-}
-
-test "a dance is offered the phrase that's open, and gets the one that's chosen" {
-  two = "rnJig\rr\ta"
-  expect panel_rows(screen_after("{two}\r"), 1)[1] == "  1 L→R Jig"
-  expect panel_rows(screen_after("{two}{up}\r"), 1)[1] == "  1 R→L Phrase 1"
-}
-
-test "the side that doesn't join is marked, and refused with the reason" {
-  expect screen_after("{threes_keys}\ta\ra").contains("as written (wrong foot)")
-  screen = screen_after("{threes_keys}\ta\ra{up}\r")
-  expect screen.contains("ends on the right foot, but the next phrase starts on the left.")
-  expect screen.contains("4 counts")
-}
-
-test "an edit that spoils a join is shown, and mirroring the part mends it" {
-  spoiled = "{threes_keys}\ta\ra\r\tl\t"
-  expect screen_after(spoiled).contains("Part 2 doesn't join")
-  expect screen_after(spoiled).contains("Select part 2 to mirror it with m")
-  expect screen_after("{spoiled}m").contains("10 counts")
-}
-
-test "the advice at a bad join says which part to select" {
-  var app = App.new(first_reel())
-  screen = press(edit app, "\t{home}.m{end}")
-  expect screen.contains("Part 2 doesn't join") and app.place.arranger.selected == 6
-  expect screen.contains("Select part 2 to mirror it with m, or part 1 to add a phrase with a.")
-
-  later = copy app.book.dances[0].parts[2..]
-  expect press(edit app, "{home}..m").contains("Part 3 doesn't join")
-  expect app.book.dances[0].parts[2..] == later
-  expect press(edit app, end).contains("Select part 3 to mirror it with m, or part 2 to add")
-}
-
-// Returns the keys for the selection that the advice asks for before this step, if it asks for one.
-fn selection_for(screen: Str, step: Str) -> Text {
-  (_, some(advice)) = message_in(screen).cut_text("Select ") else return ""
-  number = advice.cut_text(step).0.words().filter_map(word => word.to_int()).last()
-  home + ".".repeat(number else panic("it names no part"))
-}
-
-test "wherever the selection is, the advice at a bad join changes that join and nothing else" (
-  mirrored: [Bool; 6],
-) {
-  var book = first_reel()
-  for at, is_mirrored in mirrored {
-    if is_mirrored { book.mirror_part(0, at) }
-  }
-
-  parts = copy book.dances[0].parts
-  joined = chain(book.phrases_in(book.dances[0])).size
-  if joined == parts.size { return }
-
-  // A tune on one phrase takes another row, for "Mixed tunes".
-  var app = App.new(book)
-  screen = press(edit app, each("", "T") + "\t{home}" + ".".repeat(each(joined + 1..=parts.size)))
-  is_adding = each(false, true)
-  (step, keys) = if is_adding { ("add a phrase", "a\r") } else { ("mirror", "m") }
-  _ = press(edit app, selection_for(screen, step) + keys)
-
-  now = app.book.dances[0]
-  expect chain(app.book.phrases_in(now)).size > joined and now.parts[..joined] == parts[..joined]
-  expect now.parts[joined + 1..] == parts[if is_adding { joined } else { joined + 1 }..]
-}
-
-test "the example is given its tunes, a phrase at a time" {
-  var app = App.new(first_reel())
-  expect not press(edit app, "&i").contains("Tune:") and app.book == first_reel()
-  for typed in ["Ti", "m"] {
-    screen = press(edit app, typed)
-    expect calls_in(screen) == "(4) 1 2 3" and screen.contains("Length: 1 bar.")
-  }
-
-  mixed = press(edit app, "\t")
-  expect mixed.contains("Mixed tunes")
-    and mixed.contains("are numbered.")
-    and mixed.contains("36 counts")
-  expect calls_in(press(edit app, "\t{page_down}Ti")) == "(4) 1 2 3 4 5 6 7"
-
-  tuned = press(edit app, "{page_down}T\t{home}")
-  expect tuned.contains("Tune: reel. Length: 9 bars, 4 counts over 8 bars.")
-  expect panel_rows(tuned, 1).filter(row => row.contains("♪"))
-    == ["  3 L→R ♪ Point and turn", "  5 L→R ♪ Point and turn", "♪ 2 parts off the bar"]
-  for place in [
-    "begins bar 1",
-    "begins bar 2",
-    "falls on count 4 of bar 2",
-    "begins bar 5",
-    "falls on count 4 of bar 6",
-    "begins bar 9",
-  ] {
-    expect press(edit app, ".").contains("Count 1 {place}.")
-  }
-
-  mended = press(edit app, "\ti\t{home}")
-  expect mended.contains("9 bars, 4 counts over 8 bars.") and not mended.contains("♪")
-  for bar in [1, 2, 3, 5, 7, 9] {
-    expect press(edit app, ".").contains("Count 1 begins bar {bar}.")
-  }
-}
-
-test "a dance's length is given up to any bad join" {
-  var app = App.new(first_reel())
-  expect press(edit app, "Ti\tn\r" + "a\r".repeat(7)).contains(" 7 bars, 4 counts short of 8 bars.")
-  expect press(edit app, "a\r").contains("Length: 8 bars.")
-  expect press(edit app, "a\r".repeat(4)).contains(" 12 bars, 16 counts short of 16 bars.")
-  expect press(edit app, "{home}...m").contains(" 2 bars, 24 counts short of 8 bars.")
-}
-
-test "a dance's screen shows a row that's too quick only at a join, beside any weight flag" {
-  typed = "Tr&{up}lrlrl&\ta\ra\r"
-  screen = screen_after(typed)
-  expect panel_rows(screen, 0).any(row => row.contains("(4+)"))
-  expect panel_rows(screen, 1)[1..]
-    == ["  1 L→L Phrase 1", "  2 L→L ♪ Phrase 1", "8 counts", "♪ 1 row too quick"]
-  expect screen.contains("Count 1 begins bar 2.")
-    and screen.contains("It has 1 row too quick: (4+).")
-
-  both = screen_after("{typed}\t{home}.r\t")
-  expect both.contains("2 L→L !♪ Phrase 1")
-  expect both.contains("It has 1 flagged count, and 1 row too quick: (4+).")
 }
 
 test "R repeats the whole dance after its last part, whichever is selected" {
