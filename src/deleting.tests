@@ -1,8 +1,58 @@
-// These tests run the real main, and try to delete phrases and dances.
+// These tests try to delete phrases and dances, first in the view alone, and then in the real main.
+import extra/term_ui as ui
 import server/scenarios { read_file, wait }
+import ./app { App }
+import ./book { Book }
+import ./key_codes { drawn_key, escape, left, page_down, page_up }
 import ./machine { Stop, open_class, open_reel, saved_book, screen, shows, stop }
 import ./main
 import ./samples { first_reel, reel }
+import ./screens { press, render, screen_after }
+
+test "a phrase that's in a dance isn't deleted" {
+  expect screen_after("r\ta\r\tD").contains("Phrase 1 is part of Dance 1")
+  expect screen_after("r\ta\rx\tDy").contains("Deleted Phrase 1")
+}
+
+test "deleting a page that's only put back as it was doesn't offer an undo" {
+  screen = screen_after(each("rl\tD", "rDyD"))
+  expect screen.contains("is already empty") and not screen.contains("bring it back")
+  expect not screen.contains("Delete")
+}
+
+test "any key but y just closes the question" {
+  other = each("Y", "D", "n", "q", "u", "l", "x", "?", "\r", "\t", left, page_down, escape, "\x1by")
+  page = each("n\rr", "r\ta\r")
+  var app = App.new(Book.new()), session = ui.Session.new((80, 24))
+  (before, had) = (press(edit app, page), app.book)
+  session.send_keys("D{other}")
+  after = render(edit session, edit app)
+  expect after.text() == before and not session.has_quit()
+  expect press(edit app, "y") == before and app.book == had
+}
+
+fn page_names(book: Book) -> List<Text> {
+  book.phrases.map(phrase => "the phrase {phrase.name}")
+    + book.dances.map(dance => "the dance {dance.name}")
+}
+
+test "whatever is pressed, a phrase or a dance only goes at a y to a question that names it" (
+  choices: List<u8>,
+) {
+  var book = first_reel()
+  book.add_phrase()
+  var app = App.new(book), screen = press(edit app, each("", page_up, "\t"))
+  for key in choices.map(choice => drawn_key(choice)) + ["D", "y"] {
+    (had, asked, is_naming) = (app.book, screen, app.dialog is some(:naming(_)))
+    screen = press(edit app, key)
+
+    // These may take back a new page or change a name, and redo only repeats what she has done.
+    if is_naming or key is "u" | "U" { continue }
+    for name in page_names(had) {
+      if not page_names(app.book).has(name) { expect key == "y" and asked.contains("{name}?") }
+    }
+  }
+}
 
 test "D asks first, and only y deletes" with scenarios {
   scenarios.run(main.main, autostart: false, () => {

@@ -15,3 +15,25 @@ pub const threes_keys = "{left}lh{up}{up}{right}r{down}l{up}{up}r"
 
 // From the right foot: a step, a touch, a hold and a flagged point, turning right as they land.
 pub const turning_keys = "f{up}{left}l]{up}{right}{right}rt]o{left}{left}lp]"
+
+// Turns a generated byte into one of the keys that do something.
+pub fn drawn_key(choice: u8) -> Text {
+  pool: List<Str> = [
+    up,
+    down,
+    left,
+    right,
+    home,
+    end,
+    escape,
+    page_up,
+    page_down,
+    "\t",
+    "\r",
+    "a\r",
+    "n\r",
+  ]
+  letters = "lroshpt[]f,.xmaDNuU?T&iRyY".char_list().map(char => "{char}")
+  all = pool.map(key => "{key}") + letters
+  all[choice % all.size]
+}

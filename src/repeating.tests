@@ -1,9 +1,69 @@
-// These tests repeat a dance in the real main, and read back its screen, its file and its pages.
+// These tests repeat a dance, first in the view alone, and then in the real main, whose file and
+// pages they read back too.
 import server/scenarios { HostProcess, power_loss, read_file }
+import ./app { App }
 import ./key_codes { home, page_down }
 import ./machine { open_class, open_reel, saved_book, stop, type_keys }
 import ./main
 import ./paper { Section, read_page }
+import ./samples { first_reel }
+import ./screens { panel_rows, press, screen_after }
+
+test "R repeats the whole dance after its last part, whichever is selected" {
+  var app = App.new(first_reel())
+  expect press(edit app, "\tx").contains("32 counts")
+  screen = press(edit app, "{home}{".".repeat(each(0..=5))}R")
+  expect screen.contains("64 counts") and app.place.arranger.selected == 10
+  expect screen.contains("Ends on the left foot, facing the front.")
+  expect panel_rows(screen, 1)[6..11] == [
+    "  6 R→L Skip threes",
+    "  7 L→R Skip threes",
+    "  8 R→L Point and turn",
+    "  9 L→R Side sevens",
+    " 10 R→L Point and turn",
+  ]
+  expect press(edit app, ",,,,").contains("Starts on the right foot, facing the back.")
+  expect app.book.phrases == first_reel().phrases
+}
+
+test "a repeat is one step for undo and redo" {
+  var app = App.new(first_reel())
+  (once, twice) = (press(edit app, "\tx{home}"), press(edit app, "R"))
+  expect press(edit app, "u") == once and app.place.arranger.selected == 0
+  expect press(edit app, "U") == twice and app.place.arranger.selected == 10
+}
+
+test "R is listed and works only on the dance screen, where it needs a part" {
+  expect screen_after("R") == screen_after("")
+    and screen_after("r\ta\r\tR\t") == screen_after("r\ta\r")
+  expect screen_after("\t").contains("x remove it  R repeat  arrows scroll")
+  expect screen_after("\t?").contains("R                repeat the whole dance on the other foot")
+  expect screen_after("\tR").contains("There's nothing to repeat yet. Add a part with a.")
+  expect screen_after("\tRu").contains("nothing to undo")
+}
+
+test "R is refused if the repeat would start on the wrong foot" {
+  var app = App.new(first_reel())
+  screen = press(edit app, "\t{home}R")
+  expect screen.contains(
+    "The dance ends on the left foot, but its repeat would start on the right."
+  )
+  expect screen.contains("Add or remove a part, so that it ends on the right.")
+  expect app.book == first_reel() and app.place.arranger.selected == 0
+  expect press(edit app, "u").contains("nothing to undo")
+
+  again = screen_after("fl\ta\rRR")
+  expect again.contains("ends on the right foot, but its repeat would start on the left.")
+  expect again.contains("2 counts")
+}
+
+test "R is refused until a bad join is mended" {
+  var app = App.new(first_reel())
+  _ = press(edit app, "\tx,,m")
+  had = app.book
+  expect press(edit app, "R").contains("Part 3 doesn't join, so mend that") and app.book == had
+  expect press(edit app, "mR").contains("64 counts")
+}
 
 // Opens the example, removes First reel's last part and repeats the rest.
 fn open_repeated_reel() -> HostProcess {
