@@ -385,7 +385,7 @@ fn in_place() -> Phrase { Phrase { name: "In place", rows: [put(:left, :hop, -1,
 test "the parts' numbers can be read in a long line, and when they all begin on one square" {
   (phrase, parts) = each((threes(), 16), (in_place(), 12))
   made = book_with_dance([phrase], List.filled(parts, 0))
-  plans = plans_in(read_page(Handout.new(made).page().text())[1])
+  plans = plans_in(sections_of(made)[1])
   expect plans.size == 1
   check_part_numbers(plans, chain(made.phrases_in(made.dances[0])))
 }
@@ -398,7 +398,7 @@ test "a dance is printed exactly when one of its phrases has a count, even a hel
 }
 
 test "a short dance keeps its numbers on its footprints" {
-  plans = plans_in(read_page(Handout.new(book_with_dance([threes()], [0, 0])).page().text())[1])
+  plans = plans_in(sections_of(book_with_dance([threes()], [0, 0]))[1])
   expect plans.size == 1 and plans[0].prints.map(print => print.label) == ["1", "2", "L"]
 }
 
@@ -406,7 +406,7 @@ test "a plan that has no room for all of its numbers is split" {
   far = Phrase { name: "Far", rows: [put(:left, :hop, 9999, -9999)] }
   order = each(List.filled(120, 0), List.filled(120, 1), [0, 0, 2, 1, 1, 0, 2])
   made = book_with_dance([threes(), in_place(), far], order.map(index => Size(index)))
-  expect plans_in(read_page(Handout.new(made).page().text())[3]).size > 1
+  expect plans_in(sections_of(made)[3]).size > 1
   check_pages(made)
 }
 
@@ -514,7 +514,7 @@ test "footprints that share a square are 2 mm apart, on a chart of 18 squares ea
 }
 
 test "no two entries in the key look alike" {
-  key = read_page(Handout.new(book_with_dance([threes()], [])).page().text())[0].key
+  key = sections_of(book_with_dance([threes()], []))[0].key
   expect Set.of(key.values()).size == 6
   expect key["hop"].has_ring and key["left step"].fill != key["right step"].fill
 }

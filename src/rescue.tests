@@ -12,6 +12,49 @@ import ./samples { reel }
 
 fn was_printed(program: HostProcess) -> Bool { program.terminal_output().contains(`"phrases"`) }
 
+test "if something else changes the file, neither its work nor the teacher's is lost"
+    with scenarios {
+  scenarios.run(main.main, autostart: false, () => {
+    program = open_class()
+    program.type_text(each("", "r"))
+    wait(1s)
+    write_file("class/steps.json", "theirs")
+    program.type_text("lp")
+    expect shows(program, "steps-rescued-1.json")
+
+    expect stop(program, :quit) == 1 and read_file("class/steps.json") == "theirs"
+    expect read_file("class/steps-rescued-1.json")?.contains(`"move": "point"`) == true
+  })
+}
+
+test "steps that were saved aren't dropped in silence if an older file is put back" with scenarios {
+  scenarios.run(main.main, autostart: false, () => {
+    program = open_class()
+    program.type_text("r")
+    wait(1s)
+    older = read_file("class/steps.json") else panic("it wasn't saved")
+    program.type_text("lp")
+    wait(1s)
+    write_file("class/steps.json", older)
+
+    expect stop(program, :quit) == 1 and read_file("class/steps.json") == older
+    expect read_file("class/steps-rescued-1.json")?.contains(`"move": "point"`) == true
+  })
+}
+
+test "closing the window rescues the work if an older file was put back" with scenarios {
+  scenarios.run(main.main, autostart: false, () => {
+    program = open_reel()
+    program.type_text("l")
+    wait(1s)
+    write_file("class/steps.json", reel)
+
+    _ = stop(program, :close_window)
+    expect read_file("class/steps.json") == reel.utf8()
+    expect saved_rows("steps-rescued-1.json") == 5
+  })
+}
+
 test "edits go on in a rescue file after the highest, and the top row names it" with scenarios {
   scenarios.run(main.main, autostart: false, () => {
     write_file("class/steps-rescued-1.json", "one")

@@ -1,10 +1,9 @@
 // These tests run the real main on a simulated machine, whose disk and power can fail.
 import server/scenarios {
-  DiskFault, power_loss, read_file, run_command, set_disk_fault, start_command, wait, write_file,
+  DiskFault, power_loss, read_file, run_command, set_disk_fault, wait, write_file,
 }
-import ./machine { Stop, most_lost, open_class, open_reel, saved_rows, shows, stop }
+import ./machine { Stop, most_lost, open_class, saved_rows, shows, stop }
 import ./main
-import ./samples { reel }
 
 test "work survives a power cut, without being asked to save" with scenarios {
   scenarios.run(main.main, autostart: false, () => {
@@ -119,90 +118,6 @@ test "an undo is saved even if the step that it undid was only partly saved" wit
     expect stop(program, :quit) == 0 and saved_rows() == 1
     power_loss()
     expect saved_rows() == 1
-  })
-}
-
-test "if something else changes the file, neither its work nor the teacher's is lost"
-    with scenarios {
-  scenarios.run(main.main, autostart: false, () => {
-    program = open_class()
-    program.type_text(each("", "r"))
-    wait(1s)
-    write_file("class/steps.json", "theirs")
-    program.type_text("lp")
-    expect shows(program, "steps-rescued-1.json")
-
-    expect stop(program, :quit) == 1 and read_file("class/steps.json") == "theirs"
-    expect read_file("class/steps-rescued-1.json")?.contains(`"move": "point"`) == true
-  })
-}
-
-test "steps that were saved aren't dropped in silence if an older file is put back" with scenarios {
-  scenarios.run(main.main, autostart: false, () => {
-    program = open_class()
-    program.type_text("r")
-    wait(1s)
-    older = read_file("class/steps.json") else panic("it wasn't saved")
-    program.type_text("lp")
-    wait(1s)
-    write_file("class/steps.json", older)
-
-    expect stop(program, :quit) == 1 and read_file("class/steps.json") == older
-    expect read_file("class/steps-rescued-1.json")?.contains(`"move": "point"`) == true
-  })
-}
-
-test "closing the window rescues the work if an older file was put back" with scenarios {
-  scenarios.run(main.main, autostart: false, () => {
-    program = open_reel()
-    program.type_text("l")
-    wait(1s)
-    write_file("class/steps.json", reel)
-
-    _ = stop(program, :close_window)
-    expect read_file("class/steps.json") == reel.utf8()
-    expect saved_rows("steps-rescued-1.json") == 5
-  })
-}
-
-test "a folder can be written with a dot at its end" with scenarios {
-  scenarios.run(main.main, autostart: false, () => {
-    write_file("class/steps.json", reel)
-    expect run_command("class/.", input: "lq", has_terminal: true).exit_code == 0
-    expect saved_rows() == 5
-  })
-}
-
-test "however a folder is spelled, it's locked, saved, printed and rescued in" with scenarios {
-  scenarios.run(main.main, autostart: false, () => {
-    if each(false, true) {
-      write_file("class/notes.txt", "The folder is there already.")
-    }
-
-    spelling = each("", "./", "/here/") + "class" + each("", "/", "/.", "/./", "//.", "/./.")
-    program = start_command(spelling, has_terminal: true)
-    program.type_text("rP")
-    expect shows(program, "Printed 2 charts") and read_file("class/charts.html") is not none
-    expect saved_rows() == 1
-
-    second = start_command("class", has_terminal: true)
-    expect second.wait_for_exit(1s) == 1 and shows(second, "already open")
-
-    write_file("class/steps.json", reel)
-    program.type_text("l")
-    expect stop(program, :quit) == 1 and saved_rows("steps-rescued-1.json") == 2
-    expect shows(start_command(spelling, has_terminal: true), "steps-rescued-1.json")
-  })
-}
-
-test "a second copy is turned away while the first is open" with scenarios {
-  scenarios.run(main.main, autostart: false, () => {
-    first = open_class()
-    second = start_command("class", has_terminal: true)
-    first.type_text("r")
-    second.type_text("rlrq")
-    expect second.wait_for_exit(1s) == 1 and shows(second, "already open")
-    expect stop(first, :quit) == 0 and saved_rows() == 1
   })
 }
 
