@@ -1,4 +1,7 @@
-import ./key_codes { end, home, page_down, right, threes_keys, turning_keys, up }
+import server/scenarios { wait }
+import ./key_codes { down, end, escape, home, page_down, right, threes_keys, turning_keys, up }
+import ./machine { open_reel, type_keys }
+import ./main
 import ./samples { first_reel }
 import ./screens { calls_in, message_in, panel_rows, press, screen_after, styled_after }
 
@@ -26,6 +29,40 @@ test "a dance's screen shows every part's footprints and flags" {
   expect panel_rows(screen_after("{typed}{right}"), 0)[0] == "      R↑p  R↓s"
 }
 
+test "a dance that's too long for the floor's panel is shown around the selected part" {
+  var app = App.new(first_reel())
+  screen = press(edit app, "\tn\r" + "a\r".repeat(12))
+  expect screen.contains("48 counts")
+
+  // Part 12 ends on the top footprint, and the trail runs off the bottom of the panel.
+  expect panel_rows(screen, 0) == [
+    "                        L↑",
+    "                        L↑",
+    "                        R↑",
+    "                          R↑",
+    "                          R↑",
+    "                          L↑",
+    "                        L↑",
+    "                        L↑",
+    "                        R↑",
+  ]
+
+  // Both starting feet are on the bottom row, and the trail runs off the top.
+  expect panel_rows(press(edit app, "{home}."), 0) == [
+    "                      R↑",
+    "                        R↑",
+    "                        R↑",
+    "                        L↑",
+    "                      L↑",
+    "                      L↑",
+    "                      R↑",
+    "                        R↑",
+    "                        R↑",
+    "                        L↑",
+    "                      L↑  R↑",
+  ]
+}
+
 test "a dance offers the side that joins, and crosses the floor" {
   screen = screen_after("{threes_keys}\ta\ra\r")
   expect screen.contains("1 L→R Phrase 1") and screen.contains("2 R→L Phrase 1")
@@ -36,6 +73,20 @@ test "a dance is offered the phrase that's open, and gets the one that's chosen"
   two = "rnJig\rr\ta"
   expect panel_rows(screen_after("{two}\r"), 1)[1] == "  1 L→R Jig"
   expect panel_rows(screen_after("{two}{up}\r"), 1)[1] == "  1 R→L Phrase 1"
+}
+
+test "Esc leaves the dance as it was, whichever phrase was chosen" with scenarios {
+  scenarios.run(main.main, autostart: false, () => {
+    program = open_reel()
+    before = type_keys(program, "\t{home}")
+    expect before.contains("Press a to add a phrase at the start of the dance.")
+    expect type_keys(program, "a{down}{down}").contains("Add a phrase")
+
+    program.type_text(escape)
+    wait(1s)
+    expect machine.screen(program) == before
+    expect type_keys(program, "u").contains("There's nothing to undo.")
+  })
 }
 
 test "the side that doesn't join is marked, and refused with the reason" {

@@ -4,7 +4,7 @@ import server/scenarios { read_file, wait }
 import ./app { App }
 import ./book { Book }
 import ./key_codes { drawn_key, escape, left, page_down, page_up }
-import ./machine { Stop, open_class, open_reel, saved_book, screen, shows, stop }
+import ./machine { Stop, open_class, open_reel, saved_book, screen, shows, stop, type_keys }
 import ./main
 import ./samples { first_reel, reel }
 import ./screens { press, render, screen_after }
@@ -70,6 +70,18 @@ test "D asks first, and only y deletes" with scenarios {
     expect shows(program, "Deleted First reel") and screen(program).contains("╭ Dance 1")
     program.type_text("u")
     expect stop(program, :quit) == 0
+    expect saved_book() == first_reel()
+  })
+}
+
+test "a y that's pasted only closes the question" with scenarios {
+  scenarios.run(main.main, autostart: false, () => {
+    program = open_reel()
+    before = type_keys(program, "\t")
+    expect type_keys(program, "D").contains("Delete the dance First reel?")
+    expect type_keys(program, "\x1b[200~y\x1b[201~") == before
+    expect type_keys(program, "y") == before and before.contains("╭ First reel")
+    expect type_keys(program, "u").contains("There's nothing to undo.")
     expect saved_book() == first_reel()
   })
 }

@@ -2,8 +2,8 @@ import ./app { App }
 import ./book { Book }
 import ./key_codes { drawn_key, end, home, left, right, turning_keys, up }
 import ./phrase { Row }
-import ./samples { hold, put }
-import ./screens { panel_rows, press, screen_after }
+import ./samples { first_reel, hold, put }
+import ./screens { message_in, panel_rows, press, screen_after }
 
 fn rows_after(typed: Str) -> List<Row> {
   var app = App.new(Book.new())
@@ -28,6 +28,15 @@ test "a mark, a turn or a swap leaves the rest of the footprint, wherever the cu
   expect rows_after("r]{up}h") == [put(:right, :hop, 0, 0, turn: 1)]
   expect rows_after("r]{up}f") == [put(:left, :step, 0, 0, turn: 1)]
   expect rows_after("r]{up}f]") == [put(:left, :step, 0, 0, turn: 2)]
+}
+
+test "a row turns up to a full turn, and the turn that's refused isn't one to undo" {
+  var app = App.new(first_reel())
+  full = message_in(press(edit app, "]]]]"))
+  expect full.contains("4. Step onto") and full.contains("a full turn right to face the front.")
+  expect press(edit app, "]").contains("One count can't have more than a full turn.")
+  expect message_in(press(edit app, "u"))
+    .contains("a three-quarter turn right to face the left wall.")
 }
 
 test "Enter on a held count steps with the foot that's free at that count" {

@@ -5,6 +5,7 @@ import server/scenarios {
   HostProcess, becomes_true, main_host, read_file, start_command, wait, write_file,
 }
 import ./book { Book }
+import ./paper { Section, read_page }
 import ./samples { reel }
 
 // The limit comes from rule 6 in NOTES.md, and it includes the time that the disk takes.
@@ -54,9 +55,9 @@ pub fn type_keys(program: HostProcess, keys: Str) -> Text {
   screen(program)
 }
 
-pub fn names_in_folder() -> List<Text> {
+pub fn names_in_folder(folder: Str = "class") -> List<Text> {
   paths = main_host().edit_disk((edit disk) => disk.files.keys())
-  paths.filter_map(path => path.strip_prefix("class/").map(name => "{name}")).sorted()
+  paths.filter_map(path => path.strip_prefix("{folder}/").map(name => "{name}")).sorted()
 }
 
 // A missing file stands for a new book, as it does in the program.
@@ -66,3 +67,7 @@ pub fn saved_book(name: Str = "steps.json") -> Book {
 
 // Returns how many rows the file's first phrase has.
 pub fn saved_rows(name: Str = "steps.json") -> Size { saved_book(name).phrases[0].rows.size }
+
+pub fn printed_sections() -> List<Section> {
+  read_page(read_file("class/charts.html") else panic("it wasn't printed"))
+}

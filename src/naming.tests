@@ -1,10 +1,13 @@
 // These tests name phrases and dances, and check that a long name hides nothing.
 import extra/tui
+import server/scenarios
 import ./app { App }
 import ./book { Book }
 import ./key_codes { erase_line, escape, threes_keys, up }
+import ./machine { open_reel, printed_sections, saved_book, saved_rows, type_keys }
+import ./main
 import ./phrase { Phrase }
-import ./samples { threes }
+import ./samples { first_reel, threes }
 import ./screens { message_in, press, screen_after }
 
 test "a new phrase asks for its name, in which letters aren't commands" {
@@ -23,6 +26,19 @@ test "renaming the other side doesn't mirror the phrase" {
 test "dances are made, named and deleted as phrases are" {
   expect screen_after("\tnReel\r").contains("╭ Reel")
   expect screen_after("\tnReel\rDy").contains("Dance 1 of 1")
+}
+
+test "two phrases with one name are both printed, and one is deleted alone" with scenarios {
+  scenarios.run(main.main, autostart: false, () => {
+    program = open_reel()
+    expect type_keys(program, "nSkip threes\rrP").contains("Printed 14 charts. ")
+    sections = printed_sections()
+    expect sections.count(section => section.title == "Skip threes") == 2
+    expect saved_book().phrases.size == 4
+
+    expect type_keys(program, "Dy").contains("Deleted Skip threes.")
+    expect saved_rows() == 4 and saved_book() == first_reel()
+  })
 }
 
 const long_name = "Beginners' reel, second step, rising and grinding"

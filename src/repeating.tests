@@ -1,11 +1,11 @@
 // These tests repeat a dance, first in the view alone, and then in the real main, whose file and
 // pages they read back too.
-import server/scenarios { HostProcess, power_loss, read_file }
+import server/scenarios { HostProcess, power_loss }
 import ./app { App }
 import ./key_codes { home, page_down }
-import ./machine { open_class, open_reel, saved_book, stop, type_keys }
+import ./machine { open_class, open_reel, printed_sections, saved_book, stop, type_keys }
 import ./main
-import ./paper { Section, read_page }
+import ./paper { Section }
 import ./samples { first_reel }
 import ./screens { panel_rows, press, screen_after }
 
@@ -76,7 +76,7 @@ fn open_repeated_reel() -> HostProcess {
 fn saved_part_count() -> Size { saved_book().dances[0].parts.size }
 
 fn printed_dance() -> Section {
-  sections = read_page(read_file("class/charts.html") else panic("it wasn't printed"))
+  sections = printed_sections()
   sections[sections.size - 1]
 }
 

@@ -55,6 +55,19 @@ test "closing the window rescues the work if an older file was put back" with sc
   })
 }
 
+test "a signal ends the program even after a rescue, which it still names" with scenarios {
+  scenarios.run(main.main, autostart: false, () => {
+    program = open_reel()
+    remove_file("class/steps.json")
+    program.type_text("l")
+    wait(1s)
+
+    expect stop(program, :terminate) == 143  // as a shell reports SIGTERM
+    expect program.terminal_output().contains("your work is in class/steps-rescued-1.json")
+    expect names_in_folder() == ["steps-rescued-1.json"] and saved_rows("steps-rescued-1.json") == 5
+  })
+}
+
 test "edits go on in a rescue file after the highest, and the top row names it" with scenarios {
   scenarios.run(main.main, autostart: false, () => {
     write_file("class/steps-rescued-1.json", "one")
