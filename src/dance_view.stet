@@ -8,6 +8,7 @@ import ./dance_timing { DanceTiming, PartTiming, time_dance }
 import ./dancer { Passage }
 import ./floor { Spot }
 import ./floor_view { Scene, Zoom, draw_floor, visible_area }
+import ./keys
 import ./marks { Area, chart_marks }
 import ./phrase { Phrase }
 import ./timing { too_quick_count }
@@ -179,8 +180,7 @@ pub fn part_dialog(edit app: App, chosen: Size) {
     })
 
     app.dialog = :choosing_part(row)
-    if ui.is_pressed(:enter, help: "add") { app.apply(:add_chosen_part) }
-    if ui.is_pressed(:escape, help: "cancel") { app.dialog = none }
+    keys.handle_part_dialog(edit app)
     ui.key_help()
   })
 }

@@ -50,12 +50,6 @@ fn autosave(edit state: State) {
   if state.storage.is_behind(state.app.book) and ui.every("save", save_delay) {
     save_now(edit state)
   }
-
-  // Ctrl-Z stops the timer along with the program. The key is passed on, so that it still suspends.
-  ui.intercept_keys(event => {
-    if event is :key(:char('z'), :ctrl) { save_now(edit state) }
-    false
-  })
 }
 
 // Returns what to tell the teacher.
@@ -76,10 +70,13 @@ fn print_charts(state: State) -> Text {
 }
 
 fn show(edit state: State) {
-  view.show(edit state.app)
-  if ui.is_pressed(:char('P')) {
-    save_now(edit state)  // The timer can't run while a large book is being laid out.
-    state.app.notice = print_charts(state)
+  match view.show(edit state.app) {
+    none => {}
+    some(:save) => save_now(edit state)
+    some(:print) => {
+      save_now(edit state)  // The timer can't run while a large book is being laid out.
+      state.app.notice = print_charts(state)
+    }
   }
 
   autosave(edit state)

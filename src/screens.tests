@@ -17,7 +17,7 @@ fn frame_after(edit app: App, typed: Str, size: (Int, Int) = (80, 24)) -> tui.Fr
 }
 
 pub fn render(edit session: ui.Session, edit app: App) -> tui.Frame {
-  session.render((edit provider) => with ui.View = edit provider { view.show(edit app) })
+  session.render((edit provider) => with ui.View = edit provider { _ = view.show(edit app) })
 }
 
 pub fn screen_after(typed: Str) -> Text {

@@ -1,4 +1,4 @@
-// Puts the screen together, and hands keys to the app.
+// Puts the screen together.
 import extra/term_ui as ui
 import extra/tui { Style }
 import ./app { App }
@@ -7,11 +7,10 @@ import ./keys
 import ./phrase_view
 import ./words
 
-// This runs again after every key, so change the state only inside a handler.
-pub fn show(edit app: App) {
-  if app.dialog is some(:deleting) { answer_question(edit app) }
-  ignore_alt()
-  if app.dialog is none { handle_keys(edit app) }
+// This runs again after every key, so change the state only inside a handler. Returns what that key
+// asks of the caller, if anything.
+pub fn show(edit app: App) -> keys.Request? {
+  request = keys.handle(edit app)
   header(app)
   match app.place.screen {
     :phrases => phrase_view.show(app)
@@ -28,30 +27,8 @@ pub fn show(edit app: App) {
     some(:choosing_part(row)) => dance_view.part_dialog(edit app, row)
     some(:deleting) => delete_dialog(app)
   }
-}
 
-// Any key but y just closes the question, though Ctrl-C and Ctrl-Z still stop the program.
-fn answer_question(edit app: App) {
-  ui.intercept_keys(event => {
-    if event is :key(:char('y'), :plain) { app.apply(:confirm_delete) } else { app.dialog = none }
-    event is not :key(_, :ctrl)
-  })
-}
-
-// Some Macs send Option with an arrow as Alt with a letter.
-fn ignore_alt() {
-  ui.intercept_keys(event => event is :key(_, mods) and mods.has_alt)
-}
-
-// These keys are taken before the lists see them, since the arrows belong to the floor.
-fn handle_keys(edit app: App) {
-  ui.intercept_keys(event => {
-    :key(key, :plain) = event else return false
-    app.apply(keys.action(app.place.screen, key) else return false)
-    true
-  })
-
-  if ui.is_pressed(:char('q')) { ui.quit() }
+  request
 }
 
 fn header(app: App) {
@@ -83,7 +60,7 @@ fn help_dialog(edit app: App) {
     for (names, meaning) in keys.help(app.place.screen) { ui.label("{names.pad_end(17)}{meaning}") }
     ui.separator()
     for (names, meaning) in keys.common_help { ui.label("{names.pad_end(17)}{meaning}") }
-    if ui.is_pressed(:escape, help: "close") or ui.is_pressed(:char('?')) { app.dialog = none }
+    keys.handle_help_dialog(edit app)
     ui.key_help()
   })
 }
@@ -100,8 +77,7 @@ fn name_dialog(edit app: App, take name: Text) {
   ui.dialog("naming", "Name", () => {
     is_entered = ui.text_input("name", edit name, placeholder: app.page_name())
     app.dialog = :naming(name)
-    if is_entered { app.apply(:rename(name)) }
-    if ui.is_pressed(:escape, help: "keep the old name") { app.dialog = none }
+    keys.handle_name_dialog(edit app, if is_entered { name } else { none })
     ui.key_help()
   })
 }
