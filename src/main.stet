@@ -6,12 +6,14 @@ import io
 import json
 import screen_io { ScreenIo }
 import sockets
-import system { Setting }
 import tasks
 import terminal
 import unix
 import extra/term_ui as ui
+import ./advice { rescue_notice, tell_of_rescue }
 import ./app { App }
+import ./failure { Failure }
+import ./folder { lock_folder, without_dots }
 import ./handout { Handout }
 import ./keyboard { Joiner, Pieces, WholeKeys }
 import ./storage { Storage }
@@ -34,8 +36,6 @@ const time_to_stop = 90s
 const save_delay = 100ms
 
 const screen_options = ui.Options { uses_mouse: false }
-
-type Failure { message: LogLine }
 
 type State { app: App, storage: Storage }
 
@@ -95,24 +95,6 @@ fn run_on_screen(edit state: State) -> ui.Ending {
   ending
 }
 
-// Turns my-steps/. into my-steps. In a Path, /./ is a marker that restricts what may follow it.
-fn without_dots(written: Setting) -> Path {
-  names = written.split_settings("/")
-  var folder = names[0]
-  for name in names[1..] {
-    if name != "." { folder = "{folder}/{name}" }
-  }
-
-  if folder.is_empty() { "{folder}/" } else { "{folder}" }
-}
-
-fn lock_folder(folder: Path) -> io.Lock {
-  io.make_folders(folder)
-  io.lock("{folder}/", 0s) catch io.Error { reason: :busy, .. } {
-    fail Failure { message: "that folder is already open in another window" }
-  }
-}
-
 // Fails unless the book ends up in steps.json, and says where it is instead.
 fn last_save(edit state: State) {
   spec book = old state.app.book
@@ -139,22 +121,6 @@ fn last_save(edit state: State) {
 // No signal cancels this save. Ctrl-C is ignored, since a second one would end the program at once.
 fn save_to_the_end(edit state: State) {
   sockets.ignore_signals([:int], () => tasks.uncanceled(forever, () => last_save(edit state)))
-}
-
-fn rescue_notice(name: Str) -> Text {
-  """
-    There's rescued work in {name}.
-    It may be older than the open book. An unwanted rescue can be deleted.
-    To use it, quit, and first give steps.json an unused name.
-    Then rename the rescue to steps.json.
-    """
-}
-
-// If she closed the window on a rescue, this is the first that she hears of it.
-fn tell_of_rescue(name: Str) {
-  Log.line("footprints: there's rescued work in {name}")
-  Log.line("footprints: to use it, first move steps.json to an unused name")
-  Log.line("footprints: then rename the rescue to steps.json")
 }
 
 fn run(folder: Path) -> ui.Ending {
