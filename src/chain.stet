@@ -57,7 +57,7 @@ pub fn chain(phrases: [Phrase]) -> List<Passage> {
   // The dance begins at the center, and each phrase's grid is laid down where its passage begins.
   claim if result.size > 0 { is_at_center(result[0].start) }
   claim every passage in result {
-    every beat in passage.beats { lands_on_its_square(beat, passage.start) }
+    every row in passage.rows { lands_on_its_square(row, passage.start) }
   }
 
   var passages = List<Passage>()

@@ -41,11 +41,11 @@ test "a closing point doesn't change the foot that a phrase ends on" {
 test "a phrase keeps its shape and its flags wherever it's danced" (lead: Phrase, next: Phrase) {
   second = if joins(lead, next) { next } else { next.mirrored() }
   (chained, alone) = (chain([lead, second])[1], rehearse(second))
-  for i, beat in chained.beats {
-    expect beat.is_flagged() == alone.beats[i].is_flagged()
-    made = beat.footprint else continue
+  for i, row in chained.rows {
+    expect row.is_flagged() == alone.rows[i].is_flagged()
+    made = row.footprint else continue
     expect chained.start.standing_spot()
-        .stride_to(beat.after.spot_of(made.foot), chained.start.facing)
+        .stride_to(row.after.spot_of(made.foot), chained.start.facing)
       == alone.start.standing_spot().stride_to(made.at.spot(), :front)
   }
 }

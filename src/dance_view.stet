@@ -56,12 +56,12 @@ fn red_if(is_warning: Bool) -> Style {
 fn draw_dance(edit frame: Frame, passages: [Passage], timed: DanceTiming, arranger: Arranger) {
   reached = passages.first_items(arranger.selected)
   last: read Passage? = reached.last()
-  now = reached.sum(passage => passage.beats.size)
+  now = reached.sum(passage => passage.rows.size)
   dancer = last?.end else passages[0].start
-  beats = passages.flat_map(passage => passage.beats)
+  rows = passages.flat_map(passage => passage.rows)
   scene = Scene {
-    marks: chart_marks(passages[0].start, beats, timed.parts.flat_map(part => part.calls)),
-    first_lit: now + 1 - (last?.beats.size else 0),
+    marks: chart_marks(passages[0].start, rows, timed.parts.flat_map(part => part.calls)),
+    first_lit: now + 1 - (last?.rows.size else 0),
     now,
     weight: dancer.weight,
     has_tune: timed.music is :tune(_),

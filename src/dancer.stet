@@ -40,10 +40,10 @@ fn Dancer.after(self, count: Footprint?, start: Dancer) -> Dancer {
   }
 }
 
-// One row as it's danced.
-pub data Beat { footprint: Footprint?, before: Dancer, after: Dancer }
+// One row as it's danced, whether it's whole or quick.
+pub data DancedRow { footprint: Footprint?, before: Dancer, after: Dancer }
 
-pub fn Beat.is_flagged(self) -> Bool {
+pub fn DancedRow.is_flagged(self) -> Bool {
   claim result
     == (@footprint is some(made)
       and made.foot == @before.weight
@@ -54,48 +54,48 @@ pub fn Beat.is_flagged(self) -> Bool {
 }
 
 // A phrase as it's danced from some place on the floor.
-pub data Passage { start: Dancer, beats: List<Beat>, end: Dancer }
+pub data Passage { start: Dancer, rows: List<DancedRow>, end: Dancer }
 
 // Returns the dancer once this many counts are done.
 pub fn Passage.dancer_after(self, counts: Size) -> Dancer {
-  require counts <= @beats.size
+  require counts <= @rows.size
 
-  if counts == 0 { @start } else { @beats[counts - 1].after }
+  if counts == 0 { @start } else { @rows[counts - 1].after }
 }
 
-pub fn Passage.flag_count(self) -> Size { @beats.count(beat => beat.is_flagged()) }
+pub fn Passage.flag_count(self) -> Size { @rows.count(row => row.is_flagged()) }
 
 pub fn follow(phrase: Phrase, start: Dancer) -> Passage {
   proved require start.weight == phrase.starts_on
 
   // Every count is danced, in order, and each begins where the one before it ended.
-  claim result.start == start and result.beats.size == phrase.rows.size
+  claim result.start == start and result.rows.size == phrase.rows.size
   claim result.end == result.dancer_after(phrase.rows.size)
   claim result.end.weight == weight_after(phrase.starts_on, phrase.rows)
-  claim every i, beat in result.beats {
-    beat.after.weight == weight_after(phrase.starts_on, phrase.rows[..i + 1])
+  claim every i, row in result.rows {
+    row.after.weight == weight_after(phrase.starts_on, phrase.rows[..i + 1])
   }
 
-  claim every i, beat in result.beats {
-    beat.footprint == phrase.rows[i].footprint and beat.before == result.dancer_after(i)
+  claim every i, row in result.rows {
+    row.footprint == phrase.rows[i].footprint and row.before == result.dancer_after(i)
   }
 
   // The proofs about mirroring and chaining rest on this one.
-  claim every beat in result.beats { beat.after == beat.before.after(beat.footprint, start) }
+  claim every row in result.rows { row.after == row.before.after(row.footprint, start) }
 
-  claim every beat in result.beats { follows_weight_and_facing(beat) }
-  claim every beat in result.beats { beat.is_flagged() or standing_foot_stays_or_hops(beat) }
-  claim every beat in result.beats { only_the_marked_foot_moves(beat) }
-  claim every beat in result.beats { lands_on_its_square(beat, start) }
+  claim every row in result.rows { follows_weight_and_facing(row) }
+  claim every row in result.rows { row.is_flagged() or standing_foot_stays_or_hops(row) }
+  claim every row in result.rows { only_the_marked_foot_moves(row) }
+  claim every row in result.rows { lands_on_its_square(row, start) }
 
-  var beats = List<Beat>(), dancer = start
+  var rows = List<DancedRow>(), dancer = start
   for row in phrase.rows {
     next = dancer.after(row.footprint, start)
-    beats.push(Beat { footprint: row.footprint, before: dancer, after: next })
+    rows.push(DancedRow { footprint: row.footprint, before: dancer, after: next })
     dancer = next
   }
 
-  Passage { start, beats, end: dancer }
+  Passage { start, rows, end: dancer }
 }
 
 // Dances the phrase by itself, on its own grid.
@@ -106,7 +106,7 @@ pub fn rehearse(phrase: Phrase) -> Passage {
   // Each foot lands where the teacher placed it.
   claim every i, row in phrase.rows {
     if row.footprint is some(made) {
-      result.beats[i].after.spot_of(made.foot) == Spot { x: made.at.x, y: made.at.y }
+      result.rows[i].after.spot_of(made.foot) == Spot { x: made.at.x, y: made.at.y }
     }
   }
 
@@ -127,34 +127,34 @@ pub spec fn weight_after(starts_on: Foot, rows: [Row]) -> Foot {
   weight_after(starts_on, rows[..rows.size - 1])
 }
 
-spec fn follows_weight_and_facing(beat: Beat) -> Bool {
-  footprint = beat.footprint else return beat.after == beat.before
+spec fn follows_weight_and_facing(row: DancedRow) -> Bool {
+  footprint = row.footprint else return row.after == row.before
   takes_weight = footprint.move is :step | :hop
-  beat.after.weight == (if takes_weight { footprint.foot } else { beat.before.weight })
-    and Int(beat.after.facing) == (Int(beat.before.facing) + footprint.turn).floor_mod(4)
+  row.after.weight == (if takes_weight { footprint.foot } else { row.before.weight })
+    and Int(row.after.facing) == (Int(row.before.facing) + footprint.turn).floor_mod(4)
 }
 
-spec fn standing_foot_stays_or_hops(beat: Beat) -> Bool {
-  stays = match beat.before.weight {
-    :left => beat.after.left == beat.before.left
-    :right => beat.after.right == beat.before.right
+spec fn standing_foot_stays_or_hops(row: DancedRow) -> Bool {
+  stays = match row.before.weight {
+    :left => row.after.left == row.before.left
+    :right => row.after.right == row.before.right
   }
 
-  stays or beat.footprint is some(made) and made.move is :hop and made.foot == beat.before.weight
+  stays or row.footprint is some(made) and made.move is :hop and made.foot == row.before.weight
 }
 
-spec fn only_the_marked_foot_moves(beat: Beat) -> Bool {
-  (beat.after.left == beat.before.left or beat.footprint?.foot == :left)
-    and (beat.after.right == beat.before.right or beat.footprint?.foot == :right)
+spec fn only_the_marked_foot_moves(row: DancedRow) -> Bool {
+  (row.after.left == row.before.left or row.footprint?.foot == :left)
+    and (row.after.right == row.before.right or row.footprint?.foot == :right)
 }
 
 // Whether the count's foot lands on its square of the phrase's grid, once that's laid under the
 // foot that the dancer starts on, and turned the way that she faces. This works it out afresh, so
 // that a slip in `locate`, `home` or `moved` can't change it too.
-pub spec fn lands_on_its_square(beat: Beat, start: Dancer) -> Bool {
-  made = beat.footprint else return true
+pub spec fn lands_on_its_square(row: DancedRow, start: Dancer) -> Bool {
+  made = row.footprint else return true
   (anchor, anchor_x) = if start.weight is :left { (start.left, -1) } else { (start.right, 1) }
-  landing = if made.foot is :left { beat.after.left } else { beat.after.right }
+  landing = if made.foot is :left { row.after.left } else { row.after.right }
   (landing.x - anchor.x, landing.y - anchor.y)
     == turned_clockwise(made.at.x - anchor_x, made.at.y, Int(start.facing))
 }
@@ -179,8 +179,8 @@ pub proof fn other_side_is_a_reflection(phrase: Phrase, counts: Size) {
     rehearse(phrase.mirrored()).dancer_after(counts),
   )
   claim if counts > 0 {
-    rehearse(phrase).beats[counts - 1].is_flagged()
-      == rehearse(phrase.mirrored()).beats[counts - 1].is_flagged()
+    rehearse(phrase).rows[counts - 1].is_flagged()
+      == rehearse(phrase.mirrored()).rows[counts - 1].is_flagged()
   }
 
   if counts > 0 { other_side_is_a_reflection(phrase, counts - 1) }
@@ -197,7 +197,7 @@ pub proof fn is_the_same_step_anywhere(phrase: Phrase, start: Dancer, counts: Si
   claim Int(here.dancer_after(counts).facing)
     == (Int(start.facing) + Int(alone.dancer_after(counts).facing)) % 4
   claim if counts > 0 {
-    here.beats[counts - 1].is_flagged() == alone.beats[counts - 1].is_flagged()
+    here.rows[counts - 1].is_flagged() == alone.rows[counts - 1].is_flagged()
   }
 
   if counts > 0 { is_the_same_step_anywhere(phrase, start, counts - 1) }
@@ -211,9 +211,9 @@ pub proof fn keeps_its_shape_anywhere(phrase: Phrase, start: Dancer, i: Size, j:
   spec here = follow(phrase, start)
   spec alone = rehearse(phrase)
   claim if phrase.rows[i].footprint is some(from) and phrase.rows[j].footprint is some(to) {
-    here.beats[i].after.spot_of(from.foot)
-        .stride_to(here.beats[j].after.spot_of(to.foot), here.beats[i].after.facing)
-      == from.at.spot().stride_to(to.at.spot(), alone.beats[i].after.facing)
+    here.rows[i].after.spot_of(from.foot)
+        .stride_to(here.rows[j].after.spot_of(to.foot), here.rows[i].after.facing)
+      == from.at.spot().stride_to(to.at.spot(), alone.rows[i].after.facing)
   }
 
   is_the_same_step_anywhere(phrase, start, i + 1)
@@ -226,10 +226,10 @@ pub proof fn keeps_its_shape_anywhere(phrase: Phrase, start: Dancer, i: Size, j:
     turning_keeps_strides(
       from.at.spot(),
       to.at.spot(),
-      alone.beats[i].after.facing,
-      here.beats[i].after.spot_of(from.foot),
-      here.beats[j].after.spot_of(to.foot),
-      here.beats[i].after.facing,
+      alone.rows[i].after.facing,
+      here.rows[i].after.spot_of(from.foot),
+      here.rows[j].after.spot_of(to.foot),
+      here.rows[i].after.facing,
       start.facing,
     )
   }
@@ -251,7 +251,7 @@ pub proof fn timing_changes_no_step(a: Phrase, b: Phrase, start: Dancer, rows: S
   spec other = follow(b, start)
   claim one.dancer_after(rows) == other.dancer_after(rows)
   claim if rows > 0 {
-    one.beats[rows - 1].is_flagged() == other.beats[rows - 1].is_flagged()
+    one.rows[rows - 1].is_flagged() == other.rows[rows - 1].is_flagged()
   }
 
   if rows > 0 { timing_changes_no_step(a, b, start, rows - 1) }

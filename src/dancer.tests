@@ -2,12 +2,12 @@ import ./phrase { Move }
 import ./samples { corner, hold, put, threes }
 
 fn flags(rows: List<Row>) -> List<Bool> {
-  rehearse(Phrase { name: "Test", starts_on: :left, rows }).beats.map(beat => beat.is_flagged())
+  rehearse(Phrase { name: "Test", starts_on: :left, rows }).rows.map(row => row.is_flagged())
 }
 
 test "steps transfer the weight, and a hop keeps it" {
   passage = rehearse(threes())
-  expect passage.beats.map(beat => beat.after.weight) == [:left, :right, :left, :right]
+  expect passage.rows.map(row => row.after.weight) == [:left, :right, :left, :right]
   expect passage.end.left == Spot { x: 0, y: 1 } and passage.end.right == Spot { x: 0, y: 3 }
   expect passage.flag_count() == 0
 }
@@ -16,8 +16,8 @@ test "a point and a hold leave the weight alone, and a turn lasts" {
   var longer = corner()
   longer.rows.push(put(:right, :touch, 0, 1))
   passage = rehearse(longer)
-  expect passage.beats.all(beat => beat.after.weight is :left)
-  expect passage.beats.map(beat => beat.after.facing) == [:front, :front, :right, :right]
+  expect passage.rows.all(row => row.after.weight is :left)
+  expect passage.rows.map(row => row.after.facing) == [:front, :front, :right, :right]
 }
 
 test "the standing foot can only hop, even on its own square" {
@@ -39,8 +39,8 @@ test "one mistake doesn't flag the counts after it" {
 }
 
 test "on its own grid, each foot lands where it was placed" (written: Phrase) {
-  for beat in rehearse(written).beats {
-    if beat.footprint is some(made) { expect beat.after.spot_of(made.foot) == made.at.spot() }
+  for row in rehearse(written).rows {
+    if row.footprint is some(made) { expect row.after.spot_of(made.foot) == made.at.spot() }
   }
 }
 

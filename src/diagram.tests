@@ -87,7 +87,7 @@ test "every foot, movement, facing and flag has a symbol of its own" {
 test "a drawing of the whole floor is still small" {
   rows: List<Row> = [put(:right, :step, 9999, 9999), put(:left, :step, -9999, -9999)]
   passage = rehearse(Phrase { name: "Far", rows })
-  marks = chart_marks(passage.start, passage.beats, numbered(2, 1))
+  marks = chart_marks(passage.start, passage.rows, numbered(2, 1))
   expect diagram(diagram_area(marks.map(mark => mark.spot)), marks, []).text().size < 4000
   expect chart_diagram(diagram_area(marks.map(mark => mark.spot)), marks, []).text().size < 4000
 }

@@ -7,7 +7,7 @@ import ./timing { phrase_calls }
 
 fn drawn(written: Phrase, now: Size, zoom: Zoom) -> Frame {
   passage = rehearse(written)
-  marks = chart_marks(passage.start, passage.beats, phrase_calls(written))
+  marks = chart_marks(passage.start, passage.rows, phrase_calls(written))
   var frame = Frame.new((3 * zoom.columns, 4 * zoom.rows))
   area = visible_area(frame, zoom, Spot { x: 0, y: 2 })
   weight = passage.dancer_after(now).weight

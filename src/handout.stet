@@ -3,7 +3,7 @@ import markup
 import ./book { Book, Dance }
 import ./chain { chain }
 import ./dance_timing { DanceTiming, PartTiming, time_dance }
-import ./dancer { Beat, Passage, rehearse }
+import ./dancer { DancedRow, Passage, rehearse }
 import ./diagram { chart_diagram, diagram_area, figure_width, plan_diagram, symbol }
 import ./floor { Spot }
 import ./marks { Area, Mark, chart_marks, plan_marks, without_retraced }
@@ -113,7 +113,7 @@ fn Handout.charts(
     to = from + rows_on_next_chart(calls[from..])
     @chart_count += 1
     heading = "Chart {@chart_count}. {title}"
-    figures.push(chart(heading, passage.beats[from..to], calls[from..to], tune_note))
+    figures.push(chart(heading, passage.rows[from..to], calls[from..to], tune_note))
     from = to
   }
 
@@ -140,16 +140,16 @@ fn rows_on_next_chart(calls: [Call]) -> Size {
   if would_fit { count } else { rows_per_chart }
 }
 
-fn chart(heading: Str, beats: [Beat], calls: [Call], tune_note: Html?) -> Html {
-  require beats.size > 0
+fn chart(heading: Str, rows: [DancedRow], calls: [Call], tune_note: Html?) -> Html {
+  require rows.size > 0
 
-  (start, end) = (beats[0].before, beats[beats.size - 1].after)
-  marks = chart_marks(start, beats, calls)
+  (start, end) = (rows[0].before, rows[rows.size - 1].after)
+  marks = chart_marks(start, rows, calls)
   trails = Foot.all.map(foot => marks.filter(mark => mark.foot == foot).map(mark => mark.spot))
   area = diagram_area(marks.map(mark => mark.spot))
   var items = List<Html>()
-  for i, beat in beats {
-    items.push(written_row(beat, calls[i], tune_note is not none))
+  for i, row in rows {
+    items.push(written_row(row, calls[i], tune_note is not none))
   }
 
   note: Html = tune_note else ""
@@ -163,13 +163,13 @@ fn chart(heading: Str, beats: [Beat], calls: [Call], tune_note: Html?) -> Html {
 }
 
 // A list can only number its items, so a call is written in the number's place.
-fn written_row(beat: Beat, call: Call, has_tune: Bool) -> Html {
+fn written_row(row: DancedRow, call: Call, has_tune: Bool) -> Html {
   var warnings = List<Html>()
-  for warning in words.row_warnings(beat, call) {
+  for warning in words.row_warnings(row, call) {
     warnings.push(" <b class='warning'>! {warning}</b>")
   }
 
-  line: Html = "{words.movement(beat)}{warnings}"
+  line: Html = "{words.movement(row)}{warnings}"
   if has_tune {
     "<li class='called'><b>{call}</b> {line}</li>\n"
   } else {
@@ -192,7 +192,7 @@ fn floor_plan(passages: [Passage], from: Size, to: Size) -> Html? {
   var path = List<Spot>()
   for passage in passages[from..to] {
     path.push(passage.start.standing_spot())
-    path.extend(passage.beats.map(beat => beat.after.standing_spot()))
+    path.extend(passage.rows.map(row => row.after.standing_spot()))
   }
 
   area = diagram_area(path)

@@ -1,5 +1,5 @@
 // The numbered footprints that a chart shows, whether on the screen or on paper.
-import ./dancer { Beat, Dancer, Passage }
+import ./dancer { DancedRow, Dancer, Passage }
 import ./floor { Facing, Spot }
 import ./phrase { Foot, Move }
 import ./timing { Call }
@@ -16,31 +16,31 @@ pub data Mark {
   is_flagged: Bool = false,
 }
 
-// Returns where both feet begin, and then a mark for each footprint, in order. Each beat has a
+// Returns where both feet begin, and then a mark for each footprint, in order. Each row has a
 // call, even if it's held.
-pub fn chart_marks(start: Dancer, beats: [Beat], calls: [Call]) -> List<Mark> {
-  require calls.size == beats.size
+pub fn chart_marks(start: Dancer, rows: [DancedRow], calls: [Call]) -> List<Mark> {
+  require calls.size == rows.size
 
-  claim result.size == 2 + beats.count(beat => beat.footprint is not none)
+  claim result.size == 2 + rows.count(row => row.footprint is not none)
   claim result[0] == Mark { spot: start.left, foot: :left, facing: start.facing }
   claim result[1] == Mark { spot: start.right, foot: :right, facing: start.facing }
-  claim every i, beat in beats {
-    if beat.footprint is not none {
-      any mark in result { shows(mark, beat, i + 1, calls[i]) }
+  claim every i, row in rows {
+    if row.footprint is not none {
+      any mark in result { shows(mark, row, i + 1, calls[i]) }
     }
   }
 
   var marks = Foot.all.map(foot => Mark { spot: start.spot_of(foot), foot, facing: start.facing })
-  for i, beat in beats {
-    footprint = beat.footprint else continue
+  for i, row in rows {
+    footprint = row.footprint else continue
     marks.push(Mark {
-      spot: beat.after.spot_of(footprint.foot),
+      spot: row.after.spot_of(footprint.foot),
       foot: footprint.foot,
-      facing: beat.after.facing,
+      facing: row.after.facing,
       move: footprint.move,
       number: i + 1,
       call: calls[i],
-      is_flagged: beat.is_flagged(),
+      is_flagged: row.is_flagged(),
     })
   }
 
@@ -48,15 +48,15 @@ pub fn chart_marks(start: Dancer, beats: [Beat], calls: [Call]) -> List<Mark> {
 }
 
 // Whether the mark is this row's footprint, with this number and call, and any flag.
-pub spec fn shows(mark: Mark, beat: Beat, number: Int, call: Call) -> Bool {
-  made = beat.footprint else return false
+pub spec fn shows(mark: Mark, row: DancedRow, number: Int, call: Call) -> Bool {
+  made = row.footprint else return false
   mark.number == number
     and mark.call == call
     and mark.foot == made.foot
     and mark.move == made.move
-    and mark.spot == (if made.foot is :left { beat.after.left } else { beat.after.right })
-    and mark.facing == beat.after.facing
-    and mark.is_flagged == beat.is_flagged()
+    and mark.spot == (if made.foot is :left { row.after.left } else { row.after.right })
+    and mark.facing == row.after.facing
+    and mark.is_flagged == row.is_flagged()
 }
 
 // Returns the marks that go on paper. A foot whose first movement is in place needs no outline of

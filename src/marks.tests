@@ -5,7 +5,7 @@ import ./timing { numbered }
 
 test "marks show both feet, and then each footprint by its count" {
   passage = rehearse(corner())
-  expect chart_marks(passage.start, passage.beats, numbered(3, 9)) == [
+  expect chart_marks(passage.start, passage.rows, numbered(3, 9)) == [
     Mark { spot: Spot { x: -1, y: 0 }, foot: :left, facing: :front },
     Mark { spot: Spot { x: 1, y: 0 }, foot: :right, facing: :front },
     Mark {

@@ -2,7 +2,7 @@
 import extra/term_ui as ui
 import extra/tui { Frame, Style }
 import ./app { App }
-import ./dancer { Beat, Passage, rehearse }
+import ./dancer { DancedRow, Passage, rehearse }
 import ./floor { Spot }
 import ./floor_view { Scene, draw_cursor, draw_floor, foot_color, visible_area }
 import ./marks { Area, chart_marks }
@@ -45,7 +45,7 @@ fn draw_phrase(edit frame: Frame, passage: Passage, calls: [Call], has_tune: Boo
   resting = visible_area(frame, :near, resting_center)
   area = visible_area(frame, :near, scrolled_center(resting, cursor))
   scene = Scene {
-    marks: chart_marks(passage.start, passage.beats, calls),
+    marks: chart_marks(passage.start, passage.rows, calls),
     now: pen.selected,
     weight: passage.dancer_after(pen.selected).weight,
     has_tune,
@@ -71,13 +71,13 @@ fn overshoot(value: Int, low: Int, high: Int) -> Int {
 fn count_list(passage: Passage, calls: [Call], has_tune: Bool, selected: Size) {
   call_width = if has_tune { "(4&)".size } else { 3 }
   indent = " ".repeat(call_width)
-  _ = ui.list("counts", passage.beats.size + 1, selected, row => {
-    if row == 0 {
+  _ = ui.list("counts", passage.rows.size + 1, selected, number => {
+    if number == 0 {
       return ui.label("{indent} Start on the {passage.start.weight.name}")
     }
 
-    call = calls[row - 1]
-    count_row("{call}".pad_start(call_width), passage.beats[row - 1])
+    call = calls[number - 1]
+    count_row("{call}".pad_start(call_width), passage.rows[number - 1])
     if call.is_too_quick() { ui.label("{indent} ♪ too quick", style: red) }
   })
 
@@ -94,11 +94,11 @@ fn count_list(passage: Passage, calls: [Call], has_tune: Bool, selected: Size) {
   }
 }
 
-fn count_row(call: Str, beat: Beat) {
-  footprint = beat.footprint else return ui.label("{call} hold")
+fn count_row(call: Str, row: DancedRow) {
+  footprint = row.footprint else return ui.label("{call} hold")
   action = "{footprint.foot.letter} {footprint.move.name}".pad_end(7)
-  state = "on {beat.after.weight.letter} {beat.after.facing.arrow}"
-  if beat.is_flagged() {
+  state = "on {row.after.weight.letter} {row.after.facing.arrow}"
+  if row.is_flagged() {
     ui.label("{call} {action} {state} ! stuck", style: red)
   } else {
     ui.label("{call} {action} {state}", style: Style { color: foot_color(footprint.foot) })
@@ -110,7 +110,7 @@ fn caption(passage: Passage, calls: [Call], selected: Size) {
     return ui.text("Start {words.stance(passage.start)}. Press f to start on the other foot.")
   }
 
-  (beat, call) = (passage.beats[selected - 1], calls[selected - 1])
-  ui.text("{call}. {words.movement(beat)}")
-  for warning in words.row_warnings(beat, call) { ui.text(warning, style: red) }
+  (row, call) = (passage.rows[selected - 1], calls[selected - 1])
+  ui.text("{call}. {words.movement(row)}")
+  for warning in words.row_warnings(row, call) { ui.text(warning, style: red) }
 }

@@ -5,7 +5,7 @@ import ./book { Book, Part }
 import ./chain { chain }
 import ./counting { Rhythms, count_aloud, phrases_of }
 import ./dance_timing { time_dance }
-import ./dancer { Beat, Dancer, Passage, rehearse }
+import ./dancer { DancedRow, Dancer, Passage, rehearse }
 import ./floor { Facing, Spot, Turn }
 import ./handout { Handout }
 import ./paper { Figure, Look, Numeral, Section, read_page }
@@ -59,27 +59,33 @@ fn check_legible(figure: Figure) {
   }
 }
 
-fn check_chart(figure: Figure, key: Map<Text, Look>, beats: [Beat], calls: [Text], notes: [Text]) {
+fn check_chart(
+  figure: Figure,
+  key: Map<Text, Look>,
+  rows: [DancedRow],
+  calls: [Text],
+  notes: [Text],
+) {
   var footprints = List<Expected>(), lines = List<(Text, Text)>()
-  for i, beat in beats {
-    warning: Text = if words.warning(beat) is some(reason) { " ! {reason}" } else { "" }
+  for i, row in rows {
+    warning: Text = if words.warning(row) is some(reason) { " ! {reason}" } else { "" }
     too_quick = if calls[i].contains("+") {
       " ! This is too quick, since the tune has no more room after that count."
     } else {
       ""
     }
 
-    lines.push((calls[i], words.movement(beat) + warning + too_quick))
-    made = beat.footprint else continue
+    lines.push((calls[i], words.movement(row) + warning + too_quick))
+    made = row.footprint else continue
     footprints.push(Expected {
-      ..outline_of(beat.after, made.foot),
+      ..outline_of(row.after, made.foot),
       label: calls[i],
       move: made.move,
-      is_flagged: beat.is_flagged(),
+      is_flagged: row.is_flagged(),
     })
   }
 
-  (start, end) = (beats[0].before, beats[beats.size - 1].after)
+  (start, end) = (rows[0].before, rows[rows.size - 1].after)
   var outlines = List<Expected>(), trails = List<List<Spot>>()
   for foot in [Foot.left, Foot.right] {
     landings = footprints.filter(print => print.foot == foot).map(print => print.spot)
@@ -109,9 +115,7 @@ fn check_plan(figure: Figure, key: Map<Text, Look>, passages: [Passage], done: S
   for i, passage in shown {
     foot = Expected { ..outline_of(passage.start, passage.start.weight), move: :step }
     feet.push(if has_callouts { foot } else { Expected { ..foot, label: "{done + i + 1}" } })
-    for counts in 0..=passage.beats.size {
-      trail.push(passage.dancer_after(counts).standing_spot())
-    }
+    for counts in 0..=passage.rows.size { trail.push(passage.dancer_after(counts).standing_spot()) }
   }
 
   finish = shown[shown.size - 1].end
@@ -191,12 +195,12 @@ fn Reader.check_passage(
     @charts += 1
     (figure, to) = (section.figures.remove(0), from + size)
     expect figure.heading == "Chart {@charts}. {title}"
-    check_chart(figure, section.key, passage.beats[from..to], calls[from..to], notes)
+    check_chart(figure, section.key, passage.rows[from..to], calls[from..to], notes)
     from = to
   }
 
-  expect from == passage.beats.size
-  @warnings += passage.beats.count(beat => beat.is_flagged())
+  expect from == passage.rows.size
+  @warnings += passage.rows.count(row => row.is_flagged())
   @warnings += calls.count(call => call.contains("+"))
 }
 

@@ -2,7 +2,7 @@
 import extra/tui
 import ./chain { ending_foot }
 import ./dance_timing { BarPlace, DanceTiming }
-import ./dancer { Beat, Dancer }
+import ./dancer { DancedRow, Dancer }
 import ./floor { Stride, Turn }
 import ./phrase { Footprint, Phrase, Tune }
 import ./timing { Call, length_in_counts }
@@ -15,33 +15,33 @@ pub fn stance(dancer: Dancer) -> Text {
 }
 
 // Distances are in squares from where that foot last was, as the dancer faces before any turn.
-pub fn movement(beat: Beat) -> Text {
-  footprint = beat.footprint else return "Hold on the {beat.before.weight.name} foot."
-  (from, to) = (beat.before.spot_of(footprint.foot), beat.after.spot_of(footprint.foot))
+pub fn movement(row: DancedRow) -> Text {
+  footprint = row.footprint else return "Hold on the {row.before.weight.name} foot."
+  (from, to) = (row.before.spot_of(footprint.foot), row.after.spot_of(footprint.foot))
   var clauses: List<Text> = [
-    "{verb(beat, footprint)} the {footprint.foot.name} foot",
-    distance(from.stride_to(to, beat.before.facing)),
+    "{verb(row, footprint)} the {footprint.foot.name} foot",
+    distance(from.stride_to(to, row.before.facing)),
   ]
-  if crossing(beat, footprint) is some(clause) { clauses.push(clause) }
+  if crossing(row, footprint) is some(clause) { clauses.push(clause) }
   if footprint.turn != 0 {
-    clauses.push("with a {turn_name(footprint.turn)} to face {beat.after.facing.words}")
+    clauses.push("with a {turn_name(footprint.turn)} to face {row.after.facing.words}")
   }
 
   clauses.join(", ") + "."
 }
 
 // Says why the count is flagged, if it is.
-pub fn warning(beat: Beat) -> Text? {
-  claim (result is not none) == beat.is_flagged()
+pub fn warning(row: DancedRow) -> Text? {
+  claim (result is not none) == row.is_flagged()
 
-  if not beat.is_flagged() { return none }
-  "The {beat.before.weight.name} foot bears the weight, so it needs a hop or a transfer to move."
+  if not row.is_flagged() { return none }
+  "The {row.before.weight.name} foot bears the weight, so it needs a hop or a transfer to move."
 }
 
 // Returns all that's wrong with a row, with any weight flag first.
-pub fn row_warnings(beat: Beat, call: Call) -> List<Text> {
+pub fn row_warnings(row: DancedRow, call: Call) -> List<Text> {
   var warnings = List<Text>()
-  if warning(beat) is some(flag) { warnings.push(flag) }
+  if warning(row) is some(flag) { warnings.push(flag) }
   if call.is_too_quick() {
     warnings.push("This is too quick, since the tune has no more room after that count.")
   }
@@ -107,10 +107,10 @@ pub fn keeping_end(start: Str, ending: Str, columns: Int) -> Text {
   tui.truncate(start, max(columns - tui.display_width(ending), 0)) + ending
 }
 
-fn verb(beat: Beat, footprint: Footprint) -> Str {
+fn verb(row: DancedRow, footprint: Footprint) -> Str {
   match footprint.move {
     :step => "Step onto"
-    :hop => if footprint.foot == beat.before.weight { "Hop on" } else { "Spring onto" }
+    :hop => if footprint.foot == row.before.weight { "Hop on" } else { "Spring onto" }
     :point => "Point"
     :touch => "Touch"
   }
@@ -126,12 +126,12 @@ fn distance(stride: Stride) -> Text {
 }
 
 // Says so if the free foot lands in line with the standing one.
-fn crossing(beat: Beat, footprint: Footprint) -> Text? {
-  standing = beat.before.weight
+fn crossing(row: DancedRow, footprint: Footprint) -> Text? {
+  standing = row.before.weight
   if footprint.foot == standing { return none }
 
-  landing = beat.after.spot_of(footprint.foot)
-  gap = beat.before.standing_spot().stride_to(landing, beat.after.facing)
+  landing = row.after.spot_of(footprint.foot)
+  gap = row.before.standing_spot().stride_to(landing, row.after.facing)
   if gap.right != 0 { return none }
   if gap.forward > 0 { return "in front of the {standing.name}" }
   if gap.forward < 0 { return "behind the {standing.name}" }

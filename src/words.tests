@@ -3,7 +3,7 @@ import ./floor { Facing, Spot }
 import ./phrase { Foot, Phrase, Row }
 import ./samples { corner, hops, put, threes }
 
-fn called(written: Phrase) -> List<Text> { rehearse(written).beats.map(beat => movement(beat)) }
+fn called(written: Phrase) -> List<Text> { rehearse(written).rows.map(row => movement(row)) }
 
 test "the threes are written out" {
   expect called(threes()) == [
@@ -45,7 +45,7 @@ test "in front and behind are as the dancer faces once she has turned" {
 
 test "a warning names the foot that's stuck" {
   passage = rehearse(Phrase { name: "Stuck", rows: [put(:left, :point, 0, 1)] })
-  expect warning(passage.beats[0])
+  expect warning(passage.rows[0])
     == "The left foot bears the weight, so it needs a hop or a transfer to move."
 }
 
@@ -102,9 +102,9 @@ fn Dancer.obey(edit self, sentence: Str) {
 
 test "a pupil who follows only the words dances the step" (written: Phrase, facing: Facing) {
   var pupil = Dancer { ..Dancer.at_home(written.starts_on), facing }
-  for beat in follow(written, pupil).beats {
-    pupil.obey(movement(beat))
-    expect pupil == beat.after
+  for row in follow(written, pupil).rows {
+    pupil.obey(movement(row))
+    expect pupil == row.after
     expect stance(pupil)
       .starts_with("on the {pupil.weight.name} foot, facing the {pupil.facing.name}")
   }
