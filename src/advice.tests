@@ -8,10 +8,10 @@ import ./phrase { Phrase }
 import ./samples { first_reel, hold }
 import ./storage
 
-// Returns the example, with this many counts in Skip threes.
-fn reel_of(counts: Size) -> Text {
+// Returns the example, with this many rows in Skip threes.
+fn reel_of(rows: Size) -> Text {
   var book = first_reel()
-  book.set_phrase(0, Phrase { ..book.phrases[0].value, rows: List.filled(counts, hold) })
+  book.set_phrase(0, Phrase { ..book.phrases[0].value, rows: List.filled(rows, hold) })
   storage.encode(book)
 }
 
@@ -84,7 +84,7 @@ test "following the advice at every start uses each rescue, highest first, and l
 ) with scenarios {
   scenarios.run(main.main, autostart: false, () => {
     numbers = Set.of(drawn.map(number => Int(number) + 1)).keys().sorted().reversed()
-    books = List.filled_by(numbers.size + 1, counts => reel_of(counts))
+    books = List.filled_by(numbers.size + 1, rows => reel_of(rows))
     write_file("class/steps.json", books[0])
     for i, number in numbers {
       write_file("class/steps-rescued-{number}.json", books[i + 1])

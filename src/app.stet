@@ -174,7 +174,7 @@ fn App.add_part(edit self, part: Part) {
   }
 }
 
-// Opens it at its last count, ready for the next.
+// Opens it at its last row, ready for the next.
 fn App.open_phrase(edit self, index: Size) {
   @place = Place { ..@place, phrase: index, side: :as_written, pen: Pen {} }
   opened = @shown_phrase()

@@ -25,9 +25,9 @@ pub fn Dancer.locate(self, square: Square) -> Spot {
   @standing_spot().moved(stride, @facing)
 }
 
-// A flagged count is followed as it's written, so that the counts after it still make sense.
-fn Dancer.after(self, count: Footprint?, start: Dancer) -> Dancer {
-  footprint = count else return self
+// A flagged row is followed as it's written, so that the rows after it still make sense.
+fn Dancer.after(self, made: Footprint?, start: Dancer) -> Dancer {
+  footprint = made else return self
   landing = start.locate(footprint.at)
   Dancer {
     left: if footprint.foot is :left { landing } else { @left },
@@ -56,11 +56,11 @@ pub fn DancedRow.is_flagged(self) -> Bool {
 // A phrase as it's danced from some place on the floor.
 pub data Passage { start: Dancer, rows: List<DancedRow>, end: Dancer }
 
-// Returns the dancer once this many counts are done.
-pub fn Passage.dancer_after(self, counts: Size) -> Dancer {
-  require counts <= @rows.size
+// Returns the dancer once this many rows are done.
+pub fn Passage.dancer_after(self, rows: Size) -> Dancer {
+  require rows <= @rows.size
 
-  if counts == 0 { @start } else { @rows[counts - 1].after }
+  if rows == 0 { @start } else { @rows[rows - 1].after }
 }
 
 pub fn Passage.flag_count(self) -> Size { @rows.count(row => row.is_flagged()) }
@@ -68,7 +68,7 @@ pub fn Passage.flag_count(self) -> Size { @rows.count(row => row.is_flagged()) }
 pub fn follow(phrase: Phrase, start: Dancer) -> Passage {
   proved require start.weight == phrase.starts_on
 
-  // Every count is danced, in order, and each begins where the one before it ended.
+  // Every row is danced, in order, and each begins where the one before it ended.
   claim result.start == start and result.rows.size == phrase.rows.size
   claim result.end == result.dancer_after(phrase.rows.size)
   claim result.end.weight == weight_after(phrase.starts_on, phrase.rows)
@@ -148,7 +148,7 @@ spec fn only_the_marked_foot_moves(row: DancedRow) -> Bool {
     and (row.after.right == row.before.right or row.footprint?.foot == :right)
 }
 
-// Whether the count's foot lands on its square of the phrase's grid, once that's laid under the
+// Whether the row's foot lands on its square of the phrase's grid, once that's laid under the
 // foot that the dancer starts on, and turned the way that she faces. This works it out afresh, so
 // that a slip in `locate`, `home` or `moved` can't change it too.
 pub spec fn lands_on_its_square(row: DancedRow, start: Dancer) -> Bool {
@@ -169,38 +169,38 @@ spec fn is_reflection(a: Dancer, b: Dancer) -> Bool {
     and (Int(a.facing) + Int(b.facing)) % 4 == 0
 }
 
-// After any count, the dancer on the other side is the reflection of the first, and that count is
+// After any row, the dancer on the other side is the reflection of the first, and that row is
 // flagged on both sides or on neither.
-pub proof fn other_side_is_a_reflection(phrase: Phrase, counts: Size) {
-  require counts <= phrase.rows.size
+pub proof fn other_side_is_a_reflection(phrase: Phrase, rows: Size) {
+  require rows <= phrase.rows.size
 
   claim is_reflection(
-    rehearse(phrase).dancer_after(counts),
-    rehearse(phrase.mirrored()).dancer_after(counts),
+    rehearse(phrase).dancer_after(rows),
+    rehearse(phrase.mirrored()).dancer_after(rows),
   )
-  claim if counts > 0 {
-    rehearse(phrase).rows[counts - 1].is_flagged()
-      == rehearse(phrase.mirrored()).rows[counts - 1].is_flagged()
+  claim if rows > 0 {
+    rehearse(phrase).rows[rows - 1].is_flagged()
+      == rehearse(phrase.mirrored()).rows[rows - 1].is_flagged()
   }
 
-  if counts > 0 { other_side_is_a_reflection(phrase, counts - 1) }
+  if rows > 0 { other_side_is_a_reflection(phrase, rows - 1) }
 }
 
-// Wherever a phrase is danced, it's the step that was taught. After any count, the weight is on the
-// same foot as on its own chart, she has turned as far, and that count has the same flag.
-pub proof fn is_the_same_step_anywhere(phrase: Phrase, start: Dancer, counts: Size) {
-  require start.weight == phrase.starts_on and counts <= phrase.rows.size
+// Wherever a phrase is danced, it's the step that was taught. After any row, the weight is on the
+// same foot as on its own chart, she has turned as far, and that row has the same flag.
+pub proof fn is_the_same_step_anywhere(phrase: Phrase, start: Dancer, rows: Size) {
+  require start.weight == phrase.starts_on and rows <= phrase.rows.size
 
   spec here = follow(phrase, start)
   spec alone = rehearse(phrase)
-  claim here.dancer_after(counts).weight == alone.dancer_after(counts).weight
-  claim Int(here.dancer_after(counts).facing)
-    == (Int(start.facing) + Int(alone.dancer_after(counts).facing)) % 4
-  claim if counts > 0 {
-    here.rows[counts - 1].is_flagged() == alone.rows[counts - 1].is_flagged()
+  claim here.dancer_after(rows).weight == alone.dancer_after(rows).weight
+  claim Int(here.dancer_after(rows).facing)
+    == (Int(start.facing) + Int(alone.dancer_after(rows).facing)) % 4
+  claim if rows > 0 {
+    here.rows[rows - 1].is_flagged() == alone.rows[rows - 1].is_flagged()
   }
 
-  if counts > 0 { is_the_same_step_anywhere(phrase, start, counts - 1) }
+  if rows > 0 { is_the_same_step_anywhere(phrase, start, rows - 1) }
 }
 
 // Nor is it ever stretched or flipped. Seen from either of any two footprints, the other is as far

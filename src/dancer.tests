@@ -34,7 +34,7 @@ test "a foot is free again after a transfer, but not after a touch or a hold" {
   expect flags([hold, again]) == [false, true]
 }
 
-test "one mistake doesn't flag the counts after it" {
+test "one mistake doesn't flag the rows after it" {
   expect flags([put(:left, :point, -1, 2), put(:right, :step, 1, 1)]) == [true, false]
 }
 

@@ -94,7 +94,7 @@ pub fn chart_diagram(area: Area, marks: [Mark], trails: [List<Spot>]) -> Html {
   // The lines go over the footprints, so that each is seen to end on its own.
   lines = trails.map(spots => trail(area, spots))
   feet = footprints(area, without_numbers(marks, ringed))
-  on_sheet(area, sheet, lines + feet + rings(sheet, placed, ringed.map(i => marks[i])))
+  on_sheet(area, sheet, lines + feet + drawn_callouts(sheet, placed, ringed.map(i => marks[i])))
 }
 
 // Draws a floor plan. If any number would be too small on its footprint, they all go in callouts.
@@ -105,7 +105,7 @@ pub fn plan_diagram(area: Area, marks: [Mark], path: List<Spot>) -> Html? {
   (sheet, ringed) = (sheet_for(area, marks), numbered_marks(marks))
   placed = try sheet.place_callouts(ringed.map(i => sheet.feet[i]))
   var layers: List<Html> = [trail(area, path)]
-  layers.append(rings(sheet, placed, ringed.map(i => marks[i])))
+  layers.append(drawn_callouts(sheet, placed, ringed.map(i => marks[i])))
   layers.append(footprints(area, without_numbers(marks, ringed)))
   on_sheet(area, sheet, layers)
 }
@@ -175,7 +175,7 @@ fn on_paper(at: (Int, Int), side_mm: F64) -> Point {
 // Returns a length on paper in the drawing's units.
 fn units(mm: F64, per_mm: F64) -> Text { (mm * per_mm).to_fixed(1) }
 
-fn rings(sheet: Sheet, placed: [Callout], marks: [Mark]) -> List<Html> {
+fn drawn_callouts(sheet: Sheet, placed: [Callout], marks: [Mark]) -> List<Html> {
   per_mm = F64(square) / sheet.square
   List.filled_by(placed.size, i => callout(placed[i], label(marks[i]), sheet.radius, per_mm))
 }
@@ -274,7 +274,7 @@ fn footprint(mark: Mark, slot: Slot) -> Html {
 
   // The label is turned back, so that it's upright whichever way the foot points.
   """
-    <svg x="{slot.x}" y="{slot.y}" width="{slot.size}" height="{slot.size}" viewBox="-60 -60 120 120">{flag(mark)}{ring(mark)}
+    <svg x="{slot.x}" y="{slot.y}" width="{slot.size}" height="{slot.size}" viewBox="-60 -60 120 120">{flag(mark)}{hop_circle(mark)}
     <path transform="rotate({angle}) scale({flip} 1)" d="{outline(mark.move)}" fill="{shade.fill}" stroke="{shade.outline}" stroke-width="3" stroke-dasharray="{shade.dashes}"/>
     <text transform="rotate({angle}) translate(0 -16) rotate({-angle})" y="12" font-size="{font_size(mark)}" font-weight="bold" text-anchor="middle" fill="{shade.ink}">{label(mark)}</text></svg>
 
@@ -300,7 +300,7 @@ fn outline(move: Move?) -> Text {
   }
 }
 
-fn ring(mark: Mark) -> Html {
+fn hop_circle(mark: Mark) -> Html {
   if mark.move != :hop { return "" }
   `<circle r="57" fill="none" stroke="#111111" stroke-width="4"/>`
 }

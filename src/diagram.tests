@@ -34,7 +34,7 @@ test "the front of the room is at the top, and the right wall on the right" {
     == [Slot { x: 0, y: 0, size: 120 }, Slot { x: 480, y: 480, size: 120 }]
 }
 
-test "footprints that share a square are in the order of their counts, row by row" {
+test "footprints that share a square are in the order that they're danced, line by line" {
   marks = List.filled(3, mark_at(0, 0))
   expect slots(Area { low: marks[0].spot, high: marks[0].spot }, marks) == [
     Slot { x: 0, y: 0, size: 60 },
@@ -62,7 +62,7 @@ test "a point is only the toe, a touch has no heel, and only a start or a finish
   expect drawn.contains(`stroke-dasharray="none"`) == (move is not none)
 }
 
-test "a count's number stands out from its footprint" {
+test "a row's number stands out from its footprint" {
   shade = each(Shade.all)
   (ink, fill) = (shade.ink[3..5].parse_digits(16), shade.fill[3..5].parse_digits(16))
   expect ink is some(ink_green)

@@ -80,14 +80,14 @@ fn draw_pile(
   pile: [(Mark, Emphasis)],
   has_tune: Bool,
 ) {
-  (top, emphasis) =
-    pile.max_by(((mark, weight)) => (Int(weight), mark.number)) else panic("a pile has a mark")
+  (top, top_emphasis) =
+    pile.max_by(((mark, emphasis)) => (Int(emphasis), mark.number)) else panic("a pile has a mark")
   color: Color = if top.is_flagged { :red } else { foot_color(top.foot) }
   style = Style {
     color,
-    dim: emphasis is :faint,
-    bold: emphasis is :free_foot | :standing_foot,
-    reverse: emphasis is :standing_foot,
+    dim: top_emphasis is :faint,
+    bold: top_emphasis is :free_foot | :standing_foot,
+    reverse: top_emphasis is :standing_foot,
   }
 
   glyph = "{top.foot.letter}{top.facing.arrow}"
@@ -96,7 +96,7 @@ fn draw_pile(
   initial = if top.move is some(move) { move.name[..1] } else { " " }
   frame.put(column + 1, row, "{glyph}{initial}", style)
   calls = call_list(pile.map(((mark, _)) => mark), top, has_tune)
-  frame.put(column + 1, row + 1, calls, Style { color, dim: emphasis is :faint })
+  frame.put(column + 1, row + 1, calls, Style { color, dim: top_emphasis is :faint })
 }
 
 // If the calls don't all fit, this gives the top one's and a sign that there are more. With a tune

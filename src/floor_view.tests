@@ -17,7 +17,7 @@ fn drawn(written: Phrase, now: Size, zoom: Zoom) -> Frame {
 
 fn rows(frame: Frame) -> List<Text> { frame.text().lines().map(line => "{line.trim_end()}") }
 
-test "a footprint shows its foot, facing, movement and count" {
+test "a footprint shows its foot, facing, movement and call" {
   expect rows(drawn(threes(), 4, :near)) == [
     "  ·   R↑s   ·",
     "      4",
@@ -36,7 +36,7 @@ test "the standing foot is highlighted" {
   expect ui.highlighted_text(drawn(threes(), 4, :near)).trim() == "R↑s"
 }
 
-test "a shared square lists its counts while they fit, with any flags" {
+test "a shared square lists its calls while they fit, with any flags" {
   var written = Phrase { name: "Spot", rows: [put(:left, :hop, 0, 3), put(:left, :step, 0, 3)] }
   expect rows(drawn(written, 1, :near))[..2] == ["  ·   L↑h   ·", "      1,2!"]
   written.rows.push(put(:left, :hop, 0, 3))

@@ -33,9 +33,7 @@ test "a phrase is printed for both sides, with the words under each drawing" {
   expect captions[1].ends_with("End on the left foot, facing the front.</p>")
 }
 
-test "every footprint is drawn, every count is written, and every flag is on both" (
-  written: Phrase,
-) {
+test "every footprint is drawn, every row is written, and every flag is on both" (written: Phrase) {
   numbered = printed(book_of(Phrase { ..written, tune: none }))
   all = List.filled_by(written.rows.size, i => i + 1)
   placed = all.filter(number => written.rows[number - 1].footprint is not none)
@@ -68,7 +66,7 @@ test "a long phrase carries on in another chart, from where the last ended" {
   expect charts[1].contains("Start on the right foot")
 }
 
-test "a dance has a floor plan, and its counts run on from part to part" {
+test "a dance has a floor plan, and its numbers run on from part to part" {
   var book = two_phrases()
   book.insert_part(0, 0, Part { phrase: 1, side: :as_written })
   book.insert_part(0, 1, Part { phrase: 0, side: :as_written })

@@ -39,7 +39,7 @@ test "a row turns up to a full turn, and the turn that's refused isn't one to un
     .contains("a three-quarter turn right to face the left wall.")
 }
 
-test "Enter on a held count steps with the foot that's free at that count" {
+test "Enter on a held row steps with the foot that's free at that row" {
   expect rows_after("or,\r") == [put(:right, :step, 0, 0), put(:right, :step, 0, 0)]
   expect panel_rows(screen_after("or,\r"), 1)[1..3]
     == ["  1 R step  on R ↑", "  2 R step  on R ↑ ! stuck"]

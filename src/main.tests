@@ -58,7 +58,7 @@ test "steps that can't be saved are warned about, and printed at the end" {
   expect last_screen().contains("Not saved") and Stdout.out.contains(`"move": "point"`)
 }
 
-test "P prints the charts, and says where they are and whether any count is flagged" {
+test "P prints the charts, and says where they are and whether any row is flagged" {
   run_as_written()
   Stdin.after(1s, "rrP")
   Stdin.after(2s, "q")

@@ -3,7 +3,7 @@ import ./dancer { rehearse }
 import ./samples { corner, threes }
 import ./timing { numbered }
 
-test "marks show both feet, and then each footprint by its count" {
+test "marks show both feet, and then each footprint by its row" {
   passage = rehearse(corner())
   expect chart_marks(passage.start, passage.rows, numbered(3, 9)) == [
     Mark { spot: Spot { x: -1, y: 0 }, foot: :left, facing: :front },

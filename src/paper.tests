@@ -7,7 +7,7 @@ import ./phrase { Foot }
 pub data Print { spot: Spot, foot: Foot, facing: Facing, label: Text, is_flagged: Bool, look: Look }
 
 // What a pupil looks up in the key.
-pub data Look { outline: Text, has_ring: Bool, fill: Text }
+pub data Look { outline: Text, has_circle: Bool, fill: Text }
 
 // A number or a call in a drawing, and the square that it stands for. Its type size, its center and
 // its line are in millimeters on the paper.
@@ -250,7 +250,7 @@ fn read_print(drawn: Str) -> Print {
     is_flagged: drawn.contains(">!</text>"),
     look: Look {
       outline,
-      has_ring: drawn.contains("<circle"),
+      has_circle: drawn.contains("<circle"),
       fill: attribute(drawn, "path", "fill"),
     },
   }

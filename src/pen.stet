@@ -1,5 +1,4 @@
-// Editing one phrase: the cursor on its floor, the selected count, and what the teacher can do
-// there.
+// Editing one phrase: the cursor on its floor, the selected row, and what the teacher can do there.
 import ./dancer { rehearse, weight_after }
 import ./floor { Facing, Stride, Turn }
 import ./phrase { Coordinate, Foot, Footprint, Move, Phrase, Row, Square, Tune }
@@ -27,9 +26,10 @@ pub type Stroke =
   | toggle_quick
   | toggle_lead_in
 
+// To the teacher, any row is a count.
 pub table Refusal | message: Str {
   no_footprint    | "Select a count that has a footprint, or place one with l or r."
-  no_count        | "Select a count first, with , and ."
+  no_row          | "Select a count first, with , and ."
   full_turn       | "One count can't have more than a full turn."
   edge            | "That's the edge of the floor."
   no_tune         | "Choose a tune first, with T."
@@ -41,7 +41,7 @@ pub fn Pen.apply(edit self, edit phrase: Phrase, stroke: Stroke) {
   claim @selected <= phrase.rows.size
   claim if fails { phrase == old phrase }
 
-  // A stroke changes the selected count, or adds one after it, and leaves the rest as they were.
+  // A stroke changes the selected row, or adds one after it, and leaves the rest as they were.
   spec had = (old phrase).rows
   spec at = old @selected
   claim phrase.name == (old phrase).name
@@ -85,7 +85,7 @@ pub fn Pen.apply(edit self, edit phrase: Phrase, stroke: Stroke) {
     }
   }
 
-  // A held count can only be moved, which makes it a step of the foot that's free at that count.
+  // A held row can only be moved, which makes it a step of the foot that's free at that row.
   claim if at > 0 and had[at - 1].footprint is none {
     match stroke {
       :mark(_) | :turn(_) | :swap_foot => fails
@@ -119,12 +119,12 @@ pub fn Pen.apply(edit self, edit phrase: Phrase, stroke: Stroke) {
   }
 }
 
-// The cursor goes to the count's footprint, if it has one.
-pub fn Pen.select(edit self, phrase: Phrase, count: Size) {
-  require count <= phrase.rows.size
+// The cursor goes to the row's footprint, if it has one.
+pub fn Pen.select(edit self, phrase: Phrase, row: Size) {
+  require row <= phrase.rows.size
 
-  @selected = count
-  if count > 0 and phrase.rows[count - 1].footprint is some(footprint) { @cursor = footprint.at }
+  @selected = row
+  if row > 0 and phrase.rows[row - 1].footprint is some(footprint) { @cursor = footprint.at }
 }
 
 fn Pen.move_cursor(edit self, toward: Facing) {
@@ -164,16 +164,16 @@ fn Pen.swap_foot(self, edit phrase: Phrase) {
   @rewrite(edit phrase, Footprint { ..footprint, foot: footprint.foot.other() })
 }
 
-// A held count has no footprint to move, so it gets a step of the free foot.
+// A held row has no footprint to move, so it gets a step of the free foot.
 fn Pen.move_here(self, edit phrase: Phrase) {
-  if @selected == 0 { fail Refusal.no_count }
+  if @selected == 0 { fail Refusal.no_row }
   free = rehearse(phrase).dancer_after(@selected).weight.other()
   footprint = phrase.rows[@selected - 1].footprint else Footprint { foot: free, at: @cursor }
   @rewrite(edit phrase, Footprint { ..footprint, at: @cursor })
 }
 
 fn Pen.erase(edit self, edit phrase: Phrase) {
-  if @selected == 0 { fail Refusal.no_count }
+  if @selected == 0 { fail Refusal.no_row }
   phrase.rows.remove(@selected - 1)
   @select(phrase, @selected - 1)
 }
@@ -188,7 +188,7 @@ table tune_after(tune: Tune?) -> Tune? {
 
 fn Pen.toggle_quick(self, edit phrase: Phrase) {
   if phrase.tune is none { fail Refusal.no_tune }
-  if @selected == 0 { fail Refusal.no_count }
+  if @selected == 0 { fail Refusal.no_row }
   edit row = phrase.rows[@selected - 1]
   row.is_quick = not row.is_quick
 }

@@ -17,23 +17,23 @@ test "a footprint is placed at the cursor, and then marked and turned" {
   expect after(Phrase { name: "New" }, strokes).rows == [put(:left, :hop, -1, 1, turn: 1)]
 }
 
-test "a new count goes after the selected one" {
+test "a new row goes after the selected one" {
   rows = corner().rows
   expect after(corner(), [:next, :place(:left), :hold]).rows
     == [rows[0], put(:left, :step, 1, 2), hold, rows[1], rows[2]]
 }
 
-test "erasing a count closes the gap, and selects the one before" {
+test "erasing a row closes the gap, and selects the one before" {
   expect after(threes(), [:last, :previous, :erase, :erase]).rows
     == [threes().rows[0], threes().rows[3]]
 }
 
-test "a footprint that's moved keeps its mark, and a held count gets the free foot" {
+test "a footprint that's moved keeps its mark, and a held row gets the free foot" {
   moved = after(corner(), [:last, :move_cursor(:back), :move_here, :previous, :move_here])
   expect moved.rows[1..] == [put(:right, :step, -1, 0), put(:left, :hop, -1, 0, turn: 1)]
 }
 
-test "swapping changes a count's foot, or at the start the foot that's required" {
+test "swapping changes a row's foot, or at the start the foot that's required" {
   expect after(corner(), [:next, :swap_foot]).rows[0] == put(:left, :point, 1, 2)
   expect after(corner(), [:swap_foot]) == Phrase { ..corner(), starts_on: :right }
 }
@@ -41,7 +41,7 @@ test "swapping changes a count's foot, or at the start the foot that's required"
 test "a stroke that makes no sense is refused" {
   expect after(corner(), [:mark(:hop)]) fails :no_footprint
   expect after(corner(), [:next, :next, :turn(1)]) fails :no_footprint
-  expect after(corner(), [each(Stroke.erase, Stroke.move_here)]) fails :no_count
+  expect after(corner(), [each(Stroke.erase, Stroke.move_here)]) fails :no_row
   expect after(corner(), [:last, :turn(4)]) fails :full_turn
 
   far = Phrase { name: "Far", rows: [put(:right, :step, 9999, -9999)] }
@@ -63,7 +63,7 @@ test "a quick row and a lead-in need a tune, and Start can't be quick" {
     each(Stroke.first, Stroke.last),
     each(Stroke.toggle_quick, Stroke.toggle_lead_in),
   ]) fails :no_tune
-  expect after(hops(:jig, "x"), [:toggle_quick]) fails :no_count
+  expect after(hops(:jig, "x"), [:toggle_quick]) fails :no_row
   expect after(hops(:jig, "xx"), [:toggle_lead_in, :last, :toggle_quick]) == hops(:jig, "ix&")
   expect after(hops(:jig, "ix&"), [:last, :toggle_quick, :toggle_lead_in]) == hops(:jig, "xx")
 }

@@ -30,7 +30,7 @@ pub fn show(app: App) {
       })
     })
 
-    ui.panel("Counts", width: :fixed(30), () => count_list(passage, calls, has_tune, pen.selected))
+    ui.panel("Counts", width: :fixed(30), () => row_list(passage, calls, has_tune, pen.selected))
   })
 
   // A tune takes a line, and so may a row that's too quick.
@@ -68,16 +68,16 @@ fn overshoot(value: Int, low: Int, high: Int) -> Int {
   if value < low { value - low } else if value > high { value - high } else { 0 }
 }
 
-fn count_list(passage: Passage, calls: [Call], has_tune: Bool, selected: Size) {
+fn row_list(passage: Passage, calls: [Call], has_tune: Bool, selected: Size) {
   call_width = if has_tune { "(4&)".size } else { 3 }
   indent = " ".repeat(call_width)
-  _ = ui.list("counts", passage.rows.size + 1, selected, number => {
+  _ = ui.list("rows", passage.rows.size + 1, selected, number => {
     if number == 0 {
       return ui.label("{indent} Start on the {passage.start.weight.name}")
     }
 
     call = calls[number - 1]
-    count_row("{call}".pad_start(call_width), passage.rows[number - 1])
+    list_item("{call}".pad_start(call_width), passage.rows[number - 1])
     if call.is_too_quick() { ui.label("{indent} ♪ too quick", style: red) }
   })
 
@@ -94,7 +94,7 @@ fn count_list(passage: Passage, calls: [Call], has_tune: Bool, selected: Size) {
   }
 }
 
-fn count_row(call: Str, row: DancedRow) {
+fn list_item(call: Str, row: DancedRow) {
   footprint = row.footprint else return ui.label("{call} hold")
   action = "{footprint.foot.letter} {footprint.move.name}".pad_end(7)
   state = "on {row.after.weight.letter} {row.after.facing.arrow}"

@@ -11,7 +11,7 @@ test "the threes are typed in, drawn and written out" {
   expect screen.contains("4. Step onto the right foot, 1 forward, in front of the left.")
 }
 
-test "a phrase's screen shows the weight, the facing and any flag on every count" {
+test "a phrase's screen shows the weight, the facing and any flag on every row" {
   screen = screen_after(turning_keys)
   expect panel_rows(screen, 0) == [
     "               [L←p]      R↓t",
@@ -34,7 +34,7 @@ test "a phrase's screen shows the weight, the facing and any flag on every count
   expect red.has("L←p") and red.has("stuck") and not red.has("L→s") and not red.has("touch")
 }
 
-test "selecting a count shows its words, and the foot that bears the weight then" {
+test "selecting a row shows its words, and the foot that bears the weight then" {
   expect screen_after("{turning_keys},").contains("3. Hold on the left foot.")
   expect styled_after("{turning_keys},", style => style.reverse).has("L→s")
   expect styled_after("{turning_keys}{home}", style => style.reverse).has("R↑")

@@ -68,7 +68,7 @@ fn check_chart(
 ) {
   var footprints = List<Expected>(), lines = List<(Text, Text)>()
   for i, row in rows {
-    warning: Text = if words.warning(row) is some(reason) { " ! {reason}" } else { "" }
+    warning: Text = if words.weight_flag(row) is some(reason) { " ! {reason}" } else { "" }
     too_quick = if calls[i].contains("+") {
       " ! This is too quick, since the tune has no more room after that count."
     } else {
@@ -115,7 +115,7 @@ fn check_plan(figure: Figure, key: Map<Text, Look>, passages: [Passage], done: S
   for i, passage in shown {
     foot = Expected { ..outline_of(passage.start, passage.start.weight), move: :step }
     feet.push(if has_callouts { foot } else { Expected { ..foot, label: "{done + i + 1}" } })
-    for counts in 0..=passage.rows.size { trail.push(passage.dancer_after(counts).standing_spot()) }
+    for rows in 0..=passage.rows.size { trail.push(passage.dancer_after(rows).standing_spot()) }
   }
 
   finish = shown[shown.size - 1].end
@@ -394,7 +394,7 @@ test "the parts' numbers can be read in a long line, and when they all begin on 
   check_part_numbers(plans, chain(made.phrases_in(made.dances[0])))
 }
 
-test "a dance is printed exactly when one of its phrases has a count, even a held one" {
+test "a dance is printed exactly when one of its phrases has a row, even a held one" {
   phrases = [Phrase { name: "Empty" }, Phrase { name: "Held", rows: [hold] }]
   var made = book_with_dance(phrases, [each(0, 1), each(0, 1)])
   if each(false, true) { made.mirror_part(0, 1) }
@@ -520,5 +520,5 @@ test "footprints that share a square are 2 mm apart, on a chart of 18 squares ea
 test "no two entries in the key look alike" {
   key = sections_of(book_with_dance([threes()], []))[0].key
   expect Set.of(key.values()).size == 6
-  expect key["hop"].has_ring and key["left step"].fill != key["right step"].fill
+  expect key["hop"].has_circle and key["left step"].fill != key["right step"].fill
 }

@@ -228,7 +228,7 @@ table File      | path: Str {
 
 // What the teacher, another program or the disk may do while the folder is open.
 type Happening =
-  | add_count
+  | add_row
   | pause(u8)
   | put_back(File)
   | scribble(File)
@@ -239,8 +239,8 @@ type Happening =
 
 type Happenings = List<Happening> where it.size <= 12
 
-// Returns how many counts the first phrase has, in each file of the folder that's a book.
-fn counts_in_folder() -> List<Size> {
+// Returns how many rows the first phrase has, in each file of the folder that's a book.
+fn rows_in_folder() -> List<Size> {
   names = names_in_folder().filter(name => name.starts_with("steps"))
   names.filter_map(name => saved_rows(name) catch json.Error(_) { none })
 }
@@ -266,15 +266,15 @@ fn check_nothing_is_lost(happenings: [Happening], how: Stop) {
   program.type_text("o")
   wait(most_lost)
 
-  var counts = 5, theirs = Map<Text, List<u8>>()
+  var rows = 5, theirs = Map<Text, List<u8>>()
   for happening in happenings {
     match happening {
-      :add_count => {
+      :add_row => {
         program.type_text("o")
-        counts += 1
+        rows += 1
 
         // A signal could overtake a key that's still unread.
-        expect shows(program, "{counts}. Hold")
+        expect shows(program, "{rows}. Hold")
       }
       :pause(ms) => wait(Duration.from_ms(ms))
       :put_back(file) => theirs[file.path] = copy reel
@@ -296,7 +296,7 @@ fn check_nothing_is_lost(happenings: [Happening], how: Stop) {
 
   set_disk_fault(:ok)
   expect stop(program, how) is not none
-  expect counts_in_folder().has(counts)
+  expect rows_in_folder().has(rows)
   for path, contents in theirs { expect read_file(path) == contents.utf8() }
 }
 
@@ -313,7 +313,7 @@ test "the latest work is kept if an older file is put back as a save is tried ag
   scenarios.run(main.main, autostart: false, () => {
     pause = Happening.pause(u8(each(0..=12)))
     check_nothing_is_lost(
-      [:fill_disk, :add_count, :mend_disk, pause, :put_back(:steps)],
+      [:fill_disk, :add_row, :mend_disk, pause, :put_back(:steps)],
       :close_window,
     )
   })
@@ -336,7 +336,7 @@ test "in the whole of a save, there's just one instant when an outside change is
       wait(delay)
       is_kept = write_theirs(file, "theirs")
       if not is_kept { lost.push(delay) }
-      expect stop(program, :quit) is not none and counts_in_folder().has(6)
+      expect stop(program, :quit) is not none and rows_in_folder().has(6)
       expect (read_file(file.path) == "theirs") == is_kept
     }
 

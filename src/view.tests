@@ -11,13 +11,13 @@ test "a refusal is explained until the next key" {
   expect screen_after("h").contains("Select a count") and not screen_after("hr").contains("Select")
 }
 
-test "pages wrap around, and open at the last count" {
+test "pages wrap around, and open at the last row" {
   screen = screen_after("{threes_keys},,n\r{page_down}")
   expect screen.contains("Phrase 1 of 2") and screen.contains("4. Step onto")
   expect screen_after("n\rn\r{page_up}").contains("Phrase 2 of 3")
 }
 
-test "undo brings back an erased count or a deleted phrase, and redo reverses it" {
+test "undo brings back an erased row or a deleted phrase, and redo reverses it" {
   expect screen_after("{threes_keys}{each("x", "Dy")}u") == screen_after(threes_keys)
   expect screen_after("{threes_keys}uuUU") == screen_after(threes_keys)
   expect screen_after("rulU").contains("nothing to redo")

@@ -30,8 +30,8 @@ pub fn movement(row: DancedRow) -> Text {
   clauses.join(", ") + "."
 }
 
-// Says why the count is flagged, if it is.
-pub fn warning(row: DancedRow) -> Text? {
+// Says why the row is flagged, if it is.
+pub fn weight_flag(row: DancedRow) -> Text? {
   claim (result is not none) == row.is_flagged()
 
   if not row.is_flagged() { return none }
@@ -41,7 +41,7 @@ pub fn warning(row: DancedRow) -> Text? {
 // Returns all that's wrong with a row, with any weight flag first.
 pub fn row_warnings(row: DancedRow, call: Call) -> List<Text> {
   var warnings = List<Text>()
-  if warning(row) is some(flag) { warnings.push(flag) }
+  if weight_flag(row) is some(flag) { warnings.push(flag) }
   if call.is_too_quick() {
     warnings.push("This is too quick, since the tune has no more room after that count.")
   }

@@ -43,9 +43,9 @@ test "in front and behind are as the dancer faces once she has turned" {
   ]
 }
 
-test "a warning names the foot that's stuck" {
+test "a weight flag names the foot that's stuck" {
   passage = rehearse(Phrase { name: "Stuck", rows: [put(:left, :point, 0, 1)] })
-  expect warning(passage.rows[0])
+  expect weight_flag(passage.rows[0])
     == "The left foot bears the weight, so it needs a hop or a transfer to move."
 }
 
