@@ -12,9 +12,8 @@ import ./keys
 import ./marks { Area, chart_marks }
 import ./phrase { Phrase }
 import ./timing { too_quick_count }
+import ./warning_view { red, red_if, too_quick_total }
 import ./words
-
-const red = Style { color: :red }
 
 pub fn show(app: App) {
   arranger = app.place.arranger
@@ -46,10 +45,6 @@ pub fn show(app: App) {
 
     caption(phrases, passages, timed, arranger.selected)
   })
-}
-
-fn red_if(is_warning: Bool) -> Style {
-  if is_warning { red } else { Style {} }
 }
 
 // If the whole dance doesn't fit, this draws it smaller, and then follows the selected part.
@@ -111,10 +106,7 @@ fn part_list(phrases: [Phrase], passages: [Passage], timed: DanceTiming, selecte
     ui.label("♪ {off.with_noun("part", "parts")} off the bar", style: red)
   }
 
-  too_quick = timed.parts.sum(part => too_quick_count(part.calls))
-  if too_quick > 0 {
-    ui.label("♪ {too_quick.with_noun("row", "rows")} too quick", style: red)
-  }
+  too_quick_total(timed.parts.sum(part => too_quick_count(part.calls)))
 }
 
 // Timing has a sign of its own, so that it doesn't hide a weight flag.

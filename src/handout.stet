@@ -2,13 +2,14 @@
 import markup
 import ./book { Book, Dance }
 import ./chain { chain }
-import ./dance_timing { DanceTiming, PartTiming, time_dance }
-import ./dancer { DancedRow, Passage, rehearse }
+import ./dance_timing { DanceTiming, time_dance }
+import ./danced { DancedPhrase }
+import ./dancer { DancedRow, Passage }
 import ./diagram { chart_diagram, diagram_area, figure_width, plan_diagram, symbol }
 import ./floor { Spot }
 import ./marks { Area, Mark, chart_marks, plan_marks, without_retraced }
 import ./phrase { Foot, Move, Phrase, Side }
-import ./timing { Call, phrase_calls, too_quick_count }
+import ./timing { Call }
 import ./words
 
 // More footprints than this on one chart are hard to follow.
@@ -53,7 +54,7 @@ fn Handout.add_phrase(edit self, phrase: Phrase) {
   for side in Side.all {
     shown = phrase.on(side)
     title = "{phrase.name}, {side.words}"
-    figures.append(@charts(title, rehearse(shown), phrase_calls(shown), phrase_note(shown)))
+    figures.append(@charts(title, DancedPhrase.alone(shown), phrase_note(shown)))
   }
 
   @sections.push(section(phrase.name, "", figures))
@@ -68,8 +69,8 @@ fn Handout.add_dance(edit self, dance: Dance, phrases: [Phrase]) {
   var figures = floor_plans(passages, 0, passages.size)
   for i, passage in passages {
     title = "Part {i + 1}, {phrases[i].name}, {dance.parts[i].side.words}"
-    note = if timed.music is :tune(_) { part_note(phrases[i], timed.parts[i]) } else { none }
-    figures.append(@charts(title, passage, timed.parts[i].calls, note))
+    part = DancedPhrase { passage, timing: timed.parts[i], has_tune: timed.music is :tune(_) }
+    figures.append(@charts(title, part, part_note(phrases[i], part)))
   }
 
   if passages.size < phrases.size {
@@ -83,12 +84,15 @@ fn Handout.add_dance(edit self, dance: Dance, phrases: [Phrase]) {
   @sections.push(section(dance.name, dance_note(timed), figures))
 }
 
-fn phrase_note(phrase: Phrase) -> Html? { paragraph(try words.phrase_summary(phrase), false) }
+fn phrase_note(phrase: Phrase) -> Html {
+  paragraph(words.phrase_summary(phrase) else return "", false)
+}
 
-fn part_note(phrase: Phrase, part: PartTiming) -> Html? {
-  summary = try phrase_note(phrase)
-  place = part.count_one else return summary
-  Html.join([summary, paragraph(words.count_one(place), part.is_off_the_bar())])
+fn part_note(phrase: Phrase, part: DancedPhrase) -> Html {
+  if not part.has_tune { return "" }
+  summary = phrase_note(phrase)
+  place = part.timing.count_one else return summary
+  Html.join([summary, paragraph(words.count_one(place), part.timing.is_off_the_bar())])
 }
 
 fn dance_note(timed: DanceTiming) -> Html {
@@ -100,24 +104,18 @@ fn paragraph(text: Str, is_warning: Bool) -> Html {
   if is_warning { "<p class=\"warning\"><b>{text}</b></p>" } else { "<p>{text}</p>" }
 }
 
-// Returns as many charts as the passage needs. If there's a tune, each of them has the note on it.
-fn Handout.charts(
-  edit self,
-  title: Str,
-  passage: Passage,
-  calls: [Call],
-  tune_note: Html?,
-) -> List<Html> {
+// Returns as many charts as the phrase needs, each with the note on it.
+fn Handout.charts(edit self, title: Str, danced: DancedPhrase, note: Html) -> List<Html> {
+  calls = danced.timing.calls
   var figures = List<Html>(), from = 0
   while from < calls.size {
     to = from + rows_on_next_chart(calls[from..])
     @chart_count += 1
-    heading = "Chart {@chart_count}. {title}"
-    figures.push(chart(heading, passage.rows[from..to], calls[from..to], tune_note))
+    figures.push(chart("Chart {@chart_count}. {title}", note, danced, from, to))
     from = to
   }
 
-  @warning_count += passage.flag_count() + too_quick_count(calls)
+  @warning_count += danced.passage.flag_count() + danced.too_quick_count()
   figures
 }
 
@@ -140,19 +138,19 @@ fn rows_on_next_chart(calls: [Call]) -> Size {
   if would_fit { count } else { rows_per_chart }
 }
 
-fn chart(heading: Str, rows: [DancedRow], calls: [Call], tune_note: Html?) -> Html {
-  require rows.size > 0
+// Shows the rows from `from` up to `to`.
+fn chart(heading: Str, note: Html, danced: DancedPhrase, from: Size, to: Size) -> Html {
+  require from < to
 
+  rows = danced.passage.rows[from..to]
+  calls = danced.timing.calls[from..to]
   (start, end) = (rows[0].before, rows[rows.size - 1].after)
   marks = chart_marks(start, rows, calls)
   trails = Foot.all.map(foot => marks.filter(mark => mark.foot == foot).map(mark => mark.spot))
   area = diagram_area(marks.map(mark => mark.spot))
   var items = List<Html>()
-  for i, row in rows {
-    items.push(written_row(row, calls[i], tune_note is not none))
-  }
+  for i, row in rows { items.push(written_row(row, calls[i], danced.has_tune)) }
 
-  note: Html = tune_note else ""
   caption: Html = """
     {note}<p>Start {words.stance(start)}.</p>
     <ol>

@@ -1,4 +1,5 @@
 import ./book { Part }
+import ./dancer { rehearse }
 import ./floor { Facing }
 import ./paper { between, read_page }
 import ./samples { first_reel, hold, put, threes, two_phrases }

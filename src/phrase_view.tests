@@ -30,8 +30,11 @@ test "a phrase's screen shows the weight, the facing and any flag on every row" 
     "! 1 count flagged",
   ]
 
-  red = styled_after(turning_keys, style => style.color == :red)
-  expect red.has("L←p") and red.has("stuck") and not red.has("L→s") and not red.has("touch")
+  in_red = styled_after(turning_keys, style => style.color == :red)
+  expect in_red.has("L←p")
+    and in_red.has("stuck")
+    and not in_red.has("L→s")
+    and not in_red.has("touch")
 }
 
 test "selecting a row shows its words, and the foot that bears the weight then" {
