@@ -3,63 +3,56 @@ import extra/term_ui as ui
 import extra/tui { Frame, Style }
 import ./app { App }
 import ./arranger { Arranger }
-import ./chain { chain, ending_foot }
-import ./dance_timing { DanceTiming, PartTiming, time_dance }
-import ./dancer { Passage }
+import ./chain { ending_foot }
+import ./danced { BadJoin, DancedDance, DancedPhrase }
 import ./floor { Spot }
 import ./floor_view { Scene, Zoom, draw_floor, visible_area }
 import ./keys
 import ./marks { Area, chart_marks }
 import ./phrase { Phrase }
-import ./timing { too_quick_count }
 import ./warning_view { red, red_if, too_quick_total }
 import ./words
 
 pub fn show(app: App) {
   arranger = app.place.arranger
   dance = app.book.dances[arranger.dance]
-  phrases = app.book.phrases_in(dance)
-  passages = chain(phrases)
-  timed = time_dance(phrases, passages.size)
+  danced = DancedDance.new(app.book.phrases_in(dance))
   ui.row(height: :fill, () => {
     ui.panel(dance.name, width: :fill, () => {
-      if passages.is_empty() {
+      if danced.parts.is_empty() {
         ui.text("Press a to add the first phrase.", align: :center)
       } else {
-        ui.canvas((edit frame) => draw_dance(edit frame, passages, timed, arranger))
+        ui.canvas((edit frame) => draw_dance(edit frame, danced, arranger))
       }
     })
 
-    ui.panel(
-      "Parts",
-      width: :fixed(30),
-      () => part_list(phrases, passages, timed, arranger.selected),
-    )
+    ui.panel("Parts", width: :fixed(30), () => part_list(danced, arranger.selected))
   })
 
   // A tune takes a line, and so does the selected part's bar.
-  ui.column(height: :fixed(if timed.music is :no_tune { 3 } else { 5 }), padding: (1, 0), () => {
-    if words.dance_summary(timed) is some(summary) {
-      ui.label(summary, style: red_if(timed.music is :mixed))
+  ui.column(height: :fixed(if danced.music is :no_tune { 3 } else { 5 }), padding: (1, 0), () => {
+    if words.dance_summary(danced.music, danced.length) is some(summary) {
+      ui.label(summary, style: red_if(danced.music is :mixed))
     }
 
-    caption(phrases, passages, timed, arranger.selected)
+    caption(danced, arranger.selected)
   })
 }
 
 // If the whole dance doesn't fit, this draws it smaller, and then follows the selected part.
-fn draw_dance(edit frame: Frame, passages: [Passage], timed: DanceTiming, arranger: Arranger) {
-  reached = passages.first_items(arranger.selected)
-  last: read Passage? = reached.last()
-  now = reached.sum(passage => passage.rows.size)
-  dancer = last?.end else passages[0].start
-  rows = passages.flat_map(passage => passage.rows)
+fn draw_dance(edit frame: Frame, danced: DancedDance, arranger: Arranger) {
+  start = danced.parts[0].passage.start
+  reached = danced.parts.first_items(arranger.selected)
+  last: read DancedPhrase? = reached.last()
+  now = reached.sum(part => part.passage.rows.size)
+  dancer = last?.passage.end else start
+  rows = danced.parts.flat_map(part => part.passage.rows)
   scene = Scene {
-    marks: chart_marks(passages[0].start, rows, timed.parts.flat_map(part => part.calls)),
-    first_lit: now + 1 - (last?.rows.size else 0),
+    marks: chart_marks(start, rows, danced.parts.flat_map(part => part.timing.calls)),
+    first_lit: now + 1 - (last?.passage.rows.size else 0),
     now,
     weight: dancer.weight,
-    has_tune: timed.music is :tune(_),
+    has_tune: danced.music is :tune(_),
   }
 
   whole = Area.around(scene.marks.map(mark => mark.spot))
@@ -74,73 +67,79 @@ fn fits(frame: Frame, zoom: Zoom, area: Area) -> Bool {
   visible.has(area.low) and visible.has(area.high)
 }
 
-fn part_list(phrases: [Phrase], passages: [Passage], timed: DanceTiming, selected: Size) {
-  _ = ui.list("parts", phrases.size + 1, selected, row => {
-    if row == 0 { return ui.label("    Start") }
-    phrase = phrases[row - 1]
-    title = "{"{row}".pad_start(3)} {feet(phrase)}"
-    signs: Text = if row > passages.size {
-      ""
-    } else {
-      warning_signs(passages[row - 1], timed.parts[row - 1])
-    }
-
-    if not signs.is_empty() {
-      ui.label("{title} {signs} {phrase.name}", style: red)
-    } else if row == passages.size + 1 {
-      ui.label("{title} ✗ {phrase.name}", style: red)
-    } else {
-      ui.label("{title} {phrase.name}", style: Style { dim: row > passages.size })
-    }
+fn part_list(danced: DancedDance, selected: Size) {
+  _ = ui.list("parts", danced.phrases.size + 1, selected, number => {
+    if number == 0 { ui.label("    Start") } else { list_item(danced, number) }
   })
 
   ui.separator()
-  if passages.size < phrases.size {
-    ui.label("✗ Part {passages.size + 1} doesn't join", style: red)
+  if danced.bad_join() is some(join) {
+    ui.label("✗ Part {join.part} doesn't join", style: red)
   } else {
-    ui.label(timed.length.with_noun("count", "counts"))
+    ui.label(danced.length.with_noun("count", "counts"))
   }
 
-  off = timed.parts.count(part => part.is_off_the_bar())
+  off = danced.off_the_bar_count()
   if off > 0 {
     ui.label("♪ {off.with_noun("part", "parts")} off the bar", style: red)
   }
 
-  too_quick_total(timed.parts.sum(part => too_quick_count(part.calls)))
+  too_quick_total(danced.parts.sum(part => part.too_quick_count()))
+}
+
+fn list_item(danced: DancedDance, number: Size) {
+  phrase = danced.phrases[number - 1]
+  title = "{"{number}".pad_start(3)} {feet(phrase)}"
+  if danced.bad_join() is some(join) {
+    if number == join.part { return ui.label("{title} ✗ {phrase.name}", style: red) }
+    if number > join.part {
+      return ui.label("{title} {phrase.name}", style: Style { dim: true })
+    }
+  }
+
+  signs = warning_signs(danced.parts[number - 1])
+  if signs.is_empty() {
+    ui.label("{title} {phrase.name}")
+  } else {
+    ui.label("{title} {signs} {phrase.name}", style: red)
+  }
 }
 
 // Timing has a sign of its own, so that it doesn't hide a weight flag.
-fn warning_signs(passage: Passage, part: PartTiming) -> Text {
+fn warning_signs(part: DancedPhrase) -> Text {
   var signs = ""
-  if passage.flag_count() > 0 { signs.add("!") }
-  if part.is_off_the_bar() or too_quick_count(part.calls) > 0 { signs.add("♪") }
+  if part.passage.flag_count() > 0 { signs.add("!") }
+  if part.timing.is_off_the_bar() or part.too_quick_count() > 0 { signs.add("♪") }
   signs
 }
 
 // The foot that the phrase requires, and the one that it ends on.
 fn feet(phrase: Phrase) -> Text { "{phrase.starts_on.letter}→{ending_foot(phrase).letter}" }
 
-fn caption(phrases: [Phrase], passages: [Passage], timed: DanceTiming, selected: Size) {
+fn caption(danced: DancedDance, selected: Size) {
   if selected == 0 {
-    return ui.text("Press a to add a phrase at the start of the dance.")
+    ui.text("Press a to add a phrase at the start of the dance.")
+  } else if danced.bad_join() is some(join) and selected >= join.part {
+    bad_join_caption(join)
+  } else {
+    part_caption(danced.parts[selected - 1])
   }
-
-  if selected > passages.size {
-    joined = passages.size
-    ui.text(words.short_bad_join(phrases[joined - 1], phrases[joined]), style: red)
-    return ui.text(
-      "Select part {joined + 1} to mirror it with m, or part {joined} to add a phrase with a."
-    )
-  }
-
-  part_caption(passages[selected - 1], timed.parts[selected - 1])
 }
 
-fn part_caption(passage: Passage, part: PartTiming) {
+fn bad_join_caption(join: BadJoin) {
+  ui.text(words.short_bad_join(join.previous_phrase, join.phrase), style: red)
+  ui.text(
+    "Select part {join.part} to mirror it with m, "
+      + "or part {join.previous_part} to add a phrase with a."
+  )
+}
+
+fn part_caption(part: DancedPhrase) {
+  DancedPhrase { passage, timing, .. } = part
   ui.text("Starts {words.stance(passage.start)}.")
   ui.text("Ends {words.stance(passage.end)}.")
-  if part.count_one is some(place) {
-    ui.text(words.count_one(place), style: red_if(part.is_off_the_bar()))
+  if timing.count_one is some(place) {
+    ui.text(words.count_one(place), style: red_if(timing.is_off_the_bar()))
   }
 
   var faults = List<Text>()
@@ -149,7 +148,7 @@ fn part_caption(passage: Passage, part: PartTiming) {
     faults.push(flags.with_noun("flagged count", "flagged counts"))
   }
 
-  too_quick = part.calls.filter(call => call.is_too_quick()).map(call => "{call}")
+  too_quick = timing.calls.filter(call => call.is_too_quick()).map(call => "{call}")
   if too_quick.size > 0 {
     faults.push("{too_quick.size.with_noun("row", "rows")} too quick: {too_quick.join(" ")}")
   }

@@ -1,4 +1,5 @@
 import server/scenarios { wait }
+import ./chain { chain }
 import ./key_codes { down, end, escape, home, page_down, right, threes_keys, turning_keys, up }
 import ./machine { open_reel, type_keys }
 import ./main

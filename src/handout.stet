@@ -1,10 +1,8 @@
 // The take-home pages: numbered charts with the movements written out underneath.
 import markup
 import ./book { Book, Dance }
-import ./chain { chain }
-import ./dance_timing { DanceTiming, time_dance }
-import ./danced { DancedPhrase }
-import ./dancer { DancedRow, Passage }
+import ./danced { DancedDance, DancedPhrase }
+import ./dancer { DancedRow }
 import ./diagram { chart_diagram, diagram_area, figure_width, plan_diagram, symbol }
 import ./floor { Spot }
 import ./marks { Area, Mark, chart_marks, plan_marks, without_retraced }
@@ -33,7 +31,9 @@ pub fn Handout.new(book: Book) -> Handout {
 
   for dance in book.dances {
     phrases = book.phrases_in(dance)
-    if phrases.any(phrase => not phrase.rows.is_empty()) { handout.add_dance(dance, phrases) }
+    if phrases.any(phrase => not phrase.rows.is_empty()) {
+      handout.add_dance(dance, DancedDance.new(phrases))
+    }
   }
 
   handout
@@ -60,28 +60,26 @@ fn Handout.add_phrase(edit self, phrase: Phrase) {
   @sections.push(section(phrase.name, "", figures))
 }
 
-fn Handout.add_dance(edit self, dance: Dance, phrases: [Phrase]) {
-  passages = chain(phrases)
-  timed = time_dance(phrases, passages.size)
-  if timed.music is :mixed { @warning_count += 1 }
-  @warning_count += timed.parts.count(part => part.is_off_the_bar())
+fn Handout.add_dance(edit self, dance: Dance, danced: DancedDance) {
+  if danced.music is :mixed { @warning_count += 1 }
+  @warning_count += danced.off_the_bar_count()
 
-  var figures = floor_plans(passages, 0, passages.size)
-  for i, passage in passages {
-    title = "Part {i + 1}, {phrases[i].name}, {dance.parts[i].side.words}"
-    part = DancedPhrase { passage, timing: timed.parts[i], has_tune: timed.music is :tune(_) }
-    figures.append(@charts(title, part, part_note(phrases[i], part)))
+  var figures = floor_plans(danced.parts, 0, danced.parts.size)
+  for i, part in danced.parts {
+    phrase = danced.phrases[i]
+    title = "Part {i + 1}, {phrase.name}, {dance.parts[i].side.words}"
+    figures.append(@charts(title, part, part_note(phrase, part)))
   }
 
-  if passages.size < phrases.size {
+  if danced.bad_join() is some(join) {
     @warning_count += 1
-    reason = words.bad_join(phrases[passages.size - 1], phrases[passages.size])
+    reason = words.bad_join(join.previous_phrase, join.phrase)
     figures.push("""
-      <p class="warning"><b>The chart stops here, since part {passages.size + 1} of {phrases.size} doesn't join.</b> {reason}</p>
+      <p class="warning"><b>The chart stops here, since part {join.part} of {dance.parts.size} doesn't join.</b> {reason}</p>
       """)
   }
 
-  @sections.push(section(dance.name, dance_note(timed), figures))
+  @sections.push(section(dance.name, dance_note(danced), figures))
 }
 
 fn phrase_note(phrase: Phrase) -> Html {
@@ -95,9 +93,9 @@ fn part_note(phrase: Phrase, part: DancedPhrase) -> Html {
   Html.join([summary, paragraph(words.count_one(place), part.timing.is_off_the_bar())])
 }
 
-fn dance_note(timed: DanceTiming) -> Html {
-  summary = words.dance_summary(timed) else return ""
-  paragraph(summary, timed.music is :mixed)
+fn dance_note(danced: DancedDance) -> Html {
+  summary = words.dance_summary(danced.music, danced.length) else return ""
+  paragraph(summary, danced.music is :mixed)
 }
 
 fn paragraph(text: Str, is_warning: Bool) -> Html {
@@ -177,31 +175,31 @@ fn written_row(row: DancedRow, call: Call, has_tune: Bool) -> Html {
 
 // Shows the way that the parts from `from` up to `to` go across the floor, and where each begins.
 // If their numbers can't all be read on one plan, each half of them gets its own.
-fn floor_plans(passages: [Passage], from: Size, to: Size) -> List<Html> {
-  require from < to <= passages.size
+fn floor_plans(parts: [DancedPhrase], from: Size, to: Size) -> List<Html> {
+  require from < to <= parts.size
 
-  if floor_plan(passages, from, to) is some(plan) { return [plan] }
+  if floor_plan(parts, from, to) is some(plan) { return [plan] }
   if to - from == 1 { panic("there's always room for one number") }
   half = (from + to) / 2
-  floor_plans(passages, from, half) + floor_plans(passages, half, to)
+  floor_plans(parts, from, half) + floor_plans(parts, half, to)
 }
 
-fn floor_plan(passages: [Passage], from: Size, to: Size) -> Html? {
+fn floor_plan(parts: [DancedPhrase], from: Size, to: Size) -> Html? {
   var path = List<Spot>()
-  for passage in passages[from..to] {
-    path.push(passage.start.standing_spot())
-    path.extend(passage.rows.map(row => row.after.standing_spot()))
+  for part in parts[from..to] {
+    path.push(part.passage.start.standing_spot())
+    path.extend(part.passage.rows.map(row => row.after.standing_spot()))
   }
 
   area = diagram_area(path)
-  drawing = try plan_diagram(area, plan_marks(passages[from..to], from + 1), path)
+  drawing = try plan_diagram(area, plan_marks(parts[from..to], from + 1), path)
   heading: Text = match to - from {
-    count if count == passages.size => "Floor plan"
+    count if count == parts.size => "Floor plan"
     1 => "Floor plan, part {to}"
     else => "Floor plan, parts {from + 1} to {to}"
   }
 
-  end: Text = if to == passages.size { "the finish" } else { "where the next plan begins" }
+  end: Text = if to == parts.size { "the finish" } else { "where the next plan begins" }
   caption: Html = "<p>Each number shows where that part begins, and the dotted foot is {end}.</p>"
   figure(heading, area, drawing, caption)
 }

@@ -1,5 +1,6 @@
 // The numbered footprints that a chart shows, whether on the screen or on paper.
-import ./dancer { DancedRow, Dancer, Passage }
+import ./danced { DancedPhrase }
+import ./dancer { DancedRow, Dancer }
 import ./floor { Facing, Spot }
 import ./phrase { Foot, Move }
 import ./timing { Call }
@@ -78,22 +79,22 @@ fn is_retraced(mark: Mark, marks: [Mark]) -> Bool {
 }
 
 // Returns a floor plan's marks: a numbered one where each part begins, and then the finish.
-pub fn plan_marks(passages: [Passage], first_number: Size) -> List<Mark> {
-  require passages.size > 0
+pub fn plan_marks(parts: [DancedPhrase], first_number: Size) -> List<Mark> {
+  require parts.size > 0
 
-  claim result.size == passages.size + 1
-  claim every i, passage in passages {
-    stands_as(result[i], passage.start) and result[i].number == first_number + i
+  claim result.size == parts.size + 1
+  claim every i, part in parts {
+    stands_as(result[i], part.passage.start) and result[i].number == first_number + i
   }
 
-  claim stands_as(result[passages.size], passages[passages.size - 1].end)
+  claim stands_as(result[parts.size], parts[parts.size - 1].passage.end)
 
   var marks = List<Mark>()
-  for i, passage in passages {
-    marks.push(Mark { ..standing_mark(passage.start), move: :step, number: first_number + i })
+  for i, part in parts {
+    marks.push(Mark { ..standing_mark(part.passage.start), move: :step, number: first_number + i })
   }
 
-  marks.push(standing_mark(passages[passages.size - 1].end))
+  marks.push(standing_mark(parts[parts.size - 1].passage.end))
   marks
 }
 

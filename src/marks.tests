@@ -1,4 +1,4 @@
-import ./chain { chain }
+import ./danced { DancedDance }
 import ./dancer { rehearse }
 import ./samples { corner, threes }
 import ./timing { numbered }
@@ -28,7 +28,7 @@ test "marks show both feet, and then each footprint by its row" {
 }
 
 test "a floor plan marks where each part begins, and where the last one ends" {
-  expect plan_marks(chain([corner(), threes()]), 1) == [
+  expect plan_marks(DancedDance.new([corner(), threes()]).parts, 1) == [
     Mark { spot: Spot { x: -1, y: 0 }, foot: :left, facing: :front, move: :step, number: 1 },
     Mark { spot: Spot { x: -1, y: 1 }, foot: :left, facing: :right, move: :step, number: 2 },
     Mark { spot: Spot { x: 2, y: 0 }, foot: :right, facing: :right },

@@ -229,7 +229,8 @@ fn Reader.check_dance(edit self, dance: book.Dance, phrases: [Phrase]) {
   }
 
   counted = count_aloud(phrases, passages.size)
-  summary = words.dance_summary(time_dance(phrases, passages.size)) else ""
+  timed = time_dance(phrases, passages.size)
+  summary = words.dance_summary(timed.music, timed.length) else ""
   if counted.is_mixed {
     @warnings += 1
     expect section.notes == ["! {summary}"] and summary.starts_with("Mixed tunes")

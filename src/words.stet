@@ -1,7 +1,7 @@
 // Writes movements and timing out as a teacher would call them.
 import extra/tui
 import ./chain { ending_foot }
-import ./dance_timing { BarPlace, DanceTiming }
+import ./dance_timing { BarPlace, Music }
 import ./dancer { DancedRow, Dancer }
 import ./floor { Stride, Turn }
 import ./phrase { Footprint, Phrase, Tune }
@@ -57,11 +57,11 @@ pub fn phrase_summary(phrase: Phrase) -> Text? {
 }
 
 // Names the dance's tune and gives its length, or warns that its tunes are mixed.
-pub fn dance_summary(timed: DanceTiming) -> Text? {
-  match timed.music {
+pub fn dance_summary(music: Music, length: Int) -> Text? {
+  match music {
     :no_tune => none
     :mixed => "Mixed tunes: the parts don't all have the same tune, so the rows are numbered."
-    :tune(tune) => "Tune: {tune.words}. Length: {dance_length(timed.length, tune)}."
+    :tune(tune) => "Tune: {tune.words}. Length: {dance_length(length, tune)}."
   }
 }
 
