@@ -3,14 +3,11 @@
 import unicode
 import ./arranger { Arranger, Change }
 import ./book { Book, Part, Unrepeatable }
+import ./page { Page }
 import ./pen { Pen, Stroke }
 import ./phrase { Phrase, Side }
 import ./words
 
-// The width of a notice's rows, on the smallest screen.
-const notice_columns = 78
-
-// A page is one phrase or one dance, depending on the screen.
 pub type Screen = phrases | dances
 
 // Where the teacher is in the book.
@@ -20,6 +17,14 @@ pub data Place {
   side: Side = :as_written,
   pen: Pen = Pen {},
   arranger: Arranger = Arranger {},
+}
+
+// The page that's open.
+pub fn Place.page(self) -> Page {
+  match @screen {
+    :phrases => Page { kind: :phrase, index: @phrase }
+    :dances => Page { kind: :dance, index: @arranger.dance }
+  }
 }
 
 pub type Dialog = help | naming(Text) | choosing_part(Size) | deleting
@@ -52,7 +57,7 @@ pub type Action =
   | previous_page
   | next_page
   | new_page
-  | delete_page
+  | ask_delete
   | confirm_delete
   | ask_name
   | rename(Text)
@@ -71,12 +76,7 @@ pub fn App.shown_phrase(self) -> Phrase {
   @book.phrase_for(Part { phrase: @place.phrase, side: @place.side })
 }
 
-pub fn App.page_name(self) -> Text {
-  match @place.screen {
-    :phrases => @book.phrases[@place.phrase].name
-    :dances => @book.dances[@place.arranger.dance].name
-  }
-}
+pub fn App.page_name(self) -> Text { @place.page().name(@book) }
 
 pub fn App.can_add(self, part: Part) -> Bool {
   @book.misfit(@place.arranger.dance, @place.arranger.selected, part) is none
@@ -85,7 +85,7 @@ pub fn App.can_add(self, part: Part) -> Bool {
 pub fn App.apply(edit self, action: Action) {
   // Asking changes nothing, and nor does a yes to a question that isn't open.
   spec is_confirmed = action is :confirm_delete and old @dialog is some(:deleting)
-  claim if action is :delete_page | :confirm_delete and not is_confirmed { @book == old @book }
+  claim if action is :ask_delete | :confirm_delete and not is_confirmed { @book == old @book }
 
   // Nothing else leaves her with fewer phrases or dances, short of going back over her own edits.
   claim if not is_confirmed and action is not :undo | :redo {
@@ -104,11 +104,11 @@ pub fn App.apply(edit self, action: Action) {
     :ask_part => @ask_part()
     :add_chosen_part => if closed is some(:choosing_part(row)) { @add_part(@book.all_parts()[row]) }
     :switch_screen => @place.screen = if @place.screen is :phrases { :dances } else { :phrases }
-    :previous_page => @turn_page(-1)
-    :next_page => @turn_page(1)
+    :previous_page => @open(@place.page().turned(@book, -1))
+    :next_page => @open(@place.page().turned(@book, 1))
     :new_page => @new_page()
-    :delete_page => @delete_page(is_confirmed: false)
-    :confirm_delete => if closed is some(:deleting) { @delete_page(is_confirmed: true) }
+    :ask_delete => @ask_delete()
+    :confirm_delete => if closed is some(:deleting) { @delete_page() }
     :ask_name => @dialog = :naming(@page_name())
     :rename(name) => @rename(unicode.trim(name))
     :help => @dialog = :help
@@ -174,6 +174,13 @@ fn App.add_part(edit self, part: Part) {
   }
 }
 
+fn App.open(edit self, page: Page) {
+  match page.kind {
+    :phrase => @open_phrase(page.index)
+    :dance => @open_dance(page.index)
+  }
+}
+
 // Opens it at its last row, ready for the next.
 fn App.open_phrase(edit self, index: Size) {
   @place = Place { ..@place, phrase: index, side: :as_written, pen: Pen {} }
@@ -183,68 +190,40 @@ fn App.open_phrase(edit self, index: Size) {
 
 fn App.open_dance(edit self, index: Size) { @place.arranger = Arranger.open(@book, index) }
 
-fn App.turn_page(edit self, pages: Int) {
-  match @place.screen {
-    :phrases => @open_phrase((@place.phrase + pages).floor_mod(@book.phrases.size))
-    :dances => @open_dance((@place.arranger.dance + pages).floor_mod(@book.dances.size))
-  }
-}
-
 fn App.new_page(edit self) {
-  match @place.screen {
-    :phrases => {
-      @book.add_phrase()
-      @open_phrase(@book.phrases.size - 1)
-    }
-    :dances => {
-      @book.add_dance()
-      @open_dance(@book.dances.size - 1)
-    }
-  }
-
+  added = Page.add(edit @book, @place.page().kind)
+  @open(added)
   @dialog = :naming("")
 }
 
-// Until it's confirmed this only asks, or says why there's nothing to ask.
-fn App.delete_page(edit self, is_confirmed: Bool) {
+fn App.ask_delete(edit self) {
+  if @delete_refusal() is some(reason) { @notice = reason } else { @dialog = :deleting }
+}
+
+// Says why the open page can't be deleted, if it can't.
+fn App.delete_refusal(self) -> Text? {
   name = words.short_name(@page_name())
-  remaining = @book_without_page() catch in_use {
-    advice = words.keeping_end(in_use.dance, ", so take it out of that first.", notice_columns)
-    return @notice.add("{name} is part of {advice}")
+  var remaining = @book
+  _ = @place.page().remove(edit remaining) catch in_use {
+    advice = words.keeping_end(in_use.dance, ", so take it out of that first.", words.line_columns)
+    return "{name} is part of {advice}"
   }
 
   // The only page is replaced by an empty one, which may leave nothing to undo.
-  if remaining == @book { return @notice.add("{name} is already empty.") }
-  if not is_confirmed {
-    @dialog = :deleting
-    return
-  }
-
-  @book = remaining
-  match @place.screen {
-    :phrases => @open_phrase(min(@place.phrase, @book.phrases.size - 1))
-    :dances => @open_dance(min(@place.arranger.dance, @book.dances.size - 1))
-  }
-
-  @notice = "Deleted {name}. Press u to bring it back."
+  if remaining == @book { "{name} is already empty." } else { none }
 }
 
-fn App.book_without_page(self) -> Book {
-  var remaining = @book
-  match @place.screen {
-    :phrases => remaining.remove_phrase(@place.phrase)
-    :dances => remaining.remove_dance(@place.arranger.dance)
+fn App.delete_page(edit self) {
+  name = words.short_name(@page_name())
+  next = @place.page().remove(edit @book) catch _ {
+    panic("the question is only asked of a page that can go, and any edit closes it")
   }
 
-  remaining
+  @open(next)
+  @notice = "Deleted {name}. Press u to bring it back."
 }
 
 // A blank name leaves the old one.
 fn App.rename(edit self, name: Str) {
-  if name.is_empty() { return }
-  match @place.screen {
-    :phrases =>
-      @book.set_phrase(@place.phrase, Phrase { ..@book.phrases[@place.phrase].value, name })
-    :dances => @book.rename_dance(@place.arranger.dance, name)
-  }
+  if not name.is_empty() { @place.page().rename(edit @book, name) }
 }

@@ -55,7 +55,7 @@ fn spares_other_pages<T: Equal + Copy>(now: [T], had: [T], open: Size, action: A
   (earlier, later) = (had[..open], had[open + 1..])
   match action {
     :new_page => now[..now.size - 1] == had
-    :delete_page => now == had or had.size == 1 or now[..open] == earlier and now[open..] == later
+    :ask_delete => now == had or had.size == 1 or now[..open] == earlier and now[open..] == later
     :draw(_) | :arrange(_) | :add_chosen_part | :rename(_) =>
       now[..open] == earlier and now[open + 1..] == later
     else => now == had
@@ -79,7 +79,7 @@ test "an action changes no page but the one that's open" (actions: List<Action>)
       expect app.book.phrases == had.phrases
     } else {
       expect spares_other_pages(app.book.phrases, had.phrases, place.phrase, action)
-      expect app.book.dances == had.dances or action is :delete_page
+      expect app.book.dances == had.dances or action is :ask_delete
     }
   }
 }
@@ -123,7 +123,7 @@ test "undo and redo never change a page that's out of sight" (actions: List<Acti
 
 test "whenever a notice offers an undo, that undoes just the last action" (actions: List<Action>) {
   var app = App.new(Book.new())
-  for action in actions + [:delete_page] {
+  for action in actions + [:ask_delete] {
     had = app.book
     app.carry_out(action)
     if not app.notice.ends_with("Press u to bring it back.") { continue }
@@ -143,7 +143,7 @@ test "the page that's open is the one that's renamed or deleted" {
   expect app.book.phrases.map(phrase => phrase.name) == ["Threes", "Jig", "Phrase 3"]
   expect app.book.dances.map(dance => dance.name) == ["Dance 1", "Set"]
 
-  for action in [Action.delete_page, :switch_screen, :delete_page] { app.carry_out(action) }
+  for action in [Action.ask_delete, :switch_screen, :ask_delete] { app.carry_out(action) }
   expect app.book.phrases.map(phrase => phrase.name) == ["Threes", "Phrase 3"]
   expect app.book.dances.map(dance => dance.name) == ["Dance 1"]
 }

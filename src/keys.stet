@@ -102,7 +102,7 @@ table common_action(key: Key) -> Action? {
   :page_down => :next_page
   :char('n') => :new_page
   :char('N') => :ask_name
-  :char('D') => :delete_page
+  :char('D') => :ask_delete
   :char('u') => :undo
   :char('U') => :redo
   :char('?') => :help

@@ -56,7 +56,7 @@ fn footer(app: App) {
 }
 
 fn help_dialog(edit app: App) {
-  ui.dialog("help", "Keys", width: :fixed(78), () => {
+  ui.dialog("help", "Keys", width: :fixed(words.line_columns), () => {
     for (names, meaning) in keys.help(app.place.screen) { ui.label("{names.pad_end(17)}{meaning}") }
     ui.separator()
     for (names, meaning) in keys.common_help { ui.label("{names.pad_end(17)}{meaning}") }
@@ -66,8 +66,8 @@ fn help_dialog(edit app: App) {
 }
 
 fn delete_dialog(app: App) {
-  kind = if app.place.screen is :phrases { "phrase" } else { "dance" }
-  ui.dialog("deleting", "Delete", width: :fixed(78), () => {
+  kind = app.place.page().kind.name
+  ui.dialog("deleting", "Delete", width: :fixed(words.line_columns), () => {
     ui.text("Delete the {kind} {words.short_name(app.page_name())}?")
     ui.text("Press y to delete it, or any other key to keep it.")
   })

@@ -7,6 +7,9 @@ import ./floor { Stride, Turn }
 import ./phrase { Footprint, Phrase, Tune }
 import ./timing { Call, length_in_counts }
 
+// The width of a notice or a wide dialog: the smallest screen's 80, less a column on each side.
+pub const line_columns = 78
+
 // A dance is measured against multiples of this.
 const bars_per_step = 8
 
