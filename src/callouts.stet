@@ -27,6 +27,10 @@ const gap = 0.5
 // Two places that are any closer than this look like one.
 const resolution = 2.0
 
+// The middles of two squares side by side are a whole side apart. This share of a side leaves them
+// out, even if rounding has brought them a little closer.
+const within_a_square = 0.99
+
 // A ring is tried this many ways around its target, and at this many distances from it.
 const directions = 24
 const distances = 3
@@ -84,7 +88,7 @@ fn Sheet.candidates(self, target: Point) -> List<Callout> {
   })
 
   middles = @obstacles.map(obstacle => obstacle.center)
-  neighbors = middles.filter(middle => 0.0 < middle.distance_to(target) < 0.99 * @square)
+  neighbors = middles.filter(middle => 0.0 < middle.distance_to(target) < within_a_square * @square)
   if neighbors.is_empty() { return around }
   around.sorted_by(callout => crowding(callout, neighbors))
 }

@@ -1,13 +1,11 @@
-// Draws footprints on a floor grid as SVG, for paper. Feet and movements differ in shape and shade,
-// so that a chart survives a black-and-white photocopy.
+// Lays footprints out on a floor grid as SVG, for paper, so that every number and call can be read.
 import markup
 import ./callouts { Callout, Obstacle, Point, Sheet, margin_for, whole_squares }
 import ./floor { Spot }
 import ./marks { Area, Mark }
-import ./phrase { Foot, Move }
+import ./symbols { Slot, font_size, footprint, label, square }
 
-// The side of a square in the drawing's units, and on paper if there's room.
-const square = 120
+// The side of a square on paper, if there's room.
 const square_mm = 16
 
 // A chart has at least this many squares each way, so that the floor around the feet shows.
@@ -28,29 +26,17 @@ const half_page_columns = 7
 const min_type_mm = 3.0
 const callout_type_mm = 3.5
 
-const red = "#c4161c"
-
-// The outlines are of a right foot that points up, in a square that's centered on (0, 0).
-const sole = "M-8,-52 C14,-54 28,-34 27,-14 C26,0 20,8 18,16 L-15,16 C-16,6 -27,-4 -27,-22 C-27,-40 -20,-51 -8,-52Z"
-const heel = "M-15,23 L18,23 L18,35 C18,56 -15,56 -15,35Z"
-const toe = "M-3,-58 C12,-44 29,-22 27,-6 C24,16 -24,16 -27,-6 C-28,-24 -16,-44 -3,-58Z"
-
-table Shade | fill: Str | ink: Str  | outline: Str | dashes: Str {
-  light     | "#ffffff" | "#111111" | "#111111"    | "none"
-  dark      | "#14532d" | "#ffffff" | "#14532d"    | "none"
-  ghost     | "#f1f1ee" | "#666666" | "#888888"    | "7 5"
-}
-
-// The part of a square that one mark has, by its top left corner.
-data Slot { x: Int, y: Int, size: Int }
+// How far a foot reaches from the middle of its square, as a share of the side. The sole's tip is
+// about 54 of 120 away. Since that's under a half, a line can pass between neighboring squares.
+const foot_reach = 0.45
 
 // A line may brush past a footprint that shares its square, or none could reach the middle one of
 // nine. Such a footprint is too small to have its call on it.
-fn Slot.obstacle(self, side_mm: F64) -> Obstacle {
-  size_mm = side_mm * F64(@size) / F64(square)
+fn slot_obstacle(slot: Slot, side_mm: F64) -> Obstacle {
+  size_mm = side_mm * F64(slot.size) / F64(square)
   Obstacle {
-    center: on_paper((@x + @size / 2, @y + @size / 2), side_mm),
-    clearance: if @size == square { 0.45 * size_mm } else { size_mm / 3.0 },
+    center: on_paper((slot.x + slot.size / 2, slot.y + slot.size / 2), side_mm),
+    clearance: if slot.size == square { foot_reach * size_mm } else { size_mm / 3.0 },
   }
 }
 
@@ -84,7 +70,7 @@ pub fn chart_diagram(area: Area, marks: [Mark], trails: [List<Spot>]) -> Html {
   if all_are_legible(area, marks) { return diagram(area, marks, trails) }
 
   var sheet = sheet_for(area, marks)
-  sheet.obstacles = slots(area, marks).map(slot => slot.obstacle(sheet.square))
+  sheet.obstacles = slots(area, marks).map(slot => slot_obstacle(slot, sheet.square))
   var ringed = too_small(area, marks, sheet.square)
   placed = sheet.place_callouts(ringed.map(i => sheet.obstacles[i].center)) else {
     ringed = numbered_marks(marks)
@@ -194,14 +180,6 @@ fn callout(placed: Callout, text: Str, radius: F64, per_mm: F64) -> Html {
     """
 }
 
-// Returns one footprint by itself, for the key.
-pub fn symbol(mark: Mark) -> Html {
-  drawn = footprint(mark, Slot { x: 0, y: 0, size: square })
-  """
-    <svg viewBox="0 0 {square} {square}" width="9mm" height="9mm">{drawn}</svg>
-    """
-}
-
 // A dashed line that's as thick as the floor rules all of the lines across it, however many.
 fn grid(width: Int, height: Int) -> Html {
   """
@@ -258,56 +236,4 @@ fn footprints(area: Area, marks: [Mark]) -> List<Html> {
   var prints = List<Html>()
   for i, slot in slots(area, marks) { prints.push(footprint(marks[i], slot)) }
   prints
-}
-
-fn footprint(mark: Mark, slot: Slot) -> Html {
-  shade: Shade = if mark.move is none {
-    :ghost
-  } else if mark.foot is :left {
-    :light
-  } else {
-    :dark
-  }
-
-  angle = 90 * Int(mark.facing)
-  flip = if mark.foot is :left { -1 } else { 1 }
-
-  // The label is turned back, so that it's upright whichever way the foot points.
-  """
-    <svg x="{slot.x}" y="{slot.y}" width="{slot.size}" height="{slot.size}" viewBox="-60 -60 120 120">{flag(mark)}{hop_circle(mark)}
-    <path transform="rotate({angle}) scale({flip} 1)" d="{outline(mark.move)}" fill="{shade.fill}" stroke="{shade.outline}" stroke-width="3" stroke-dasharray="{shade.dashes}"/>
-    <text transform="rotate({angle}) translate(0 -16) rotate({-angle})" y="12" font-size="{font_size(mark)}" font-weight="bold" text-anchor="middle" fill="{shade.ink}">{label(mark)}</text></svg>
-
-    """
-}
-
-fn label(mark: Mark) -> Text {
-  if mark.call is some(call) { return "{call}" }
-  if mark.number == 0 { mark.foot.letter } else { "{mark.number}" }
-}
-
-// Returns the size of the label on a footprint that has a square to itself.
-fn font_size(mark: Mark) -> Int {
-  characters = label(mark).size
-  if characters > 2 { 84 / characters } else { 38 }
-}
-
-fn outline(move: Move?) -> Text {
-  match move {
-    none | some(:step) | some(:hop) => sole + heel
-    some(:touch) => sole
-    some(:point) => toe
-  }
-}
-
-fn hop_circle(mark: Mark) -> Html {
-  if mark.move != :hop { return "" }
-  `<circle r="57" fill="none" stroke="#111111" stroke-width="4"/>`
-}
-
-fn flag(mark: Mark) -> Html {
-  if not mark.is_flagged { return "" }
-  """
-    <rect x="-56" y="-56" width="112" height="112" fill="#fde8e8" stroke="{red}" stroke-width="7"/><text x="32" y="46" font-size="44" font-weight="bold" fill="{red}">!</text>
-    """
 }

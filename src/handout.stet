@@ -3,10 +3,11 @@ import markup
 import ./book { Book, Dance }
 import ./danced { DancedDance, DancedPhrase }
 import ./dancer { DancedRow }
-import ./diagram { chart_diagram, diagram_area, figure_width, plan_diagram, symbol }
+import ./diagram { chart_diagram, diagram_area, figure_width, plan_diagram }
 import ./floor { Spot }
 import ./marks { Area, Mark, chart_marks, plan_marks, without_retraced }
 import ./phrase { Foot, Move, Phrase, Side }
+import ./symbols { symbol }
 import ./timing { Call }
 import ./words
 
