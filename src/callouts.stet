@@ -18,7 +18,6 @@ pub data Sheet {
   square: F64,
   // The radius of a callout's ring.
   radius: F64,
-  obstacles: List<Obstacle>,
 }
 
 // The least blank paper around a ring.
@@ -44,12 +43,12 @@ pub fn whole_squares(feet: [Point], square: F64) -> List<Obstacle> {
 }
 
 // Returns a callout for each target, or none if they can't all be told apart on this sheet.
-pub fn Sheet.place_callouts(self, targets: [Point]) -> List<Callout>? {
+pub fn Sheet.place_callouts(self, targets: [Point], obstacles: [Obstacle]) -> List<Callout>? {
   var placed = List<Callout>()
   for target in targets {
     if placed.any(other => 0.0 < other.target.distance_to(target) < resolution) { return none }
-    placed.push(try @candidates(target).first_where(callout => {
-      @has_room_for(callout) and placed.all(other => @are_apart(callout, other))
+    placed.push(try @candidates(target, obstacles).first_where(callout => {
+      @has_room_for(callout, obstacles) and placed.all(other => @are_apart(callout, other))
     }))
   }
 
@@ -79,7 +78,7 @@ pub fn Sheet.line_up(edit self, targets: [Point]) -> List<Callout> {
 
 // Those that lead away from footprints that share the square come first. Otherwise the nearest do,
 // clockwise from the right.
-fn Sheet.candidates(self, target: Point) -> List<Callout> {
+fn Sheet.candidates(self, target: Point, obstacles: [Obstacle]) -> List<Callout> {
   around = List.filled_by(distances * directions, i => {
     reach = @foot_clearance() + gap + F64(i / directions) * 2.0 * (@radius + gap)
     angle = (360.0 * F64(i % directions) / F64(directions)).to_radians()
@@ -87,7 +86,7 @@ fn Sheet.candidates(self, target: Point) -> List<Callout> {
     Callout { center, tail: center, target }
   })
 
-  middles = @obstacles.map(obstacle => obstacle.center)
+  middles = obstacles.map(obstacle => obstacle.center)
   neighbors = middles.filter(middle => 0.0 < middle.distance_to(target) < within_a_square * @square)
   if neighbors.is_empty() { return around }
   around.sorted_by(callout => crowding(callout, neighbors))
@@ -112,12 +111,12 @@ fn Sheet.foot_clearance(self) -> F64 { @square / 2.0.sqrt() + gap + @radius }
 
 // Whether the ring is on the sheet and covers no footprint, and the line runs through none on its
 // way. The line can't keep farther from a footprint than its own end is.
-fn Sheet.has_room_for(self, callout: Callout) -> Bool {
+fn Sheet.has_room_for(self, callout: Callout, obstacles: [Obstacle]) -> Bool {
   Callout { center, target, .. } = callout
   @low.x + @radius <= center.x <= @high.x - @radius
     and @low.y + @radius <= center.y <= @high.y - @radius
     and @feet.all(foot => foot.distance_to(center) >= @foot_clearance())
-    and @obstacles.all(
+    and obstacles.all(
       obstacle => obstacle.center.distance_to_line(callout)
         >= min(obstacle.clearance, obstacle.center.distance_to(target))
     )

@@ -11,8 +11,12 @@ fn sheet_for(squares: [(Near, Near)], tenths: Side, radius: Radius) -> Sheet {
     feet,
     square,
     radius: F64(radius),
-    obstacles: whole_squares(feet, square),
   }
+}
+
+// Keeps the lines out of every footprint's square, as on a floor plan.
+fn place(sheet: Sheet, targets: [Point]) -> List<Callout>? {
+  sheet.place_callouts(targets, whole_squares(sheet.feet, sheet.square))
 }
 
 fn points_along(callout: Callout) -> List<Point> {
@@ -28,7 +32,7 @@ test "no ring covers a footprint, and no line runs through another ring or footp
   radius: Radius,
 ) {
   sheet = sheet_for(squares, tenths, radius)
-  placed = sheet.place_callouts(sheet.feet) else return
+  placed = place(sheet, sheet.feet) else return
   expect placed.map(callout => callout.target) == sheet.feet
   for callout in placed {
     expect sheet.feet.all(
@@ -46,7 +50,7 @@ test "no ring covers a footprint, and no line runs through another ring or footp
 
 test "a long number has room in the corner of a vast floor" {
   sheet = sheet_for([(0, 0), (1, 0)], 1, 6)
-  expect sheet.place_callouts(sheet.feet[..1]) is not none
+  expect place(sheet, sheet.feet[..1]) is not none
 }
 
 test "there's always room for one number, wherever its part ends" (
@@ -56,7 +60,7 @@ test "there's always room for one number, wherever its part ends" (
   radius: Radius,
 ) {
   sheet = sheet_for([start, finish], tenths, radius)
-  expect sheet.place_callouts(sheet.feet[..1]) is not none
+  expect place(sheet, sheet.feet[..1]) is not none
 }
 
 // Positive on one side of the callout's line, and negative on the other.

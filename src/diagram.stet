@@ -30,16 +30,6 @@ const callout_type_mm = 3.5
 // about 54 of 120 away. Since that's under a half, a line can pass between neighboring squares.
 const foot_reach = 0.45
 
-// A line may brush past a footprint that shares its square, or none could reach the middle one of
-// nine. Such a footprint is too small to have its call on it.
-fn slot_obstacle(slot: Slot, side_mm: F64) -> Obstacle {
-  size_mm = side_mm * F64(slot.size) / F64(square)
-  Obstacle {
-    center: on_paper((slot.x + slot.size / 2, slot.y + slot.size / 2), side_mm),
-    clearance: if slot.size == square { foot_reach * size_mm } else { size_mm / 3.0 },
-  }
-}
-
 // Returns the squares that a diagram of these spots covers.
 pub fn diagram_area(spots: [Spot]) -> Area {
   claim every spot in spots {
@@ -54,68 +44,133 @@ pub fn figure_width(area: Area) -> Width {
   if area.columns() > half_page_columns { :wide } else { :half }
 }
 
-// Each trail is a dotted line through those squares, under the footprints.
-fn diagram(area: Area, marks: [Mark], trails: [List<Spot>]) -> Html {
-  (width, height) = (area.columns() * square, area.rows() * square)
-  lines = trails.map(spots => trail(area, spots))
-  """
-    <svg class="floor" viewBox="0 0 {width} {height}" width="{area.columns() * square_mm}mm" height="{area.rows() * square_mm}mm">
-    {grid(width, height)}{lines}{footprints(area, marks)}</svg>
-    """
-}
-
 // Draws a chart. A call that would be too small on its footprint goes in a callout. If there isn't
 // room for those near their footprints, every call goes in one at the side.
 pub fn chart_diagram(area: Area, marks: [Mark], trails: [List<Spot>]) -> Html {
-  if all_are_legible(area, marks) { return diagram(area, marks, trails) }
+  drawing = Drawing.new(area, marks, trails)
+  if drawing.is_legible() { return drawing.plain() }
 
-  var sheet = sheet_for(area, marks)
-  sheet.obstacles = slots(area, marks).map(slot => slot_obstacle(slot, sheet.square))
-  var ringed = too_small(area, marks, sheet.square)
-  placed = sheet.place_callouts(ringed.map(i => sheet.obstacles[i].center)) else {
-    ringed = numbered_marks(marks)
-    sheet.line_up(ringed.map(i => sheet.obstacles[i].center))
+  var sheet = drawing.sheet(), ringed = drawing.too_small(sheet.square)
+  obstacles = drawing.slots.map(slot => slot_obstacle(slot, sheet.square))
+  placed = sheet.place_callouts(centers(obstacles, ringed), obstacles) else {
+    ringed = drawing.labeled()
+    sheet.line_up(centers(obstacles, ringed))
   }
 
   // The lines go over the footprints, so that each is seen to end on its own.
-  lines = trails.map(spots => trail(area, spots))
-  feet = footprints(area, without_numbers(marks, ringed))
-  on_sheet(area, sheet, lines + feet + drawn_callouts(sheet, placed, ringed.map(i => marks[i])))
+  drawing.with_callouts(sheet, ringed, placed, :over_feet)
 }
 
 // Draws a floor plan. If any number would be too small on its footprint, they all go in callouts.
 // Returns none if there isn't room for those.
-pub fn plan_diagram(area: Area, marks: [Mark], path: List<Spot>) -> Html? {
-  if all_are_legible(area, marks) { return diagram(area, marks, [path]) }
+pub fn plan_diagram(area: Area, marks: [Mark], trails: [List<Spot>]) -> Html? {
+  drawing = Drawing.new(area, marks, trails)
+  if drawing.is_legible() { return drawing.plain() }
 
-  (sheet, ringed) = (sheet_for(area, marks), numbered_marks(marks))
-  placed = try sheet.place_callouts(ringed.map(i => sheet.feet[i]))
-  var layers: List<Html> = [trail(area, path)]
-  layers.append(drawn_callouts(sheet, placed, ringed.map(i => marks[i])))
-  layers.append(footprints(area, without_numbers(marks, ringed)))
-  on_sheet(area, sheet, layers)
+  (sheet, ringed) = (drawing.sheet(), drawing.labeled())
+  obstacles = whole_squares(sheet.feet, sheet.square)
+  placed = try sheet.place_callouts(centers(obstacles, ringed), obstacles)
+  drawing.with_callouts(sheet, ringed, placed, :under_feet)
 }
 
-fn all_are_legible(area: Area, marks: [Mark]) -> Bool {
-  too_small(area, marks, printed_square_mm(area, 0.0)).is_empty()
+// A line may brush past a footprint that shares its square, or none could reach the middle one of
+// nine. Such a footprint is too small to have its call on it.
+fn slot_obstacle(slot: Slot, side_mm: F64) -> Obstacle {
+  size_mm = side_mm * F64(slot.size) / F64(square)
+  Obstacle {
+    center: on_paper((slot.x + slot.size / 2, slot.y + slot.size / 2), side_mm),
+    clearance: if slot.size == square { foot_reach * size_mm } else { size_mm / 3.0 },
+  }
 }
 
-// Returns the positions of the marks whose labels would be too small, on squares of this side.
-fn too_small(area: Area, marks: [Mark], side_mm: F64) -> List<Int> {
-  found = slots(area, marks)
-  shrink = side_mm / F64(square * square)
-  numbered_marks(marks).filter(i => F64(font_size(marks[i]) * found[i].size) * shrink < min_type_mm)
+// Each mark is an obstacle to the others' lines, and its own line ends in the middle of that.
+fn centers(obstacles: [Obstacle], positions: [Int]) -> List<Point> {
+  positions.map(i => obstacles[i].center)
+}
+
+// A floor and what's on it. Each mark has a slot, and each trail is a dotted line through those
+// squares, under the footprints.
+type Drawing { area: Area, marks: [Mark], slots: List<Slot>, trails: [List<Spot>] }
+
+fn Drawing.new(area: Area, marks: [Mark], trails: [List<Spot>]) -> Drawing {
+  Drawing { area, marks, slots: slots(area, marks), trails }
 }
 
 // Returns the positions of the marks that have a number or a call.
-fn numbered_marks(marks: [Mark]) -> List<Int> {
-  List.filled_by(marks.size, i => Int(i)).filter(i => marks[i].number > 0)
+fn Drawing.labeled(self) -> List<Int> {
+  List.filled_by(@marks.size, i => Int(i)).filter(i => @marks[i].number > 0)
 }
 
-fn without_numbers(marks: [Mark], positions: [Int]) -> List<Mark> {
-  var bare = copy marks
-  for i in positions { (bare[i].number, bare[i].call) = (0, none) }
-  bare
+// Returns the positions of the marks whose labels would be too small, on squares of this side.
+fn Drawing.too_small(self, side_mm: F64) -> List<Int> {
+  shrink = side_mm / F64(square * square)
+  @labeled().filter(i => F64(font_size(label(@marks[i])) * @slots[i].size) * shrink < min_type_mm)
+}
+
+// Whether every label can stay on its footprint, which leaves no need for a margin.
+fn Drawing.is_legible(self) -> Bool { @too_small(printed_square_mm(@area, 0.0)).is_empty() }
+
+// Returns the floor on paper, with a margin that has room for a ring around the longest label.
+fn Drawing.sheet(self) -> Sheet {
+  digits = @marks.map(mark => label(mark).size).max() else panic("a drawing has a mark")
+  radius = F64(max(digits, 2) + 1)  // A digit is about 2 mm wide.
+  margin = margin_for(radius)
+  side = printed_square_mm(@area, margin)
+  Sheet {
+    low: Point { x: -margin, y: -margin },
+    high: Point { x: F64(@area.columns()) * side + margin, y: F64(@area.rows()) * side + margin },
+    feet: @marks.map(mark => on_paper(middle(@area, mark.spot), side)),
+    square: side,
+    radius,
+  }
+}
+
+// The style shrinks this drawing to fit its figure, if it has to.
+fn Drawing.plain(self) -> Html {
+  (columns, rows) = (@area.columns(), @area.rows())
+  view_box = "0 0 {columns * square} {rows * square}"
+  @svg(view_box, "{columns * square_mm}", "{rows * square_mm}", @footprints([]))
+}
+
+type Layer = over_feet | under_feet
+
+// This drawing is made to fit its figure, so the style doesn't shrink it. There's a callout for the
+// mark at each of the `ringed` positions.
+fn Drawing.with_callouts(
+  self,
+  sheet: Sheet,
+  ringed: [Int],
+  placed: [Callout],
+  layer: Layer,
+) -> Html {
+  per_mm = F64(square) / sheet.square
+  feet = @footprints(ringed)
+  drawn = List.filled_by(placed.size, i => {
+    callout(placed[i], label(@marks[ringed[i]]), sheet.radius, per_mm)
+  })
+
+  (width, height) = (sheet.high.x - sheet.low.x, sheet.high.y - sheet.low.y)
+  view_box = [sheet.low.x, sheet.low.y, width, height].map(length => units(length, per_mm))
+  layers = if layer is :over_feet { feet + drawn } else { drawn + feet }
+  @svg(view_box.join(" "), width.to_fixed(2), height.to_fixed(2), layers)
+}
+
+// A footprint whose label is in a ring has just its foot's letter.
+fn Drawing.footprints(self, ringed: [Int]) -> List<Html> {
+  List.filled_by(@marks.size, i => {
+    mark = @marks[i]
+    footprint(mark, @slots[i], if ringed.has(i) { mark.foot.letter } else { label(mark) })
+  })
+}
+
+// Draws the grid and the trails, and then the layers on top.
+fn Drawing.svg(self, view_box: Str, width_mm: Str, height_mm: Str, layers: [Html]) -> Html {
+  floor = grid(@area.columns() * square, @area.rows() * square)
+  lines = @trails.map(spots => trail(@area, spots))
+  """
+    <svg class="floor" viewBox="{view_box}" width="{width_mm}mm" height="{height_mm}mm">
+    {floor}{lines}{Html.join(layers)}</svg>
+    """
 }
 
 // Returns the side of a square on paper, once the floor and a margin around it fit their figure.
@@ -125,34 +180,6 @@ fn printed_square_mm(area: Area, margin: F64) -> F64 {
   min(F64(square_mm), min(across, down))
 }
 
-// Returns the floor on paper, with a margin that has room for a ring around the longest label.
-fn sheet_for(area: Area, marks: [Mark]) -> Sheet {
-  digits = marks.map(mark => label(mark).size).max() else panic("a drawing has a mark")
-  radius = F64(max(digits, 2) + 1)  // A digit is about 2 mm wide.
-  margin = margin_for(radius)
-  side = printed_square_mm(area, margin)
-  feet = marks.map(mark => on_paper(middle(area, mark.spot), side))
-  Sheet {
-    low: Point { x: -margin, y: -margin },
-    high: Point { x: F64(area.columns()) * side + margin, y: F64(area.rows()) * side + margin },
-    feet,
-    square: side,
-    radius,
-    obstacles: whole_squares(feet, side),
-  }
-}
-
-// This drawing is made to fit its figure, so the style doesn't shrink it.
-fn on_sheet(area: Area, sheet: Sheet, layers: [Html]) -> Html {
-  per_mm = F64(square) / sheet.square
-  (width, height) = (sheet.high.x - sheet.low.x, sheet.high.y - sheet.low.y)
-  view_box = [sheet.low.x, sheet.low.y, width, height].map(length => units(length, per_mm))
-  """
-    <svg class="floor" viewBox="{view_box.join(" ")}" width="{width.to_fixed(2)}mm" height="{height.to_fixed(2)}mm">
-    {grid(area.columns() * square, area.rows() * square)}{Html.join(layers)}</svg>
-    """
-}
-
 fn on_paper(at: (Int, Int), side_mm: F64) -> Point {
   per_mm = F64(square) / side_mm
   Point { x: F64(at.0) / per_mm, y: F64(at.1) / per_mm }
@@ -160,11 +187,6 @@ fn on_paper(at: (Int, Int), side_mm: F64) -> Point {
 
 // Returns a length on paper in the drawing's units.
 fn units(mm: F64, per_mm: F64) -> Text { (mm * per_mm).to_fixed(1) }
-
-fn drawn_callouts(sheet: Sheet, placed: [Callout], marks: [Mark]) -> List<Html> {
-  per_mm = F64(square) / sheet.square
-  List.filled_by(placed.size, i => callout(placed[i], label(marks[i]), sheet.radius, per_mm))
-}
 
 // The line ends in a dot, which shows even if the footprint is too small to. The ring has units of
 // its own, in tenths of a millimeter.
@@ -230,10 +252,4 @@ fn slots(area: Area, marks: [Mark]) -> List<Slot> {
   }
 
   found
-}
-
-fn footprints(area: Area, marks: [Mark]) -> List<Html> {
-  var prints = List<Html>()
-  for i, slot in slots(area, marks) { prints.push(footprint(marks[i], slot)) }
-  prints
 }

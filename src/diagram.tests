@@ -52,6 +52,7 @@ test "a drawing of the whole floor is still small" {
   rows: List<Row> = [put(:right, :step, 9999, 9999), put(:left, :step, -9999, -9999)]
   passage = rehearse(Phrase { name: "Far", rows })
   marks = chart_marks(passage.start, passage.rows, numbered(2, 1))
-  expect diagram(diagram_area(marks.map(mark => mark.spot)), marks, []).text().size < 4000
-  expect chart_diagram(diagram_area(marks.map(mark => mark.spot)), marks, []).text().size < 4000
+  area = diagram_area(marks.map(mark => mark.spot))
+  expect Drawing.new(area, marks, []).plain().text().size < 4000
+  expect chart_diagram(area, marks, []).text().size < 4000
 }

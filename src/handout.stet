@@ -193,7 +193,7 @@ fn floor_plan(parts: [DancedPhrase], from: Size, to: Size) -> Html? {
   }
 
   area = diagram_area(path)
-  drawing = try plan_diagram(area, plan_marks(parts[from..to], from + 1), path)
+  drawing = try plan_diagram(area, plan_marks(parts[from..to], from + 1), [path])
   heading: Text = match to - from {
     count if count == parts.size => "Floor plan"
     1 => "Floor plan, part {to}"

@@ -30,13 +30,13 @@ table Shade | fill: Str | ink: Str  | outline: Str | dashes: Str {
 
 // Returns one footprint by itself, for the key.
 pub fn symbol(mark: Mark) -> Html {
-  drawn = footprint(mark, Slot { x: 0, y: 0, size: square })
+  drawn = footprint(mark, Slot { x: 0, y: 0, size: square }, label(mark))
   """
     <svg viewBox="0 0 {square} {square}" width="9mm" height="9mm">{drawn}</svg>
     """
 }
 
-pub fn footprint(mark: Mark, slot: Slot) -> Html {
+pub fn footprint(mark: Mark, slot: Slot, text: Str) -> Html {
   shade: Shade = if mark.move is none {
     :ghost
   } else if mark.foot is :left {
@@ -52,7 +52,7 @@ pub fn footprint(mark: Mark, slot: Slot) -> Html {
   """
     <svg x="{slot.x}" y="{slot.y}" width="{slot.size}" height="{slot.size}" viewBox="-60 -60 120 120">{flag(mark)}{hop_circle(mark)}
     <path transform="rotate({angle}) scale({flip} 1)" d="{outline(mark.move)}" fill="{shade.fill}" stroke="{shade.outline}" stroke-width="3" stroke-dasharray="{shade.dashes}"/>
-    <text transform="rotate({angle}) translate(0 -16) rotate({-angle})" y="12" font-size="{font_size(mark)}" font-weight="bold" text-anchor="middle" fill="{shade.ink}">{label(mark)}</text></svg>
+    <text transform="rotate({angle}) translate(0 -16) rotate({-angle})" y="12" font-size="{font_size(text)}" font-weight="bold" text-anchor="middle" fill="{shade.ink}">{text}</text></svg>
 
     """
 }
@@ -63,9 +63,8 @@ pub fn label(mark: Mark) -> Text {
 }
 
 // Returns the size of the label on a footprint that has a square to itself.
-pub fn font_size(mark: Mark) -> Int {
-  characters = label(mark).size
-  if characters > 2 { type_size_to_share / characters } else { full_type_size }
+pub fn font_size(text: Str) -> Int {
+  if text.size > 2 { type_size_to_share / text.size } else { full_type_size }
 }
 
 fn outline(move: Move?) -> Text {
