@@ -3,7 +3,7 @@ import markup
 import ./callouts { Callout, Obstacle, Point, Sheet, margin_for, whole_squares }
 import ./floor { Spot }
 import ./marks { Area, Mark }
-import ./symbols { Slot, font_size, footprint, label, square }
+import ./symbols { Slot, font_size, footprint, label_text, square }
 
 // The side of a square on paper, if there's room.
 const square_mm = 16
@@ -98,13 +98,14 @@ fn Drawing.new(area: Area, marks: [Mark], trails: [List<Spot>]) -> Drawing {
 
 // Returns the positions of the marks that have a number or a call.
 fn Drawing.labeled(self) -> List<Int> {
-  List.filled_by(@marks.size, i => Int(i)).filter(i => @marks[i].number > 0)
+  List.filled_by(@marks.size, i => Int(i)).filter(i => @marks[i].label is not none)
 }
 
 // Returns the positions of the marks whose labels would be too small, on squares of this side.
 fn Drawing.too_small(self, side_mm: F64) -> List<Int> {
   shrink = side_mm / F64(square * square)
-  @labeled().filter(i => F64(font_size(label(@marks[i])) * @slots[i].size) * shrink < min_type_mm)
+  @labeled()
+    .filter(i => F64(font_size(label_text(@marks[i])) * @slots[i].size) * shrink < min_type_mm)
 }
 
 // Whether every label can stay on its footprint, which leaves no need for a margin.
@@ -112,7 +113,7 @@ fn Drawing.is_legible(self) -> Bool { @too_small(printed_square_mm(@area, 0.0)).
 
 // Returns the floor on paper, with a margin that has room for a ring around the longest label.
 fn Drawing.sheet(self) -> Sheet {
-  digits = @marks.map(mark => label(mark).size).max() else panic("a drawing has a mark")
+  digits = @marks.map(mark => label_text(mark).size).max() else panic("a drawing has a mark")
   radius = F64(max(digits, 2) + 1)  // A digit is about 2 mm wide.
   margin = margin_for(radius)
   side = printed_square_mm(@area, margin)
@@ -146,7 +147,7 @@ fn Drawing.with_callouts(
   per_mm = F64(square) / sheet.square
   feet = @footprints(ringed)
   drawn = List.filled_by(placed.size, i => {
-    callout(placed[i], label(@marks[ringed[i]]), sheet.radius, per_mm)
+    callout(placed[i], label_text(@marks[ringed[i]]), sheet.radius, per_mm)
   })
 
   (width, height) = (sheet.high.x - sheet.low.x, sheet.high.y - sheet.low.y)
@@ -159,7 +160,7 @@ fn Drawing.with_callouts(
 fn Drawing.footprints(self, ringed: [Int]) -> List<Html> {
   List.filled_by(@marks.size, i => {
     mark = @marks[i]
-    footprint(mark, @slots[i], if ringed.has(i) { mark.foot.letter } else { label(mark) })
+    footprint(mark, @slots[i], if ringed.has(i) { mark.foot.letter } else { label_text(mark) })
   })
 }
 

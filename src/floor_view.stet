@@ -27,10 +27,10 @@ pub fn visible_area(frame: Frame, zoom: Zoom, center: Spot) -> Area {
 
 pub fn draw_floor(edit frame: Frame, zoom: Zoom, area: Area, scene: Scene) {
   var squares = Map<Spot, List<(Mark, Emphasis)>>()
-  latest = Foot.all.map(foot => scene.latest_number(foot))
+  latest = Foot.all.map(foot => scene.latest_moment(foot))
   for mark in scene.marks {
     if not area.has(mark.spot) { continue }
-    is_latest = mark.number == latest[Int(mark.foot)]
+    is_latest = moment(mark) == latest[Int(mark.foot)]
     squares.get_or_insert(mark.spot, []).push((mark, scene.emphasis(mark, is_latest)))
   }
 
@@ -58,9 +58,14 @@ fn corner(zoom: Zoom, area: Area, spot: Spot) -> (Int, Int) {
   ((spot.x - area.low.x) * zoom.columns, (area.high.y - spot.y) * zoom.rows)
 }
 
-// Returns the number of the mark where this foot is now.
-fn Scene.latest_number(self, foot: Foot) -> Size? {
-  @marks.last_where(mark => mark.foot == foot and mark.number <= @now)?.number
+// Returns how many rows have been danced once this mark is made, which is how a scene tells time.
+fn moment(mark: Mark) -> Size {
+  if mark.label is some(:row(number, _)) { number } else { 0 }
+}
+
+// Returns the moment of the mark where this foot is now.
+fn Scene.latest_moment(self, foot: Foot) -> Size? {
+  moment(try @marks.last_where(mark => mark.foot == foot and moment(mark) <= @now))
 }
 
 fn Scene.emphasis(self, mark: Mark, is_latest: Bool) -> Emphasis {
@@ -68,7 +73,7 @@ fn Scene.emphasis(self, mark: Mark, is_latest: Bool) -> Emphasis {
     return if mark.foot == @weight { :standing_foot } else { :free_foot }
   }
 
-  if @first_lit <= mark.number <= @now { :lit } else { :faint }
+  if @first_lit <= moment(mark) <= @now { :lit } else { :faint }
 }
 
 // Draws the marks that share a square: the top one, and then the calls of all of them.
@@ -81,7 +86,7 @@ fn draw_pile(
   has_tune: Bool,
 ) {
   (top, top_emphasis) =
-    pile.max_by(((mark, emphasis)) => (Int(emphasis), mark.number)) else panic("a pile has a mark")
+    pile.max_by(((mark, emphasis)) => (Int(emphasis), moment(mark))) else panic("a pile has a mark")
   color: Color = if top.is_flagged { :red } else { foot_color(top.foot) }
   style = Style {
     color,
@@ -109,6 +114,6 @@ fn call_list(pile: [Mark], top: Mark, has_tune: Bool) -> Text {
 }
 
 fn call_label(mark: Mark) -> Text {
-  call = mark.call else return ""
+  some(:row(_, call)) = mark.label else return ""
   if mark.is_flagged { "{call}!" } else { "{call}" }
 }

@@ -5,15 +5,18 @@ import ./floor { Facing, Spot }
 import ./phrase { Foot, Move }
 import ./timing { Call }
 
+// What a mark stands for: one of a chart's rows, or where one of a dance's parts begins. Both are
+// numbered from 1.
+pub type Label = row(number: Size, call: Call) | part(number: Size)
+
 pub data Mark {
   spot: Spot,
   foot: Foot,
   facing: Facing,
-  // This is none for a foot that's just standing there as the chart begins.
+  // The movement and the label are none for a foot that's just standing there, as a chart begins or
+  // a floor plan ends.
   move: Move? = none,
-  // Which of the chart's rows or the dance's parts this is, from 1. Only a row has a call.
-  number: Size = 0,
-  call: Call? = none,
+  label: Label? = none,
   is_flagged: Bool = false,
 }
 
@@ -39,8 +42,7 @@ pub fn chart_marks(start: Dancer, rows: [DancedRow], calls: [Call]) -> List<Mark
       foot: footprint.foot,
       facing: row.after.facing,
       move: footprint.move,
-      number: i + 1,
-      call: calls[i],
+      label: :row(i + 1, calls[i]),
       is_flagged: row.is_flagged(),
     })
   }
@@ -51,8 +53,9 @@ pub fn chart_marks(start: Dancer, rows: [DancedRow], calls: [Call]) -> List<Mark
 // Whether the mark is this row's footprint, with this number and call, and any flag.
 pub spec fn shows(mark: Mark, row: DancedRow, number: Int, call: Call) -> Bool {
   made = row.footprint else return false
-  mark.number == number
-    and mark.call == call
+  mark.label is some(:row(row_number, row_call))
+    and row_number == number
+    and row_call == call
     and mark.foot == made.foot
     and mark.move == made.move
     and mark.spot == (if made.foot is :left { row.after.left } else { row.after.right })
@@ -84,14 +87,18 @@ pub fn plan_marks(parts: [DancedPhrase], first_number: Size) -> List<Mark> {
 
   claim result.size == parts.size + 1
   claim every i, part in parts {
-    stands_as(result[i], part.passage.start) and result[i].number == first_number + i
+    stands_as(result[i], part.passage.start) and result[i].label == :part(first_number + i)
   }
 
   claim stands_as(result[parts.size], parts[parts.size - 1].passage.end)
 
   var marks = List<Mark>()
   for i, part in parts {
-    marks.push(Mark { ..standing_mark(part.passage.start), move: :step, number: first_number + i })
+    marks.push(Mark {
+      ..standing_mark(part.passage.start),
+      move: :step,
+      label: :part(first_number + i),
+    })
   }
 
   marks.push(standing_mark(parts[parts.size - 1].passage.end))

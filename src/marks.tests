@@ -13,24 +13,22 @@ test "marks show both feet, and then each footprint by its row" {
       foot: :right,
       facing: :front,
       move: :point,
-      number: 1,
-      call: Call { count: 9 },
+      label: :row(1, Call { count: 9 }),
     },
     Mark {
       spot: Spot { x: -1, y: 1 },
       foot: :left,
       facing: :right,
       move: :hop,
-      number: 3,
-      call: Call { count: 11 },
+      label: :row(3, Call { count: 11 }),
     },
   ]
 }
 
 test "a floor plan marks where each part begins, and where the last one ends" {
   expect plan_marks(DancedDance.new([corner(), threes()]).parts, 1) == [
-    Mark { spot: Spot { x: -1, y: 0 }, foot: :left, facing: :front, move: :step, number: 1 },
-    Mark { spot: Spot { x: -1, y: 1 }, foot: :left, facing: :right, move: :step, number: 2 },
+    Mark { spot: Spot { x: -1, y: 0 }, foot: :left, facing: :front, move: :step, label: :part(1) },
+    Mark { spot: Spot { x: -1, y: 1 }, foot: :left, facing: :right, move: :step, label: :part(2) },
     Mark { spot: Spot { x: 2, y: 0 }, foot: :right, facing: :right },
   ]
 }

@@ -30,7 +30,7 @@ table Shade | fill: Str | ink: Str  | outline: Str | dashes: Str {
 
 // Returns one footprint by itself, for the key.
 pub fn symbol(mark: Mark) -> Html {
-  drawn = footprint(mark, Slot { x: 0, y: 0, size: square }, label(mark))
+  drawn = footprint(mark, Slot { x: 0, y: 0, size: square }, label_text(mark))
   """
     <svg viewBox="0 0 {square} {square}" width="9mm" height="9mm">{drawn}</svg>
     """
@@ -57,9 +57,13 @@ pub fn footprint(mark: Mark, slot: Slot, text: Str) -> Html {
     """
 }
 
-pub fn label(mark: Mark) -> Text {
-  if mark.call is some(call) { return "{call}" }
-  if mark.number == 0 { mark.foot.letter } else { "{mark.number}" }
+// A foot that has no label shows its letter.
+pub fn label_text(mark: Mark) -> Text {
+  match mark.label {
+    none => mark.foot.letter
+    some(:row(_, call)) => "{call}"
+    some(:part(number)) => "{number}"
+  }
 }
 
 // Returns the size of the label on a footprint that has a square to itself.

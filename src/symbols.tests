@@ -29,7 +29,7 @@ test "every foot, movement, facing and flag has a symbol of its own" {
   var seen = Set<Text>()
   for foot in Foot.all {
     for move in Move.all {
-      base = Mark { ..standing, foot, move, number: 1 }
+      base = Mark { ..standing, foot, move, label: :part(1) }
       for mark in [base, Mark { ..base, facing: :right }, Mark { ..base, is_flagged: true }] {
         seen.add(symbol(mark).text())
       }
