@@ -3,6 +3,7 @@ import io
 import json
 import server/scenarios { main_host, read_file, run_command, start_command, write_file }
 import ./book { Book }
+import ./key_codes { leave_screen }
 import ./machine { names_in_folder, open_class, open_reel, saved_rows, shows, stop, type_keys }
 import ./main
 import ./samples { reel }
@@ -66,7 +67,7 @@ test "if the folder is renamed, the book is printed, and neither folder is writt
     expect stop(program, :quit) == 1
 
     (_, some(after_screen)) =
-      program.terminal_output().cut_text("\x1b[?1049l") else panic("the screen wasn't closed")
+      program.terminal_output().cut_text(leave_screen) else panic("the screen wasn't closed")
     (printed, some(message)) = after_screen.cut_text("footprints: ") else panic("it said nothing")
     expect json.decode_saved<Book>(printed).phrases[0].rows.size == 5
     expect message.starts_with("can't save the steps, so they're printed above")

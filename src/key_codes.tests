@@ -1,4 +1,4 @@
-// What a terminal sends for the keys that aren't characters, and some phrases to type.
+// The codes that pass between a terminal and the program, and some phrases to type.
 
 pub const up = "\x1b[A"
 pub const down = "\x1b[B"
@@ -10,6 +10,9 @@ pub const escape = "\x1b"
 pub const erase_line = "\x15"
 pub const page_up = "\x1b[5~"
 pub const page_down = "\x1b[6~"
+
+// The program sends this as its screen closes.
+pub const leave_screen = "\x1b[?1049l"
 
 pub const threes_keys = "{left}lh{up}{up}{right}r{down}l{up}{up}r"
 

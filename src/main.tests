@@ -4,6 +4,7 @@ import sockets { FakeSignals }
 import system { FakeDisk, FakeEnv, FakeLog, FakeStdin, FakeStdout }
 import unix { FakeTerminal }
 import extra/tui
+import ./key_codes { leave_screen }
 
 with Env = FakeEnv { vars: Map(), arguments: ["class"] },
   Fs, Disk, FileInfo, FileControl = FakeDisk.new(),
@@ -17,7 +18,7 @@ with Env = FakeEnv { vars: Map(), arguments: ["class"] },
 // the program leaves the full screen.
 fn last_screen() -> Text {
   var pane = tui.Pane.new(80, 24, 0)
-  _ = pane.push(Stdout.out.cut_bytes("\x1b[?1049l").0)
+  _ = pane.push(Stdout.out.cut_bytes(leave_screen).0)
   pane.frame(0).text()
 }
 
